@@ -2,4 +2,4 @@
 must not panic
 must terminate
 
-import ./piecewise
+import ./curve

@@ -24,6 +24,12 @@ pub type BadCurve =
   | not_joined(Int)
   // The piece at this index has a coefficient larger than `max_coefficient`.
   | huge_coefficient(Int)
+  // At this temperature, the voltage isn't clearly above all those 0.8 degrees or more below it.
+  // The curve is flat, falls or steps down, so a voltage couldn't be read to within a degree.
+  | not_rising(Int)
+  // At this temperature, the curve steps up by more than it rose in the degree before. That
+  // usually means a mistyped coefficient.
+  | steps_up(Int)
 
 data Span { from: Tenths, polynomial: Polynomial }
 

@@ -1,0 +1,54 @@
+import ./curves { invented, line, measured, piece }
+
+fn error_at(curve: Curve, pieces: [Piece], tip: F64, terminals: Int) -> F64 {
+  reading = curve.temperature(measured(pieces, tip, F64(terminals) / 10.0), terminals)
+  (F64(reading) / 10.0 - tip).abs()
+}
+
+test "the cold junction is added as a voltage" {
+  // The curve bends, so adding 25 degrees to the temperature would give the wrong answer.
+  curve = Curve.new([piece(0, 20_000, [0, 40_000_000, 40_000_000])])
+  expect curve.temperature(0, 250) == 250
+  expect curve.temperature(30_000_000 - 506_250, 250) == 10_000
+}
+
+test "the whole curve is read to the nearest tenth, and its seams to within a degree" {
+  pieces = invented()
+  curve = Curve.new(pieces)
+  terminals = each(-200, 0, 250, 700)
+  for hundredths in -5_000..=140_000 by 29 {
+    tip = F64(hundredths) / 100.0
+    is_near_seam = tip.abs() < 1.0 or (tip - 600.0).abs() < 1.0
+    expect error_at(curve, pieces, tip, terminals) <= if is_near_seam { 1.0 } else { 0.051 }
+  }
+}
+
+test "the widest steps that are accepted are read to within a degree" {
+  pieces = [line(0, 1_000), line(1_000, 2_000, each(-31_955, 0, 36_000))]
+  curve = Curve.new(pieces)
+  for hundredths in 9_800..=10_200 {
+    expect error_at(curve, pieces, F64(hundredths) / 100.0, 200) < 1.0
+  }
+}
+
+test "a voltage in the gap between two pieces is read as their seam" {
+  curve = Curve.new([line(0, 1_000), line(1_000, 2_000, 30_000)])
+  expect curve.temperature(4_020_000, 0) == 1_000
+}
+
+test "a curve that can't be read to within a degree is refused" {
+  expect Curve.new([piece(0, 1_000, [5])]) fails :not_rising(8)
+  expect Curve.new([piece(0, 1_000, [0, -80_000_000])]) fails :not_rising(8)
+  expect Curve.new([piece(0, 14_000, [0, 80_000_000, -80_000_000])]) fails :not_rising(_)
+  expect Curve.new([line(0, 1_000), line(1_000, 2_000, -31_956)]) fails :not_rising(1_000)
+  expect Curve.new([line(0, 1_000), line(1_000, 2_000, 36_001)]) fails :steps_up(1_000)
+}
+
+test "the curve's ends are read, and nothing beyond them" {
+  curve = Curve.new([line(-20_000, 20_000)])
+  expect curve.temperature(80_000_000, 0) == 20_000
+  expect curve.temperature(-80_000_000, 0) == -20_000
+  expect curve.temperature(each(80_000_050, Int.max_value()), 0) fails :above_curve
+  expect curve.temperature(each(-80_000_050, Int.min_value()), 0) fails :below_curve
+  expect curve.temperature(0, each(Int.min_value(), -20_001, 20_001)) fails :bad_terminals
+}
