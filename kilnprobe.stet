@@ -1,5 +1,100 @@
-// Turns a kiln's thermocouple voltages into temperatures, for firmware in C.
+// Turns a kiln's thermocouple voltages into temperatures, and notices when the probe can no longer
+// be trusted. It's for firmware in C, and uses no heap or floating point.
 must not panic
 must terminate
 
-import ./curve
+import ./curve { Curve, OffCurve }
+import ./doubt { Doubt }
+
+// One measurement.
+pub data Sample {
+  // From a clock that only runs forward. It may start anywhere, and wrap around.
+  time_ms: u32,
+  nanovolts: Int,
+  // The temperature at the board's terminals, in tenths of a degree Celsius.
+  terminals: Int,
+  // Whether the elements have been on ever since the sample before.
+  elements_on: Bool,
+}
+
+pub type Reason =
+  // The voltage is too high for the curve, as it is when a pulled-up input loses its probe.
+  | above_curve
+  // The voltage is too low for the curve, as it is when a probe is broken or wired backward.
+  | below_curve
+  // The terminals' temperature is off the curve, so the board's own sensor has failed.
+  | bad_terminals
+  // A sample is older than the one before it, so no rate can be judged.
+  | clock_went_back
+
+pub type Reading =
+  // In tenths of a degree Celsius.
+  | temperature(Int)
+  // This sample is no good, but it may only be a glitch. Carry on, and try the next.
+  | doubtful(Reason)
+  // The probe can't be trusted. Turn the elements off.
+  | fault(Reason)
+
+// Watches one probe through one firing.
+pub type Probe {
+  curve: Curve,
+  last_ms: u32? = none,
+  doubt: Doubt = Doubt.new(),
+  fault: Reason? = none,
+}
+
+// Begins to watch a probe, with a copy of its curve. Making a new one is the only way to clear a
+// fault.
+export fn Probe.new(curve: Curve) -> Probe {
+  claim identical(result.curve, curve) and result.fault is none
+
+  Probe { curve }
+}
+
+// Call this with every sample, about once a second.
+export fn Probe.read(edit self, sample: Sample) -> Reading {
+  claim if result is :temperature(tenths) {
+    @curve.is_within_a_degree(tenths, sample.nanovolts, sample.terminals)
+  }
+
+  claim identical(@curve, old @curve)
+
+  // A fault is remembered, and is then the answer to every sample.
+  claim @fault == if result is :fault(reason) { some(reason) } else { none }
+  claim if old @fault is some(reason) { result == :fault(reason) }
+
+  if @fault is some(reason) { return :fault(reason) }
+
+  reading = @judge(sample)
+  if reading is :fault(reason) { @fault = reason }
+  reading
+}
+
+fn Probe.judge(edit self, sample: Sample) -> Reading {
+  elapsed_ms = time_since(@last_ms, sample.time_ms) else return :fault(:clock_went_back)
+  @last_ms = sample.time_ms
+
+  tenths = @curve.temperature(sample.nanovolts, sample.terminals) catch problem {
+    return @distrust(reason_for(problem), elapsed_ms)
+  }
+
+  @doubt.add_good(elapsed_ms)
+  :temperature(tenths)
+}
+
+fn Probe.distrust(edit self, reason: Reason, elapsed_ms: u32) -> Reading {
+  @doubt.add_bad(elapsed_ms)
+  if @doubt.is_enough() { :fault(reason) } else { :doubtful(reason) }
+}
+
+// The clock wraps, so a step of half its range or more is taken to be a step back, and gives none.
+fn time_since(last_ms: u32?, now_ms: u32) -> u32? {
+  elapsed_ms = now_ms -% (last_ms else now_ms)
+  if elapsed_ms < 1 << 31 { elapsed_ms } else { none }
+}
+
+table reason_for(problem: OffCurve) -> Reason {
+  :above_curve   => :above_curve
+  :below_curve   => :below_curve
+  :bad_terminals => :bad_terminals
+}

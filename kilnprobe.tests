@@ -1,0 +1,64 @@
+import ./curves { line }
+
+// A probe on a straight curve, with its terminals at 0 degrees, and a clock to go with it.
+type Bench { probe: Probe, time_ms: u32 = 0, period_ms: u32 = 1_000, elements_on: Bool = false }
+
+fn Bench.new() -> Bench { Bench { probe: Probe.new(Curve.new([line(-500, 14_000)])) } }
+
+fn Bench.read(edit self, tenths: Int, terminals: Int = 0) -> Reading {
+  @time_ms = @time_ms +% @period_ms
+  nanovolts = tenths * 4_000
+  @probe.read(Sample { time_ms: @time_ms, nanovolts, terminals, elements_on: @elements_on })
+}
+
+const open_circuit = 99_999
+
+test "20 seconds of bad samples are a fault, which lasts" {
+  (tenths, terminals, reason) = each(
+    (open_circuit, 0, Reason.above_curve),
+    (-600, 0, Reason.below_curve),
+    (200, -600, Reason.bad_terminals),
+  )
+
+  var bench = Bench.new()
+  expect bench.read(200) == :temperature(200)
+  for _ in 0..19 { expect bench.read(tenths, terminals) == :doubtful(reason) }
+  expect bench.read(tenths, terminals) == :fault(reason)
+  for _ in 0..100 { expect bench.read(200) == :fault(reason) }
+}
+
+test "a fault takes five samples, however far apart they are" {
+  var bench = Bench { ..Bench.new(), period_ms: 600_000 }
+  expect bench.read(200) == :temperature(200)
+  for _ in 0..4 { expect bench.read(open_circuit) == :doubtful(:above_curve) }
+  expect bench.read(open_circuit) == :fault(:above_curve)
+}
+
+test "glitches are forgotten if they spoil no more than a third of the samples" {
+  var bench = Bench.new()
+  burst = each(1, 19)
+  for _ in 0..100 {
+    for _ in 0..2 * burst { expect bench.read(200) == :temperature(200) }
+    for _ in 0..burst { expect bench.read(open_circuit) == :doubtful(:above_curve) }
+  }
+}
+
+test "a loose contact that spoils every other sample is a fault" {
+  var bench = Bench.new()
+  for _ in 0..38 {
+    expect bench.read(200) == :temperature(200)
+    expect bench.read(open_circuit) == :doubtful(:above_curve)
+  }
+
+  expect bench.read(200) == :temperature(200)
+  expect bench.read(open_circuit) == :fault(:above_curve)
+}
+
+test "the clock may wrap or repeat, but not go back" {
+  var bench = Bench { ..Bench.new(), time_ms: 4_294_965_000 }
+  for _ in 0..5 { expect bench.read(200) == :temperature(200) }
+  bench.period_ms = 0
+  expect bench.read(200) == :temperature(200)
+  bench.time_ms -= 1
+  expect bench.read(200) == :fault(:clock_went_back)
+}
