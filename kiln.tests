@@ -1,0 +1,140 @@
+// A simulated kiln, with its probe and the firmware that fires it. Temperatures here are in
+// degrees, and time goes a second at a time.
+import random
+import ./curve { Curve }
+import ./curves { invented, measured }
+import ./kilnprobe { Probe, Reason, Sample }
+import ./piecewise { Piece }
+
+// `power` is the climb from cold in degrees an hour, `top` is where the climb would end, and `lag`
+// is how many seconds the elements take to be felt. A tired kiln nears its peak at 4 degrees an
+// hour.
+pub table Model | power: F64 | top: F64 | lag: F64 {
+  studio        | 350.0      | 1_360.0  | 60.0
+  tired         | 200.0      | 1_293.0  | 90.0
+  small         | 900.0      | 1_400.0  | 30.0
+  heavy         | 110.0      | 1_340.0  | 180.0
+}
+
+pub type Control = thermostat | proportional
+
+pub type Mishap =
+  | no_mishap
+  // The input gives this many nanovolts from now on.
+  | reads(Int)
+  // The tip moves, with a time constant of `seconds`, to where it gets a `share` of the kiln's
+  // heat.
+  | slips(Slip)
+  // The reading stays where it was, though it's still noisy.
+  | sticks
+
+pub data Slip { share: F64, seconds: F64 }
+
+// The setpoint moves at `rate` degrees an hour, and the hold begins once the reading has arrived.
+data Segment { target: F64, rate: F64, hold_minutes: Int }
+
+const schedule = [
+  Segment { target: 95.0, rate: 60.0, hold_minutes: 240 },
+  Segment { target: 600.0, rate: 150.0, hold_minutes: 0 },
+  Segment { target: 1_150.0, rate: 9_999.0, hold_minutes: 30 },
+  Segment { target: 1_280.0, rate: 60.0, hold_minutes: 240 },
+  Segment { target: 1_000.0, rate: 9_999.0, hold_minutes: 60 },
+  Segment { target: 750.0, rate: 80.0, hold_minutes: 0 },
+  Segment { target: 100.0, rate: 9_999.0, hold_minutes: 0 },
+]
+
+const room = 20.0
+
+pub data Firing {
+  model: Model,
+  control: Control,
+  probe: Probe,
+  rng: random.Rng,
+  pieces: List<Piece> = invented(),
+  mishap: Mishap = :no_mishap,
+  // The noise's standard deviation, and the share of samples that are wildly wrong.
+  noise: F64 = 1.0,
+  glitches: F64 = 0.002,
+  // Whether the firmware cuts the power for a doubtful sample, or goes by its last temperature.
+  rests_in_doubt: Bool = false,
+  seconds: Int = 0,
+  kiln: F64 = room,
+  tip: F64 = room,
+  felt_power: F64 = 0.0,
+  elements_on: Bool = false,
+  reading: F64 = room,
+  setpoint: F64 = room,
+  integral: F64 = 0.0,
+  segment: Size = 0,
+  held_seconds: Int = 0,
+}
+
+pub fn Firing.new(model: Model, control: Control, seed: u64 = 1) -> Firing {
+  Firing { model, control, probe: Probe.new(Curve.new(invented())), rng: random.new(seed) }
+}
+
+pub fn Firing.is_over(self) -> Bool { @segment == schedule.size }
+
+// Runs for a second, and returns the fault if one is reported.
+pub fn Firing.step(edit self) -> Reason? {
+  @heat()
+  match @probe.read(@sample()) {
+    :fault(reason) => return reason
+    :temperature(tenths) => {
+      @reading = F64(tenths) / 10.0
+      @elements_on = @wants_heat()
+    }
+    :doubtful(_) => @elements_on = not @rests_in_doubt and @wants_heat()
+  }
+
+  @follow_schedule()
+  none
+}
+
+fn Firing.heat(edit self) {
+  @seconds += 1
+  @felt_power += ((if @elements_on { 1.0 } else { 0.0 }) - @felt_power) / @model.lag
+
+  // Some of the heat is conducted away, and some is radiated.
+  warmth = (@kiln - room) / (@model.top - room)
+  @kiln += @model.power * (@felt_power - 0.7 * warmth - 0.3 * warmth.powi(4)) / 3_600.0
+  match @mishap {
+    :slips(slip) => @tip += (room + slip.share * (@kiln - room) - @tip) / slip.seconds
+    :sticks => {}
+    :no_mishap | :reads(_) => @tip += (@kiln - @tip) / 15.0
+  }
+}
+
+fn Firing.sample(edit self) -> Sample {
+  terminals = room + @kiln / 50.0
+  var nanovolts = measured(@pieces, @tip + @noise * @rng.normal(), terminals)
+  if @mishap is :reads(fixed) { nanovolts = fixed }
+  if @rng.chance(@glitches) { nanovolts += @rng.between(-30_000_000, 30_000_000) }
+
+  // The clock wraps around an hour into the firing.
+  Sample {
+    time_ms: u32.wrap((@seconds - 3_600) * 1_000),
+    nanovolts,
+    terminals: (terminals * 10.0).round().to_int_clamped(0, 1_000),
+    elements_on: @elements_on,
+  }
+}
+
+fn Firing.wants_heat(edit self) -> Bool {
+  error = @setpoint - @reading
+  match @control {
+    :thermostat => error > if @elements_on { -1.0 } else { 1.0 }
+    :proportional => {
+      @integral = (@integral + error.clamp(-20.0, 20.0) / 10_000.0).clamp(0.0, 1.0)
+      F64(@seconds % 20) / 20.0 < @integral + error / 15.0
+    }
+  }
+}
+
+fn Firing.follow_schedule(edit self) {
+  segment = schedule[@segment]
+  most = segment.rate / 3_600.0
+  @setpoint += (segment.target - @setpoint).clamp(-most, most)
+  if @held_seconds > 0 or (@reading - segment.target).abs() < 1.0 { @held_seconds += 1 }
+  if @held_seconds > segment.hold_minutes * 60 { (@segment, @held_seconds) = (@segment + 1, 0) }
+}
