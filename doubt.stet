@@ -21,4 +21,5 @@ pub fn Doubt.add_good(edit self, elapsed_ms: u32) { @amount = max(@amount - weig
 
 pub fn Doubt.is_enough(self) -> Bool { @amount == 2 * needed_ms }
 
-fn weight(elapsed_ms: u32) -> Int { min(Int(elapsed_ms), longest_sample_ms) }
+// How long a sample counts for.
+pub fn weight(elapsed_ms: u32) -> Int { min(Int(elapsed_ms), longest_sample_ms) }

@@ -1,6 +1,7 @@
 // Whole firings of the simulated kilns, with and without mishaps.
-import ./kiln { Control, Firing, Mishap, Model }
+import ./kiln { Control, Firing, Mishap, Model, Slip }
 import ./kilnprobe { Reason }
+import ./limits { Limits, default_limits }
 
 fn fire_to_the_end(edit firing: Firing) {
   var peak = 0.0
@@ -19,14 +20,14 @@ test "a good firing is never stopped" {
 }
 
 // `excess` is how far the kiln was then above both its setpoint and where it was at the mishap.
-data Report { reason: Reason, seconds: Int, excess: F64 }
+data Report { reason: Reason, seconds: Int, kiln: F64, excess: F64 }
 
 fn report_of(before: Firing, mishap: Mishap, rests_in_doubt: Bool = false) -> Report? {
   var firing = Firing { ..before, mishap, rests_in_doubt }
   while not firing.is_over() and firing.seconds - before.seconds < 12 * 3_600 {
     if firing.step() is some(reason) {
       excess = firing.kiln - max(firing.setpoint, before.kiln)
-      return Report { reason, seconds: firing.seconds - before.seconds, excess }
+      return Report { reason, seconds: firing.seconds - before.seconds, kiln: firing.kiln, excess }
     }
   }
 
@@ -34,8 +35,8 @@ fn report_of(before: Firing, mishap: Mishap, rests_in_doubt: Bool = false) -> Re
 }
 
 // A good firing as it stands every 50 minutes, until it's left to cool.
-fn moments(model: Model, control: Control) -> List<Firing> {
-  var firing = Firing.new(model, control), found = List<Firing>()
+fn moments(model: Model, control: Control, limits: Limits = default_limits()) -> List<Firing> {
+  var firing = Firing.new(model, control, limits), found = List<Firing>()
   while firing.segment < 6 {
     if firing.seconds % 3_001 == 0 { found.push(firing) }
     expect firing.step() is none
@@ -49,5 +50,52 @@ test "an open circuit is reported at any point of a firing" {
   for moment in moments(:studio, each(Control.all)) {
     report = report_of(moment, :reads(200_000_000)) else panic("it wasn't reported")
     expect report.reason == :above_curve and report.seconds <= 21 and report.excess < 3.0
+  }
+}
+
+fn slip(share: F64, seconds: F64) -> Mishap { :slips(Slip { share, seconds }) }
+
+// No clay or glaze matures below 650 degrees, and above that a cone is worth 15 degrees or more.
+fn expect_pots_are_safe(report: Report) { expect report.kiln < 650.0 or report.excess < 15.0 }
+
+test "a probe that shorts or falls out is reported before the pots overfire" {
+  set_time_limit(120s)
+  for moment in moments(each(Model.all), each(Control.all)) {
+    for mishap in [Mishap.reads(0), slip(0.05, 30.0), slip(0.05, 600.0)] {
+      for rests_in_doubt in [false, true] {
+        report = report_of(moment, mishap, rests_in_doubt) else panic("it wasn't reported")
+        expect report.reason == :too_cool
+        expect_pots_are_safe(report)
+        if moment.kiln > 600.0 { expect report.seconds < 180 }
+      }
+    }
+  }
+}
+
+test "a probe that creeps out of a hot kiln, or slips into its wall, is reported in time" {
+  set_time_limit(120s)
+  for moment in moments(each(Model.all), each(Control.all)) {
+    if moment.kiln < 900.0 or moment.segment > 3 { continue }
+    for mishap in [slip(0.05, 3_600.0), slip(0.5, 300.0), slip(0.9, 120.0)] {
+      expect_pots_are_safe(report_of(moment, mishap, true) else panic("it wasn't reported"))
+    }
+  }
+}
+
+test "limits that fit the kiln catch a probe that's half out before the kiln is hot" {
+  set_time_limit(120s)
+  limits = Limits {
+    ..default_limits(),
+    slowest_climb: 280,
+    slow_from: 12_500,
+    fastest_cooling: 400,
+  }
+
+  control = each(Control.all)
+  var firing = Firing.new(:studio, control, limits)
+  fire_to_the_end(edit firing)
+
+  for moment in moments(:studio, control, limits) {
+    expect_pots_are_safe(report_of(moment, slip(0.5, 300.0)) else panic("it wasn't reported"))
   }
 }

@@ -4,6 +4,7 @@ import random
 import ./curve { Curve }
 import ./curves { invented, measured }
 import ./kilnprobe { Probe, Reason, Sample }
+import ./limits { Limits, default_limits }
 import ./piecewise { Piece }
 
 // `power` is the climb from cold in degrees an hour, `top` is where the climb would end, and `lag`
@@ -69,8 +70,14 @@ pub data Firing {
   held_seconds: Int = 0,
 }
 
-pub fn Firing.new(model: Model, control: Control, seed: u64 = 1) -> Firing {
-  Firing { model, control, probe: Probe.new(Curve.new(invented())), rng: random.new(seed) }
+pub fn Firing.new(
+  model: Model,
+  control: Control,
+  limits: Limits = default_limits(),
+  seed: u64 = 1,
+) -> Firing {
+  probe = Probe.new(Curve.new(invented()), limits)
+  Firing { model, control, probe, rng: random.new(seed) }
 }
 
 pub fn Firing.is_over(self) -> Bool { @segment == schedule.size }

@@ -5,6 +5,8 @@ must terminate
 
 import ./curve { Curve, OffCurve }
 import ./doubt { Doubt }
+import ./floor { Floor }
+import ./limits { BadLimit, CheckedLimits, Limits }
 
 // One measurement.
 pub data Sample {
@@ -13,7 +15,7 @@ pub data Sample {
   nanovolts: Int,
   // The temperature at the board's terminals, in tenths of a degree Celsius.
   terminals: Int,
-  // Whether the elements have been on ever since the sample before.
+  // Whether the elements are on. Pass false if they've been off at all since the sample before.
   elements_on: Bool,
 }
 
@@ -24,6 +26,9 @@ pub type Reason =
   | below_curve
   // The terminals' temperature is off the curve, so the board's own sensor has failed.
   | bad_terminals
+  // The reading is cooler than the kiln can be. It fell too fast, fell while the elements were on,
+  // or climbed too slowly. The probe has slipped out, shorted or broken, or the elements are dead.
+  | too_cool
   // A sample is older than the one before it, so no rate can be judged.
   | clock_went_back
 
@@ -38,17 +43,20 @@ pub type Reading =
 // Watches one probe through one firing.
 pub type Probe {
   curve: Curve,
+  limits: CheckedLimits,
   last_ms: u32? = none,
+  were_elements_on: Bool = false,
+  floor: Floor = Floor.new(),
   doubt: Doubt = Doubt.new(),
   fault: Reason? = none,
 }
 
 // Begins to watch a probe, with a copy of its curve. Making a new one is the only way to clear a
 // fault.
-export fn Probe.new(curve: Curve) -> Probe {
-  claim identical(result.curve, curve) and result.fault is none
+export fn Probe.new(curve: Curve, limits: Limits) -> Probe fails BadLimit {
+  claim if succeeds { identical(result.curve, curve) and result.fault is none }
 
-  Probe { curve }
+  Probe { curve, limits: limits.checked() }
 }
 
 // Call this with every sample, about once a second.
@@ -72,13 +80,30 @@ export fn Probe.read(edit self, sample: Sample) -> Reading {
 
 fn Probe.judge(edit self, sample: Sample) -> Reading {
   elapsed_ms = time_since(@last_ms, sample.time_ms) else return :fault(:clock_went_back)
-  @last_ms = sample.time_ms
+  is_heated = @were_elements_on and sample.elements_on
+  (@last_ms, @were_elements_on) = (sample.time_ms, sample.elements_on)
+  @floor.pass_time(@limits, elapsed_ms, is_heated)
 
   tenths = @curve.temperature(sample.nanovolts, sample.terminals) catch problem {
     return @distrust(reason_for(problem), elapsed_ms)
   }
 
-  @doubt.add_good(elapsed_ms)
+  match @floor.verdict(@limits, tenths) {
+    :plausible => {
+      @doubt.add_good(elapsed_ms)
+      @floor.add(tenths, elapsed_ms)
+    }
+
+    // This counts against the probe, but is still passed on. Firmware that cut the power for it
+    // would let the floor sink, and a probe that was slipping slowly would never be reported.
+    :suspect => {
+      @doubt.add_bad(elapsed_ms)
+      if @doubt.is_enough() { return :fault(:too_cool) }
+    }
+
+    :impossible => return @distrust(:too_cool, elapsed_ms)
+  }
+
   :temperature(tenths)
 }
 

@@ -1,9 +1,12 @@
 import ./curves { line }
+import ./limits { default_limits }
 
 // A probe on a straight curve, with its terminals at 0 degrees, and a clock to go with it.
 type Bench { probe: Probe, time_ms: u32 = 0, period_ms: u32 = 1_000, elements_on: Bool = false }
 
-fn Bench.new() -> Bench { Bench { probe: Probe.new(Curve.new([line(-500, 14_000)])) } }
+fn Bench.new() -> Bench {
+  Bench { probe: Probe.new(Curve.new([line(-500, 14_000)]), default_limits()) }
+}
 
 fn Bench.read(edit self, tenths: Int, terminals: Int = 0) -> Reading {
   @time_ms = @time_ms +% @period_ms
@@ -61,4 +64,48 @@ test "the clock may wrap or repeat, but not go back" {
   expect bench.read(200) == :temperature(200)
   bench.time_ms -= 1
   expect bench.read(200) == :fault(:clock_went_back)
+}
+
+// A probe that has read the same for long enough to believe it.
+fn Bench.settled_at(tenths: Int, elements_on: Bool) -> Bench {
+  var bench = Bench { ..Bench.new(), elements_on }
+  for _ in 0..41 { expect bench.read(tenths) == :temperature(tenths) }
+  bench
+}
+
+test "a sudden drop is withheld, and then reported" {
+  var bench = Bench.settled_at(11_000, each(false, true))
+  for _ in 0..19 { expect bench.read(200) == :doubtful(:too_cool) }
+  expect bench.read(200) == :fault(:too_cool)
+}
+
+test "a drop of just over the margin is passed on, and then reported" {
+  var bench = Bench.settled_at(11_000, true)
+  for _ in 0..100 { expect bench.read(10_750) == :temperature(10_750) }
+  for _ in 0..19 { expect bench.read(10_749) == :temperature(10_749) }
+  expect bench.read(10_749) == :fault(:too_cool)
+}
+
+test "a burst of hot readings doesn't make honest ones look cool" {
+  var bench = Bench.new()
+  for _ in 0..each(0..21) { expect bench.read(5_000) == :temperature(5_000) }
+  for _ in 0..19 { expect bench.read(13_000) == :temperature(13_000) }
+  for _ in 0..100 { expect bench.read(5_000) == :temperature(5_000) }
+}
+
+test "a kiln may cool through a long pause in the samples" {
+  var bench = Bench.settled_at(11_000, false)
+  bench.time_ms += 36_000_000
+  bench.elements_on = true
+  for _ in 0..100 { expect bench.read(200) == :temperature(200) }
+}
+
+test "a limit that's out of range is named" {
+  curve = Curve.new([line(0, 100)])
+  good = default_limits()
+  bad = each(Int.min_value(), 0, 20_001)
+  expect Probe.new(curve, Limits { ..good, slowest_climb: bad }) fails :slowest_climb
+  expect Probe.new(curve, Limits { ..good, slow_from: bad }) fails :slow_from
+  expect Probe.new(curve, Limits { ..good, fastest_cooling: bad }) fails :fastest_cooling
+  expect Probe.new(curve, Limits { ..good, margin: bad }) fails :margin
 }
