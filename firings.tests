@@ -64,7 +64,9 @@ test "a probe that shorts or falls out is reported before the pots overfire" {
     for mishap in [Mishap.reads(0), slip(0.05, 30.0), slip(0.05, 600.0)] {
       for rests_in_doubt in [false, true] {
         report = report_of(moment, mishap, rests_in_doubt) else panic("it wasn't reported")
-        expect report.reason == :too_cool
+
+        // A probe that's still near room temperature has no fall to show, and may stall first.
+        expect report.reason == :too_cool or (report.reason == :stalled and moment.kiln < 50.0)
         expect_pots_are_safe(report)
         if moment.kiln > 600.0 { expect report.seconds < 180 }
       }
@@ -98,4 +100,25 @@ test "limits that fit the kiln catch a probe that's half out before the kiln is 
   for moment in moments(:studio, control, limits) {
     expect_pots_are_safe(report_of(moment, slip(0.5, 300.0)) else panic("it wasn't reported"))
   }
+}
+
+test "a reading that sticks on the way to peak heat is reported in time" {
+  set_time_limit(120s)
+
+  // The small kiln gains too much in 20 minutes, and needs a shorter wait.
+  model = each(Model.all)
+  limits = Limits { ..default_limits(), stall_minutes: if model == :small { 5 } else { 20 } }
+  for moment in moments(model, each(Control.all), limits) {
+    if moment.kiln < 900.0 or moment.segment > 3 or moment.held_seconds > 0 { continue }
+    report = report_of(moment, :sticks, true) else panic("it wasn't reported")
+    expect report.reason == :stalled
+    expect_pots_are_safe(report)
+  }
+}
+
+test "a good firing is never stopped with no noise, or with twice as much" {
+  set_time_limit(120s)
+  plain = Firing.new(each(Model.all), each(Control.all), seed: 2)
+  var firing = Firing { ..plain, noise: each(0.0, 2.0), rests_in_doubt: each(false, true) }
+  while not firing.is_over() { expect firing.step() is none }
 }

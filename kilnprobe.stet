@@ -5,8 +5,10 @@ must terminate
 
 import ./curve { Curve, OffCurve }
 import ./doubt { Doubt }
-import ./floor { Floor }
+import ./floor { Floor, fine_per_tenth }
 import ./limits { BadLimit, CheckedLimits, Limits }
+import ./smoother { Smoother }
+import ./stall { Stall }
 
 // One measurement.
 pub data Sample {
@@ -29,6 +31,9 @@ pub type Reason =
   // The reading is cooler than the kiln can be. It fell too fast, fell while the elements were on,
   // or climbed too slowly. The probe has slipped out, shorted or broken, or the elements are dead.
   | too_cool
+  // The elements have stayed on and the reading has stopped climbing. The probe is stuck, or the
+  // kiln can get no hotter.
+  | stalled
   // A sample is older than the one before it, so no rate can be judged.
   | clock_went_back
 
@@ -47,6 +52,8 @@ pub type Probe {
   last_ms: u32? = none,
   were_elements_on: Bool = false,
   floor: Floor = Floor.new(),
+  smoother: Smoother = Smoother.new(),
+  stall: Stall = Stall.new(),
   doubt: Doubt = Doubt.new(),
   fault: Reason? = none,
 }
@@ -83,6 +90,7 @@ fn Probe.judge(edit self, sample: Sample) -> Reading {
   is_heated = @were_elements_on and sample.elements_on
   (@last_ms, @were_elements_on) = (sample.time_ms, sample.elements_on)
   @floor.pass_time(@limits, elapsed_ms, is_heated)
+  @stall.pass_time(elapsed_ms, sample.elements_on)
 
   tenths = @curve.temperature(sample.nanovolts, sample.terminals) catch problem {
     return @distrust(reason_for(problem), elapsed_ms)
@@ -92,6 +100,11 @@ fn Probe.judge(edit self, sample: Sample) -> Reading {
     :plausible => {
       @doubt.add_good(elapsed_ms)
       @floor.add(tenths, elapsed_ms)
+      if @smoother.add(tenths, elapsed_ms) is some(smoothed) {
+        @stall.add(tenths * fine_per_tenth, smoothed)
+      }
+
+      if @stall.is_overdue(@limits) { return :fault(:stalled) }
     }
 
     // This counts against the probe, but is still passed on. Firmware that cut the power for it

@@ -1,3 +1,4 @@
+import random
 import ./curves { line }
 import ./limits { default_limits }
 
@@ -108,4 +109,50 @@ test "a limit that's out of range is named" {
   expect Probe.new(curve, Limits { ..good, slow_from: bad }) fails :slow_from
   expect Probe.new(curve, Limits { ..good, fastest_cooling: bad }) fails :fastest_cooling
   expect Probe.new(curve, Limits { ..good, margin: bad }) fails :margin
+  expect Probe.new(curve, Limits { ..good, stall_minutes: bad }) fails :stall_minutes
+}
+
+test "a reading that's stuck at full power is reported after 20 minutes" {
+  var bench = Bench { ..Bench.new(), elements_on: true }
+
+  // The smoothing takes 90 seconds to begin.
+  for _ in 0..90 + 1_200 { expect bench.read(12_000) == :temperature(12_000) }
+  expect bench.read(12_000) == :fault(:stalled)
+}
+
+test "a hold that needs nearly full power isn't a stall" {
+  var bench = Bench.new()
+  for second in 0..86_400 {
+    bench.elements_on = second % 1_000 != 0
+    expect bench.read(12_000) == :temperature(12_000)
+  }
+}
+
+test "a noisy climb of 6 degrees an hour isn't a stall, at any rate of sampling" {
+  set_time_limit(120s)
+  period_ms = each(u32(100), 1_000, 10_000)
+  var bench = Bench { ..Bench.new(), period_ms, elements_on: true }
+  var rng = random.new(each(u64(1), 2, 3))
+  while bench.time_ms < 5 * 3_600_000 {
+    tenths = 12_500 + Int(bench.time_ms) / 60_000 + rng.between(-20, 20)
+    expect bench.read(tenths) == :temperature(tenths)
+  }
+}
+
+test "heavy noise on a stuck reading doesn't pass for a climb" {
+  var bench = Bench { ..Bench.new(), period_ms: 5_000, elements_on: true }
+  var rng = random.new(each(u64(1), 2, 3))
+  while bench.read(12_000 + rng.between(-50, 50)) != :fault(:stalled) {
+    expect bench.time_ms < 3 * 3_600_000
+  }
+}
+
+test "a hold isn't a stall though the relay spoils a sample each time that it closes" {
+  var bench = Bench.new()
+  (seconds_on, cycle) = each((1, 10), (9, 10), (119, 120))
+  for second in 0..7_200 {
+    bench.elements_on = second % cycle < seconds_on
+    tenths = if second % cycle == 0 { open_circuit } else { 12_000 }
+    expect bench.read(tenths) is not :fault(_)
+  }
 }

@@ -13,15 +13,24 @@ pub data Limits {
   fastest_cooling: Int,
   // How far noise and lag may take a reading below what those rates allow. From 1 to 20,000.
   margin: Int,
+  // How long the elements may stay on without the reading gaining a degree. A kiln that has been
+  // climbing slowly is given longer. From 1 to 20,000.
+  stall_minutes: Int,
 }
 
 // Limits that are loose enough for anything from a small test kiln to a heavily loaded one.
 export fn default_limits() -> Limits {
-  Limits { slowest_climb: 80, slow_from: 10_000, fastest_cooling: 2_000, margin: 250 }
+  Limits {
+    slowest_climb: 80,
+    slow_from: 10_000,
+    fastest_cooling: 2_000,
+    margin: 250,
+    stall_minutes: 20,
+  }
 }
 
 // The limit that's out of range.
-pub type BadLimit = slowest_climb | slow_from | fastest_cooling | margin
+pub type BadLimit = slowest_climb | slow_from | fastest_cooling | margin | stall_minutes
 
 // Zero is refused, since that's what C leaves in a field that was forgotten.
 pub type Limit = Int where 1 <= it <= 20_000
@@ -31,6 +40,7 @@ pub data CheckedLimits {
   slow_from: Limit,
   fastest_cooling: Limit,
   margin: Limit,
+  stall_minutes: Limit,
 }
 
 pub fn Limits.checked(self) -> CheckedLimits fails BadLimit {
@@ -39,5 +49,6 @@ pub fn Limits.checked(self) -> CheckedLimits fails BadLimit {
     slow_from: Limit.of(@slow_from) else fail :slow_from,
     fastest_cooling: Limit.of(@fastest_cooling) else fail :fastest_cooling,
     margin: Limit.of(@margin) else fail :margin,
+    stall_minutes: Limit.of(@stall_minutes) else fail :stall_minutes,
   }
 }

@@ -1,0 +1,82 @@
+// Notices when the elements stay on and the reading stops climbing. Near peak heat the floor no
+// longer rises, so only this can find a probe that's stuck at a plausible reading there.
+must not panic
+
+import ./floor { Fine, fine_per_tenth }
+import ./limits { CheckedLimits }
+
+const degree = 10 * fine_per_tenth
+const minute_ms = 60_000
+
+// A kiln that has been slow at full power can't overfire quickly, so it's given as long as this
+// many degrees would take at that pace, up to a limit.
+const degrees_of_patience = 12
+const longest_patience_ms = 120 * minute_ms
+
+// A kiln that has cooled this far may be much faster than it was.
+const pace_holds_within = 15 * degree
+
+// A reading this far above the smoothed one is a glitch.
+const spike = 5 * degree
+
+// No limit allows a longer wait than this.
+const longest_wait_ms = 20_000 * minute_ms
+
+type Wait = Int where 0 <= it <= longest_wait_ms
+
+// The climb toward the next degree. The first after the elements come on isn't timed, since it
+// includes their lag.
+data Climb { from: Fine, waited_ms: Wait = 0, is_timed: Bool }
+
+// How long the last two timed degrees took, and where the later one ended. It takes two slow ones
+// to earn patience, since noise can give a stuck probe one.
+data Pace { last_ms: Wait, before_ms: Wait, at: Fine }
+
+pub type Stall { climb: Climb? = none, pace: Pace? = none, was_glitch: Bool = false }
+
+pub fn Stall.new() -> Stall { Stall {} }
+
+// Call this for every sample, and then `add` if it's plausible.
+pub fn Stall.pass_time(edit self, elapsed_ms: u32, elements_on: Bool) {
+  // Firmware that's holding a temperature rests the elements now and then, however briefly. But a
+  // glitch can make it do that too, and occasional ones mustn't hide a stuck probe.
+  is_reaction = @was_glitch and @waited_ms() >= minute_ms
+  if not elements_on and not is_reaction { @climb = none }
+  @was_glitch = true
+
+  // It takes several samples to show a climb, so one long pause mustn't use up the wait.
+  if elements_on and edit @climb is some(climb) {
+    climb.waited_ms = min(climb.waited_ms + min(Int(elapsed_ms), minute_ms), longest_wait_ms)
+  }
+}
+
+pub fn Stall.add(edit self, reading: Fine, smoothed: Fine) {
+  @was_glitch = reading > smoothed + spike
+  if @pace is some(pace) and smoothed < pace.at - pace_holds_within { @pace = none }
+
+  climb = @climb else Climb { from: smoothed, is_timed: false }
+  if smoothed < climb.from + degree {
+    // The kiln may still be falling when the elements come on, so the first degree is counted from
+    // the lowest point. Later ones aren't, or noise could pass for a climb again and again.
+    if not climb.is_timed { @climb = Climb { ..climb, from: min(climb.from, smoothed) } }
+    return
+  }
+
+  if climb.is_timed {
+    @pace = Pace { last_ms: climb.waited_ms, before_ms: @pace?.last_ms else 0, at: smoothed }
+  }
+
+  @climb = Climb { from: smoothed, is_timed: true }
+}
+
+pub fn Stall.is_overdue(self, limits: CheckedLimits) -> Bool {
+  claim if result { @waited_ms() >= limits.stall_minutes * minute_ms }
+  claim if @waited_ms() >= max(limits.stall_minutes, 120) * minute_ms { result }
+
+  degree_ms = @pace.map(pace => min(pace.last_ms, pace.before_ms)) else 0
+  earned_ms = min(degrees_of_patience * degree_ms, longest_patience_ms)
+  @waited_ms() >= max(limits.stall_minutes * minute_ms, earned_ms)
+}
+
+// How long the elements have been on without the reading gaining a degree.
+pub fn Stall.waited_ms(self) -> Int { @climb?.waited_ms else 0 }

@@ -1,0 +1,83 @@
+import ./limits { default_limits }
+
+type Bench { stall: Stall = Stall.new(), degrees: Int = 1_200 }
+
+// Spends this many minutes on each of the next degrees.
+fn Bench.climb(edit self, minutes_each: [Int]) {
+  @stall.add(@degrees * degree, @degrees * degree)
+  for minutes in minutes_each {
+    for _ in 0..minutes { @stall.pass_time(60_000, true) }
+    @degrees += 1
+    @stall.add(@degrees * degree, @degrees * degree)
+  }
+}
+
+// How many minutes a reading that's stuck from now on takes to be reported.
+fn Bench.patience(edit self) -> Int {
+  var minutes = 0
+  while not @stall.is_overdue(default_limits().checked()) {
+    @stall.add(@degrees * degree, @degrees * degree)
+    @stall.pass_time(60_000, true)
+    minutes += 1
+  }
+
+  minutes
+}
+
+fn patience_after(minutes_each: [Int]) -> Int {
+  var bench = Bench {}
+  bench.climb(minutes_each)
+  bench.patience()
+}
+
+test patience_after {
+  []           => 20
+  [1, 1, 1]    => 20
+  [9, 9]       => 20
+  [1, 1, 9]    => 20
+  [1, 5, 9]    => 60
+  [1, 9, 9, 1] => 20
+  [1, 15, 15]  => 120
+}
+
+test "a slow pace is remembered through a hold, and forgotten as the kiln cools" {
+  (fall, minutes) = each((0, 60), (15, 60), (16, 20))
+  var bench = Bench {}
+  bench.climb([5, 5, 5])
+  bench.stall.pass_time(1_000, false)
+  bench.degrees -= fall
+  expect bench.patience() == minutes
+}
+
+test "only the first degree is counted from the lowest point" {
+  var stall = Stall.new()
+  for degrees in [1_200, 1_195, 1_196] {
+    stall.pass_time(60_000, true)
+    stall.add(degrees * degree, degrees * degree)
+  }
+
+  expect stall.waited_ms() == 0
+  for degrees in [1_190, 1_196] {
+    stall.pass_time(60_000, true)
+    stall.add(degrees * degree, degrees * degree)
+  }
+
+  expect stall.waited_ms() == 120_000
+}
+
+test "a rest starts the wait again, unless a glitch caused it" {
+  var stall = Stall.new()
+  level = 1_200 * degree
+  stall.add(level, level)
+  stall.pass_time(60_000, true)
+
+  // That sample was withheld, and this one is a spike.
+  stall.pass_time(1_000, false)
+  stall.add(level + 6 * degree, level)
+  stall.pass_time(1_000, false)
+  expect stall.waited_ms() == 60_000
+
+  stall.add(level, level)
+  stall.pass_time(1_000, false)
+  expect stall.waited_ms() == 0
+}
