@@ -47,21 +47,22 @@ pub type Reading =
 
 // Watches one probe through one firing.
 pub type Probe {
-  curve: Curve,
-  limits: CheckedLimits,
-  last_ms: u32? = none,
-  were_elements_on: Bool = false,
-  floor: Floor = Floor.new(),
+  pub readonly curve: Curve,
+  pub readonly limits: CheckedLimits,
+  pub readonly last_ms: u32? = none,
+  pub readonly were_elements_on: Bool = false,
+  pub readonly floor: Floor = Floor.new(),
   smoother: Smoother = Smoother.new(),
   stall: Stall = Stall.new(),
-  doubt: Doubt = Doubt.new(),
-  fault: Reason? = none,
+  pub readonly doubt: Doubt = Doubt.new(),
+  pub readonly fault: Reason? = none,
 }
 
 // Begins to watch a probe, with a copy of its curve. Making a new one is the only way to clear a
 // fault.
 export fn Probe.new(curve: Curve, limits: Limits) -> Probe fails BadLimit {
   claim if succeeds { identical(result.curve, curve) and result.fault is none }
+  claim if succeeds { result.limits == limits.checked() }
 
   Probe { curve, limits: limits.checked() }
 }
