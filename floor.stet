@@ -12,6 +12,8 @@ const fine_scale = full_scale * fine_per_tenth
 
 pub type Fine = Int where -fine_scale <= it <= fine_scale
 
+type Distance = Int where -2 * fine_scale <= it <= 2 * fine_scale
+
 pub type Floor {
   pub readonly level: Fine = -fine_scale,
   // A spike mustn't raise the floor, or honest readings would then seem too cool. So it's only
@@ -62,21 +64,67 @@ const ms_per_tenth = 360_000
 pub fn coolest_after(start: Fine, limits: CheckedLimits, elapsed_ms: u32, is_heated: Bool) -> Fine {
   claim if is_heated { result >= start } else { result <= start }
 
+  start
+    + share(distance_left(start, limits, is_heated), elapsed_ms, time_constant(limits, is_heated))
+}
+
+// How far the worst kiln would go if the elements were left as they are.
+fn distance_left(start: Fine, limits: CheckedLimits, is_heated: Bool) -> Distance {
   if is_heated {
-    top = limits.slow_from * fine_per_tenth
-    time_constant = (limits.slow_from * ms_per_tenth).ceil_div(limits.slowest_climb)
-    if start < top { approach(start, top, elapsed_ms, time_constant) } else { start }
+    max(limits.slow_from * fine_per_tenth - start, 0)
   } else {
-    bottom = coldest_room * fine_per_tenth
-    time_constant = (cooling_given_at - coldest_room) * ms_per_tenth / limits.fastest_cooling
-    if start > bottom { approach(start, bottom, elapsed_ms, time_constant) } else { start }
+    min(coldest_room * fine_per_tenth - start, 0)
   }
 }
 
-// Moves toward the goal at a rate that would reach it in one time constant, and rounds down.
-fn approach(start: Fine, goal: Fine, elapsed_ms: u32, time_constant: Int) -> Fine {
-  require time_constant > 0
-  claim min(start, goal) <= result <= max(start, goal)
+// How many milliseconds that would take at its present rate.
+fn time_constant(limits: CheckedLimits, is_heated: Bool) -> Int {
+  claim result > 0
 
-  start + ((goal - start) * min(Int(elapsed_ms), time_constant)).floor_div(time_constant)
+  if is_heated {
+    (limits.slow_from * ms_per_tenth).ceil_div(limits.slowest_climb)
+  } else {
+    (cooling_given_at - coldest_room) * ms_per_tenth / limits.fastest_cooling
+  }
+}
+
+// The part of the distance that's covered, rounded down.
+fn share(distance: Distance, elapsed_ms: u32, whole_ms: Int) -> Int {
+  require whole_ms > 0
+  claim min(distance, 0) <= result <= max(distance, 0)
+
+  (distance * min(Int(elapsed_ms), whole_ms)).floor_div(whole_ms)
+}
+
+// If the floor is at most `noise` above the kiln, it stays so while the kiln keeps to its limits.
+pub proof fn keeps_its_distance(
+  level: Fine,
+  kiln: Fine,
+  noise: Int,
+  limits: CheckedLimits,
+  elapsed_ms: u32,
+  is_heated: Bool,
+) {
+  claim if noise >= 0 and level <= kiln + noise {
+    coolest_after(level, limits, elapsed_ms, is_heated)
+      <= coolest_after(kiln, limits, elapsed_ms, is_heated) + noise
+  }
+
+  (for_level, for_kiln) =
+    (distance_left(level, limits, is_heated), distance_left(kiln, limits, is_heated))
+  shares_differ_less(
+    min(for_level, for_kiln),
+    max(for_level, for_kiln),
+    elapsed_ms,
+    time_constant(limits, is_heated),
+  )
+}
+
+proof fn shares_differ_less(less: Distance, more: Distance, elapsed_ms: u32, whole_ms: Int) {
+  require less <= more, whole_ms > 0
+  claim 0 <= share(more, elapsed_ms, whole_ms) - share(less, elapsed_ms, whole_ms) <= more - less
+
+  part = min(Int(elapsed_ms), whole_ms)
+  mul_monotonic(less, more, part)
+  mul_monotonic(part, whole_ms, more - less)
 }

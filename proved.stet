@@ -1,7 +1,8 @@
 // Laws about whole runs of samples. This file is only here for its proofs, and isn't built.
 import ./curve { Curve }
-import ./floor { fine_per_tenth }
+import ./floor { Fine, Floor, coolest_after, fine_per_tenth, keeps_its_distance }
 import ./kilnprobe { Probe, Reading, Sample }
+import ./limits { Limits }
 import ./polynomial { Tenths }
 
 pub type Gap = u32 where it <= 4_000
@@ -113,4 +114,51 @@ fn is_heating(probe: Probe) -> Bool { probe.last_ms is not none and probe.were_e
 // Whether the probe knows that the kiln is at least this hot, or has already been reported.
 spec fn believes(probe: Probe, heat: Int) -> Bool {
   probe.fault is not none or probe.floor.level >= heat * fine_per_tenth
+}
+
+// A sample, and the kiln's true temperature when it was taken.
+pub data Observation { step: Step, kiln: Fine }
+
+// However long the firing, a kiln that keeps to its limits is never doubted by a probe that reads
+// it to within half the margin. The only fault that this leaves possible is a stall.
+pub fn healthy_kiln_is_trusted(curve: Curve, limits: Limits, firing: [Observation]) -> Bool {
+  proved require every seen in firing {
+    temperature_of(curve, seen.step) is some(tenths)
+      and 2 * (tenths * fine_per_tenth - seen.kiln).abs() <= limits.margin * fine_per_tenth
+  }
+
+  claim result
+
+  var probe = Probe.new(curve, limits) catch _ { return true }
+  spec noise = limits.margin * fine_per_tenth / 2
+  for at, seen in firing {
+    invariant identical(probe.curve, curve) and probe.limits.margin == limits.margin
+    invariant probe.fault is none and probe.doubt.amount == 0
+    invariant (probe.last_ms is none) == (at == 0)
+    invariant if at == 0 {
+      probe.floor == Floor.new()
+    } else {
+      probe.floor.level <= firing[at - 1].kiln + noise
+    }
+
+    if at > 0 {
+      before = firing[at - 1].kiln
+      is_heated = probe.were_elements_on and seen.step.elements_on
+
+      // The law says nothing once the kiln has done worse than its limits.
+      if seen.kiln < coolest_after(before, probe.limits, seen.step.gap_ms, is_heated) {
+        return true
+      }
+
+      proof keeps_its_distance(
+        probe.floor.level, before, noise, probe.limits, seen.step.gap_ms, is_heated,
+      )
+    }
+
+    reading = feed(edit probe, seen.step)
+    if reading == :fault(:stalled) { return true }
+    if reading is not :temperature(_) { return false }
+  }
+
+  true
 }
