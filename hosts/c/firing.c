@@ -1,0 +1,113 @@
+// A small controller that fires a simulated kiln to 1,240 degrees, and holds it there for an hour.
+// Run it with no argument for a good firing, or with "break" or "slip" to lose the probe at 1,100.
+#include "kilnprobe.h"
+#include <stdio.h>
+#include <stdlib.h>
+#include <string.h>
+
+// An invented probe. Its voltage in nanovolts is the sum of coefficients[k] * (degrees / 2000)^k.
+static const kilnprobe_Piece pieces[] = {
+  {.from = -500, .to = 6000, .coefficients = {{0, 78000000, 40000000, -60000000}}},
+  {.from = 6000, .to = 14000, .coefficients = {{-1031400, 91800000, -12000000, 0, -6000000}}},
+};
+
+// ---- The simulated hardware ----
+
+enum mishap { NO_MISHAP, BREAKS, SLIPS };
+
+static const double room = 20, terminals = 25;
+static double kiln = 20, tip = 20;
+static enum mishap mishap = NO_MISHAP;
+
+static double voltage_at(double degrees) {
+  const int64_t *coefficients = pieces[degrees >= 600].coefficients.data;
+  double sum = 0;
+  for (int k = kilnprobe_term_count - 1; k >= 0; k--) sum = sum * degrees / 2000 + coefficients[k];
+  return sum;
+}
+
+static void run_for_a_second(bool elements_on) {
+  kiln += 350.0 / 3600 * (elements_on - (kiln - room) / 1300);
+  tip += mishap == SLIPS ? (room - tip) / 300 : (kiln - tip) / 15;
+}
+
+static int64_t measure_nanovolts(void) {
+  if (mishap == BREAKS) return 200000000;  // The input is pulled up.
+  return (int64_t)(voltage_at(tip) - voltage_at(terminals)) + rand() % 40001 - 20000;
+}
+
+// ---- The firmware ----
+
+static const char *describe(kilnprobe_Reason reason) {
+  switch (reason) {
+  case kilnprobe_Reason_above_curve: return "the voltage is too high";
+  case kilnprobe_Reason_below_curve: return "the voltage is too low";
+  case kilnprobe_Reason_bad_terminals: return "the terminals' sensor has failed";
+  case kilnprobe_Reason_too_cool: return "the probe reads cooler than the kiln can be";
+  case kilnprobe_Reason_stalled: return "the reading has stopped climbing";
+  case kilnprobe_Reason_clock_went_back: return "the clock went back";
+  }
+  abort();
+}
+
+// Returns 0 if the firing finished, and 1 if it had to be stopped.
+static int fire(kilnprobe_Probe *probe, enum mishap planned) {
+  const int64_t peak = 12400;
+  int64_t tenths = 200;
+  bool elements_on = false;
+
+  for (uint32_t second = 0, held = 0; held < 3600; second++) {
+    run_for_a_second(elements_on);
+    if (kiln >= 1100) mishap = planned;
+
+    kilnprobe_Sample sample = {
+      .time_ms = second * 1000,
+      .nanovolts = measure_nanovolts(),
+      .terminals = (int64_t)(terminals * 10),
+      .elements_on = elements_on,
+    };
+    kilnprobe_Reading reading = kilnprobe_Probe_read(probe, &sample);
+    if (reading.kind == kilnprobe_Reading_fault) {
+      // Real firmware opens its relays here.
+      printf("Stopped with the kiln at %.0f C: %s.\n", kiln, describe(reading.fault));
+      return 1;
+    }
+
+    // A doubtful sample has no temperature, so go by the last one.
+    if (reading.kind == kilnprobe_Reading_temperature) tenths = reading.temperature;
+
+    int64_t ramp = 200 + second / 2;  // 180 degrees an hour
+    elements_on = tenths < (ramp < peak ? ramp : peak);
+    if (held > 0 || tenths >= peak) held++;
+    if (second % 3600 == 0) printf("%2u h  %6.1f C\n", (unsigned)(second / 3600), tenths / 10.0);
+  }
+
+  printf("Finished with the kiln at %.0f C.\n", kiln);
+  return 0;
+}
+
+int main(int argc, char **argv) {
+  enum mishap planned = NO_MISHAP;
+  if (argc == 2 && strcmp(argv[1], "break") == 0) planned = BREAKS;
+  if (argc == 2 && strcmp(argv[1], "slip") == 0) planned = SLIPS;
+  if (argc > 1 && planned == NO_MISHAP) {
+    fputs("usage: firing [break | slip]\n", stderr);
+    return 2;
+  }
+
+  kilnprobe_PieceSlice all_pieces = {pieces, sizeof pieces / sizeof *pieces};
+  kilnprobe_CurveOrBadCurve curve = kilnprobe_Curve_new(all_pieces);
+  if (curve.kind != kilnprobe_CurveOrBadCurve_ok) {
+    fprintf(stderr, "The curve was refused, for reason %d.\n", curve.failed.kind);
+    return 2;
+  }
+
+  kilnprobe_Limits limits = kilnprobe_default_limits();
+  kilnprobe_ProbeOrBadLimit probe = kilnprobe_Probe_new(&curve.ok, &limits);
+  if (probe.kind != kilnprobe_ProbeOrBadLimit_ok) {
+    fprintf(stderr, "Limit %d is out of range.\n", probe.failed);
+    return 2;
+  }
+
+  return fire(&probe.ok, planned);
+}

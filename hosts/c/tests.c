@@ -1,0 +1,98 @@
+// Calls the built library with the largest curve that it takes, and with garbage.
+#undef NDEBUG
+#include "kilnprobe.h"
+#include <assert.h>
+#include <math.h>
+#include <stdio.h>
+
+static kilnprobe_Piece pieces[kilnprobe_max_pieces];
+
+// The curve as a plain sum of powers.
+static long double exact(long double degrees) {
+  int index = kilnprobe_max_pieces - 1;
+  while (index > 0 && degrees * 10 < pieces[index].from) index--;
+
+  long double sum = 0, power = 1;
+  for (int k = 0; k < kilnprobe_term_count; k++, power *= degrees / 2000) {
+    sum += pieces[index].coefficients.data[k] * power;
+  }
+  return sum;
+}
+
+// It has every piece and every term, over the whole range. It's as faint as a platinum probe, and
+// its seams step up and down by about a third of a degree.
+static kilnprobe_Curve largest_curve(void) {
+  for (int i = 0; i < kilnprobe_max_pieces; i++) {
+    pieces[i] = (kilnprobe_Piece){
+      .from = -20000 + 2500 * i,
+      .to = -17500 + 2500 * i,
+      .coefficients = {{i % 2 * 3000, 20000000, 900000, -800000, 700000, 600000, -500000, 400000,
+                        300000, -200000, -100000}},
+    };
+  }
+
+  kilnprobe_CurveOrBadCurve made =
+    kilnprobe_Curve_new((kilnprobe_PieceSlice){pieces, kilnprobe_max_pieces});
+  assert(made.kind == kilnprobe_CurveOrBadCurve_ok);
+  return made.ok;
+}
+
+static void test_every_hundredth_of_a_degree(const kilnprobe_Curve *curve) {
+  long double worst = 0;
+  for (int hundredths = -200000; hundredths <= 200000; hundredths++) {
+    long double tip = hundredths / 100.0L;
+    int64_t terminals = (hundredths + 200000) % 900 - 200;
+    int64_t nanovolts = llroundl(exact(tip) - exact(terminals / 10.0L));
+    kilnprobe_IntOrOffCurve reading = kilnprobe_Curve_temperature(curve, nanovolts, terminals);
+    assert(reading.kind == kilnprobe_IntOrOffCurve_ok);
+    worst = fmaxl(worst, fabsl(reading.ok / 10.0L - tip));
+  }
+
+  printf("The worst error is %.2Lf degrees.\n", worst);
+  assert(worst < 1);
+}
+
+static void test_refusals(const kilnprobe_Curve *curve) {
+  kilnprobe_CurveOrBadCurve empty = kilnprobe_Curve_new((kilnprobe_PieceSlice){NULL, 0});
+  assert(empty.kind == kilnprobe_CurveOrBadCurve_failed);
+  assert(empty.failed.kind == kilnprobe_BadCurve_no_pieces);
+
+  kilnprobe_Limits forgotten = {0};
+  kilnprobe_ProbeOrBadLimit probe = kilnprobe_Probe_new(curve, &forgotten);
+  assert(probe.kind == kilnprobe_ProbeOrBadLimit_failed);
+  assert(probe.failed == kilnprobe_BadLimit_slowest_climb);
+}
+
+// A number of any magnitude, and either sign.
+static int64_t garbage(void) {
+  static uint64_t state = 1;
+  state = state * 6364136223846793005u + 1442695040888963407u;
+  return (int64_t)(state << 6) >> (state >> 58);
+}
+
+static void test_garbage_ends_in_a_lasting_fault(const kilnprobe_Curve *curve) {
+  kilnprobe_Limits limits = kilnprobe_default_limits();
+  for (int run = 0; run < 1000; run++) {
+    kilnprobe_ProbeOrBadLimit probe = kilnprobe_Probe_new(curve, &limits);
+    assert(probe.kind == kilnprobe_ProbeOrBadLimit_ok);
+
+    bool has_failed = false;
+    for (uint32_t second = 0; second < 200; second++) {
+      kilnprobe_Sample sample = {.time_ms = run % 2 ? second * 1000 : (uint32_t)garbage()};
+      sample.nanovolts = garbage();
+      sample.terminals = garbage();
+      sample.elements_on = garbage() < 0;
+      bool is_fault = kilnprobe_Probe_read(&probe.ok, &sample).kind == kilnprobe_Reading_fault;
+      assert(is_fault || !has_failed);
+      has_failed = is_fault;
+    }
+    assert(has_failed);
+  }
+}
+
+int main(void) {
+  kilnprobe_Curve curve = largest_curve();
+  test_every_hundredth_of_a_degree(&curve);
+  test_refusals(&curve);
+  test_garbage_ends_in_a_lasting_fault(&curve);
+}

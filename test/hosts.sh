@@ -1,0 +1,27 @@
+#!/bin/sh
+# Builds the library for C, and runs the C tests and the small controller against it.
+set -eu
+
+stet build --lib c kilnprobe.stet --freestanding -o dist/c
+cc -O2 -ffreestanding -c dist/c/kilnprobe_rt.c -o dist/kilnprobe_rt.o
+for program in tests firing; do
+  cc -O2 -Wall -Wextra -Werror -Idist/c "hosts/c/$program.c" dist/kilnprobe_rt.o \
+    dist/c/libkilnprobe.a -lm -o "dist/$program"
+done
+
+dist/tests
+
+# Takes the exit code, a pattern for the last line, and then the controller's arguments.
+expect_firing() {
+  code=$1 pattern=$2
+  shift 2
+  status=0
+  dist/firing "$@" > dist/firing.txt || status=$?
+  tail -n 1 dist/firing.txt
+  [ "$status" = "$code" ]
+  tail -n 1 dist/firing.txt | grep -qx "$pattern"
+}
+
+expect_firing 0 'Finished with the kiln at 1240 C.'
+expect_firing 1 'Stopped with the kiln at 1100 C: the voltage is too high.' break
+expect_firing 1 'Stopped with the kiln at 1100 C: the probe reads cooler than the kiln can be.' slip
