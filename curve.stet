@@ -37,7 +37,6 @@ fn check_rises(pieces: Piecewise) fails BadCurve {
 
   var highest = pieces.voltage(pieces.coldest)
   for warmer in pieces.coldest + rising_span..pieces.hottest + 1 {
-    invariant rises_up_to(pieces, warmer - 1)
     invariant every cooler in pieces.coldest..warmer - rising_span {
       pieces.exact(cooler) <= (highest + rounding) * exact_nanovolt()
     }
@@ -92,10 +91,12 @@ fn Curve.invert(self, voltage: Int) -> Tenths {
   var low = @pieces.coldest, high = @pieces.hottest
   while high - low > 1 {
     invariant @pieces.coldest <= low < high <= @pieces.hottest
-    invariant low == @pieces.coldest
-      or @pieces.exact(low) <= (voltage + rounding) * exact_nanovolt()
-    invariant high == @pieces.hottest
-      or @pieces.exact(high) >= (voltage - rounding) * exact_nanovolt()
+
+    // The voltage stays between the two ends' voltages, even if the curve dips between them.
+    invariant (low == @pieces.coldest
+        or @pieces.exact(low) <= (voltage + rounding) * exact_nanovolt())
+      and (high == @pieces.hottest
+        or @pieces.exact(high) >= (voltage - rounding) * exact_nanovolt())
 
     middle = low + (high - low) / 2
     if @pieces.voltage(middle) <= voltage { low = middle } else { high = middle }

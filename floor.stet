@@ -123,8 +123,4 @@ pub proof fn keeps_its_distance(
 proof fn shares_differ_less(less: Distance, more: Distance, elapsed_ms: u32, whole_ms: Int) {
   require less <= more, whole_ms > 0
   claim 0 <= share(more, elapsed_ms, whole_ms) - share(less, elapsed_ms, whole_ms) <= more - less
-
-  part = min(Int(elapsed_ms), whole_ms)
-  mul_monotonic(less, more, part)
-  mul_monotonic(part, whole_ms, more - less)
 }

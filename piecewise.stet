@@ -49,7 +49,6 @@ pub fn Piecewise.new(pieces: [Piece]) -> Piecewise fails BadCurve {
   unused = Span { from: 0, polynomial: Polynomial { coefficients: [0; term_count] } }
   var spans = [unused; max_pieces], hottest: Tenths = 0
   for index, piece in pieces {
-    invariant every done in 0..index { is_copy(spans[done], pieces[done]) }
     invariant index == 0 or spans[0].from < hottest and hottest == pieces[index - 1].to
 
     from = Tenths.of(piece.from) else fail :bad_range(index)
@@ -89,12 +88,7 @@ fn Piecewise.span_at(self, temperature: Tenths) -> Int {
   claim 0 <= result < @count and result == @last_begun(temperature, @count - 1)
 
   var index = @count - 1
-  while index > 0 and temperature < @spans[index].from {
-    invariant 0 <= index < @count
-    invariant @last_begun(temperature, index) == @last_begun(temperature, @count - 1)
-
-    index -= 1
-  }
+  while index > 0 and temperature < @spans[index].from { index -= 1 }
 
   index
 }

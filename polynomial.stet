@@ -87,12 +87,7 @@ proof fn one_more_term(sum: Int, exact: Int, done: Int, temperature: Tenths, pro
 
   unit = scale(done)
   error = exact - sum * unit
-  prove -done * unit <= error <= done * unit
   product_is_bounded(error, done * unit, temperature)
-  product_is_bounded(product * full_scale - sum * temperature, full_scale, 1)
-  mul_monotonic(product * full_scale - sum * temperature, full_scale, unit)
-  mul_monotonic(-full_scale, product * full_scale - sum * temperature, unit)
-  prove scale(done + 1) == full_scale * unit
 }
 
 proof fn product_is_bounded(value: Int, bound: Int, temperature: Tenths) {

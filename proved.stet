@@ -100,7 +100,6 @@ pub fn falsely_cool_is_reported(edit probe: Probe, steps: [Step], heat: Tenths) 
   claim if duration_ms(steps) >= 20_000 { probe.fault is not none }
 
   for at, step in steps {
-    invariant identical(probe.curve, old probe.curve) and probe.limits == old probe.limits
     invariant believes(probe, heat)
     invariant probe.fault is not none
       or (is_heating(probe) and has_doubted_for(probe, duration_ms(steps[..at])))
