@@ -1,8 +1,25 @@
 # Notes
 
+## Open questions
+- **Should the firmware have to describe its kiln?** The spec only has it supply the curve, so the default limits are loose. With them, a probe that's only partly out from early on can still overfire the kiln (README.md, What it can miss). Limits that fit the kiln narrow that gap, but one probe can't close it.
+- **Is a kiln that can get no hotter a fault?** It looks just like a stuck probe, so it's reported as `stalled`. With the default limits, a climb at full power needs about 3 degrees an hour, or 5 with a degree of noise, unless the kiln slowed gradually at full power. Then it needs a degree in two hours at the least.
+- **Does the board have a 64-bit processor?** Stet has no 32-bit target yet.
+
 ## Rules that must always hold
 1. A temperature is within a degree of the exact curve, even where two pieces meet.
 2. If my probe breaks or slips out, I'm told before the kiln overfires my pots.
 3. Noise, a long hold or the slow climb near peak heat never ends my firing.
 4. Once the probe has been reported, it stays reported until I start again.
 5. Nothing that the firmware passes in can crash or hang the controller.
+
+## Other rules
+- A temperature is that sample's own, and isn't smoothed. A hot spike that's on the curve is passed on.
+- A reading between one and two margins too cool is passed on, and counts toward a fault. A cooler one is `doubtful`.
+- A sample counts for at most 4 seconds, so the 20 seconds of evidence take at least five samples.
+- A good sample undoes half as much as a bad one adds, so a contact that spoils more than a third of the samples is reported. Bad samples of all kinds add up, and the fault has the last one's reason.
+- A new probe takes 20 seconds to learn the kiln's temperature, and 90 before it begins to time a stall.
+- Any rest of the elements starts the wait for a stall again, unless it directly follows a glitch and the wait is already a minute old.
+- A kiln whose last two degrees at full power were slow may wait 12 times as long as the quicker of them took. That's forgotten once it has cooled by 15 degrees.
+- Opening a hot kiln's lid can be reported as `too_cool`. Raise `fastest_cooling` for a firing that does so.
+- Samples may share a time, and then add no evidence, so a stopped clock isn't noticed. A step forward of 2^31 ms (25 days) or more is taken as a step back.
+- A voltage in the gap where a seam steps up is read as the seam's temperature.
