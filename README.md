@@ -51,7 +51,7 @@ The coolest that the kiln can be comes from its earlier readings, what the eleme
 
 ## What's proved
 - Every temperature is within a degree of the exact curve, after cold-junction compensation, seams included. The exact curve is the firmware's polynomials with no rounding, taken at every tenth of a degree.
-- Every voltage between those at the curve's two ends converts, and none more than 44 nanovolts beyond them does.
+- With the terminals on the curve, `kilnprobe_Curve_temperature` converts every voltage between those at the curve's two ends, and none more than 44 nanovolts beyond them.
 - A fault is the answer to every later sample.
 - No call panics or loops forever, whatever numbers it's given.
 
@@ -62,7 +62,7 @@ These are proved for samples at most 4 seconds apart ([proved.stet](proved.stet)
 
 ## What's only tested
 - Which curves are accepted, and accuracy between the tenths.
-- That pots are safe. Four simulated kilns under two kinds of control have their probes shorted or pulled out every 50 minutes of a firing. Each is reported before the kiln is 15 degrees too hot, or while it's still under 650 C. So are slow and partial slips and stuck readings on the climb above 900 C.
+- That pots are safe. Four simulated kilns under two kinds of control have their probes shorted or pulled out every 50 minutes until the final cooling. Each is reported before the kiln is 15 degrees too hot, or while it's still under 650 C. So are slow and partial slips and stuck readings on the climb above 900 C, though the smallest kiln needs `stall_minutes` at 5 for the stuck ones.
 - That good firings finish, through noise, glitches, four-hour holds and a last climb of 4 degrees an hour.
 - Stalls, loose contacts, the clock, and slips while the elements are off or cycling.
 - The C caller and the built library, by test/hosts.sh.
