@@ -1,5 +1,5 @@
 // Whole firings of the simulated kilns, with and without mishaps.
-import ./kiln { Control, Firing, Mishap, Model, Slip }
+import ./kiln { Control, Firing, Mishap, Model, PowerLimit, Slip }
 import ./kilnprobe { Reason }
 import ./limits { Limits, default_limits }
 
@@ -121,4 +121,14 @@ test "a good firing is never stopped with no noise, or with twice as much" {
   plain = Firing.new(each(Model.all), each(Control.all), seed: 2)
   var firing = Firing { ..plain, noise: each(0.0, 2.0), rests_in_doubt: each(false, true) }
   while not firing.is_over() { expect firing.step() is none }
+}
+
+const left_out = slip(0.0, 1.0)
+const shorted = Mishap.reads(0)
+
+test "a probe that's dead from the start is reported though the power is limited" {
+  power_limit = PowerLimit { on: each(10, 15, 18) }
+  firing = Firing { ..Firing.new(:studio, each(Control.all)), power_limit }
+  report = report_of(firing, each(left_out, shorted)) else panic("it wasn't reported")
+  expect report.kiln < 650.0
 }

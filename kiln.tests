@@ -19,6 +19,9 @@ pub table Model | power: F64 | top: F64 | lag: F64 {
 
 pub type Control = thermostat | proportional
 
+// The firmware lets the elements be on for the first `on` seconds of every `cycle`.
+pub data PowerLimit { on: Int, cycle: Int = 20 }
+
 pub type Mishap =
   | no_mishap
   // The input gives this many nanovolts from now on.
@@ -52,6 +55,7 @@ pub data Firing {
   probe: Probe,
   rng: random.Rng,
   pieces: List<Piece> = invented(),
+  power_limit: PowerLimit = PowerLimit { on: 20 },
   mishap: Mishap = :no_mishap,
   // The noise's standard deviation, and the share of samples that are wildly wrong.
   noise: F64 = 1.0,
@@ -94,6 +98,7 @@ pub fn Firing.step(edit self) -> Reason? {
     :doubtful(_) => @elements_on = not @rests_in_doubt and @wants_heat()
   }
 
+  if @seconds % @power_limit.cycle >= @power_limit.on { @elements_on = false }
   @follow_schedule()
   none
 }

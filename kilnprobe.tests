@@ -156,3 +156,28 @@ test "a hold isn't a stall though the relay spoils a sample each time that it cl
     expect bench.read(tenths) is not :fault(_)
   }
 }
+
+// Reads a steady temperature for 12 hours, with the terminals at 20 degrees and the elements on for
+// the first `on` of every `cycle` samples. Returns the minute in which it's called too cool, if it
+// is. Every sample until then has to give its temperature.
+fn minute_of_fault(degrees: Int, on: Int, cycle: Int, noise: Int = 0) -> Int? {
+  var bench = Bench.new(), rng = random.new(1)
+  for second in 0..12 * 3_600 {
+    bench.elements_on = second % cycle < on
+    tenths = degrees * 10 + rng.between(-noise, noise)
+    reading = bench.read(tenths - 200, 200)
+    if reading == :fault(:too_cool) { return second / 60 }
+    expect reading == :temperature(tenths)
+  }
+
+  none
+}
+
+test "a probe that gives no voltage is reported at part power" {
+  (on, cycle, minutes) = each((15, 20, 60), (45, 60, 60), (10, 20, 120))
+  expect minute_of_fault(20, on, cycle) is some(minute) and minute < minutes
+}
+
+test "a steady 300 degrees at 95% power is reported" {
+  expect minute_of_fault(300, 19, 20, noise: each(0, 10)) is some(minute) and minute < 90
+}
