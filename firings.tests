@@ -1,5 +1,5 @@
 // Whole firings of the simulated kilns, with and without mishaps.
-import ./kiln { Control, Firing, Mishap, Model, PowerLimit, Slip }
+import ./kiln { Control, Firing, Mishap, Model, PowerLimit, Segment, Slip }
 import ./kilnprobe { Reason }
 import ./limits { Limits, default_limits }
 
@@ -131,4 +131,63 @@ test "a probe that's dead from the start is reported though the power is limited
   firing = Firing { ..Firing.new(:studio, each(Control.all)), power_limit }
   report = report_of(firing, each(left_out, shorted)) else panic("it wasn't reported")
   expect report.kiln < 650.0
+}
+
+type Percent = Int where 50 <= it <= 100
+type Cycle = Int where 10 <= it <= 600
+
+// Any kiln, under any firmware that allows it half power or more.
+data Setup {
+  model: Model,
+  control: Control,
+  percent: Percent,
+  cycle: Cycle,
+  switches_between_samples: Bool,
+  rests_in_doubt: Bool,
+  seed: u64,
+}
+
+fn Setup.firing(self) -> Firing {
+  Firing {
+    ..Firing.new(@model, @control, seed: @seed),
+    power_limit: PowerLimit { on: (@cycle * @percent).ceil_div(100), cycle: @cycle },
+    switches_between_samples: @switches_between_samples,
+    rests_in_doubt: @rests_in_doubt,
+  }
+}
+
+test "no power limit from half to full lets a dead probe overfire the pots" (setup: Setup) {
+  set_time_limit(120s)
+  for mishap in [left_out, shorted] {
+    expect report_of(setup.firing(), mishap) is some(report) and report.kiln < 650.0
+  }
+}
+
+// A climb that's as fast as it can be, a hold of four hours, and a controlled cooling.
+fn hold_and_cool(peak: F64) -> List<Segment> {
+  [
+    Segment { target: peak, rate: 9_999.0, hold_minutes: 240 },
+    Segment { target: 0.75 * peak, rate: 80.0, hold_minutes: 0 },
+  ]
+}
+
+test "a good firing to 1,000 degrees finishes at 75% power" {
+  set_time_limit(120s)
+  var firing = Firing {
+    ..Firing.new(each(Model.all), each(Control.all)),
+    schedule: hold_and_cool(1_000.0),
+    power_limit: PowerLimit { on: 15 },
+  }
+
+  while not firing.is_over() { expect firing.step() is none }
+}
+
+type Heat = Int where 5 <= it <= 100
+
+test "no power limit ends a good firing, whatever heat it's held at" (setup: Setup, heat: Heat) {
+  set_time_limit(120s)
+  within_reach = F64(400 + 8 * setup.percent)
+  peak = within_reach * F64(heat) / 100.0
+  var firing = Firing { ..setup.firing(), schedule: hold_and_cool(peak) }
+  while not firing.is_over() { expect firing.step() is none }
 }

@@ -35,9 +35,9 @@ pub type Mishap =
 pub data Slip { share: F64, seconds: F64 }
 
 // The setpoint moves at `rate` degrees an hour, and the hold begins once the reading has arrived.
-data Segment { target: F64, rate: F64, hold_minutes: Int }
+pub data Segment { target: F64, rate: F64, hold_minutes: Int }
 
-const schedule = [
+const glaze_schedule: List<Segment> = [
   Segment { target: 95.0, rate: 60.0, hold_minutes: 240 },
   Segment { target: 600.0, rate: 150.0, hold_minutes: 0 },
   Segment { target: 1_150.0, rate: 9_999.0, hold_minutes: 30 },
@@ -55,7 +55,10 @@ pub data Firing {
   probe: Probe,
   rng: random.Rng,
   pieces: List<Piece> = invented(),
+  schedule: List<Segment> = glaze_schedule,
   power_limit: PowerLimit = PowerLimit { on: 20 },
+  // If so, the first sample after the elements come on has to say that they've been off.
+  switches_between_samples: Bool = false,
   mishap: Mishap = :no_mishap,
   // The noise's standard deviation, and the share of samples that are wildly wrong.
   noise: F64 = 1.0,
@@ -67,6 +70,7 @@ pub data Firing {
   tip: F64 = room,
   felt_power: F64 = 0.0,
   elements_on: Bool = false,
+  were_elements_on: Bool = false,
   reading: F64 = room,
   setpoint: F64 = room,
   integral: F64 = 0.0,
@@ -84,12 +88,14 @@ pub fn Firing.new(
   Firing { model, control, probe, rng: random.new(seed) }
 }
 
-pub fn Firing.is_over(self) -> Bool { @segment == schedule.size }
+pub fn Firing.is_over(self) -> Bool { @segment == @schedule.size }
 
 // Runs for a second, and returns the fault if one is reported.
 pub fn Firing.step(edit self) -> Reason? {
   @heat()
-  match @probe.read(@sample()) {
+  sample = @sample()
+  @were_elements_on = @elements_on
+  match @probe.read(sample) {
     :fault(reason) => return reason
     :temperature(tenths) => {
       @reading = F64(tenths) / 10.0
@@ -128,7 +134,7 @@ fn Firing.sample(edit self) -> Sample {
     time_ms: u32.wrap((@seconds - 3_600) * 1_000),
     nanovolts,
     terminals: (terminals * 10.0).round().to_int_clamped(0, 1_000),
-    elements_on: @elements_on,
+    elements_on: @elements_on and (@were_elements_on or not @switches_between_samples),
   }
 }
 
@@ -144,7 +150,7 @@ fn Firing.wants_heat(edit self) -> Bool {
 }
 
 fn Firing.follow_schedule(edit self) {
-  segment = schedule[@segment]
+  segment = @schedule[@segment]
   most = segment.rate / 3_600.0
   @setpoint += (segment.target - @setpoint).clamp(-most, most)
   if @held_seconds > 0 or (@reading - segment.target).abs() < 1.0 { @held_seconds += 1 }

@@ -181,3 +181,9 @@ test "a probe that gives no voltage is reported at part power" {
 test "a steady 300 degrees at 95% power is reported" {
   expect minute_of_fault(300, 19, 20, noise: each(0, 10)) is some(minute) and minute < 90
 }
+
+test "drying with the lid open, and hot holds at part power, are trusted" {
+  set_time_limit(120s)
+  (degrees, on) = each((95, 5), (600, 12), (900, 18), (1_200, 19))
+  expect minute_of_fault(degrees, on, 20, noise: each(0, 20)) is none
+}
