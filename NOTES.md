@@ -7,8 +7,8 @@
 
 ## Rules that must always hold
 1. A temperature is within a degree of the exact curve, even where two pieces meet.
-2. If my probe breaks or slips out, I'm told before the kiln overfires my pots.
-3. Noise, a long hold or the slow climb near peak heat never ends my firing.
+2. If my probe breaks or slips out, I'm told before the kiln overfires my pots. If it's left out or shorted from the start, that goes for any power limit from half to full.
+3. Noise, a long hold at any heat, a controlled cooling or the slow climb near peak heat never ends a good firing, with or without a power limit.
 4. Once the probe has been reported, it stays reported until I start again.
 5. Nothing that the firmware passes in can crash or hang the controller.
 
@@ -16,10 +16,12 @@
 - A temperature is that sample's own, and isn't smoothed. A hot spike that's on the curve is passed on.
 - A reading between one and two margins too cool is passed on, and counts toward a fault. A cooler one is `doubtful`.
 - A sample counts for at most 4 seconds, so the 20 seconds of evidence take at least five samples.
-- A good sample undoes half as much as a bad one adds, so a contact that spoils more than a third of the samples is reported. Bad samples of all kinds add up, and the fault has the last one's reason.
+- A good sample undoes half as much as a bad one adds, so a contact that spoils more than a third of the samples is reported. Samples that are off the curve or cooler than the kiln can be add up, and the fault has the last one's reason.
 - A new probe takes 20 seconds to learn the kiln's temperature, and 90 before it begins to time a stall.
 - Any rest of the elements starts the wait for a stall again, unless it directly follows a glitch and the wait is already a minute old.
 - A kiln whose last two degrees at full power were slow may wait 12 times as long as the quicker of them took. That's forgotten once it has cooled by 15 degrees.
+- A steady reading that's too cool for part power is passed on until its fault. Its 20 seconds of evidence are weighed apart from other bad samples.
+- The count at part power starts again after 20 seconds of readings that are a margin away, up or down. One sample stands for at most a minute of heating.
 - Opening a hot kiln's lid can be reported as `too_cool`. Raise `fastest_cooling` for a firing that does so.
 - Samples may share a time, and then add no evidence, so a stopped clock isn't noticed. A step forward of 2^31 ms (25 days) or more is taken as a step back.
 - A voltage in the gap where a seam steps up is read as the seam's temperature.

@@ -30,7 +30,7 @@ Temperatures are in tenths of a degree Celsius, voltages in nanovolts, and times
 |-|-|-|
 | `above_curve`, `below_curve` | 20 seconds of voltages that are off the curve | A broken or reversed probe |
 | `bad_terminals` | The same for the terminals' temperature | The board's own sensor |
-| `too_cool` | 20 seconds of readings more than `margin` below the coolest that the kiln can be | A probe that has slipped out, shorted or broken, or dead elements |
+| `too_cool` | 20 seconds of readings more than `margin` below the coolest that the kiln can be, or of a steady reading that [should have climbed](#at-part-power) | A probe that has slipped out, shorted, broken or stuck, or dead elements |
 | `stalled` | `stall_minutes` at full power without gaining a degree, or up to two hours if the kiln was already slow | A stuck reading, or a kiln that can get no hotter |
 | `clock_went_back` | One sample that's older than the last | The firmware |
 
@@ -44,10 +44,32 @@ The coolest that the kiln can be comes from its earlier readings, what the eleme
 | `margin` | 250 (25 C) | The allowance for noise and lag |
 | `stall_minutes` | 20 | Shorten it for a small, fast kiln, which can gain 50 degrees or more in that time |
 
-**What it can miss.** One probe can't show that a reading is false while it still behaves like a healthy kiln, so keep an independent cutoff as well. It may miss, or report too late:
+### At part power
+**The rule:** a reading is `too_cool` if it stays within 25 degrees (`margin`) of where it was, through heating that would warm the slowest kiln by twice that. Heating only counts while it's ample, which means that on average that kiln would climb at a third of `slowest_climb` or more. Rests in the cycle don't start the count again.
+
+**It assumes** that, given ample heat, a healthy kiln gains those 50 degrees when the slowest kiln would. At a share of the power, the slowest kiln climbs at that share of `slowest_climb` from cold, tapering to nothing at that share of `slow_from`. At half power, that's 40 degrees an hour, tapering to nothing at 500 C. A kiln that needs half power to hold 95 C with its lid open does worse, so lower `slow_from` for such a firing.
+
+**Where it stops,** with the default limits:
+
+| Samples with `elements_on` | A steady 20 C is reported within | A steady reading is reported, within two hours, up to |
+|-|-|-|
+| 95% | 30 minutes | 590 C |
+| 75% | 56 minutes | 390 C |
+| 50% | 85 minutes | 140 C |
+| 45% | 95 minutes | 90 C |
+| 40% | 110 minutes | 40 C |
+| 35% or fewer | Never | |
+
+- **A hotter reading is taken for a hold,** however long it lasts. The line is at `(share - 1/3) * slow_from - margin`, so a lower `slow_from` or a wider `margin` lowers it. Keep it above your terminals' temperature, which is what a shorted probe reads.
+- **Only the samples' word counts as heat.** Elements that switch between samples lose a sample in each cycle, so half power shows as 9 in 20, or 4 in 10. That's why the rule reaches a little below half. At half power, use a cycle of 20 samples or more, or 10 if the terminals are under 40 C.
+- **Elements that switch faster than the samples come** are never seen to be on. A probe that's left out, shorted from the start or stuck is then never reported.
+
+### What it can miss
+One probe can't show that a reading is false while it still behaves like a healthy kiln, so keep an independent cutoff as well. It may miss, or report too late:
 - a probe that's only partly out from early in the firing, or creeps out so slowly that the controller keeps up. Limits that fit the kiln catch more of these.
 - a reading that sticks at the setpoint during a hold, while the elements go on cycling.
-- a stuck reading near peak heat, if the firmware never gives full power.
+- a stuck reading that's hotter than the table's, if the firmware never gives full power. A cooler one can take one or two hours, which is too long for a small, fast kiln unless `slowest_climb` fits it.
+- at part power, a shorted probe whose terminals warm by 25 degrees within the wait, which starts it again.
 
 ## What's proved
 - Every temperature is within a degree of the exact curve, after cold-junction compensation, seams included. The exact curve is the firmware's polynomials with no rounding, taken at every tenth of a degree.
@@ -58,11 +80,14 @@ The coolest that the kiln can be comes from its earlier readings, what the eleme
 These are proved for samples at most 4 seconds apart ([proved.stet](proved.stet)):
 - 20 seconds of voltages that are off the curve end in a fault.
 - Suppose that the elements stay on, and the probe has read at least some temperature for 44 seconds. Then nothing more than twice the margin cooler is given as a temperature, and 20 seconds of readings more than the margin cooler end in a fault.
-- A kiln that keeps to its limits, and is read on the curve to within half the margin, gets a temperature for every sample, unless it stalls. The formula that turns the limits into rates is only tested.
+- With the default limits, a probe that first reads 100 C or less, and moves less than 25 degrees from there, is reported within 101 minutes. That's for any cycle in which the samples have always shown the elements on for at least half of the time so far.
+- A kiln that keeps to its limits and to the assumption [at part power](#at-part-power), and is read on the curve to within half the margin, gets a temperature for every sample, unless it stalls. The formula that turns the limits into rates at full power and with the elements off is only tested.
 
 ## What's only tested
 - Which curves are accepted, and accuracy between the tenths.
 - That pots are safe. Four simulated kilns under two kinds of control have their probes shorted or pulled out every 50 minutes until the final cooling. Each is reported before the kiln is 15 degrees too hot, or while it's still under 650 C. So are slow and partial slips and stuck readings on the climb above 900 C, though the smallest kiln needs `stall_minutes` at 5 for the stuck ones.
-- That good firings finish, through noise, glitches, four-hour holds and a last climb of 4 degrees an hour.
+- That they're safe under a power limit. With limits from half to full, in cycles of 10 seconds to 10 minutes, a probe that's left out or shorted from the start is reported under 650 C.
+- The table for part power, and dead probes with glitches or a delayed start.
+- That good firings finish, through noise, glitches, four-hour holds and controlled cooling, with or without a power limit, and through a last climb of 4 degrees an hour.
 - Stalls, loose contacts, the clock, and slips while the elements are off or cycling.
 - The C caller and the built library, by test/hosts.sh.

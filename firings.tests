@@ -156,11 +156,27 @@ fn Setup.firing(self) -> Firing {
   }
 }
 
-test "no power limit from half to full lets a dead probe overfire the pots" (setup: Setup) {
-  set_time_limit(120s)
+fn expect_dead_probe_is_reported(setup: Setup) {
   for mishap in [left_out, shorted] {
     expect report_of(setup.firing(), mishap) is some(report) and report.kiln < 650.0
   }
+}
+
+test "no power limit from half to full lets a dead probe overfire the pots" (setup: Setup) {
+  set_time_limit(120s)
+  expect_dead_probe_is_reported(setup)
+}
+
+test "a spike doesn't restart the wait when the floor has crept above a shorted probe" {
+  expect_dead_probe_is_reported(Setup {
+    model: :small,
+    control: :thermostat,
+    percent: 87,
+    cycle: 22,
+    switches_between_samples: true,
+    rests_in_doubt: false,
+    seed: 8,
+  })
 }
 
 // A climb that's as fast as it can be, a hold of four hours, and a controlled cooling.
@@ -190,4 +206,26 @@ test "no power limit ends a good firing, whatever heat it's held at" (setup: Set
   peak = within_reach * F64(heat) / 100.0
   var firing = Firing { ..setup.firing(), schedule: hold_and_cool(peak) }
   while not firing.is_over() { expect firing.step() is none }
+}
+
+test "a reading that sticks at 300 degrees on the climb is reported at 95% power" {
+  set_time_limit(120s)
+  plain = Firing.new(each(Model.all), each(Control.all))
+  var firing = Firing { ..plain, power_limit: PowerLimit { on: 19 } }
+  while firing.tip < 300.0 { expect firing.step() is none }
+  report = report_of(firing, :sticks) else panic("it wasn't reported")
+  expect report.seconds < 90 * 60
+
+  // The small kiln gains too much in that time, unless its limits say how fast it is.
+  if firing.model != :small { expect_pots_are_safe(report) }
+}
+
+test "limits that fit a small kiln catch a stuck reading sooner, and let a good firing finish" {
+  set_time_limit(120s)
+  limits = Limits { ..default_limits(), slowest_climb: 700, slow_from: 12_500 }
+  plain = Firing.new(:small, each(Control.all), limits)
+  var firing = Firing { ..plain, power_limit: PowerLimit { on: 19 } }
+  while firing.tip < 300.0 { expect firing.step() is none }
+  expect_pots_are_safe(report_of(firing, :sticks) else panic("it wasn't reported"))
+  fire_to_the_end(edit firing)
 }

@@ -58,7 +58,7 @@ const coldest_room = -500
 const cooling_given_at = 10_000
 
 // How long a tenth of a degree takes at one degree an hour.
-const ms_per_tenth = 360_000
+pub const ms_per_tenth = 360_000
 
 // The coolest that a kiln within the limits can be, a while after it was at `start`.
 pub fn coolest_after(start: Fine, limits: CheckedLimits, elapsed_ms: u32, is_heated: Bool) -> Fine {
@@ -78,7 +78,7 @@ fn distance_left(start: Fine, limits: CheckedLimits, is_heated: Bool) -> Distanc
 }
 
 // How many milliseconds that would take at its present rate.
-fn time_constant(limits: CheckedLimits, is_heated: Bool) -> Int {
+pub fn time_constant(limits: CheckedLimits, is_heated: Bool) -> Int {
   claim result > 0
 
   if is_heated {

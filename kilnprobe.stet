@@ -9,6 +9,7 @@ import ./floor { Floor, fine_per_tenth }
 import ./limits { BadLimit, CheckedLimits, Limits }
 import ./smoother { Smoother }
 import ./stall { Stall }
+import ./stretch { Stretch }
 
 // One measurement.
 pub data Sample {
@@ -29,7 +30,8 @@ pub type Reason =
   // The terminals' temperature is off the curve, so the board's own sensor has failed.
   | bad_terminals
   // The reading is cooler than the kiln can be. It fell too fast, fell while the elements were on,
-  // or climbed too slowly. The probe has slipped out, shorted or broken, or the elements are dead.
+  // or climbed too slowly for the power. The probe has slipped out, shorted, broken or stuck, or
+  // the elements are dead.
   | too_cool
   // The elements have stayed on and the reading has stopped climbing. The probe is stuck, or the
   // kiln can get no hotter.
@@ -54,6 +56,7 @@ pub type Probe {
   pub readonly floor: Floor = Floor.new(),
   smoother: Smoother = Smoother.new(),
   stall: Stall = Stall.new(),
+  pub readonly stretch: Stretch? = none,
   pub readonly doubt: Doubt = Doubt.new(),
   pub readonly fault: Reason? = none,
 }
@@ -92,6 +95,9 @@ fn Probe.judge(edit self, sample: Sample) -> Reading {
   (@last_ms, @were_elements_on) = (sample.time_ms, sample.elements_on)
   @floor.pass_time(@limits, elapsed_ms, is_heated)
   @stall.pass_time(elapsed_ms, sample.elements_on)
+  if @stretch is some(before) {
+    @stretch = before.after(@limits, elapsed_ms, sample.elements_on)
+  }
 
   tenths = @curve.temperature(sample.nanovolts, sample.terminals) catch problem {
     return @distrust(reason_for(problem), elapsed_ms)
@@ -117,6 +123,12 @@ fn Probe.judge(edit self, sample: Sample) -> Reading {
 
     :impossible => return @distrust(:too_cool, elapsed_ms)
   }
+
+  // This weighs its own evidence and withholds nothing, so it can't put off any fault above.
+  var stretch = @stretch else Stretch.new(tenths)
+  stretch.add(@limits, tenths, elapsed_ms)
+  @stretch = stretch
+  if stretch.doubt.is_enough() { return :fault(:too_cool) }
 
   :temperature(tenths)
 }

@@ -6,7 +6,8 @@ must not panic
 pub data Limits {
   // The slowest climb at full power, at 0 degrees. From 1 to 20,000.
   slowest_climb: Int,
-  // That climb tapers to nothing at this temperature. From 1 to 20,000.
+  // That climb tapers to nothing at this temperature. At part power, both shrink in proportion.
+  // From 1 to 20,000.
   slow_from: Int,
   // The fastest fall with the elements off, at 1,000 degrees. It tapers to nothing at -50. From 1
   // to 20,000.

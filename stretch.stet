@@ -1,0 +1,67 @@
+// Notices a reading that stays far too cool for the share of the time that the elements are on.
+// Unlike the floor and the stall, it keeps its evidence through the rests of a power limit.
+must not panic
+
+import ./doubt { Doubt }
+import ./floor { ms_per_tenth, time_constant }
+import ./limits { CheckedLimits }
+import ./polynomial { Tenths }
+
+// This holds the longest stretch that any limits allow.
+type Span = Int where 0 <= it <= 9 * 20_000 * ms_per_tenth
+
+// As with a stall, one long pause mustn't stand for all of the heating.
+const longest_heating_ms = 60_000
+
+// A time in which the power has been ample, and the reading has stayed within a margin of `from`.
+pub type Stretch {
+  pub readonly from: Tenths,
+  pub readonly ms: Span = 0,
+  pub readonly on_ms: Span = 0,
+  // The evidence that the reading has moved on. It's weighed like a fault's, so a glitch doesn't
+  // end a stretch, and a stretch that began with a glitch soon ends.
+  pub readonly moved: Doubt = Doubt.new(),
+  // The evidence that it hasn't, when it should have.
+  pub readonly doubt: Doubt = Doubt.new(),
+} where on_ms <= ms
+
+pub fn Stretch.new(from: Tenths) -> Stretch { Stretch { from } }
+
+// Call this for every sample, and then `add` if it gives a temperature. Returns none if the
+// stretch is over.
+pub fn Stretch.after(self, limits: CheckedLimits, elapsed_ms: u32, elements_on: Bool) -> Stretch? {
+  // At ample power the slowest kiln has gained three margins by then, so it has long been judged.
+  ms = @ms + elapsed_ms
+  if limits.slowest_climb * ms > 9 * limits.margin * ms_per_tenth { return none }
+
+  heated_ms = if elements_on { min(Int(elapsed_ms), longest_heating_ms) } else { 0 }
+  longer = Stretch { ..self, ms, on_ms: @on_ms + heated_ms }
+  if longer.has_ample_power(limits) { longer } else { none }
+}
+
+pub fn Stretch.add(edit self, limits: CheckedLimits, reading: Tenths, elapsed_ms: u32) {
+  is_steady = (reading - @from).abs() < limits.margin
+  is_overdue = is_steady and @is_due(limits)
+  if is_overdue { @doubt.add_bad(elapsed_ms) } else { @doubt.add_good(elapsed_ms) }
+  if is_steady { @moved.add_good(elapsed_ms) } else { @moved.add_bad(elapsed_ms) }
+  if @moved.is_enough() { self = Stretch.new(reading) }
+}
+
+// Whether the slowest kiln would climb at a third of `slowest_climb` or more. With less to spare, a
+// steady reading may be an honest hold.
+pub fn Stretch.has_ample_power(self, limits: CheckedLimits) -> Bool {
+  3 * @spare_heat(limits) >= @ms * limits.slow_from
+}
+
+// Whether the slowest kiln would have gained two margins. A healthy one has moved on long before,
+// so it's free to cool as fast as its limits allow once the elements go off.
+pub fn Stretch.is_due(self, limits: CheckedLimits) -> Bool {
+  @spare_heat(limits) >= 2 * limits.margin * time_constant(limits, is_heated: true)
+}
+
+// The slowest kiln needs full power to stay at `slow_from`, and less in proportion when it's
+// cooler. This is how long the elements were on beyond what it needs to stay a margin above
+// `from`, in milliseconds, times `slow_from`.
+pub fn Stretch.spare_heat(self, limits: CheckedLimits) -> Int {
+  @on_ms * limits.slow_from - @ms * (@from + limits.margin)
+}
