@@ -1,9 +1,7 @@
 # Notes
 
 ## Open questions
-- **Should the firmware have to describe its kiln?** The spec only has it supply the curve, so the default limits are loose. With them, a probe that's only partly out from early on can still overfire the kiln (README.md, What it can miss). Limits that fit the kiln narrow that gap, but one probe can't close it.
-- **Is a kiln that can get no hotter a fault?** It looks just like a stuck probe, so it's reported as `stalled`. With the default limits, a climb at full power needs about 3 degrees an hour, or 5 with a degree of noise, unless the kiln slowed gradually at full power. Then it needs a degree in two hours at the least.
-- **Does the board have a 64-bit processor?** Stet has no 32-bit target yet.
+None.
 
 ## Rules that must always hold
 1. A temperature is within a degree of the exact curve, even where two pieces meet.
@@ -18,6 +16,7 @@
 - A sample counts for at most 4 seconds, so the 20 seconds of evidence take at least five samples.
 - A good sample undoes half as much as a bad one adds, so a contact that spoils more than a third of the samples is reported. Samples that are off the curve or cooler than the kiln can be add up, and the fault has the last one's reason.
 - A new probe takes 20 seconds to learn the kiln's temperature, and 90 before it begins to time a stall.
+- A kiln that can get no hotter at full power is `stalled`. With the default limits, a climb at full power needs about 3 degrees an hour, or 5 with a degree of noise, unless the kiln slowed gradually at full power. Then it needs a degree in two hours at the least.
 - Any rest of the elements starts the wait for a stall again, unless it directly follows a glitch and the wait is already a minute old.
 - A kiln whose last two degrees at full power were slow may wait 12 times as long as the quicker of them took. That's forgotten once it has cooled by 15 degrees.
 - A steady reading that's too cool for part power is passed on until its fault. Its 20 seconds of evidence are weighed apart from other bad samples.
