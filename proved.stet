@@ -137,7 +137,6 @@ pub fn dead_probe_is_reported(curve: Curve, first: Step, steps: [Step], room: Te
   var probe = Probe.new(curve, default_limits()) catch _ { return false }
   _ = feed(edit probe, first)
   for at, step in steps {
-    invariant identical(probe.curve, curve) and probe.limits == default_limits().checked()
     invariant probe.fault is not none or (probe.last_ms is not none and probe.stretch is not none)
 
     // After 100 minutes a sample adds to the stretch's doubt, or if it's withheld, to the probe's.
@@ -150,10 +149,6 @@ pub fn dead_probe_is_reported(curve: Curve, first: Step, steps: [Step], room: Te
         and 4 * (stretch.ms - 100 * 60_000) <= 3 * stretch.doubt.amount + 2 * probe.doubt.amount
     }
 
-    prove duration_ms(steps[..at + 1]) == duration_ms(steps[..at]) + step.gap_ms
-    prove heated_ms(steps[..at + 1])
-      == heated_ms(steps[..at]) + if step.elements_on { Int(step.gap_ms) } else { 0 }
-    prove 2 * heated_ms(steps[..at + 1]) >= duration_ms(steps[..at + 1])
     if probe.fault is none and probe.stretch is some(stretch) {
       proof half_power_is_ample(stretch, probe.limits, step)
     }
@@ -209,17 +204,10 @@ proof fn has_gained_when_due(
   require limits.slowest_climb * stretch.ms <= 9 * limits.margin * 360_000
   claim after >= before + 2 * limits.margin * fine_per_tenth
 
-  spare = stretch.on_ms * (limits.slow_from * fine_per_tenth)
-    - stretch.ms * (before + limits.margin * fine_per_tenth / 2)
-  prove spare >= stretch.spare_heat(checked) * fine_per_tenth
   whole_ms = time_constant(checked, is_heated: true)
   prove limits.slowest_climb * whole_ms >= 360_000 * limits.slow_from
-  prove limits.margin * (limits.slowest_climb * whole_ms)
-    >= limits.margin * (360_000 * limits.slow_from)
   prove limits.slowest_climb * stretch.spare_heat(checked)
     >= limits.slowest_climb * (2 * limits.margin * whole_ms)
-  prove limits.slowest_climb * stretch.spare_heat(checked)
-    >= 2 * limits.margin * 360_000 * limits.slow_from
 }
 
 spec fn time_ms(firing: [Observation]) -> Int { firing.sum(seen => Int(seen.step.gap_ms)) }
