@@ -8,7 +8,7 @@ import ./polynomial { Tenths, full_scale }
 
 // The floor moves by far less than a tenth between samples, so it's kept in finer units.
 pub const fine_per_tenth = 10_000
-const fine_scale = full_scale * fine_per_tenth
+pub const fine_scale = full_scale * fine_per_tenth
 
 pub type Fine = Int where -fine_scale <= it <= fine_scale
 

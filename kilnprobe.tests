@@ -251,3 +251,22 @@ test "a dead probe is reported after a delayed start, at any rate of sampling" {
 
   expect bench.probe.fault == some(:too_cool) and bench.time_ms > 7_200_000
 }
+
+test "a spike in the first sample, and in every 20 seconds after it, doesn't end a good climb" {
+  var bench = Bench { ..Bench.new(), elements_on: true }
+  spike = each(13_000, 8_000, 1_000)
+  for second in 0..4 * 3_600 {
+    tenths = if second % 20 == 0 { spike } else { 200 + second / 2 }
+    expect bench.read(tenths) is not :fault(_)
+  }
+}
+
+test "nor do such spikes put off the report of a stuck reading" {
+  var bench = Bench { ..Bench.new(), elements_on: true }
+  spike = each(14_000, 11_900, 10_000)
+  for second in 0..23 * 60 {
+    _ = bench.read(if second % 20 == 0 { spike } else { 12_000 })
+  }
+
+  expect bench.probe.fault == some(:stalled)
+}

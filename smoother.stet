@@ -1,9 +1,10 @@
 // Averages the readings, closely enough to see a climb that's far smaller than their noise.
 must not panic
 
-import ./doubt { needed_ms, weight }
+import ./doubt { weight }
 import ./floor { Fine, fine_per_tenth }
 import ./polynomial { Tenths }
+import ./streak { Streak }
 
 // About how far back the average goes.
 const memory_ms = 90_000
@@ -11,11 +12,13 @@ const memory_ms = 90_000
 // A reading counts as being no further than 5 degrees from the average, so a spike hardly moves it.
 const reach = 50 * fine_per_tenth
 
-// The readings of the last few seconds.
-data Window { lowest: Fine, highest: Fine, ms: Int } where lowest <= highest and 0 <= ms < needed_ms
-
-pub type Smoother { level: Fine? = none, seen_ms: Int = 0, window: Window? = none }
-  where 0 <= seen_ms <= memory_ms
+pub type Smoother {
+  level: Fine? = none,
+  seen_ms: Int = 0,
+  // The readings that are out of its reach. Those below it are negated.
+  above: Streak = Streak {},
+  below: Streak = Streak {},
+} where 0 <= seen_ms <= memory_ms
 
 pub fn Smoother.new() -> Smoother { Smoother {} }
 
@@ -29,17 +32,10 @@ pub fn Smoother.add(edit self, tenths: Tenths, elapsed_ms: u32) -> Fine? {
   before = @level else reading
   var level = toward(before, reading.clamp(before - reach, before + reach), counted_ms, @seen_ms)
 
-  window = @window else Window { lowest: reading, highest: reading, ms: 0 }
-  (lowest, highest) = (min(window.lowest, reading), max(window.highest, reading))
-  ms = window.ms + counted_ms
-  if ms < needed_ms {
-    @window = Window { lowest, highest, ms }
-  } else {
-    // A fast kiln outruns the average, which jumps once a whole window has been out of its reach.
-    if level < lowest - reach { level = lowest }
-    if level > highest + reach { level = highest }
-    @window = none
-  }
+  // A fast kiln outruns the average, and a spike in the first sample starts it far away. So it
+  // jumps to the nearest of a streak of readings that are out of its reach.
+  if @above.add(reading, level + reach, elapsed_ms) is some(lowest) { level = max(level, lowest) }
+  if @below.add(-reading, reach - level, elapsed_ms) is some(lowest) { level = min(level, -lowest) }
 
   @level = level
   if @seen_ms == memory_ms { level } else { none }
