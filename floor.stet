@@ -5,6 +5,7 @@ must not panic
 import ./doubt { needed_ms, weight }
 import ./limits { CheckedLimits }
 import ./polynomial { Tenths, full_scale }
+import ./streak { Streak }
 
 // The floor moves by far less than a tenth between samples, so it's kept in finer units.
 pub const fine_per_tenth = 10_000
@@ -20,6 +21,9 @@ pub type Floor {
   // raised at the end of each window, to the lowest of the window's readings.
   pub readonly lowest: Fine = fine_scale,
   pub readonly window_ms: Int = 0,
+  // But a cool spike in every window mustn't hold it down, so it's also raised by a streak of
+  // readings that are more than a margin above it.
+  above: Streak = Streak {},
 } where 0 <= window_ms < needed_ms
 
 pub type Verdict = plausible | suspect | impossible
@@ -29,6 +33,7 @@ pub fn Floor.new() -> Floor { Floor {} }
 pub fn Floor.pass_time(edit self, limits: CheckedLimits, elapsed_ms: u32, is_heated: Bool) {
   @level = coolest_after(@level, limits, elapsed_ms, is_heated)
   @lowest = coolest_after(@lowest, limits, elapsed_ms, is_heated)
+  @above.lowest = coolest_after(@above.lowest, limits, elapsed_ms, is_heated)
 }
 
 pub fn Floor.verdict(self, limits: CheckedLimits, reading: Tenths) -> Verdict {
@@ -43,13 +48,18 @@ pub fn Floor.verdict(self, limits: CheckedLimits, reading: Tenths) -> Verdict {
   }
 }
 
-pub fn Floor.add(edit self, reading: Tenths, elapsed_ms: u32) {
+pub fn Floor.add(edit self, limits: CheckedLimits, reading: Tenths, elapsed_ms: u32) {
+  line = @level + limits.margin * fine_per_tenth
+  if @above.add(reading * fine_per_tenth, line, elapsed_ms) is some(lowest) {
+    @level = max(@level, lowest)
+  }
+
   @lowest = min(@lowest, reading * fine_per_tenth)
   window_ms = @window_ms + weight(elapsed_ms)
   if window_ms < needed_ms {
     @window_ms = window_ms
   } else {
-    self = Floor { level: max(@level, @lowest) }
+    self = Floor { level: max(@level, @lowest), above: @above }
   }
 }
 

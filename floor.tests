@@ -19,17 +19,36 @@ test rate_at {
 }
 
 test "the floor is raised to the lowest reading of each 20 seconds" {
+  limits = default_limits().checked()
   var floor = Floor.new()
   for second in 1..=20 {
-    floor.add(if second == 7 { 5_000 } else { 9_000 }, 1_000)
+    floor.add(limits, if second == 7 { 5_000 } else { 9_000 }, 1_000)
   }
 
   expect floor.level == 5_000 * fine_per_tenth
-  for _ in 0..20 { floor.add(4_900, 1_000) }
+  for _ in 0..20 { floor.add(limits, 4_900, 1_000) }
   expect floor.level == 5_000 * fine_per_tenth
 
-  limits = default_limits().checked()
   expect floor.verdict(limits, each(20_000, 4_750)) == :plausible
   expect floor.verdict(limits, each(4_749, 4_500)) == :suspect
   expect floor.verdict(limits, 4_499) == :impossible
+}
+
+test "a cool spike in every 20 seconds doesn't hold the floor down" {
+  limits = default_limits().checked()
+  var floor = Floor.new()
+  for second in 0..45 {
+    floor.add(limits, if second % 20 == 0 { 200 } else { 9_000 }, 1_000)
+  }
+
+  expect floor.level == 9_000 * fine_per_tenth
+}
+
+test "readings from before a pause don't raise the floor, though a spike follows it" {
+  limits = default_limits().checked()
+  var floor = Floor.new()
+  for _ in 0..19 { floor.add(limits, 9_000, 1_000) }
+  floor.pass_time(limits, 36_000_000, is_heated: false)
+  floor.add(limits, 9_000, 36_000_000)
+  expect floor.verdict(limits, 0) == :plausible
 }

@@ -106,7 +106,7 @@ fn Probe.judge(edit self, sample: Sample) -> Reading {
   match @floor.verdict(@limits, tenths) {
     :plausible => {
       @doubt.add_good(elapsed_ms)
-      @floor.add(tenths, elapsed_ms)
+      @floor.add(@limits, tenths, elapsed_ms)
       if @smoother.add(tenths, elapsed_ms) is some(smoothed) {
         @stall.add(tenths * fine_per_tenth, smoothed)
       }

@@ -215,8 +215,13 @@ test "a relay that spoils samples doesn't hide a good climb" {
   var bench = Bench.new()
   for second in 0..6 * 3_600 {
     bench.elements_on = second % 20 < 15
-    tenths = if second % 10 == 0 { 200 } else { min(200 + second, 6_000) }
-    expect bench.read(tenths) == :temperature(tenths)
+    kiln = min(200 + second, 6_000)
+    tenths = if second % 10 == 0 { 200 } else { kiln }
+
+    // The spoiled samples are withheld once the kiln is known to be two margins hotter.
+    is_withheld = tenths == 200 and kiln >= 730
+    expect bench.read(tenths)
+      == if is_withheld { :doubtful(:too_cool) } else { :temperature(tenths) }
   }
 }
 
@@ -269,4 +274,16 @@ test "nor do such spikes put off the report of a stuck reading" {
   }
 
   expect bench.probe.fault == some(:stalled)
+}
+
+test "a relay that has always spoiled a sample in each cycle doesn't hide a short at full heat" {
+  var bench = Bench.new()
+  for second in 0..20_000 {
+    bench.elements_on = second % 20 < 15
+    tenths = if second % 20 == 0 { 200 } else { 200 + second / 2 }
+    expect bench.read(tenths) is not :fault(_)
+  }
+
+  for _ in 0..19 { expect bench.read(200) == :doubtful(:too_cool) }
+  expect bench.read(200) == :fault(:too_cool)
 }
