@@ -1,0 +1,131 @@
+// A healthy kiln is trusted.
+part of proved
+
+// A sample, and the kiln's true temperature when it was taken.
+pub data Observation { step: Step, kiln: Fine }
+
+// What's assumed of a healthy kiln at part power, as it goes from `before` to `after` in `ms`. At a
+// share of the power, the slowest kiln climbs at that share of `slowest_climb`, tapering to nothing
+// at that share of `slow_from`. If that's a third of `slowest_climb` or more, and makes two margins
+// within the time that `slowest_climb` takes to make nine, a healthy kiln gains two margins too.
+spec fn answers_to_heat(limits: Limits, before: Int, after: Int, ms: Int, on_ms: Int) -> Bool {
+  (margin, slow_from) = (limits.margin * fine_per_tenth, limits.slow_from * fine_per_tenth)
+
+  // The share of the power that's left for climbing, times `ms` and `slow_from`.
+  spare = on_ms * slow_from - ms * (before + margin / 2)
+  if 3 * spare >= ms * slow_from
+      and limits.slowest_climb * spare >= 2 * limits.margin * 360_000 * slow_from
+      and limits.slowest_climb * ms <= 9 * limits.margin * 360_000 {
+    after >= before + 2 * margin
+  }
+}
+
+// By the time that a stretch is due, such a kiln has gained two margins.
+proof fn has_gained_when_due(
+  limits: Limits,
+  checked: CheckedLimits,
+  stretch: Stretch,
+  before: Fine,
+  after: Fine,
+) {
+  require checked.margin == limits.margin,
+    checked.slow_from == limits.slow_from,
+    checked.slowest_climb == limits.slowest_climb
+  require answers_to_heat(limits, before, after, stretch.ms, stretch.on_ms)
+  require before - stretch.from * fine_per_tenth <= limits.margin * fine_per_tenth / 2
+  require stretch.has_ample_power(checked), stretch.is_due(checked)
+  require limits.slowest_climb * stretch.ms <= 9 * limits.margin * 360_000
+  claim after >= before + 2 * limits.margin * fine_per_tenth
+
+  whole_ms = time_constant(checked, is_heated: true)
+  prove limits.slowest_climb * whole_ms >= 360_000 * limits.slow_from
+  prove limits.slowest_climb * stretch.spare_heat(checked)
+    >= limits.slowest_climb * (2 * limits.margin * whole_ms)
+}
+
+spec fn time_ms(firing: [Observation]) -> Int { firing.sum(seen => Int(seen.step.gap_ms)) }
+
+spec fn time_on_ms(firing: [Observation]) -> Int {
+  firing.sum(seen => if seen.step.elements_on { Int(seen.step.gap_ms) } else { 0 })
+}
+
+// However long the firing, a kiln that keeps to its limits and answers to heat is never doubted by
+// a probe that reads it to within half the margin. The only fault that's left possible is a stall.
+pub fn healthy_kiln_is_trusted(curve: Curve, limits: Limits, firing: [Observation]) -> Bool {
+  proved require every seen in firing {
+    temperature_of(curve, seen.step) is some(tenths)
+      and 2 * (tenths * fine_per_tenth - seen.kiln).abs() <= limits.margin * fine_per_tenth
+  }
+
+  proved require every end in 0..firing.size {
+    every start in 0..end {
+      answers_to_heat(
+        limits,
+        firing[start].kiln,
+        firing[end].kiln,
+        time_ms(firing[start + 1..end + 1]),
+        time_on_ms(firing[start + 1..end + 1]),
+      )
+    }
+  }
+
+  claim result
+
+  var probe = Probe.new(curve, limits) catch _ { return true }
+  spec noise = limits.margin * fine_per_tenth / 2
+  spec var start = 0
+  for at, seen in firing {
+    invariant identical(probe.curve, curve) and probe.limits == limits.checked()
+    invariant probe.fault is none and probe.doubt.amount == 0
+    invariant (probe.last_ms is none) == (at == 0)
+    invariant if at == 0 {
+      probe.floor == Floor.new()
+    } else {
+      probe.floor.level <= firing[at - 1].kiln + noise
+    }
+
+    invariant if probe.stretch is some(stretch) {
+      0 <= start < at
+        and stretch.doubt.amount == 0
+        and (stretch.from * fine_per_tenth - firing[start].kiln).abs() <= noise
+        and stretch.ms == time_ms(firing[start + 1..at])
+        and stretch.on_ms == time_on_ms(firing[start + 1..at])
+    }
+
+    if at > 0 {
+      before = firing[at - 1].kiln
+      is_heated = probe.were_elements_on and seen.step.elements_on
+
+      // The law says nothing once the kiln has done worse than its limits.
+      if seen.kiln < coolest_after(before, probe.limits, seen.step.gap_ms, is_heated) {
+        return true
+      }
+
+      proof keeps_its_distance(
+        probe.floor.level, before, noise, probe.limits, seen.step.gap_ms, is_heated,
+      )
+    }
+
+    if probe.stretch is some(stretch)
+        and stretch.after(probe.limits, seen.step.gap_ms, seen.step.elements_on) is some(longer)
+        and longer.is_due(probe.limits) {
+      prove longer.ms == time_ms(firing[start + 1..at + 1])
+      prove longer.on_ms == time_on_ms(firing[start + 1..at + 1])
+      proof has_gained_when_due(limits, probe.limits, longer, firing[start].kiln, seen.kiln)
+    }
+
+    reading = feed(edit probe, seen.step)
+    spec start = if probe.stretch is some(stretch)
+        and stretch.ms == 0
+        and reading == :temperature(stretch.from) {
+      at
+    } else {
+      start
+    }
+
+    if reading == :fault(:stalled) { return true }
+    if reading is not :temperature(_) { return false }
+  }
+
+  true
+}
