@@ -64,8 +64,9 @@ pub type Probe {
 // Begins to watch a probe, with a copy of its curve. Making a new one is the only way to clear a
 // fault.
 export fn Probe.new(curve: Curve, limits: Limits) -> Probe fails BadLimit {
+  claim succeeds == limits.are_in_range()
   claim if succeeds { identical(result.curve, curve) and result.fault is none }
-  claim if succeeds { result.limits == limits.checked() }
+  claim if succeeds { result.limits.are(limits) }
 
   Probe { curve, limits: limits.checked() }
 }
@@ -76,7 +77,7 @@ export fn Probe.read(edit self, sample: Sample) -> Reading {
     @curve.is_within_a_degree(tenths, sample.nanovolts, sample.terminals)
   }
 
-  claim identical(@curve, old @curve)
+  claim identical(@curve, old @curve) and @limits == old @limits
 
   // A fault is remembered, and is then the answer to every sample.
   claim @fault == if result is :fault(reason) { some(reason) } else { none }

@@ -45,6 +45,9 @@ pub data CheckedLimits {
 }
 
 pub fn Limits.checked(self) -> CheckedLimits fails BadLimit {
+  claim succeeds == @are_in_range()
+  claim if succeeds { result.are(self) }
+
   CheckedLimits {
     slowest_climb: Limit.of(@slowest_climb) else fail :slowest_climb,
     slow_from: Limit.of(@slow_from) else fail :slow_from,
@@ -52,4 +55,21 @@ pub fn Limits.checked(self) -> CheckedLimits fails BadLimit {
     margin: Limit.of(@margin) else fail :margin,
     stall_minutes: Limit.of(@stall_minutes) else fail :stall_minutes,
   }
+}
+
+pub spec fn Limits.are_in_range(self) -> Bool {
+  1 <= @slowest_climb <= 20_000
+    and 1 <= @slow_from <= 20_000
+    and 1 <= @fastest_cooling <= 20_000
+    and 1 <= @margin <= 20_000
+    and 1 <= @stall_minutes <= 20_000
+}
+
+// Whether these are just the limits that the firmware gave.
+pub spec fn CheckedLimits.are(self, given: Limits) -> Bool {
+  @slowest_climb == given.slowest_climb
+    and @slow_from == given.slow_from
+    and @fastest_cooling == given.fastest_cooling
+    and @margin == given.margin
+    and @stall_minutes == given.stall_minutes
 }

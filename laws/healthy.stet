@@ -4,6 +4,52 @@ part of proved
 // A sample, and the kiln's true temperature when it was taken.
 pub data Observation { step: Step, kiln: Fine }
 
+// What the limits say of a kiln, as it goes from `before` to `after` in `ms`. With the elements on,
+// it climbs at `slowest_climb` from 0 degrees, tapering to nothing at `slow_from`. Otherwise it
+// may fall at `fastest_cooling` from 1,000 degrees, tapering to nothing at -50. This is written
+// from README.md with no rounding, and mustn't share anything with the floor that it checks.
+spec fn keeps_to(limits: Limits, before: Int, after: Int, ms: Int, is_heated: Bool) -> Bool {
+  (slow_from, coldest) = (limits.slow_from * 10_000, -500 * 10_000)
+  if is_heated {
+    after >= before
+      and (after >= slow_from
+        or (after - before) * 360_000 * limits.slow_from
+          >= limits.slowest_climb * (slow_from - before) * ms)
+  } else {
+    after >= before
+      or (before - after) * 360_000 * 10_500 <= limits.fastest_cooling * (before - coldest) * ms
+  }
+}
+
+// Such a kiln is never cooler than the floor's formula says.
+proof fn formula_allows(
+  limits: Limits,
+  checked: CheckedLimits,
+  before: Fine,
+  after: Fine,
+  gap_ms: Gap,
+  is_heated: Bool,
+) {
+  require checked.are(limits), keeps_to(limits, before, after, gap_ms, is_heated)
+  claim after >= coolest_after(before, checked, gap_ms, is_heated)
+
+  whole_ms = time_constant(checked, is_heated)
+  if is_heated {
+    prove limits.slowest_climb * whole_ms >= 360_000 * limits.slow_from
+    distance = limits.slow_from * 10_000 - before
+    if after < limits.slow_from * 10_000 {
+      prove (after - before) * (limits.slowest_climb * whole_ms)
+        >= (after - before) * (360_000 * limits.slow_from)
+      prove (after - before) * whole_ms >= distance * gap_ms
+    }
+  } else if after < before {
+    prove limits.fastest_cooling * whole_ms <= 360_000 * 10_500
+    prove (before - after) * (limits.fastest_cooling * whole_ms)
+      <= (before - after) * (360_000 * 10_500)
+    prove (before - after) * whole_ms <= (before + 500 * 10_000) * gap_ms
+  }
+}
+
 // What's assumed of a healthy kiln at part power, as it goes from `before` to `after` in `ms`. At a
 // share of the power, the slowest kiln climbs at that share of `slowest_climb`, tapering to nothing
 // at that share of `slow_from`. If that's a third of `slowest_climb` or more, and makes two margins
@@ -28,9 +74,7 @@ proof fn has_gained_when_due(
   before: Fine,
   after: Fine,
 ) {
-  require checked.margin == limits.margin,
-    checked.slow_from == limits.slow_from,
-    checked.slowest_climb == limits.slowest_climb
+  require checked.are(limits)
   require answers_to_heat(limits, before, after, stretch.ms, stretch.on_ms)
   require before - stretch.from * fine_per_tenth <= limits.margin * fine_per_tenth / 2
   require stretch.has_ample_power(checked), stretch.is_due(checked)
@@ -57,6 +101,16 @@ pub fn healthy_kiln_is_trusted(curve: Curve, limits: Limits, firing: [Observatio
       and 2 * (tenths * fine_per_tenth - seen.kiln).abs() <= limits.margin * fine_per_tenth
   }
 
+  proved require every at in 1..firing.size {
+    keeps_to(
+      limits,
+      firing[at - 1].kiln,
+      firing[at].kiln,
+      firing[at].step.gap_ms,
+      firing[at - 1].step.elements_on and firing[at].step.elements_on,
+    )
+  }
+
   proved require every end in 0..firing.size {
     every start in 0..end {
       answers_to_heat(
@@ -69,19 +123,20 @@ pub fn healthy_kiln_is_trusted(curve: Curve, limits: Limits, firing: [Observatio
     }
   }
 
-  claim result
+  claim result == limits.are_in_range()
 
-  var probe = Probe.new(curve, limits) catch _ { return true }
+  var probe = Probe.new(curve, limits) catch _ { return false }
   spec noise = limits.margin * fine_per_tenth / 2
   spec var start = 0
   for at, seen in firing {
-    invariant identical(probe.curve, curve) and probe.limits == limits.checked()
+    invariant identical(probe.curve, curve) and probe.limits.are(limits)
     invariant probe.fault is none and probe.doubt.amount == 0
     invariant (probe.last_ms is none) == (at == 0)
     invariant if at == 0 {
       probe.floor == Floor.new()
     } else {
       probe.floor.level <= firing[at - 1].kiln + noise
+        and probe.were_elements_on == firing[at - 1].step.elements_on
     }
 
     invariant if probe.stretch is some(stretch) {
@@ -95,12 +150,7 @@ pub fn healthy_kiln_is_trusted(curve: Curve, limits: Limits, firing: [Observatio
     if at > 0 {
       before = firing[at - 1].kiln
       is_heated = probe.were_elements_on and seen.step.elements_on
-
-      // The law says nothing once the kiln has done worse than its limits.
-      if seen.kiln < coolest_after(before, probe.limits, seen.step.gap_ms, is_heated) {
-        return true
-      }
-
+      proof formula_allows(limits, probe.limits, before, seen.kiln, seen.step.gap_ms, is_heated)
       proof keeps_its_distance(
         probe.floor.level, before, noise, probe.limits, seen.step.gap_ms, is_heated,
       )
