@@ -54,8 +54,8 @@ pub type Probe {
   pub readonly last_ms: u32? = none,
   pub readonly were_elements_on: Bool = false,
   pub readonly floor: Floor = Floor.new(),
-  smoother: Smoother = Smoother.new(),
-  stall: Stall = Stall.new(),
+  pub readonly smoother: Smoother = Smoother.new(),
+  pub readonly stall: Stall = Stall.new(),
   pub readonly stretch: Stretch? = none,
   pub readonly doubt: Doubt = Doubt.new(),
   pub readonly fault: Reason? = none,

@@ -13,8 +13,8 @@ const memory_ms = 90_000
 const reach = 50 * fine_per_tenth
 
 pub type Smoother {
-  level: Fine? = none,
-  seen_ms: Int = 0,
+  pub readonly level: Fine? = none,
+  pub readonly seen_ms: Int = 0,
   // The readings that are out of its reach. Those below it are negated.
   above: Streak = Streak {},
   below: Streak = Streak {},
@@ -24,6 +24,12 @@ pub fn Smoother.new() -> Smoother { Smoother {} }
 
 // Returns the smoothed temperature, or none until there have been enough readings to tell.
 pub fn Smoother.add(edit self, tenths: Tenths, elapsed_ms: u32) -> Fine? {
+  claim every heat: Tenths {
+    if heat <= tenths and elapsed_ms <= 4_000 {
+      @ms_behind(heat) <= max((old self).ms_behind(heat) - elapsed_ms, 0)
+    }
+  }
+
   reading = tenths * fine_per_tenth
   counted_ms = weight(elapsed_ms)
 
@@ -39,6 +45,22 @@ pub fn Smoother.add(edit self, tenths: Tenths, elapsed_ms: u32) -> Fine? {
 
   @level = level
   if @seen_ms == memory_ms { level } else { none }
+}
+
+// The longest that readings of `heat` or more can take to bring it to within 0.9 degrees of that.
+pub spec fn Smoother.ms_behind(self, heat: Tenths) -> Int {
+  claim 0 <= result <= 458_000
+
+  level = @level else return 458_000
+  goal = heat * fine_per_tenth
+
+  // It may need two streaks, if the one that's under way holds a cooler reading.
+  if level < goal - reach {
+    return (if @above.lowest >= goal { 24_000 } else { 48_000 }) - @above.ms + 410_000
+  }
+
+  // From within its reach, it gains at least one fine unit in each millisecond.
+  max(goal - 9 * fine_per_tenth - level, memory_ms - @seen_ms)
 }
 
 // Goes `part` out of `whole` of the way to the goal.

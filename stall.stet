@@ -22,17 +22,21 @@ const spike = 5 * degree
 // No limit allows a longer wait than this.
 const longest_wait_ms = 20_000 * minute_ms
 
-type Wait = Int where 0 <= it <= longest_wait_ms
+pub type Wait = Int where 0 <= it <= longest_wait_ms
 
 // The climb toward the next degree. The first after the elements come on isn't timed, since it
 // includes their lag.
-data Climb { from: Fine, waited_ms: Wait = 0, is_timed: Bool }
+pub data Climb { from: Fine, waited_ms: Wait = 0, is_timed: Bool }
 
 // How long the last two timed degrees took, and where the later one ended. It takes two slow ones
 // to earn patience, since noise can give a stuck probe one.
-data Pace { last_ms: Wait, before_ms: Wait, at: Fine }
+pub data Pace { last_ms: Wait, before_ms: Wait, at: Fine }
 
-pub type Stall { climb: Climb? = none, pace: Pace? = none, was_glitch: Bool = false }
+pub type Stall {
+  pub readonly climb: Climb? = none,
+  pub readonly pace: Pace? = none,
+  pub readonly was_glitch: Bool = false,
+}
 
 pub fn Stall.new() -> Stall { Stall {} }
 

@@ -93,9 +93,92 @@ spec fn time_on_ms(firing: [Observation]) -> Int {
   firing.sum(seen => if seen.step.elements_on { Int(seen.step.gap_ms) } else { 0 })
 }
 
+// What a firing has shown so far that bears on a stall.
+data Heating {
+  // How long the readings have been in a hold, which is from `hold` to 4 degrees above it.
+  held_ms: Int = 0,
+  // How long the elements have been on since a rest that has to count. Those are the rests that
+  // come within a minute's heating of the last one, or 8 minutes or more into the hold.
+  on_ms: Int = 0,
+}
+
+fn Heating.after(self, step: Step, tenths: Tenths, hold: Tenths) -> Heating {
+  held_ms = if hold <= tenths <= hold + 40 { @held_ms + step.gap_ms } else { 0 }
+  if step.elements_on { return Heating { held_ms, on_ms: @on_ms + step.gap_ms } }
+
+  has_to_count = @on_ms < 60_000 or @held_ms >= 8 * 60_000
+  Heating { held_ms, on_ms: if has_to_count { 0 } else { @on_ms } }
+}
+
+// Whether the probe has kept up with what the firing has shown.
+spec fn Heating.fits(self, probe: Probe, hold: Tenths) -> Bool {
+  opaque
+
+  probe.stall.waited_ms() <= @on_ms
+    and probe.smoother.ms_behind(hold) <= max(8 * 60_000 - @held_ms, 0)
+    and if @held_ms >= 8 * 60_000 { not probe.stall.was_glitch }
+}
+
+// One sample of the law below, whose reading is too warm for the floor or the stretch to doubt.
+fn feed_healthy(
+  edit probe: Probe,
+  edit heating: Heating,
+  step: Step,
+  tenths: Tenths,
+  hold: Tenths,
+) -> Reading {
+  spec before = old probe
+  spec floor = if before.last_ms is none {
+    before.floor.level
+  } else {
+    is_heated = before.were_elements_on and step.elements_on
+    coolest_after(before.floor.level, before.limits, step.gap_ms, is_heated)
+  }
+
+  proved require probe.fault is none, probe.doubt.amount == 0, heating.fits(probe, hold)
+  proved require if probe.last_ms is none { probe.stretch is none and heating.held_ms == 0 }
+  proved require temperature_of(probe.curve, step) == some(tenths)
+  proved require floor <= (tenths + probe.limits.margin) * fine_per_tenth
+  proved require if probe.stretch is some(stretch) {
+    stretch.doubt.amount == 0
+      and if stretch.after(probe.limits, step.gap_ms, step.elements_on) is some(longer) {
+        not longer.is_due(probe.limits) or tenths >= stretch.from + probe.limits.margin
+      }
+  }
+
+  claim identical(probe.curve, before.curve) and probe.limits == before.limits
+  claim probe.last_ms is not none and probe.were_elements_on == step.elements_on
+  claim probe.doubt.amount == 0 and probe.floor.level <= max(floor, tenths * fine_per_tenth)
+  claim heating.fits(probe, hold)
+  claim if result == :fault(:stalled) {
+    heating.on_ms >= probe.limits.stall_minutes * 60_000
+  } else {
+    result == :temperature(tenths) and probe.fault is none
+  }
+
+  claim if result != :fault(:stalled) and probe.stretch is some(stretch) {
+    stretch.doubt.amount == 0
+      and ((stretch.ms == 0 and stretch.from == tenths)
+        or (before.stretch is some(shorter)
+          and stretch.from == shorter.from
+          and stretch.ms == shorter.ms + step.gap_ms
+          and stretch.on_ms == shorter.on_ms + if step.elements_on { step.gap_ms } else { 0 }))
+  }
+
+  heating = heating.after(step, tenths, hold)
+  feed(edit probe, step)
+}
+
 // However long the firing, a kiln that keeps to its limits and answers to heat is never doubted by
-// a probe that reads it to within half the margin. The only fault that's left possible is a stall.
-pub fn healthy_kiln_is_trusted(curve: Curve, limits: Limits, firing: [Observation]) -> Bool {
+// a probe that reads it to within half the margin. The only fault that's left possible is a stall,
+// and that takes `stall_minutes` of heating without a rest that has to count. So a hold is never a
+// stall, whatever heat it's at and whatever came before it.
+pub fn healthy_kiln_is_trusted(
+  curve: Curve,
+  limits: Limits,
+  firing: [Observation],
+  hold: Tenths,
+) -> Bool {
   proved require every seen in firing {
     temperature_of(curve, seen.step) is some(tenths)
       and 2 * (tenths * fine_per_tenth - seen.kiln).abs() <= limits.margin * fine_per_tenth
@@ -126,14 +209,16 @@ pub fn healthy_kiln_is_trusted(curve: Curve, limits: Limits, firing: [Observatio
   claim result == limits.are_in_range()
 
   var probe = Probe.new(curve, limits) catch _ { return false }
+  var heating = Heating {}
   spec noise = limits.margin * fine_per_tenth / 2
   spec var start = 0
   for at, seen in firing {
     invariant identical(probe.curve, curve) and probe.limits.are(limits)
     invariant probe.fault is none and probe.doubt.amount == 0
     invariant (probe.last_ms is none) == (at == 0)
+    invariant heating.fits(probe, hold)
     invariant if at == 0 {
-      probe.floor == Floor.new()
+      probe.floor == Floor.new() and heating.held_ms == 0
     } else {
       probe.floor.level <= firing[at - 1].kiln + noise
         and probe.were_elements_on == firing[at - 1].step.elements_on
@@ -164,7 +249,8 @@ pub fn healthy_kiln_is_trusted(curve: Curve, limits: Limits, firing: [Observatio
       proof has_gained_when_due(limits, probe.limits, longer, firing[start].kiln, seen.kiln)
     }
 
-    reading = feed(edit probe, seen.step)
+    tenths = temperature_of(curve, seen.step) else return false
+    reading = feed_healthy(edit probe, edit heating, seen.step, tenths, hold)
     spec start = if probe.stretch is some(stretch)
         and stretch.ms == 0
         and reading == :temperature(stretch.from) {
@@ -173,8 +259,8 @@ pub fn healthy_kiln_is_trusted(curve: Curve, limits: Limits, firing: [Observatio
       start
     }
 
-    if reading == :fault(:stalled) { return true }
-    if reading is not :temperature(_) { return false }
+    if reading == :fault(:stalled) { return heating.on_ms >= limits.stall_minutes * 60_000 }
+    if reading != :temperature(tenths) { return false }
   }
 
   true
