@@ -24,6 +24,12 @@ pub fn Smoother.new() -> Smoother { Smoother {} }
 
 // Returns the smoothed temperature, or none until there have been enough readings to tell.
 pub fn Smoother.add(edit self, tenths: Tenths, elapsed_ms: u32) -> Fine? {
+  // It moves toward the reading, and never past it.
+  claim @level is some(level)
+    and if old @level is some(before) {
+      min(before, tenths * fine_per_tenth) <= level <= max(before, tenths * fine_per_tenth)
+    }
+
   claim every heat: Tenths {
     if heat <= tenths and elapsed_ms <= 4_000 {
       @ms_behind(heat) <= max((old self).ms_behind(heat) - elapsed_ms, 0)
