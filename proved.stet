@@ -1,11 +1,12 @@
 // Laws about whole runs of samples. This module is only here for its proofs, and isn't built.
-part laws/cool, laws/dead, laws/healthy, laws/stuck
+part laws/climb, laws/cool, laws/dead, laws/healthy, laws/stuck
 
 import ./curve { Curve }
 import ./floor { Fine, Floor, coolest_after, fine_per_tenth, keeps_its_distance, time_constant }
 import ./kilnprobe { Probe, Reading, Sample }
 import ./limits { CheckedLimits, Limits, default_limits }
 import ./polynomial { Tenths }
+import ./smoother { follows }
 import ./stretch { Stretch }
 
 pub type Gap = u32 where it <= 4_000

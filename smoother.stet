@@ -24,12 +24,9 @@ pub fn Smoother.new() -> Smoother { Smoother {} }
 
 // Returns the smoothed temperature, or none until there have been enough readings to tell.
 pub fn Smoother.add(edit self, tenths: Tenths, elapsed_ms: u32) -> Fine? {
-  // It moves toward the reading, and never past it.
-  claim @level is some(level)
-    and if old @level is some(before) {
-      min(before, tenths * fine_per_tenth) <= level <= max(before, tenths * fine_per_tenth)
-    }
+  spec given = tenths * fine_per_tenth
 
+  claim @level is some(level) and follows(old @level else given, level, given, elapsed_ms)
   claim every heat: Tenths {
     if heat <= tenths and elapsed_ms <= 4_000 {
       @ms_behind(heat) <= max((old self).ms_behind(heat) - elapsed_ms, 0)
@@ -51,6 +48,15 @@ pub fn Smoother.add(edit self, tenths: Tenths, elapsed_ms: u32) -> Fine? {
 
   @level = level
   if @seen_ms == memory_ms { level } else { none }
+}
+
+// The average moves toward a reading and never past it. On one that's up to 5 degrees above it, it
+// gains at least the sample's share of 90 seconds.
+pub spec fn follows(before: Int, after: Int, reading: Int, elapsed_ms: Int) -> Bool {
+  if reading < before { return reading <= after <= before }
+
+  pull = min(reading - before, 50 * fine_per_tenth)
+  before <= after <= reading and (after - before + 1) * 90_000 > pull * min(elapsed_ms, 4_000)
 }
 
 // The longest that readings of `heat` or more can take to bring it to within 0.9 degrees of that.

@@ -260,7 +260,7 @@ pub fn healthy_kiln_is_trusted(
     }
 
     if reading == :fault(:stalled) { return heating.on_ms >= limits.stall_minutes * 60_000 }
-    if reading != :temperature(tenths) { return false }
+    if reading != :temperature(tenths) or probe.doubt.amount > 0 { return false }
   }
 
   true
