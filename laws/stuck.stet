@@ -44,6 +44,8 @@ pub fn stuck_reading_is_reported(edit probe: Probe, steps: [Step], stuck: Tenths
   }
 }
 
+fn is_heating(probe: Probe) -> Bool { probe.last_ms is not none and probe.were_elements_on }
+
 spec fn is_stuck_at(curve: Curve, step: Step, stuck: Tenths) -> Bool {
   step.elements_on and temperature_of(curve, step) == some(stuck)
 }
