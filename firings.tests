@@ -229,3 +229,85 @@ test "limits that fit a small kiln catch a stuck reading sooner, and let a good 
   expect_pots_are_safe(report_of(firing, :sticks) else panic("it wasn't reported"))
   fire_to_the_end(edit firing)
 }
+
+// A probe that ends up with at most half of the heat, with a time constant of up to five minutes.
+data QuickSlip { percent: Int, seconds: Int } where 0 <= percent <= 50 and 1 <= seconds <= 300
+
+type Minutes = Int where 0 <= it <= 300
+
+test "no power limit hides a quick slip, on the climb, in a hold or while cooling" (
+  setup: Setup,
+  quick: QuickSlip,
+  minutes: Minutes,
+) {
+  set_time_limit(120s)
+  var firing = Firing { ..setup.firing(), schedule: hold_and_cool(700.0) }
+  while firing.kiln < 650.0 { expect firing.step() is none }
+  for _ in 0..minutes * 60 { expect firing.step() is none }
+
+  // Wherever the schedule has got to, it has to go on for long enough to show the slip.
+  firing.schedule.push(Segment { target: 500.0, rate: 80.0, hold_minutes: 60 })
+  mishap = slip(F64(quick.percent) / 100.0, F64(quick.seconds))
+  report = report_of(firing, mishap, setup.rests_in_doubt) else panic("it wasn't reported")
+  expect report.seconds < 180 and report.kiln < firing.kiln + 15.0
+
+  // The fault has the last bad sample's reason, and that may be a glitch that's off the curve.
+  expect report.reason is :too_cool | :below_curve | :above_curve
+}
+
+// A bisque firing to 1,060 degrees, with the elements on for at most `on` seconds in 20.
+fn bisque(model: Model, control: Control, on: Int, limits: Limits = default_limits()) -> Firing {
+  Firing {
+    ..Firing.new(model, control, limits),
+    schedule: hold_and_cool(1_060.0),
+    power_limit: PowerLimit { on },
+  }
+}
+
+test "under a power limit, a slow fall from the kiln or a quick slip into its wall is reported" {
+  set_time_limit(120s)
+  var firing = bisque(each(Model.all), each(Control.all), on: each(15, 19))
+  while firing.tip < 900.0 { expect firing.step() is none }
+  for mishap in [slip(0.05, 3_600.0), slip(0.5, 600.0), slip(0.8, 120.0), slip(0.9, 120.0)] {
+    report = report_of(firing, mishap) else panic("it wasn't reported")
+    expect report.reason == :too_cool and report.kiln < 950.0
+  }
+}
+
+test "a kiln's own rate of cooling catches a slow, partial slip under a power limit" {
+  set_time_limit(120s)
+
+  // None of these kilns cools as fast as it climbs from cold.
+  model = each(Model.all)
+  limits = Limits { ..default_limits(), fastest_cooling: model.power.to_int_clamped(1, 20_000) }
+  var firing = bisque(model, each(Control.all), on: each(15, 19), limits)
+  while firing.tip < 900.0 { expect firing.step() is none }
+  report = report_of(firing, slip(0.8, 600.0)) else panic("it wasn't reported")
+  expect report.reason == :too_cool and report.kiln < 950.0
+
+  // Without the slip, the same limits let the firing finish.
+  while not firing.is_over() { expect firing.step() is none }
+}
+
+// README.md and NOTES.md give this miss. It can't be mended while every kiln that keeps to the
+// limits is trusted, since one of those could give just the same readings.
+test "the default limits can't tell a slow, partial slip from a healthy kiln at 75% power" {
+  set_time_limit(120s)
+  var firing = Firing { ..bisque(:studio, :thermostat, on: 15), noise: 0.0, glitches: 0.0 }
+
+  // The coolest kiln that keeps to the default limits, and is within half a margin of the readings.
+  var healthy = 7.5, were_on = false
+  while firing.kiln < 1_150.0 {
+    if firing.tip >= 900.0 { firing.mishap = slip(0.8, 720.0) }
+    is_heated = were_on and firing.elements_on
+    were_on = firing.elements_on
+    expect firing.step() is none
+
+    climb = 80.0 * max(1.0 - healthy / 1_000.0, 0.0)
+    rate = if is_heated { climb } else { -2_000.0 * (healthy + 50.0) / 1_050.0 }
+    healthy = max(healthy + rate / 3_600.0, firing.reading - 12.5)
+    expect healthy <= firing.reading + 12.5
+  }
+
+  expect firing.reading < 1_060.0
+}

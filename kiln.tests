@@ -153,6 +153,9 @@ fn Firing.follow_schedule(edit self) {
   segment = @schedule[@segment]
   most = segment.rate / 3_600.0
   @setpoint += (segment.target - @setpoint).clamp(-most, most)
-  if @held_seconds > 0 or (@reading - segment.target).abs() < 1.0 { @held_seconds += 1 }
+
+  // A spike that lands on the target doesn't count, or a firing could skip its climb and its hold.
+  has_arrived = (@reading - segment.target).abs() < 1.0 and (@reading - @tip).abs() < 10.0
+  if @held_seconds > 0 or has_arrived { @held_seconds += 1 }
   if @held_seconds > segment.hold_minutes * 60 { (@segment, @held_seconds) = (@segment + 1, 0) }
 }
