@@ -1,4 +1,4 @@
-// A steady reading that's too cool for the power is reported.
+// What the rule at part power comes to with the default limits.
 part of proved
 
 // With the default limits, a probe that stays within 25 degrees of a cool first reading is reported
@@ -47,4 +47,79 @@ proof fn half_power_is_ample(stretch: Stretch, limits: CheckedLimits, step: Step
     >= stretch.ms + step.gap_ms
   claim stretch.after(limits, step.gap_ms, step.elements_on) is some(longer)
     and (longer.ms < 100 * 60_000 or longer.is_due(limits))
+}
+
+// README.md's table. A reading of up to 25 degrees is reported within `minutes`, and one of up to
+// `hottest` tenths within two hours.
+pub table Power | percent: Int | minutes: Int | hottest: Int {
+  at_95         | 95           | 43           | 5_900
+  at_75         | 75           | 56           | 3_900
+  at_50         | 50           | 85           | 1_400
+  at_45         | 45           | 95           | 900
+  at_40         | 40           | 110          | 400
+}
+
+// The times run from `first`, which is any sample that isn't withheld, and after which the elements
+// have always been on for that share of the time so far. The reading has to have been steady since
+// the probe was new, or else for 116 minutes, whatever the elements did then.
+pub fn table_is_kept(
+  edit probe: Probe,
+  earlier: [Step],
+  first: Step,
+  steps: [Step],
+  band: Band,
+  power: Power,
+) -> Bool {
+  proved require probe.limits.are(default_limits()), band.high - band.low < 250
+  proved require probe.stretch is none
+    or (probe.last_ms is not none and duration_ms(earlier) >= 116 * 60_000)
+  proved require every step in earlier { band.holds(probe.curve, step) }
+  proved require band.holds(probe.curve, first), band.high <= power.hottest
+  proved require every step in steps { band.holds(probe.curve, step) }
+  proved require every end in 0..steps.size + 1 {
+    100 * heated_ms(steps[..end]) >= power.percent * duration_ms(steps[..end])
+  }
+
+  claim if duration_ms(steps) >= 120 * 60_000 { result }
+  claim if duration_ms(steps) >= power.minutes * 60_000 and band.high <= 250 { result }
+
+  longest_ms = 6_750_001
+  count_follows_a_steady_reading(edit probe, earlier, band, longest_ms)
+  tenths = temperature_of(probe.curve, first) else return false
+  if feed_steady(edit probe, first, tenths, band, longest_ms) is :doubtful(_) { return true }
+
+  due_ms = if band.high <= 250 { power.minutes * 60_000 - 50_000 } else { longest_ms }
+  prove every end in 0..steps.size + 1 {
+    is_enough_power(probe.limits, band, due_ms, duration_ms(steps[..end]), heated_ms(steps[..end]))
+  } by {
+    row_has_enough_power(
+      probe.limits,
+      band,
+      power,
+      due_ms,
+      duration_ms(steps[..end]),
+      heated_ms(steps[..end]),
+    )
+  }
+
+  steady_reading_is_reported(edit probe, steps, band, longest_ms, due_ms)
+  probe.fault is not none
+}
+
+proof fn row_has_enough_power(
+  limits: CheckedLimits,
+  band: Band,
+  power: Power,
+  due_ms: Int,
+  ms: Int,
+  on_ms: Int,
+) {
+  require limits.are(default_limits()), band.high <= power.hottest
+  require due_ms == if band.high <= 250 { power.minutes * 60_000 - 50_000 } else { 6_750_001 }
+  require ms >= 0, 100 * on_ms >= power.percent * ms
+  claim is_enough_power(limits, band, due_ms, ms, on_ms) by {
+    prove ms * band.high <= ms * power.hottest
+    prove if band.high <= 250 { ms * band.high <= ms * 250 }
+    cases power
+  }
 }

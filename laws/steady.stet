@@ -75,7 +75,7 @@ pub fn count_follows_a_steady_reading(
         and progress_ms(probe, longest_ms) >= duration_ms(steps[..at]))
 
     if temperature_of(probe.curve, step) is some(tenths) {
-      feed_steady(edit probe, step, tenths, band, longest_ms)
+      _ = feed_steady(edit probe, step, tenths, band, longest_ms)
     }
   }
 }
@@ -130,7 +130,7 @@ pub fn steady_reading_is_reported(
     }
 
     if temperature_of(probe.curve, step) is some(tenths) {
-      feed_steady(edit probe, step, tenths, band, longest_ms)
+      _ = feed_steady(edit probe, step, tenths, band, longest_ms)
     }
   }
 }
@@ -204,7 +204,13 @@ proof fn long_count_is_due(stretch: Stretch, limits: CheckedLimits, longest_ms: 
 }
 
 // One sample of the laws above.
-fn feed_steady(edit probe: Probe, step: Step, tenths: Tenths, band: Band, longest_ms: Int) {
+fn feed_steady(
+  edit probe: Probe,
+  step: Step,
+  tenths: Tenths,
+  band: Band,
+  longest_ms: Int,
+) -> Reading {
   spec before = old probe
 
   proved require band.high - band.low < probe.limits.margin, band.low <= tenths <= band.high
@@ -213,6 +219,7 @@ fn feed_steady(edit probe: Probe, step: Step, tenths: Tenths, band: Band, longes
   proved require if probe.stretch is not none { probe.last_ms is not none }
   claim identical(probe.curve, before.curve) and probe.limits == before.limits
   claim if probe.stretch is not none { probe.last_ms is not none }
+  claim if result is not :doubtful(_) { probe.fault is not none or probe.stretch is not none }
   claim if counts_from(before, band, longest_ms) { counts_from(probe, band, longest_ms) }
   claim counts_from(probe, band, longest_ms)
     or progress_ms(probe, longest_ms) >= progress_ms(before, longest_ms) + step.gap_ms
@@ -226,7 +233,7 @@ fn feed_steady(edit probe: Probe, step: Step, tenths: Tenths, band: Band, longes
   }
 
   proof long_count_is_due(carried(probe, step) else Stretch.new(0), probe.limits, longest_ms)
-  _ = feed_counted(edit probe, step, tenths)
+  feed_counted(edit probe, step, tenths)
 }
 
 // The count once a sample's time has passed, and before its reading is weighed.
