@@ -23,6 +23,14 @@ pub type OffCurve = above_curve | below_curve | bad_terminals
 export fn Curve.new(pieces: [Piece]) -> Curve fails BadCurve {
   claim if succeeds { result.pieces.has_pieces(pieces) }
 
+  // A good curve is accepted.
+  claim if Piecewise.new(pieces) returns exact {
+    if rises_clearly(exact)
+        and every index in 1..pieces.size { is_smooth_at(exact, pieces[index].from) } {
+      succeeds
+    }
+  }
+
   checked = Piecewise.new(pieces)
   check_rises(checked)
   for piece in pieces[1..] {
@@ -34,11 +42,21 @@ export fn Curve.new(pieces: [Piece]) -> Curve fails BadCurve {
 
 fn check_rises(pieces: Piecewise) fails BadCurve {
   claim if succeeds { rises_up_to(pieces, pieces.hottest) }
+  claim if rises_clearly(pieces) { succeeds }
 
   var highest = pieces.voltage(pieces.coldest)
+  spec var highest_at = pieces.coldest
   for warmer in pieces.coldest + rising_span..pieces.hottest + 1 {
+    invariant pieces.coldest <= highest_at <= warmer - rising_span
+    invariant (highest - rounding) * exact_nanovolt() <= pieces.exact(highest_at)
     invariant every cooler in pieces.coldest..warmer - rising_span {
       pieces.exact(cooler) <= (highest + rounding) * exact_nanovolt()
+    }
+
+    spec highest_at = if pieces.voltage(warmer - rising_span) > highest {
+      warmer - rising_span
+    } else {
+      highest_at
     }
 
     highest = max(highest, pieces.voltage(warmer - rising_span))
@@ -54,7 +72,26 @@ spec fn rises_up_to(pieces: Piecewise, limit: Int) -> Bool {
   }
 }
 
+// Whether the exact curve gains over 66 nanovolts between any two temperatures that are 0.8 degrees
+// or more apart. A platinum probe gains some 4,000.
+spec fn rises_clearly(pieces: Piecewise) -> Bool {
+  every warmer in pieces.coldest..pieces.hottest + 1 {
+    every cooler in pieces.coldest..warmer - 7 {
+      pieces.exact(cooler) + 66 * exact_nanovolt() < pieces.exact(warmer)
+    }
+  }
+}
+
+// Whether the exact curve gains at least 44 nanovolts less in the tenth that ends at the seam than
+// it did in the degree before.
+spec fn is_smooth_at(pieces: Piecewise, seam: Int) -> Bool {
+  just_before = pieces.exact(seam - 1)
+  pieces.exact(seam) - just_before + 44 * exact_nanovolt() <= just_before - pieces.exact(seam - 11)
+}
+
 fn steps_up(pieces: Piecewise, seam: Tenths) -> Bool {
+  claim if is_smooth_at(pieces, seam) { not result }
+
   // A first piece may be narrower than a degree, and its polynomial then goes on below it.
   degree_before = Tenths.of(seam - 11) else return false
   just_before = pieces.voltage(seam - 1)

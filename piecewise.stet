@@ -41,6 +41,7 @@ pub type Piecewise {
 } where 1 <= count <= max_pieces and coldest < hottest
 
 pub fn Piecewise.new(pieces: [Piece]) -> Piecewise fails BadCurve {
+  claim succeeds == are_well_formed(pieces)
   claim if succeeds { result.has_pieces(pieces) }
 
   if pieces.is_empty() { fail :no_pieces }
@@ -50,7 +51,9 @@ pub fn Piecewise.new(pieces: [Piece]) -> Piecewise fails BadCurve {
   var spans = [unused; max_pieces], hottest: Tenths = 0
   for index, piece in pieces {
     invariant index == 0 or spans[0].from < hottest and hottest == pieces[index - 1].to
+    invariant every done in 0..index { is_well_formed(pieces, done) }
 
+    prove is_well_formed(pieces, index) or not are_well_formed(pieces)
     from = Tenths.of(piece.from) else fail :bad_range(index)
     to = Tenths.of(piece.to) else fail :bad_range(index)
     if to <= from { fail :bad_range(index) }
@@ -64,6 +67,7 @@ pub fn Piecewise.new(pieces: [Piece]) -> Piecewise fails BadCurve {
 }
 
 fn polynomial_of(piece: Piece) -> Polynomial? {
+  claim (result is not none) == has_small_coefficients(piece)
   claim if result is some(polynomial) {
     every power in 0..term_count { polynomial.coefficients[power] == piece.coefficients[power] }
   }
@@ -99,6 +103,22 @@ spec fn Piecewise.last_begun(self, temperature: Int, index: Int) -> Int {
 
   if not 0 < index < max_pieces { return 0 }
   if @spans[index].from <= temperature { index } else { @last_begun(temperature, index - 1) }
+}
+
+// Whether there are 1 to 16 pieces, which are in range and join end to end.
+pub spec fn are_well_formed(pieces: [Piece]) -> Bool {
+  1 <= pieces.size <= 16 and every index in 0..pieces.size { is_well_formed(pieces, index) }
+}
+
+spec fn is_well_formed(pieces: [Piece], index: Int) -> Bool {
+  0 <= index < pieces.size
+    and -20_000 <= pieces[index].from < pieces[index].to <= 20_000
+    and (index == 0 or pieces[index].from == pieces[index - 1].to)
+    and has_small_coefficients(pieces[index])
+}
+
+spec fn has_small_coefficients(piece: Piece) -> Bool {
+  every power in 0..term_count { piece.coefficients[power].abs() <= 100_000_000_000_000_000 }
 }
 
 // Whether this holds just the pieces that the firmware gave.
