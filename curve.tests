@@ -1,4 +1,4 @@
-import ./curves { invented, line, measured, piece }
+import ./curves { Rippled, invented, line, measured, piece, whole }
 
 fn error_at(curve: Curve, pieces: [Piece], tip: F64, terminals: Int) -> F64 {
   reading = curve.temperature(measured(pieces, tip, F64(terminals) / 10.0), terminals)
@@ -51,4 +51,32 @@ test "the curve's ends are read, and nothing beyond them" {
   expect curve.temperature(each(80_000_050, Int.max_value()), 0) fails :above_curve
   expect curve.temperature(each(-80_000_050, Int.min_value()), 0) fails :below_curve
   expect curve.temperature(0, each(Int.min_value(), -20_001, 20_001)) fails :bad_terminals
+}
+
+// Tries tips between the tenths, `step` hundredths of a degree apart.
+fn expect_nearest_tenth(rippled: Rippled, terminals: Int, step: Int) {
+  curve = Curve.new(rippled.pieces())
+  cold_junction = rippled.voltage(F64(terminals) / 10.0)
+  for index in 0..190_000 / step {
+    tip = F64(index * step - 49_999) / 100.0
+    reading = curve.temperature(whole(rippled.voltage(tip) - cold_junction), terminals)
+    expect (F64(reading) / 10.0 - tip).abs() <= 0.06
+  }
+}
+
+test "a curve of degree 10 whose terms nearly cancel is read to the nearest tenth" {
+  rippled = Rippled { slope: each(5_000, 60_000), percent: each(-80, 80) }
+  expect rippled.pieces()[0].coefficients[10].abs() > 1_000_000_000_000_000
+  expect_nearest_tenth(rippled, 250, step: 13)
+}
+
+type Terminals = Int where -500 <= it <= 1_000
+
+test "so is any such curve, with its terminals anywhere" (rippled: Rippled, terminals: Terminals) {
+  expect_nearest_tenth(rippled, terminals, step: 997)
+}
+
+test "a first piece may be narrower than a degree, even at the end of the range" {
+  curve = Curve.new([line(-20_000, -19_995), line(-19_995, 100)])
+  expect curve.temperature(-79_980_000, 0) == -19_995
 }
