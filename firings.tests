@@ -311,3 +311,19 @@ test "the default limits can't tell a slow, partial slip from a healthy kiln at 
 
   expect firing.reading < 1_060.0
 }
+
+// In microvolts, from below the curve to above it.
+type Spike = Int where -5_000 <= it <= 65_000
+
+test "regular spikes neither end a good firing nor hide a short" (setup: Setup, spike: Spike) {
+  set_time_limit(120s)
+  var firing = Firing {
+    ..setup.firing(),
+    schedule: hold_and_cool(700.0),
+    regular_spike: spike * 1_000,
+  }
+
+  while firing.held_seconds < 3_600 { expect firing.step() is none }
+  expect report_of(firing, shorted) is some(report) and report.seconds < 30
+  while not firing.is_over() { expect firing.step() is none }
+}

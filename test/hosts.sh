@@ -11,6 +11,13 @@ done
 
 dist/tests
 
+# The library asks nothing of the firmware but these two, so it can't be using a heap.
+needed=$(nm -u dist/c/libkilnprobe.a dist/kilnprobe_rt.o | awk '$1 == "U" { print $2 }')
+others=$(echo "$needed" | grep -vx -e memmove -e memset -e 'kilnprobe_.*' || true)
+echo "It also needs: ${others:-nothing}"
+[ -n "$needed" ]
+[ -z "$others" ]
+
 # Takes the exit code, a pattern for the last line, and then the controller's arguments.
 expect_firing() {
   code=$1 pattern=$2

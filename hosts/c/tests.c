@@ -5,6 +5,8 @@
 #include <math.h>
 #include <stdio.h>
 
+_Static_assert(sizeof(kilnprobe_Probe) < 2048, "README.md says that a probe takes under 2 KB");
+
 static kilnprobe_Piece pieces[kilnprobe_max_pieces];
 
 // The curve as a plain sum of powers.
