@@ -44,6 +44,12 @@ test "a curve that can't be read to within a degree is refused" {
   expect Curve.new([line(0, 1_000), line(1_000, 2_000, 36_001)]) fails :steps_up(1_000)
 }
 
+test "a step up is refused at any seam" {
+  seam = each(1..16)
+  pieces = List.filled_by(16, i => line(i * 100, i * 100 + 100, if i < seam { 0 } else { 36_001 }))
+  expect Curve.new(pieces) fails :steps_up(at) and at == seam * 100
+}
+
 test "the curve's ends are read, and nothing beyond them" {
   curve = Curve.new([line(-20_000, 20_000)])
   expect curve.temperature(80_000_000, 0) == 20_000

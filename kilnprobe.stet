@@ -83,6 +83,12 @@ export fn Probe.read(edit self, sample: Sample) -> Reading {
   claim @fault == if result is :fault(reason) { some(reason) } else { none }
   claim if old @fault is some(reason) { result == :fault(reason) }
 
+  // The clock is blamed just when it steps back, or forward by half its range or more.
+  claim if old @fault is none {
+    (result == :fault(:clock_went_back))
+      == (old @last_ms is some(last) and (Int(sample.time_ms) - last).floor_mod(1 << 32) >= 1 << 31)
+  }
+
   if @fault is some(reason) { return :fault(reason) }
 
   reading = @judge(sample)

@@ -67,6 +67,13 @@ test "the clock may wrap or repeat, but not go back" {
   expect bench.read(200) == :fault(:clock_went_back)
 }
 
+test "a step of under 25 days is a step forward" {
+  var bench = Bench { ..Bench.new(), period_ms: (1 << 31) - 1 }
+  for _ in 0..3 { expect bench.read(200) == :temperature(200) }
+  bench.period_ms += 1
+  expect bench.read(200) == :fault(:clock_went_back)
+}
+
 // A probe that has read the same for long enough to believe it.
 fn Bench.settled_at(tenths: Int, elements_on: Bool) -> Bench {
   var bench = Bench { ..Bench.new(), elements_on }
@@ -118,6 +125,23 @@ test "a reading that's stuck at full power is reported after 20 minutes" {
   // The smoothing takes 90 seconds to begin.
   for _ in 0..90 + 1_200 { expect bench.read(12_000) == :temperature(12_000) }
   expect bench.read(12_000) == :fault(:stalled)
+}
+
+test "hot spikes that make the firmware rest don't hide a stuck reading" {
+  var bench = Bench.new()
+  for second in 0..23 * 60 {
+    bench.elements_on = second % 300 != 201
+    _ = bench.read(if second % 300 == 200 { 13_000 } else { 12_000 })
+  }
+
+  expect bench.probe.fault == some(:stalled)
+}
+
+test "one long pause at full power doesn't use up the wait for a stall" {
+  var bench = Bench { ..Bench.new(), elements_on: true }
+  for _ in 0..100 { expect bench.read(12_000) == :temperature(12_000) }
+  bench.time_ms += 30 * 60_000
+  for _ in 0..600 { expect bench.read(12_020) == :temperature(12_020) }
 }
 
 test "a hold that needs nearly full power isn't a stall" {
