@@ -47,6 +47,7 @@ fn check_rises(pieces: Piecewise) fails BadCurve {
   var highest = pieces.voltage(pieces.coldest)
   spec var highest_at = pieces.coldest
   for warmer in pieces.coldest + rising_span..pieces.hottest + 1 {
+    invariant rises_up_to(pieces, warmer - 1)
     invariant pieces.coldest <= highest_at <= warmer - rising_span
     invariant (highest - rounding) * exact_nanovolt() <= pieces.exact(highest_at)
     invariant every cooler in pieces.coldest..warmer - rising_span {
@@ -61,6 +62,7 @@ fn check_rises(pieces: Piecewise) fails BadCurve {
 
     highest = max(highest, pieces.voltage(warmer - rising_span))
     if pieces.voltage(warmer) <= highest + 2 * slack { fail :not_rising(warmer) }
+    prove (highest + rounding + slack) * exact_nanovolt() < pieces.exact(warmer)
   }
 }
 
