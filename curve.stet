@@ -129,8 +129,6 @@ fn Curve.invert(self, voltage: Int) -> Tenths {
 
   var low = @pieces.coldest, high = @pieces.hottest
   while high - low > 1 {
-    invariant @pieces.coldest <= low < high <= @pieces.hottest
-
     // The voltage stays between the two ends' voltages, even if the curve dips between them.
     invariant (low == @pieces.coldest
         or @pieces.exact(low) <= (voltage + rounding) * exact_nanovolt())

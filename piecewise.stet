@@ -51,9 +51,7 @@ pub fn Piecewise.new(pieces: [Piece]) -> Piecewise fails BadCurve {
   var spans = [unused; max_pieces], hottest: Tenths = 0
   for index, piece in pieces {
     invariant index == 0 or spans[0].from < hottest and hottest == pieces[index - 1].to
-    invariant every done in 0..index { is_well_formed(pieces, done) }
 
-    prove is_well_formed(pieces, index) or not are_well_formed(pieces)
     from = Tenths.of(piece.from) else fail :bad_range(index)
     to = Tenths.of(piece.to) else fail :bad_range(index)
     if to <= from { fail :bad_range(index) }

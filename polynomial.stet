@@ -56,8 +56,6 @@ pub spec fn Polynomial.exact(self, temperature: Int) -> Int {
 pub proof fn exact_is_a_sum_of_powers(polynomial: Polynomial, temperature: Int) {
   claim exact_nanovolt() == 20_000.power(11)
   claim polynomial.exact(temperature) == polynomial.terms_from(temperature, 0)
-
-  highest_terms_add_up(polynomial, temperature, term_count)
 }
 
 spec fn Polynomial.terms_from(self, temperature: Int, lowest: Int) -> Int {
@@ -66,19 +64,6 @@ spec fn Polynomial.terms_from(self, temperature: Int, lowest: Int) -> Int {
   if not 0 <= lowest < term_count { return 0 }
   @coefficients[lowest] * temperature.power(lowest) * 20_000.power(11 - lowest)
     + @terms_from(temperature, lowest + 1)
-}
-
-proof fn highest_terms_add_up(polynomial: Polynomial, temperature: Int, count: Int) {
-  require 0 <= count <= term_count
-  claim scale(count) == 20_000.power(count)
-  claim polynomial.highest_terms(temperature, count) * temperature.power(term_count - count)
-    == polynomial.terms_from(temperature, term_count - count)
-
-  if count > 0 {
-    highest_terms_add_up(polynomial, temperature, count - 1)
-    prove temperature.power(term_count - count + 1)
-      == temperature * temperature.power(term_count - count)
-  }
 }
 
 pub spec fn exact_nanovolt() -> Int {

@@ -24,8 +24,7 @@ pub fn slow_climb_is_not_a_stall(edit probe: Probe, firing: [Observation], ascen
   claim result
 
   for at, seen in firing {
-    invariant identical(probe.curve, old probe.curve) and probe.limits == old probe.limits
-    invariant probe.last_ms is not none and probe.fault is none and probe.doubt.amount == 0
+    // This is why the smoother gains its degree before the wait runs out.
     invariant ascent.is_followed_by(probe, kiln_before(firing, at, ascent))
 
     before = if at == 0 { ascent.from } else { firing[at - 1].kiln }
@@ -162,6 +161,7 @@ proof fn smoother_keeps_up(was: Int, level: Int, reading: Int, line: Int, rate: 
   require ms_per_fine * reading >= line + rate * gap_ms
   claim ms_per_fine * (level + 900) >= line + rate * gap_ms - rate * 90_000
 
+  // If it's behind, the pull of the reading makes up the line's gain and the rounding.
   if ms_per_fine * (was + 900) < line + rate * gap_ms - rate * 90_000 {
     pull = min(reading - was, 50 * fine_per_tenth)
     prove ms_per_fine * pull * gap_ms >= (rate * 90_000 + ms_per_fine * 900) * gap_ms

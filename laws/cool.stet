@@ -64,8 +64,6 @@ pub fn heat_is_believed(edit probe: Probe, steps: [Step], heat: Fine) {
   claim if duration_ms(steps) >= 44_000 { believes(probe, coolest(old probe, heat, steps)) }
 
   for at, step in steps {
-    invariant has_read(probe, old probe, steps[..at])
-
     // It's in the window that was already open, or else in one that has only seen this heat.
     invariant believes(probe, coolest(old probe, heat, steps[..at]))
       or duration_ms(steps[..at]) <= probe.floor.window_ms
@@ -87,7 +85,6 @@ pub fn falsely_cool_is_withheld(edit probe: Probe, steps: [Step], heat: Fine) ->
 
   spec var is_withheld = true
   for at, step in steps {
-    invariant has_read(probe, old probe, steps[..at])
     invariant is_withheld and believes(probe, coolest(old probe, heat, steps[..at]))
 
     proof falls_no_further(old probe, probe, probe.floor.level, heat, steps, at)
@@ -115,7 +112,6 @@ pub fn falsely_cool_is_reported(edit probe: Probe, steps: [Step], heat: Fine) {
   claim if duration_ms(steps) >= 20_000 { probe.fault is not none }
 
   for at, step in steps {
-    invariant has_read(probe, old probe, steps[..at])
     invariant believes(probe, coolest(old probe, heat, steps[..at]))
     invariant probe.fault is not none or has_doubted_for(probe, duration_ms(steps[..at]))
 
@@ -187,7 +183,6 @@ proof fn falls_no_further(
   }
 
   (step, were_on) = (steps[at], probe.were_elements_on)
-  prove steps[..at + 1][..at] == steps[..at]
   if not (were_on and step.elements_on) {
     keeps_its_distance(min(level, heat), level, 0, probe.limits, step.gap_ms, false)
     cools_at_most(probe.limits, min(level, heat), heat, were_on, step)
@@ -205,9 +200,7 @@ proof fn cools_at_most(limits: CheckedLimits, level: Fine, heat: Fine, were_on: 
   prove limits.fastest_cooling * whole_ms >= 360_000 * 10_499
   if fallen > 1 {
     prove (fallen - 1) * whole_ms <= max(level + 500 * 10_000, 0) * step.gap_ms
-    prove (fallen - 1) * whole_ms <= distance * step.gap_ms
     prove (fallen - 1) * whole_ms * limits.fastest_cooling
       <= distance * step.gap_ms * limits.fastest_cooling
-    prove (fallen - 1) * (limits.fastest_cooling * whole_ms) >= (fallen - 1) * (360_000 * 10_499)
   }
 }

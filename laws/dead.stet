@@ -117,9 +117,5 @@ proof fn row_has_enough_power(
   require limits.are(default_limits()), band.high <= power.hottest
   require due_ms == if band.high <= 250 { power.minutes * 60_000 - 50_000 } else { 6_750_001 }
   require ms >= 0, 100 * on_ms >= power.percent * ms
-  claim is_enough_power(limits, band, due_ms, ms, on_ms) by {
-    prove ms * band.high <= ms * power.hottest
-    prove if band.high <= 250 { ms * band.high <= ms * 250 }
-    cases power
-  }
+  claim is_enough_power(limits, band, due_ms, ms, on_ms)
 }

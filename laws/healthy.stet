@@ -35,7 +35,6 @@ proof fn formula_allows(
 
   whole_ms = time_constant(checked, is_heated)
   if is_heated {
-    prove limits.slowest_climb * whole_ms >= 360_000 * limits.slow_from
     distance = limits.slow_from * 10_000 - before
     if after < limits.slow_from * 10_000 {
       prove (after - before) * (limits.slowest_climb * whole_ms)
@@ -43,7 +42,6 @@ proof fn formula_allows(
       prove (after - before) * whole_ms >= distance * gap_ms
     }
   } else if after < before {
-    prove limits.fastest_cooling * whole_ms <= 360_000 * 10_500
     prove (before - after) * (limits.fastest_cooling * whole_ms)
       <= (before - after) * (360_000 * 10_500)
     prove (before - after) * whole_ms <= (before + 500 * 10_000) * gap_ms

@@ -66,10 +66,7 @@ pub fn count_follows_a_steady_reading(
     counts_from(probe, band, longest_ms)
   }
 
-  proof long_count_is_due(Stretch.new(0), probe.limits, longest_ms)
   for at, step in steps {
-    invariant identical(probe.curve, old probe.curve) and probe.limits == old probe.limits
-    invariant if probe.stretch is not none { probe.last_ms is not none }
     invariant counts_from(probe, band, longest_ms)
       or (not counts_from(old probe, band, longest_ms)
         and progress_ms(probe, longest_ms) >= duration_ms(steps[..at]))
@@ -109,8 +106,6 @@ pub fn steady_reading_is_reported(
   claim if duration_ms(steps) >= due_ms + 50_000 { probe.fault is not none }
 
   for at, step in steps {
-    invariant identical(probe.curve, old probe.curve) and probe.limits == old probe.limits
-    invariant counts_from(probe, band, longest_ms)
     invariant probe.fault is not none
       or (probe.last_ms is not none
         and probe.stretch is some(stretch)
@@ -124,9 +119,6 @@ pub fn steady_reading_is_reported(
       prove duration_ms(steps[..at + 1]) == ms + step.gap_ms
       prove heated_ms(steps[..at + 1]) == on_ms + heated_part(step)
       proof count_goes_on(stretch, probe.limits, band, step, longest_ms, due_ms, ms, on_ms)
-      prove carried(probe, step) == stretch.after(probe.limits, step.gap_ms, step.elements_on) by {
-        unfold carried(probe, step)
-      }
     }
 
     if temperature_of(probe.curve, step) is some(tenths) {
@@ -175,10 +167,7 @@ proof fn count_goes_on(
     and (ms + step.gap_ms < due_ms or longer.is_due(limits))
 
   (later_ms, later_on_ms) = (ms + step.gap_ms, on_ms + heated_part(step))
-  prove limits.slowest_climb * (stretch.ms + step.gap_ms)
-    <= limits.slowest_climb * (longest_ms + 54_000)
   prove later_ms * stretch.from <= later_ms * band.high
-  prove (stretch.ms - ms) * limits.slow_from >= 0
   two_margins_are_due(limits, spare(limits, band.high, later_ms, later_on_ms))
 }
 
@@ -189,8 +178,6 @@ proof fn two_margins_are_due(limits: CheckedLimits, spare_heat: Int) {
 
   whole_ms = time_constant(limits, is_heated: true)
   prove limits.slowest_climb * whole_ms <= 360_000 * limits.slow_from + limits.slowest_climb
-  prove limits.margin * (limits.slowest_climb * whole_ms)
-    <= limits.margin * (360_000 * limits.slow_from + limits.slowest_climb)
 }
 
 proof fn long_count_is_due(stretch: Stretch, limits: CheckedLimits, longest_ms: Int) {
@@ -198,9 +185,6 @@ proof fn long_count_is_due(stretch: Stretch, limits: CheckedLimits, longest_ms: 
   claim longest_ms > 0 and (stretch.ms < longest_ms or stretch.is_due(limits))
 
   two_margins_are_due(limits, longest_ms * limits.slow_from / 3)
-  prove if stretch.ms >= longest_ms {
-    stretch.ms * limits.slow_from >= longest_ms * limits.slow_from
-  }
 }
 
 // One sample of the laws above.

@@ -9,9 +9,6 @@ pub fn stuck_reading_settles(edit probe: Probe, steps: [Step], stuck: Tenths) {
   claim if duration_ms(steps) >= 8 * 60_000 { has_settled(probe, stuck) }
 
   for at, step in steps {
-    invariant identical(probe.curve, old probe.curve)
-    invariant probe.fault is not none or is_heating(probe)
-
     // A reading that's too cool for the floor isn't smoothed, but it's soon reported.
     invariant probe.fault is not none
       or probe.smoother.ms_behind(stuck) <= max(460_000 - duration_ms(steps[..at]), 0)
@@ -33,8 +30,6 @@ pub fn stuck_reading_is_reported(edit probe: Probe, steps: [Step], stuck: Tenths
   claim if duration_ms(steps) >= 2 * wait_ms + 60_000 { probe.fault is not none }
 
   for at, step in steps {
-    invariant identical(probe.curve, old probe.curve) and probe.limits == old probe.limits
-    invariant probe.fault is not none or is_heating(probe)
     invariant has_settled(probe, stuck)
     invariant probe.fault is not none
       or is_reported_by(probe, stuck, 2 * wait_ms + 60_000 - duration_ms(steps[..at]))
