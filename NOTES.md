@@ -1,7 +1,7 @@
 # Notes
 
 ## Open questions
-None.
+1. **May the library assume more of a healthy kiln, to catch slow, partial slips under a power limit?** Rule 2 doesn't hold for them with the default limits (README.md, "What it can miss"). Their readings are those of a kiln that keeps to the limits, or within a few degrees of them, and rule 3 has such a kiln trusted. One answer is to assume that a kiln never falls at the power that it climbed with, which would end a firing whose vent is opened or whose mains sag. Another is a lower default for `fastest_cooling`. For now neither is done, and README.md tells firmware that limits the power to set its own.
 
 ## Rules that must always hold
 1. A temperature is within a degree of the exact curve, even where two pieces meet.
@@ -16,6 +16,7 @@ None.
 - A sample counts for at most 4 seconds, so the 20 seconds of evidence take at least five samples.
 - A good sample undoes half as much as a bad one adds, so a contact that spoils more than a third of the samples is reported. Samples that are off the curve or cooler than the kiln can be add up, and the fault has the last one's reason.
 - A new probe takes 20 seconds to learn the kiln's temperature, and 90 before it begins to time a stall.
+- Spikes in under a third of the samples don't keep the probe from learning the kiln's temperature, even if the first sample is one. Cool ones are then judged like any cool reading. But 20 seconds of hot readings are believed, and honest ones after them can be `too_cool`.
 - A kiln that can get no hotter at full power is `stalled`. With the default limits, a climb at full power needs about 3 degrees an hour, or 5 with a degree of noise, unless the kiln slowed gradually at full power. Then it needs a degree in two hours at the least.
 - Any rest of the elements starts the wait for a stall again, unless it directly follows a glitch and the wait is already a minute old.
 - A kiln whose last two degrees at full power were slow may wait 12 times as long as the quicker of them took. That's forgotten once it has cooled by 15 degrees.

@@ -60,6 +60,7 @@ The coolest that the kiln can be comes from its earlier readings, what the eleme
 | 40% | 110 minutes | 40 C |
 | 35% or fewer | Never | |
 
+- **A reading that sticks partway through can take up to two hours more,** if a count that began at a nearby temperature has to run out first.
 - **A hotter reading is taken for a hold,** however long it lasts. The line is at `(share - 1/3) * slow_from - margin`, so a lower `slow_from` or a wider `margin` lowers it. Keep it above your terminals' temperature, which is what a shorted probe reads.
 - **Only the samples' word counts as heat.** Elements that switch between samples lose a sample in each cycle, so half power shows as 9 in 20, or 4 in 10. That's why the rule reaches a little below half. At half power, use a cycle of 20 samples or more, or 10 if the terminals are under 40 C.
 - **Elements that switch faster than the samples come** are never seen to be on. A probe that's left out, shorted from the start or stuck is then never reported.
@@ -67,27 +68,43 @@ The coolest that the kiln can be comes from its earlier readings, what the eleme
 ### What it can miss
 One probe can't show that a reading is false while it still behaves like a healthy kiln, so keep an independent cutoff as well. It may miss, or report too late:
 - a probe that's only partly out from early in the firing, or creeps out so slowly that the controller keeps up. Limits that fit the kiln catch more of these.
+- **a slow or partial slip while the elements cycle, as they always do under a power limit.** Each rest lets the kiln cool at `fastest_cooling`, so with the defaults and the elements on for 15 seconds in 20, a reading of 900 C may fall by over 500 degrees an hour. A probe that slips there to 80% of the heat, with a time constant of 10 minutes, is never reported, and a firing to 1,060 C reaches 1,189 C. Nor is one that slips to half of the heat with a time constant of an hour. **If you limit the power, set `fastest_cooling` from your own kiln.** That catches the first of these in every simulated kiln, though smaller and slower slips can still pass.
 - a reading that sticks at the setpoint during a hold, while the elements go on cycling.
 - a stuck reading that's hotter than the table's, if the firmware never gives full power. A cooler one can take one or two hours, which is too long for a small, fast kiln unless `slowest_climb` fits it.
 - at part power, a shorted probe whose terminals warm by 25 degrees within the wait, which starts it again.
+- a slip or a stuck reading, if spikes that are on the curve have spoiled a third of the samples or more ever since the start. They can also make a good climb look stalled.
 
 ## What's proved
-- Every temperature is within a degree of the exact curve, after cold-junction compensation, seams included. The exact curve is the firmware's polynomials with no rounding, taken at every tenth of a degree.
+- Every temperature is within a degree of the exact curve, after cold-junction compensation, seams included. The exact curve is the firmware's sums of powers with no rounding, taken at every tenth of a degree.
+- A curve is accepted if its pieces are in range and joined, it gains over 66 nanovolts across any 0.8 degrees or more, and the tenth that ends at each seam gains at least 44 nanovolts less than the degree before it.
 - With the terminals on the curve, `kilnprobe_Curve_temperature` converts every voltage between those at the curve's two ends, and none more than 44 nanovolts beyond them.
+- Limits are accepted just when each is from 1 to 20,000, and are kept as given.
+- `clock_went_back` is reported just when the clock steps back, or forward by 2^31 ms or more.
 - A fault is the answer to every later sample.
 - No call panics or loops forever, whatever numbers it's given.
 
-These are proved for samples at most 4 seconds apart ([proved.stet](proved.stet)):
+The rest are laws about runs of samples ([proved.stet](proved.stet) and [laws/](laws)). They're for samples at most 4 seconds apart, and for any limits unless they say otherwise.
+
+**A bad probe is reported.**
 - 20 seconds of voltages that are off the curve end in a fault.
-- Suppose that the elements stay on, and the probe has read at least some temperature for 44 seconds. Then nothing more than twice the margin cooler is given as a temperature, and 20 seconds of readings more than the margin cooler end in a fault.
-- With the default limits, a probe that first reads 100 C or less, and moves less than 25 degrees from there, is reported within 101 minutes. That's for any cycle in which the samples have always shown the elements on for at least half of the time so far.
-- A kiln that keeps to its limits and to the assumption [at part power](#at-part-power), and is read on the curve to within half the margin, gets a temperature for every sample, unless it stalls. The formula that turns the limits into rates at full power and with the elements off is only tested.
+- Suppose that the probe has read at least some temperature for 44 seconds. Take off what `fastest_cooling` lets a kiln at that heat lose in the elements' rests since those seconds began, and a little for rounding. Then nothing more than twice the margin cooler is given as a temperature, and 20 seconds of readings more than the margin cooler end in a fault. This says nothing of a slip that's slower than that, and it needs 44 seconds with no cool spike.
+- A reading that stays exactly the same at full power is reported within 10 minutes and two waits, whatever came before. A wait is `stall_minutes`, or if it's longer, 12 times as long as the last degree that the library had timed 8 minutes in, up to two hours. That's a loose bound, and too late for most kilns.
+- Under the rule [at part power](#at-part-power), readings that are all less than a margin apart are reported within 50 seconds of when the slowest kiln, at a margin above the hottest of them, has gained its two margins for good. That's for any cycle whose heating so far has always been ample, counted from any sample that isn't withheld. The readings have to have been that steady since the probe was new, or else for as long as `slowest_climb` takes to make six margins, and 200 seconds more (116 minutes by default). The margin has to take `slowest_climb` at least 20 seconds.
+- On those terms the default limits give that section's table, except that at 95% the proof is of 43 minutes and not 30.
+- With the default limits, a probe that first reads 100 C or less, and moves less than 25 degrees from there, is reported within 101 minutes, if the elements have always been on for half of the time so far.
+
+**A good firing goes on.**
+- A kiln that keeps to its limits and to the assumption at part power, and is read on the curve to within half the margin, gets a temperature for every sample, unless it stalls. No sample counts against the probe.
+- It can only stall after `stall_minutes` of heating with no rest that has to count. A rest has to count if it comes within a minute's heating of the start or of the last such rest, or once the readings have stayed within a range of 4 degrees for 8 minutes. So from the first such rest a hold isn't a stall, at any heat and for any time, if the elements are never on for `stall_minutes` at a stretch.
+- Nor is a climb that never slows below a rate that gains 1.01 degrees and twice the noise in 90 seconds less than `stall_minutes`. With the defaults that's 4 degrees an hour if it's read to the nearest tenth, and 10 if the noise is up to a degree. The rate is at most 190 degrees an hour, though the kiln may go faster. The climb has to begin with a new wait, and with no earlier reading hotter than its noise allows. Its samples have to be at least 0.1 seconds apart, and none may count against the probe.
 
 ## What's only tested
-- Which curves are accepted, and accuracy between the tenths.
-- That pots are safe. Four simulated kilns under two kinds of control have their probes shorted or pulled out every 50 minutes until the final cooling. Each is reported before the kiln is 15 degrees too hot, or while it's still under 650 C. So are slow and partial slips and stuck readings on the climb above 900 C, though the smallest kiln needs `stall_minutes` at 5 for the stuck ones.
-- That they're safe under a power limit. With limits from half to full, in cycles of 10 seconds to 10 minutes, a probe that's left out or shorted from the start is reported under 650 C.
-- The table for part power, and dead probes with glitches or a delayed start.
-- That good firings finish, through noise, glitches, four-hour holds and controlled cooling, with or without a power limit, and through a last climb of 4 degrees an hour.
-- Stalls, loose contacts, the clock, and slips while the elements are off or cycling.
-- The C caller and the built library, by test/hosts.sh.
+- Accuracy between the tenths, on invented curves of up to degree 10. That a seam which steps up is refused, and which reason a refusal gives.
+- That pots are safe, since no law says how hot the kiln has got by the time of a fault. Four simulated kilns under two kinds of control have their probes shorted or pulled out every 50 minutes until the final cooling. Each is reported before the kiln is 15 degrees too hot, or while it's still under 650 C. So are slow and partial slips and stuck readings on the climb above 900 C with no power limit, though the smallest kiln needs `stall_minutes` at 5 for the stuck ones.
+- That they're safe under a power limit, from half to full, in cycles of 10 seconds to 10 minutes. A probe that's left out or shorted from the start is reported under 650 C. In a firing to 700 C, one that slips to half of the heat or less, with a time constant of up to 5 minutes, is reported within 3 minutes. A few slower and smaller slips are tried at 900 C, at 75% and 95%.
+- A stuck reading that's noisy, and that one is usually reported after a single wait. That the coolest that the kiln can be rises by as much as `slowest_climb` at full power.
+- In the table for part power, the 30 minutes at 95%, and that a hotter reading or less power is never reported. Dead probes with glitches.
+- That good firings finish, through noise, glitches, four-hour holds and controlled cooling, with or without a power limit, and through a noisy last climb of 4 degrees an hour.
+- That a spike in the first sample, and in every 20 seconds after it, neither ends a good firing nor hides a short or a stuck reading.
+- Loose contacts, the reasons for faults, and samples more than 4 seconds apart.
+- The C caller, and the built library with its size and what it links to, by test/hosts.sh.
