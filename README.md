@@ -68,7 +68,7 @@ The coolest that the kiln can be comes from its earlier readings, what the eleme
 ### What it can miss
 One probe can't show that a reading is false while it still behaves like a healthy kiln, so keep an independent cutoff as well. It may miss, or report too late:
 - a probe that's only partly out from early in the firing, or creeps out so slowly that the controller keeps up. Limits that fit the kiln catch more of these.
-- **a slow or partial slip while the elements cycle, as they always do under a power limit.** Each rest lets the kiln cool at `fastest_cooling`, so with the defaults and the elements on for 15 seconds in 20, a reading of 900 C may fall by over 500 degrees an hour. A probe that slips there to 80% of the heat, with a time constant of 10 minutes, is never reported, and a firing to 1,060 C reaches 1,189 C. Nor is one that slips to half of the heat with a time constant of an hour. **If you limit the power, set `fastest_cooling` from your own kiln.** That catches the first of these in every simulated kiln, though smaller and slower slips can still pass.
+- **a slow or partial slip while the elements cycle, as they always do under a power limit.** Each rest lets the kiln cool at `fastest_cooling`, so with the defaults and the elements on for 15 seconds in 20, a reading of 900 C may fall by over 500 degrees an hour. A probe that slips there to 80% of the heat, with a time constant of 10 minutes, is never reported, and a firing to 1,060 C can overshoot by 100 degrees or more. Nor is one that slips to half of the heat with a time constant of an hour. **If you limit the power, set `fastest_cooling` from your own kiln.** That catches the first of these in every simulated kiln, though smaller and slower slips can still pass.
 - a reading that sticks at the setpoint during a hold, while the elements go on cycling.
 - a stuck reading that's hotter than the table's, if the firmware never gives full power. A cooler one can take one or two hours, which is too long for a small, fast kiln unless `slowest_climb` fits it.
 - at part power, a shorted probe whose terminals warm by 25 degrees within the wait, which starts it again.
