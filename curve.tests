@@ -44,6 +44,13 @@ test "a curve that can't be read to within a degree is refused" {
   expect Curve.new([line(0, 1_000), line(1_000, 2_000, 36_001)]) fails :steps_up(1_000)
 }
 
+test "a small step down onto a much flatter piece is refused" {
+  // The first piece's voltage at 99.99 degrees is the second's at 101.3.
+  pieces = [line(0, 1_000), piece(1_000, 2_000, [3_493_000, 10_000_000])]
+  expect measured(pieces, 99.99, 0.0) == measured(pieces, 101.32, 0.0)
+  expect Curve.new(pieces) fails :not_rising(1_008)
+}
+
 test "a step up is refused at any seam" {
   seam = each(1..16)
   pieces = List.filled_by(16, i => line(i * 100, i * 100 + 100, if i < seam { 0 } else { 36_001 }))
