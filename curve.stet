@@ -148,13 +148,13 @@ spec fn Curve.ideal(self, tip: Int, terminals: Int) -> Int {
 }
 
 // Whether every temperature a degree or more above the reading would give a higher voltage, and
-// every one a degree or more below it a lower voltage.
+// every one a degree or more below it a lower voltage. At a seam, that goes for both pieces.
 pub spec fn Curve.is_within_a_degree(self, reading: Int, nanovolts: Int, terminals: Int) -> Bool {
-  measured = nanovolts * exact_nanovolt()
+  measured = nanovolts * exact_nanovolt() + @pieces.exact(terminals)
   @pieces.coldest <= reading <= @pieces.hottest
     and every tip in @pieces.coldest..@pieces.hottest + 1 {
-      (tip < reading + 10 or @ideal(tip, terminals) > measured)
-        and (tip > reading - 10 or @ideal(tip, terminals) < measured)
+      (tip < reading + 10 or @pieces.exact_low(tip) > measured)
+        and (tip > reading - 10 or @pieces.exact_high(tip) < measured)
     }
 }
 

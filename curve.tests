@@ -93,3 +93,25 @@ test "a first piece may be narrower than a degree, even at the end of the range"
   curve = Curve.new([line(-20_000, -19_995), line(-19_995, 100)])
   expect curve.temperature(-79_980_000, 0) == -19_995
 }
+
+// Two straight pieces, with slopes in microvolts a degree, and a step in microvolts at 100 degrees.
+data Kink { below: Int, above: Int, step: Int }
+  where 1 <= below <= 80 and 1 <= above <= 80 and -60 <= step <= 60
+
+test "any seam is either refused or read to within a degree, between the tenths too" (kink: Kink) {
+  offset = (kink.below - kink.above) * 100_000 + kink.step * 1_000
+  pieces = [
+    piece(0, 1_000, [0, kink.below * 2_000_000]),
+    piece(1_000, 2_000, [offset, kink.above * 2_000_000]),
+  ]
+
+  curve = Curve.new(pieces) catch _ {
+    // Only a step of over half a degree may be refused.
+    expect 2 * kink.step.abs() > min(kink.below, kink.above)
+    return
+  }
+
+  for hundredths in 9_800..=10_200 {
+    expect error_at(curve, pieces, F64(hundredths) / 100.0, 200) < 1.0
+  }
+}

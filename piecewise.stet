@@ -86,6 +86,20 @@ pub spec fn Piecewise.exact(self, temperature: Int) -> Int {
   @spans[@last_begun(temperature, @count - 1)].polynomial.exact(temperature)
 }
 
+// The same, as the curve comes up to the temperature. At a seam, that's the earlier piece's end.
+spec fn Piecewise.exact_from_below(self, temperature: Int) -> Int {
+  @spans[@last_begun(temperature - 1, @count - 1)].polynomial.exact(temperature)
+}
+
+// The lower and the higher of those two, which only differ at a seam.
+pub spec fn Piecewise.exact_low(self, temperature: Int) -> Int {
+  min(@exact(temperature), @exact_from_below(temperature))
+}
+
+pub spec fn Piecewise.exact_high(self, temperature: Int) -> Int {
+  max(@exact(temperature), @exact_from_below(temperature))
+}
+
 fn Piecewise.span_at(self, temperature: Tenths) -> Int {
   claim 0 <= result < @count and result == @last_begun(temperature, @count - 1)
 
