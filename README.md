@@ -23,7 +23,7 @@ Start your own firmware from [hosts/c/firing.c](hosts/c/firing.c). The header, d
 
 Temperatures are in tenths of a degree Celsius, voltages in nanovolts, and times in milliseconds on a 32-bit clock that may wrap. A sample's `elements_on` has to be false if the elements have been off at all since the sample before, or a hold can look like a stall. Nothing has to be freed, and a probe takes under 2 KB.
 
-**The curve** gives the voltage at each temperature, as published tables do, in up to 16 pieces of degree 10 or less. If a table gives `c[k]` in millivolts per degree to the k, pass `c[k] * 1e6 * 2000^k`, rounded. Type K's exponential term has to be fitted into the pieces. The curve should cover the coldest workshop as well as the hottest firing. One that's flat or falls is refused, and so is a seam that steps down by 0.8 degrees or up by about a degree.
+**The curve** gives the voltage at each temperature, as published tables do, in up to 16 pieces of degree 10 or less. If a table gives `c[k]` in millivolts per degree to the k, pass `c[k] * 1e6 * 2000^k`, rounded. Type K's exponential term has to be fitted into the pieces. The curve should cover the coldest workshop as well as the hottest firing. One that's flat or falls is refused, and so is a seam that steps down by 0.8 degrees of either piece, or up by about a degree.
 
 ## Faults
 | Reason | Evidence | Likely cause |
@@ -75,8 +75,8 @@ One probe can't show that a reading is false while it still behaves like a healt
 - a slip or a stuck reading, if spikes that are on the curve have spoiled a third of the samples or more ever since the start. They can also make a good climb look stalled.
 
 ## What's proved
-- Every temperature is within a degree of the exact curve, after cold-junction compensation, seams included. The exact curve is the firmware's sums of powers with no rounding, taken at every tenth of a degree.
-- A curve is accepted if its pieces are in range and joined, it gains over 66 nanovolts across any 0.8 degrees or more, and the tenth that ends at each seam gains at least 44 nanovolts less than the degree before it.
+- Every temperature is within a degree of the exact curve, after cold-junction compensation, seams included. The exact curve is the firmware's sums of powers with no rounding, taken at every tenth of a degree, and on both sides of each seam.
+- A curve is accepted if its pieces are in range and joined, it gains over 66 nanovolts across any 0.8 degrees or more (whichever piece is taken at a seam), and the tenth that ends at each seam gains at least 44 nanovolts less than the degree before it.
 - With the terminals on the curve, `kilnprobe_Curve_temperature` converts every voltage between those at the curve's two ends, and none more than 44 nanovolts beyond them.
 - Limits are accepted just when each is from 1 to 20,000, and are kept as given.
 - `clock_went_back` is reported just when the clock steps back, or forward by 2^31 ms or more.

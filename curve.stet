@@ -44,42 +44,39 @@ fn check_rises(pieces: Piecewise) fails BadCurve {
   claim if succeeds { rises_up_to(pieces, pieces.hottest) }
   claim if rises_clearly(pieces) { succeeds }
 
-  var highest = pieces.voltage(pieces.coldest)
+  var highest = pieces.low_and_high(pieces.coldest).1
   spec var highest_at = pieces.coldest
   for warmer in pieces.coldest + rising_span..pieces.hottest + 1 {
     invariant rises_up_to(pieces, warmer - 1)
     invariant pieces.coldest <= highest_at <= warmer - rising_span
-    invariant (highest - rounding) * exact_nanovolt() <= pieces.exact(highest_at)
+    invariant (highest - rounding) * exact_nanovolt() <= pieces.exact_high(highest_at)
     invariant every cooler in pieces.coldest..warmer - rising_span {
-      pieces.exact(cooler) <= (highest + rounding) * exact_nanovolt()
+      pieces.exact_high(cooler) <= (highest + rounding) * exact_nanovolt()
     }
 
-    spec highest_at = if pieces.voltage(warmer - rising_span) > highest {
-      warmer - rising_span
-    } else {
-      highest_at
-    }
-
-    highest = max(highest, pieces.voltage(warmer - rising_span))
-    if pieces.voltage(warmer) <= highest + 2 * slack { fail :not_rising(warmer) }
-    prove (highest + rounding + slack) * exact_nanovolt() < pieces.exact(warmer)
+    (_, cooler_high) = pieces.low_and_high(warmer - rising_span)
+    (warmer_low, _) = pieces.low_and_high(warmer)
+    spec highest_at = if cooler_high > highest { warmer - rising_span } else { highest_at }
+    highest = max(highest, cooler_high)
+    if warmer_low <= highest + 2 * slack { fail :not_rising(warmer) }
+    prove (highest + rounding + slack) * exact_nanovolt() < pieces.exact_low(warmer)
   }
 }
 
 spec fn rises_up_to(pieces: Piecewise, limit: Int) -> Bool {
   every warmer in pieces.coldest..limit + 1 {
     every cooler in pieces.coldest..warmer - rising_span + 1 {
-      pieces.exact(cooler) + slack * exact_nanovolt() < pieces.exact(warmer)
+      pieces.exact_high(cooler) + slack * exact_nanovolt() < pieces.exact_low(warmer)
     }
   }
 }
 
 // Whether the exact curve gains over 66 nanovolts between any two temperatures that are 0.8 degrees
-// or more apart. A platinum probe gains some 4,000.
+// or more apart, whichever piece is taken at a seam. A platinum probe gains some 4,000.
 spec fn rises_clearly(pieces: Piecewise) -> Bool {
   every warmer in pieces.coldest..pieces.hottest + 1 {
     every cooler in pieces.coldest..warmer - 7 {
-      pieces.exact(cooler) + 66 * exact_nanovolt() < pieces.exact(warmer)
+      pieces.exact_high(cooler) + 66 * exact_nanovolt() < pieces.exact_low(warmer)
     }
   }
 }
@@ -122,9 +119,9 @@ fn Curve.invert(self, voltage: Int) -> Tenths {
   claim @pieces.coldest <= result <= @pieces.hottest
   claim every other in @pieces.coldest..@pieces.hottest + 1 {
     (other <= result + rising_span
-        or @pieces.exact(other) > (voltage + rounding) * exact_nanovolt())
+        or @pieces.exact_low(other) > (voltage + rounding) * exact_nanovolt())
       and (other >= result - rising_span
-        or @pieces.exact(other) < (voltage - rounding) * exact_nanovolt())
+        or @pieces.exact_high(other) < (voltage - rounding) * exact_nanovolt())
   }
 
   var low = @pieces.coldest, high = @pieces.hottest

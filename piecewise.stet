@@ -81,6 +81,16 @@ pub fn Piecewise.voltage(self, temperature: Tenths) -> Nanovolts {
   @spans[@span_at(temperature)].polynomial.evaluate(temperature)
 }
 
+// The lower and the higher of the voltages that the pieces on its two sides give a temperature.
+pub fn Piecewise.low_and_high(self, temperature: Tenths) -> (Nanovolts, Nanovolts) {
+  claim is_within_rounding(result.0, @exact_low(temperature))
+  claim is_within_rounding(result.1, @exact_high(temperature))
+
+  from_below = @spans[@span_at(temperature - 1)].polynomial.evaluate(temperature)
+  from_above = @voltage(temperature)
+  (min(from_below, from_above), max(from_below, from_above))
+}
+
 // The voltage with no rounding at all, in the units of `Polynomial.exact`.
 pub spec fn Piecewise.exact(self, temperature: Int) -> Int {
   @spans[@last_begun(temperature, @count - 1)].polynomial.exact(temperature)
@@ -93,14 +103,22 @@ spec fn Piecewise.exact_from_below(self, temperature: Int) -> Int {
 
 // The lower and the higher of those two, which only differ at a seam.
 pub spec fn Piecewise.exact_low(self, temperature: Int) -> Int {
+  opaque
+
+  claim result <= @exact(temperature)
+
   min(@exact(temperature), @exact_from_below(temperature))
 }
 
 pub spec fn Piecewise.exact_high(self, temperature: Int) -> Int {
+  opaque
+
+  claim result >= @exact(temperature)
+
   max(@exact(temperature), @exact_from_below(temperature))
 }
 
-fn Piecewise.span_at(self, temperature: Tenths) -> Int {
+fn Piecewise.span_at(self, temperature: Int) -> Int {
   claim 0 <= result < @count and result == @last_begun(temperature, @count - 1)
 
   var index = @count - 1
