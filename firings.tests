@@ -123,6 +123,13 @@ test "a good firing is never stopped with no noise, or with twice as much" {
   while not firing.is_over() { expect firing.step() is none }
 }
 
+test "a hold at nearly full power isn't stopped by 4 degrees of noise" {
+  set_time_limit(120s)
+  plain = Firing.new(:tired, :thermostat, seed: each(u64(1), 2, 3))
+  var firing = Firing { ..plain, noise: 4.0, glitches: 0.0 }
+  while not firing.is_over() { expect firing.step() is none }
+}
+
 const left_out = slip(0.0, 1.0)
 const shorted = Mishap.reads(0)
 
