@@ -152,6 +152,23 @@ test "a hold that needs nearly full power isn't a stall" {
   }
 }
 
+// In tenths of a degree, up to half of the default margin.
+type Noise = Int where 1 <= it <= 125
+
+test "a hold isn't a stall though only its noise ever reaches the setpoint" (
+  noise: Noise,
+  seed: u64,
+) {
+  var bench = Bench { ..Bench.new(), elements_on: true }, rng = random.new(seed)
+  for second in 0..7_200 {
+    tenths = 12_000 + rng.between(-noise, noise)
+    expect bench.read(tenths) == :temperature(tenths)
+
+    // The first five minutes are the end of a slow climb.
+    bench.elements_on = second < 300 or tenths < 12_000 + noise * 9 / 10
+  }
+}
+
 test "a noisy climb of 6 degrees an hour isn't a stall, at any rate of sampling" {
   set_time_limit(120s)
   period_ms = each(u32(100), 1_000, 10_000)

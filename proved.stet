@@ -4,7 +4,7 @@ part laws/climb, laws/cool, laws/dead, laws/healthy, laws/steady, laws/stuck
 import ./curve { Curve }
 import ./floor { Fine, Floor, coolest_after, fine_per_tenth, keeps_its_distance, time_constant }
 import ./kilnprobe { Probe, Reading, Sample }
-import ./limits { CheckedLimits, Limits, default_limits }
+import ./limits { CheckedLimits, Limit, Limits, default_limits }
 import ./polynomial { Tenths }
 import ./smoother { follows }
 import ./stretch { Stretch }

@@ -93,15 +93,16 @@ spec fn time_on_ms(firing: [Observation]) -> Int {
 
 // What a firing has shown so far that bears on a stall.
 data Heating {
-  // How long the readings have been in a hold, which is from `hold` to 4 degrees above it.
+  // How long the readings have been in a hold, which is from `hold` to a margin and 4 degrees
+  // above it.
   held_ms: Int = 0,
   // How long the elements have been on since a rest that has to count. Those are the rests that
   // come within a minute's heating of the last one, or 8 minutes or more into the hold.
   on_ms: Int = 0,
 }
 
-fn Heating.after(self, step: Step, tenths: Tenths, hold: Tenths) -> Heating {
-  held_ms = if hold <= tenths <= hold + 40 { @held_ms + step.gap_ms } else { 0 }
+fn Heating.after(self, step: Step, tenths: Tenths, hold: Tenths, margin: Limit) -> Heating {
+  held_ms = if hold <= tenths <= hold + margin + 40 { @held_ms + step.gap_ms } else { 0 }
   if step.elements_on { return Heating { held_ms, on_ms: @on_ms + step.gap_ms } }
 
   has_to_count = @on_ms < 60_000 or @held_ms >= 8 * 60_000
@@ -163,7 +164,7 @@ fn feed_healthy(
           and stretch.on_ms == shorter.on_ms + if step.elements_on { step.gap_ms } else { 0 }))
   }
 
-  heating = heating.after(step, tenths, hold)
+  heating = heating.after(step, tenths, hold, probe.limits.margin)
   feed(edit probe, step)
 }
 
