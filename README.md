@@ -95,7 +95,7 @@ The rest are laws about runs of samples ([proved.stet](proved.stet) and [laws/](
 
 **A good firing goes on.**
 - A kiln that keeps to its limits and to the assumption at part power, and is read on the curve to within half the margin, gets a temperature for every sample, unless it stalls. No sample counts against the probe.
-- It can only stall after `stall_minutes` of heating with no rest that has to count. A rest has to count if it comes within a minute's heating of the start or of the last such rest, or once the readings have stayed within a range of 4 degrees for 8 minutes. So from the first such rest a hold isn't a stall, at any heat and for any time, if the elements are never on for `stall_minutes` at a stretch.
+- It can only stall after `stall_minutes` of heating with no rest that has to count. A rest has to count if it comes within a minute's heating of the start or of the last such rest, or once the readings have stayed within a range of the margin and 4 degrees for 8 minutes. So from the first such rest a hold isn't a stall, at any heat and for any time, if the elements are never on for `stall_minutes` at a stretch.
 - Nor is a climb that never slows below a rate that gains 1.01 degrees and twice the noise in 90 seconds less than `stall_minutes`. With the defaults that's 4 degrees an hour if it's read to the nearest tenth, and 10 if the noise is up to a degree. The rate is at most 190 degrees an hour, though the kiln may go faster. The climb has to begin with a new wait, and with no earlier reading hotter than its noise allows. Its samples have to be at least 0.1 seconds apart, and none may count against the probe.
 
 ## What's only tested

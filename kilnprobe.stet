@@ -115,7 +115,7 @@ fn Probe.judge(edit self, sample: Sample) -> Reading {
       @doubt.add_good(elapsed_ms)
       @floor.add(@limits, tenths, elapsed_ms)
       if @smoother.add(tenths, elapsed_ms) is some(smoothed) {
-        @stall.add(tenths * fine_per_tenth, smoothed)
+        @stall.add(@limits, tenths * fine_per_tenth, smoothed)
       }
 
       if @stall.is_overdue(@limits) { return :fault(:stalled) }

@@ -16,7 +16,8 @@ const longest_patience_ms = 120 * minute_ms
 // A kiln that has cooled this far may be much faster than it was.
 const pace_holds_within = 15 * degree
 
-// A reading this far above the smoothed one is a glitch.
+// A reading that's this much and a margin above the smoothed one is a glitch. Noise mustn't pass
+// for one, since a hold at nearly full power only rests on the peaks of its noise.
 const spike = 5 * degree
 
 // No limit allows a longer wait than this.
@@ -54,8 +55,8 @@ pub fn Stall.pass_time(edit self, elapsed_ms: u32, elements_on: Bool) {
   }
 }
 
-pub fn Stall.add(edit self, reading: Fine, smoothed: Fine) {
-  @was_glitch = reading > smoothed + spike
+pub fn Stall.add(edit self, limits: CheckedLimits, reading: Fine, smoothed: Fine) {
+  @was_glitch = reading > smoothed + limits.margin * fine_per_tenth + spike
   if @pace is some(pace) and smoothed < pace.at - pace_holds_within { @pace = none }
 
   climb = @climb else Climb { from: smoothed, is_timed: false }

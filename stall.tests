@@ -1,22 +1,24 @@
 import ./limits { default_limits }
 
+fn defaults() -> CheckedLimits { default_limits().checked() }
+
 type Bench { stall: Stall = Stall.new(), degrees: Int = 1_200 }
 
 // Spends this many minutes on each of the next degrees.
 fn Bench.climb(edit self, minutes_each: [Int]) {
-  @stall.add(@degrees * degree, @degrees * degree)
+  @stall.add(defaults(), @degrees * degree, @degrees * degree)
   for minutes in minutes_each {
     for _ in 0..minutes { @stall.pass_time(60_000, true) }
     @degrees += 1
-    @stall.add(@degrees * degree, @degrees * degree)
+    @stall.add(defaults(), @degrees * degree, @degrees * degree)
   }
 }
 
 // How many minutes a reading that's stuck from now on takes to be reported.
 fn Bench.patience(edit self) -> Int {
   var minutes = 0
-  while not @stall.is_overdue(default_limits().checked()) {
-    @stall.add(@degrees * degree, @degrees * degree)
+  while not @stall.is_overdue(defaults()) {
+    @stall.add(defaults(), @degrees * degree, @degrees * degree)
     @stall.pass_time(60_000, true)
     minutes += 1
   }
@@ -53,13 +55,13 @@ test "only the first degree is counted from the lowest point" {
   var stall = Stall.new()
   for degrees in [1_200, 1_195, 1_196] {
     stall.pass_time(60_000, true)
-    stall.add(degrees * degree, degrees * degree)
+    stall.add(defaults(), degrees * degree, degrees * degree)
   }
 
   expect stall.waited_ms() == 0
   for degrees in [1_190, 1_196] {
     stall.pass_time(60_000, true)
-    stall.add(degrees * degree, degrees * degree)
+    stall.add(defaults(), degrees * degree, degrees * degree)
   }
 
   expect stall.waited_ms() == 120_000
@@ -68,16 +70,16 @@ test "only the first degree is counted from the lowest point" {
 test "a rest starts the wait again, unless a glitch caused it" {
   var stall = Stall.new()
   level = 1_200 * degree
-  stall.add(level, level)
+  stall.add(defaults(), level, level)
   stall.pass_time(60_000, true)
 
   // That sample was withheld, and this one is a spike.
   stall.pass_time(1_000, false)
-  stall.add(level + 6 * degree, level)
+  stall.add(defaults(), level + 31 * degree, level)
   stall.pass_time(1_000, false)
   expect stall.waited_ms() == 60_000
 
-  stall.add(level, level)
+  stall.add(defaults(), level, level)
   stall.pass_time(1_000, false)
   expect stall.waited_ms() == 0
 }
