@@ -137,6 +137,16 @@ test "hot spikes that make the firmware rest don't hide a stuck reading" {
   expect bench.probe.fault == some(:stalled)
 }
 
+test "nor do they if that rest shows in two samples, as it does when the relay follows a sample" {
+  var bench = Bench.new()
+  for second in 0..23 * 60 {
+    bench.elements_on = second % 300 is not 201 | 202
+    _ = bench.read(if second % 300 == 200 { 13_000 } else { 12_000 })
+  }
+
+  expect bench.probe.fault == some(:stalled)
+}
+
 test "one long pause at full power doesn't use up the wait for a stall" {
   var bench = Bench { ..Bench.new(), elements_on: true }
   for _ in 0..100 { expect bench.read(12_000) == :temperature(12_000) }
