@@ -334,3 +334,28 @@ test "regular spikes neither end a good firing nor hide a short" (setup: Setup, 
   expect report_of(firing, shorted) is some(report) and report.seconds < 30
   while not firing.is_over() { expect firing.step() is none }
 }
+
+type Spacing = Int where 70 <= it <= 1_200
+
+test "occasional glitches don't hide a stuck reading from firmware that rests for them" (
+  setup: Setup,
+  spike: Spike,
+  spike_seconds: Spacing,
+) {
+  set_time_limit(120s)
+  var firing = Firing {
+    ..Setup { ..setup, percent: 100 }.firing(),
+    schedule: hold_and_cool(1_200.0),
+    noise: 0.0,
+    glitches: 0.0,
+    regular_spike: spike * 1_000,
+    spike_seconds,
+    kiln: 1_000.0,
+    tip: 1_000.0,
+    setpoint: 1_200.0,
+  }
+
+  // The first wait may start again, if a glitch comes in its first minute.
+  report = report_of(firing, :sticks, setup.rests_in_doubt) else panic("it wasn't reported")
+  expect report.reason == :stalled and report.seconds < 25 * 60
+}

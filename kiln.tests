@@ -63,8 +63,9 @@ pub data Firing {
   // The noise's standard deviation, and the share of samples that are wildly wrong.
   noise: F64 = 1.0,
   glitches: F64 = 0.002,
-  // What the input gives in the very first sample, and in every twentieth after it.
+  // What the input gives in the very first sample, and every `spike_seconds` after it.
   regular_spike: Int? = none,
+  spike_seconds: Int = 20,
   // Whether the firmware cuts the power for a doubtful sample, or goes by its last temperature.
   rests_in_doubt: Bool = false,
   seconds: Int = 0,
@@ -130,7 +131,7 @@ fn Firing.sample(edit self) -> Sample {
   var nanovolts = measured(@pieces, @tip + @noise * @rng.normal(), terminals)
   if @mishap is :reads(fixed) { nanovolts = fixed }
   if @rng.chance(@glitches) { nanovolts += @rng.between(-30_000_000, 30_000_000) }
-  if @regular_spike is some(spike) and @seconds % 20 == 1 { nanovolts = spike }
+  if @regular_spike is some(spike) and @seconds % @spike_seconds == 1 { nanovolts = spike }
 
   // The clock wraps around an hour into the firing.
   Sample {
