@@ -37,6 +37,8 @@ pub type Stall {
   pub readonly climb: Climb? = none,
   pub readonly pace: Pace? = none,
   pub readonly was_glitch: Bool = false,
+  // Whether the last sample was a rest that directly followed a glitch.
+  pub readonly was_reaction: Bool = false,
 }
 
 pub fn Stall.new() -> Stall { Stall {} }
@@ -44,9 +46,11 @@ pub fn Stall.new() -> Stall { Stall {} }
 // Call this for every sample, and then `add` if it's plausible.
 pub fn Stall.pass_time(edit self, elapsed_ms: u32, elements_on: Bool) {
   // Firmware that's holding a temperature rests the elements now and then, however briefly. But a
-  // glitch can make it do that too, and occasional ones mustn't hide a stuck probe.
-  is_reaction = @was_glitch and @waited_ms() >= minute_ms
-  if not elements_on and not is_reaction { @climb = none }
+  // glitch can make it do that too, and occasional ones mustn't hide a stuck probe. Such a rest
+  // shows in two samples if the relay closes again just after the first.
+  is_excused = (@was_glitch or @was_reaction) and @waited_ms() >= minute_ms
+  if not elements_on and not is_excused { @climb = none }
+  @was_reaction = @was_glitch and not elements_on
   @was_glitch = true
 
   // It takes several samples to show a climb, so one long pause mustn't use up the wait.

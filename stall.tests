@@ -79,6 +79,21 @@ test "a rest starts the wait again, unless a glitch caused it" {
   stall.pass_time(1_000, false)
   expect stall.waited_ms() == 60_000
 
+  // That rest may show in one more sample, and no others.
+  stall.add(defaults(), level, level)
+  stall.pass_time(0, each(false, true))
+  expect stall.waited_ms() == 60_000
+
+  stall.add(defaults(), level, level)
+  stall.pass_time(1_000, false)
+  expect stall.waited_ms() == 0
+}
+
+test "a glitch that the firmware heats through excuses no rest" {
+  var stall = Stall.new()
+  level = 1_200 * degree
+  stall.add(defaults(), level + 31 * degree, level)
+  stall.pass_time(60_000, true)
   stall.add(defaults(), level, level)
   stall.pass_time(1_000, false)
   expect stall.waited_ms() == 0

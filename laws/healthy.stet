@@ -114,8 +114,9 @@ spec fn Heating.fits(self, probe: Probe, hold: Tenths) -> Bool {
   opaque
 
   probe.stall.waited_ms() <= @on_ms
-    and probe.smoother.ms_behind(hold) <= max(8 * 60_000 - @held_ms, 0)
-    and if @held_ms >= 8 * 60_000 { not probe.stall.was_glitch }
+    and probe.smoother.ms_behind(hold) <= max(470_000 - @held_ms, 0)
+    and (@held_ms < 470_000 or not probe.stall.was_glitch)
+    and (@held_ms < 8 * 60_000 or not probe.stall.was_reaction)
 }
 
 // One sample of the law below, whose reading is too warm for the floor or the stretch to doubt.
