@@ -130,6 +130,13 @@ test "a hold at nearly full power isn't stopped by 4 degrees of noise" {
   while not firing.is_over() { expect firing.step() is none }
 }
 
+test "the slow climb near peak heat isn't stopped by a degree of noise that wanders" {
+  set_time_limit(120s)
+  plain = Firing.new(:tired, :thermostat, seed: each(u64(1), 2, 3))
+  var firing = Firing { ..plain, noise_seconds: 60.0 }
+  fire_to_the_end(edit firing)
+}
+
 const left_out = slip(0.0, 1.0)
 const shorted = Mishap.reads(0)
 

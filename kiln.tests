@@ -63,6 +63,8 @@ pub data Firing {
   // The noise's standard deviation, and the share of samples that are wildly wrong.
   noise: F64 = 1.0,
   glitches: F64 = 0.002,
+  // About how long the noise takes to change, as it does behind a filter or in a draft.
+  noise_seconds: F64 = 1.0,
   // What the input gives in the very first sample, and every `spike_seconds` after it.
   regular_spike: Int? = none,
   spike_seconds: Int = 20,
@@ -71,6 +73,7 @@ pub data Firing {
   seconds: Int = 0,
   kiln: F64 = room,
   tip: F64 = room,
+  deviations: F64 = 0.0,
   felt_power: F64 = 0.0,
   elements_on: Bool = false,
   were_elements_on: Bool = false,
@@ -128,7 +131,9 @@ fn Firing.heat(edit self) {
 
 fn Firing.sample(edit self) -> Sample {
   terminals = room + @kiln / 50.0
-  var nanovolts = measured(@pieces, @tip + @noise * @rng.normal(), terminals)
+  kept = 1.0 - 1.0 / @noise_seconds
+  @deviations = kept * @deviations + (1.0 - kept * kept).sqrt() * @rng.normal()
+  var nanovolts = measured(@pieces, @tip + @noise * @deviations, terminals)
   if @mishap is :reads(fixed) { nanovolts = fixed }
   if @rng.chance(@glitches) { nanovolts += @rng.between(-30_000_000, 30_000_000) }
   if @regular_spike is some(spike) and @seconds % @spike_seconds == 1 { nanovolts = spike }
