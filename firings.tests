@@ -366,3 +366,21 @@ test "occasional glitches don't hide a stuck reading from firmware that rests fo
   report = report_of(firing, :sticks, setup.rests_in_doubt) else panic("it wasn't reported")
   expect report.reason == :stalled and report.seconds < 25 * 60
 }
+
+// Noise of up to a degree, which takes up to five minutes to change.
+data Wander { tenths: Int, seconds: Int } where 0 <= tenths <= 10 and 1 <= seconds <= 300
+
+test "no such noise ends any kiln's last climb or its hold" (setup: Setup, wander: Wander) {
+  set_time_limit(120s)
+  var firing = Firing {
+    ..Setup { ..setup, percent: 100 }.firing(),
+    schedule: [Segment { target: 1_280.0, rate: 60.0, hold_minutes: 60 }],
+    noise: F64(wander.tenths) / 10.0,
+    noise_seconds: F64(wander.seconds),
+    kiln: 1_150.0,
+    tip: 1_150.0,
+    setpoint: 1_150.0,
+  }
+
+  while not firing.is_over() { expect firing.step() is none }
+}
