@@ -384,3 +384,21 @@ test "no such noise ends any kiln's last climb or its hold" (setup: Setup, wande
 
   while not firing.is_over() { expect firing.step() is none }
 }
+
+test "a degree of noise that wanders doesn't hide a stuck reading for hours" {
+  set_time_limit(120s)
+  var firing = Firing {
+    ..Firing.new(:studio, :thermostat, seed: u64(each(1..=100))),
+    schedule: hold_and_cool(1_120.0),
+    noise_seconds: 60.0,
+    kiln: 1_050.0,
+    tip: 1_050.0,
+    setpoint: 1_120.0,
+  }
+
+  while firing.tip < 1_100.0 { expect firing.step() is none }
+
+  // The noise itself gains a few degrees, and each of those starts the wait again.
+  report = report_of(firing, :sticks) else panic("it wasn't reported")
+  expect report.reason == :stalled and report.seconds < 60 * 60
+}
