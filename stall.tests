@@ -42,6 +42,18 @@ test patience_after {
   [1, 15, 15]  => 120
 }
 
+type Minutes = Int where 0 <= it <= 20
+
+// Noise can make any few degrees slow or quick, so no few may decide the wait.
+test "a wait is no longer than the whole climb before the last degree" (earlier: List<Minutes>) {
+  minutes_each = earlier.map(minutes => Int(minutes))
+  expect patience_after(minutes_each + [20]) <= max(minutes_each.sum(), 20)
+}
+
+test "any three degrees leave a slow kiln most of its wait" (last: [Minutes; 3]) {
+  expect patience_after(List.filled(30, 10) + last.map(minutes => Int(minutes))) >= 90
+}
+
 test "a slow pace is remembered through a hold, and forgotten as the kiln cools" {
   (fall, minutes) = each((0, 60), (15, 60), (16, 20))
   var bench = Bench {}
