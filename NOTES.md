@@ -19,7 +19,7 @@
 - Spikes in under a third of the samples don't keep the probe from learning the kiln's temperature, even if the first sample is one. Cool ones are then judged like any cool reading. But 20 seconds of hot readings are believed, and honest ones after them can be `too_cool`.
 - A kiln that can get no hotter at full power is `stalled`. With the default limits, a climb at full power needs about 3 degrees an hour, or 5 with a degree of noise, unless the kiln slowed gradually at full power. Then it needs a degree in two hours at the least.
 - Any rest of the elements starts the wait for a stall again, unless it directly follows a glitch, shows in at most two samples, and the wait is already a minute old. A glitch is a sample that counts against the probe, or is over a margin and 5 degrees hotter than the recent average.
-- A kiln whose last two degrees at full power were slow may wait 12 times as long as the quicker of them took. That's forgotten once it has cooled by 15 degrees.
+- A kiln that has been slow at full power may wait about as long as its last 12 degrees took, not counting the very last. That fades within 22 quick degrees, and is forgotten once the kiln has cooled by 15.
 - A steady reading that's too cool for part power is passed on until its fault. Its 20 seconds of evidence are weighed apart from other bad samples.
 - The count at part power starts again after 20 seconds of readings that are a margin away, up or down. One sample stands for at most a minute of heating.
 - Opening a hot kiln's lid can be reported as `too_cool`. Raise `fastest_cooling` for a firing that does so.

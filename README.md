@@ -88,7 +88,7 @@ The rest are laws about runs of samples ([proved.stet](proved.stet) and [laws/](
 **A bad probe is reported.**
 - 20 seconds of voltages that are off the curve end in a fault.
 - Suppose that the probe has read at least some temperature for 44 seconds. Take off what `fastest_cooling` lets a kiln at that heat lose in the elements' rests since those seconds began, and a little for rounding. Then nothing more than twice the margin cooler is given as a temperature, and 20 seconds of readings more than the margin cooler end in a fault. This says nothing of a slip that's slower than that, and it needs 44 seconds with no cool spike.
-- A reading that stays exactly the same at full power is reported within 10 minutes and two waits, whatever came before. A wait is `stall_minutes`, or if it's longer, 12 times as long as the last degree that the library had timed 8 minutes in, up to two hours. That's a loose bound, and too late for most kilns.
+- A reading that stays exactly the same at full power is reported within 10 minutes and two waits, whatever came before. A wait is `stall_minutes`, or if it's longer, the patience that the library's own record of the climb has earned 8 minutes in, up to two hours. That's a loose bound, and too late for most kilns.
 - Under the rule [at part power](#at-part-power), readings that are all less than a margin apart are reported within 50 seconds of when the slowest kiln, at a margin above the hottest of them, has gained its two margins for good. That's for any cycle whose heating so far has always been ample, counted from any sample that isn't withheld. The readings have to have been that steady since the probe was new, or else for as long as `slowest_climb` takes to make six margins, and 200 seconds more (116 minutes by default). The margin has to take `slowest_climb` at least 20 seconds.
 - On those terms the default limits give that section's table, except that at 95% the proof is of 43 minutes and not 30.
 - With the default limits, a probe that first reads 100 C or less, and moves less than 25 degrees from there, is reported within 101 minutes, if the elements have always been on for half of the time so far.
@@ -102,9 +102,9 @@ The rest are laws about runs of samples ([proved.stet](proved.stet) and [laws/](
 - Accuracy between the tenths, on invented curves of up to degree 10. That a seam which steps up is refused, and which reason a refusal gives.
 - That pots are safe, since no law says how hot the kiln has got by the time of a fault. Four simulated kilns under two kinds of control have their probes shorted or pulled out every 50 minutes until the final cooling. Each is reported before the kiln is 15 degrees too hot, or while it's still under 650 C. So are slow and partial slips and stuck readings on the climb above 900 C with no power limit, though the smallest kiln needs `stall_minutes` at 5 for the stuck ones.
 - That they're safe under a power limit, from half to full, in cycles of 10 seconds to 10 minutes. A probe that's left out or shorted from the start is reported under 650 C. In a firing to 700 C, one that slips to half of the heat or less, with a time constant of up to 5 minutes, is reported within 3 minutes. A few slower and smaller slips are tried at 900 C, at 75% and 95%.
-- A stuck reading that's noisy, and that one is usually reported after a single wait. That the coolest that the kiln can be rises by as much as `slowest_climb` at full power.
+- A stuck reading that's noisy, and that one is usually reported after a single wait. That the patience is about as long as the last 12 degrees took. That the coolest that the kiln can be rises by as much as `slowest_climb` at full power.
 - In the table for part power, the 30 minutes at 95%, and that a hotter reading or less power is never reported. Dead probes with glitches.
-- That good firings finish, through noise, glitches, four-hour holds and controlled cooling, with or without a power limit, and through a noisy last climb of 4 degrees an hour.
+- That good firings finish, through noise, glitches, four-hour holds and controlled cooling, with or without a power limit, and through a last climb of 4 degrees an hour with a degree of noise, which may take up to five minutes to change.
 - That a spike in the first sample, and in every 20 seconds after it, neither ends a good firing nor hides a short or a stuck reading.
 - Loose contacts, the reasons for faults, and samples more than 4 seconds apart.
 - The C caller, and the built library with its size and what it links to, by test/hosts.sh.

@@ -8,8 +8,8 @@ import ./limits { CheckedLimits }
 const degree = 10 * fine_per_tenth
 const minute_ms = 60_000
 
-// A kiln that has been slow at full power can't overfire quickly, so it's given as long as this
-// many degrees would take at that pace, up to a limit.
+// A kiln that has been slow at full power can't overfire quickly, so it's given about as long as
+// its last dozen degrees took, up to a limit. Noise can make any few of them slow or quick.
 const degrees_of_patience = 12
 const longest_patience_ms = 120 * minute_ms
 
@@ -29,9 +29,16 @@ pub type Wait = Int where 0 <= it <= longest_wait_ms
 // includes their lag.
 pub data Climb { from: Fine, waited_ms: Wait = 0, is_timed: Bool }
 
-// How long the last two timed degrees took, and where the later one ended. It takes two slow ones
-// to earn patience, since noise can give a stuck probe one.
-pub data Pace { last_ms: Wait, before_ms: Wait, at: Fine }
+pub type Patience = Int where 0 <= it <= longest_patience_ms
+
+// How long the last timed degree took, where it ended, and what those before it have earned. It
+// only counts once another follows it, since a probe that sticks often ends on a slow one.
+pub data Pace { last_ms: Wait, at: Fine, earned_ms: Patience }
+
+// Each degree adds its time, and fades those before it.
+fn Pace.earned_by_next_degree(self) -> Patience {
+  min(@earned_ms - @earned_ms / degrees_of_patience + @last_ms, longest_patience_ms)
+}
 
 pub type Stall {
   pub readonly climb: Climb? = none,
@@ -72,7 +79,8 @@ pub fn Stall.add(edit self, limits: CheckedLimits, reading: Fine, smoothed: Fine
   }
 
   if climb.is_timed {
-    @pace = Pace { last_ms: climb.waited_ms, before_ms: @pace?.last_ms else 0, at: smoothed }
+    earned_ms = @pace.map(pace => pace.earned_by_next_degree()) else 0
+    @pace = Pace { last_ms: climb.waited_ms, at: smoothed, earned_ms }
   }
 
   @climb = Climb { from: smoothed, is_timed: true }
@@ -82,9 +90,7 @@ pub fn Stall.is_overdue(self, limits: CheckedLimits) -> Bool {
   claim if result { @waited_ms() >= limits.stall_minutes * minute_ms }
   claim if @waited_ms() >= max(limits.stall_minutes, 120) * minute_ms { result }
 
-  degree_ms = @pace.map(pace => min(pace.last_ms, pace.before_ms)) else 0
-  earned_ms = min(degrees_of_patience * degree_ms, longest_patience_ms)
-  @waited_ms() >= max(limits.stall_minutes * minute_ms, earned_ms)
+  @waited_ms() >= max(limits.stall_minutes * minute_ms, @pace?.earned_ms else 0)
 }
 
 // How long the elements have been on without the reading gaining a degree.

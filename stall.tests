@@ -33,13 +33,17 @@ fn patience_after(minutes_each: [Int]) -> Int {
 }
 
 test patience_after {
-  []           => 20
-  [1, 1, 1]    => 20
-  [9, 9]       => 20
-  [1, 1, 9]    => 20
-  [1, 5, 9]    => 60
-  [1, 9, 9, 1] => 20
-  [1, 15, 15]  => 120
+  []                  => 20
+  [1, 1, 1]           => 20
+  [9, 9]              => 20
+  [1, 1, 9]           => 20
+  [1, 5, 9]           => 20
+  [1, 9, 9, 1]        => 20
+  [1, 15, 15]         => 20
+  [1, 15, 15, 1]      => 29
+  List.filled(99, 1)  => 20
+  List.filled(99, 5)  => 60
+  List.filled(99, 15) => 120
 }
 
 type Minutes = Int where 0 <= it <= 20
@@ -54,10 +58,14 @@ test "any three degrees leave a slow kiln most of its wait" (last: [Minutes; 3])
   expect patience_after(List.filled(30, 10) + last.map(minutes => Int(minutes))) >= 90
 }
 
+test "a kiln that speeds up has lost all of its patience 22 degrees later" {
+  expect patience_after(List.filled(99, 20) + List.filled(22, 0)) == 20
+}
+
 test "a slow pace is remembered through a hold, and forgotten as the kiln cools" {
   (fall, minutes) = each((0, 60), (15, 60), (16, 20))
   var bench = Bench {}
-  bench.climb([5, 5, 5])
+  bench.climb(List.filled(99, 5))
   bench.stall.pass_time(1_000, false)
   bench.degrees -= fall
   expect bench.patience() == minutes

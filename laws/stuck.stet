@@ -19,10 +19,9 @@ pub fn stuck_reading_settles(edit probe: Probe, steps: [Step], stuck: Tenths) {
 }
 
 // From then on it's reported within two waits and a minute, since it can still gain one degree. A
-// wait is `stall_minutes`, or if that's longer, 12 times the last degree's time up to two hours.
+// wait is `stall_minutes`, or the patience that its timed degrees have earned, up to two hours.
 pub fn stuck_reading_is_reported(edit probe: Probe, steps: [Step], stuck: Tenths) {
-  spec earned_ms = min(12 * ((old probe).stall.pace?.last_ms else 0), 120 * 60_000)
-  spec wait_ms = max((old probe).limits.stall_minutes * 60_000, earned_ms)
+  spec wait_ms = max((old probe).limits.stall_minutes * 60_000, most_earned_ms(old probe))
 
   require is_heating(probe)
   proved require has_settled(probe, stuck)
@@ -37,6 +36,12 @@ pub fn stuck_reading_is_reported(edit probe: Probe, steps: [Step], stuck: Tenths
 
     feed_stuck(edit probe, step, stuck)
   }
+}
+
+// The most patience that the probe can have, now or after one more degree.
+spec fn most_earned_ms(probe: Probe) -> Int {
+  pace = probe.stall.pace else return 0
+  min(pace.earned_ms + pace.last_ms, 120 * 60_000)
 }
 
 fn is_heating(probe: Probe) -> Bool { probe.last_ms is not none and probe.were_elements_on }
@@ -62,15 +67,13 @@ const degree = 10 * fine_per_tenth
 spec fn is_stalled_by(probe: Probe, stuck: Tenths, wait_ms: Int, ms: Int) -> Bool {
   opaque
 
-  (last_ms, before_ms) = (probe.stall.pace?.last_ms else 0, probe.stall.pace?.before_ms else 0)
-  climb = probe.stall.climb
-    else return min(12 * last_ms, 120 * 60_000) <= wait_ms and ms >= wait_ms + 8_000
+  climb = probe.stall.climb else return most_earned_ms(probe) <= wait_ms and ms >= wait_ms + 8_000
 
   left_ms = max(wait_ms - climb.waited_ms, 1)
   if max(probe.smoother.level else 0, stuck * fine_per_tenth) >= climb.from + degree {
-    min(12 * last_ms, 120 * 60_000) <= wait_ms and ms >= left_ms + wait_ms + 8_000
+    most_earned_ms(probe) <= wait_ms and ms >= left_ms + wait_ms + 8_000
   } else {
-    min(12 * min(last_ms, before_ms), 120 * 60_000) <= wait_ms and ms >= left_ms
+    (probe.stall.pace?.earned_ms else 0) <= wait_ms and ms >= left_ms
   }
 }
 
