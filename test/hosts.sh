@@ -30,5 +30,6 @@ expect_firing() {
 }
 
 expect_firing 0 'Finished with the kiln at 1240 C.'
+expect_firing 0 'Finished with the kiln at 1240 C.' spikes
 expect_firing 1 'Stopped with the kiln at 1100 C: the voltage is too high.' break
 expect_firing 1 'Stopped with the kiln at 1100 C: the probe reads cooler than the kiln can be.' slip

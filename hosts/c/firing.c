@@ -1,5 +1,6 @@
 // A small controller that fires a simulated kiln to 1,240 degrees, and holds it there for an hour.
 // Run it with no argument for a good firing, or with "break" or "slip" to lose the probe at 1,100.
+// With "spikes", the firing is good but its input isn't clean.
 #include "kilnprobe.h"
 #include <stdio.h>
 #include <stdlib.h>
@@ -13,7 +14,7 @@ static const kilnprobe_Piece pieces[] = {
 
 // ---- The simulated hardware ----
 
-enum mishap { NO_MISHAP, BREAKS, SLIPS };
+enum mishap { NO_MISHAP, BREAKS, SLIPS, SPIKES };
 
 static const double room = 20, terminals = 25;
 static double kiln = 20, tip = 20;
@@ -33,6 +34,8 @@ static void run_for_a_second(bool elements_on) {
 
 static int64_t measure_nanovolts(void) {
   if (mishap == BREAKS) return 200000000;  // The input is pulled up.
+  static int samples = 0;
+  if (mishap == SPIKES && ++samples == 3600) return 52000000;
   return (int64_t)(voltage_at(tip) - voltage_at(terminals)) + rand() % 40001 - 20000;
 }
 
@@ -58,7 +61,7 @@ static int fire(kilnprobe_Probe *probe, enum mishap planned) {
 
   for (uint32_t second = 0, held = 0; held < 3600; second++) {
     run_for_a_second(elements_on);
-    if (kiln >= 1100) mishap = planned;
+    if (kiln >= 1100 || planned == SPIKES) mishap = planned;
 
     kilnprobe_Sample sample = {
       .time_ms = second * 1000,
@@ -90,8 +93,9 @@ int main(int argc, char **argv) {
   enum mishap planned = NO_MISHAP;
   if (argc == 2 && strcmp(argv[1], "break") == 0) planned = BREAKS;
   if (argc == 2 && strcmp(argv[1], "slip") == 0) planned = SLIPS;
+  if (argc == 2 && strcmp(argv[1], "spikes") == 0) planned = SPIKES;
   if (argc > 1 && planned == NO_MISHAP) {
-    fputs("usage: firing [break | slip]\n", stderr);
+    fputs("usage: firing [break | slip | spikes]\n", stderr);
     return 2;
   }
 
