@@ -1,6 +1,6 @@
 // A small controller that fires a simulated kiln to 1,240 degrees, and holds it there for an hour.
 // Run it with no argument for a good firing, or with "break" or "slip" to lose the probe at 1,100.
-// With "spikes", the firing is good but its input isn't clean.
+// With "spikes", the firing is good, but one sample in 200 could be anything.
 #include "kilnprobe.h"
 #include <stdio.h>
 #include <stdlib.h>
@@ -18,6 +18,7 @@ enum mishap { NO_MISHAP, BREAKS, SLIPS, SPIKES };
 
 static const double room = 20, terminals = 25;
 static double kiln = 20, tip = 20;
+static int seconds_at_heat = 0;
 static enum mishap mishap = NO_MISHAP;
 
 static double voltage_at(double degrees) {
@@ -30,12 +31,12 @@ static double voltage_at(double degrees) {
 static void run_for_a_second(bool elements_on) {
   kiln += 350.0 / 3600 * (elements_on - (kiln - room) / 1300);
   tip += mishap == SLIPS ? (room - tip) / 300 : (kiln - tip) / 15;
+  if (kiln >= 1235) seconds_at_heat++;
 }
 
 static int64_t measure_nanovolts(void) {
   if (mishap == BREAKS) return 200000000;  // The input is pulled up.
-  static int samples = 0;
-  if (mishap == SPIKES && ++samples == 3600) return 52000000;
+  if (mishap == SPIKES && rand() % 200 == 0) return rand() % 60000 * 1000;
   return (int64_t)(voltage_at(tip) - voltage_at(terminals)) + rand() % 40001 - 20000;
 }
 
@@ -85,7 +86,8 @@ static int fire(kilnprobe_Probe *probe, enum mishap planned) {
     if (second % 3600 == 0) printf("%2u h  %6.1f C\n", (unsigned)(second / 3600), tenths / 10.0);
   }
 
-  printf("Finished with the kiln at %.0f C.\n", kiln);
+  printf("Finished with the kiln at %.0f C, after %d minutes at heat.\n", kiln,
+         seconds_at_heat / 60);
   return 0;
 }
 
