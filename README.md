@@ -6,7 +6,7 @@ A library for kiln firmware in C. It turns thermocouple voltages into temperatur
 stet release --lib c kilnprobe.stet --freestanding -o dist/c
 cc -O2 -Idist/c hosts/c/firing.c dist/c/kilnprobe_rt.c dist/c/libkilnprobe.a -o dist/firing
 dist/firing        # A good firing of a simulated kiln
-dist/firing slip   # The probe slips out at 1,100 C, and the firing is stopped. Try "break" too.
+dist/firing slip   # The probe slips out at 1,100 C, and the firing is stopped. Try "break" and "spikes".
 ```
 Start your own firmware from [hosts/c/firing.c](hosts/c/firing.c). The header, dist/c/kilnprobe.h, describes every type and call.
 
@@ -17,7 +17,7 @@ Start your own firmware from [hosts/c/firing.c](hosts/c/firing.c). The header, d
 
 | Result | What to do |
 |-|-|
-| `temperature` | Use it. |
+| `temperature` | Use it. It may still be a spike, so don't move the schedule on for just one. |
 | `doubtful`, with a reason | It may only be a glitch. Go by the last temperature. |
 | `fault`, with a reason | Turn the elements off. That probe gives the same fault from now on. |
 

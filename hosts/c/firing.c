@@ -60,7 +60,7 @@ static int fire(kilnprobe_Probe *probe, enum mishap planned) {
   int64_t tenths = 200;
   bool elements_on = false;
 
-  for (uint32_t second = 0, held = 0; held < 3600; second++) {
+  for (uint32_t second = 0, near_peak = 0, held = 0; held < 3600; second++) {
     run_for_a_second(elements_on);
     if (kiln >= 1100 || planned == SPIKES) mishap = planned;
 
@@ -82,7 +82,10 @@ static int fire(kilnprobe_Probe *probe, enum mishap planned) {
 
     int64_t ramp = 200 + second / 2;  // 180 degrees an hour
     elements_on = tenths < (ramp < peak ? ramp : peak);
-    if (held > 0 || tenths >= peak) held++;
+
+    // A temperature can be a spike, so the hold only begins after a minute near the peak.
+    near_peak = tenths >= peak - 100 ? near_peak + 1 : 0;
+    if (held > 0 || (tenths >= peak && near_peak >= 60)) held++;
     if (second % 3600 == 0) printf("%2u h  %6.1f C\n", (unsigned)(second / 3600), tenths / 10.0);
   }
 
