@@ -69,9 +69,12 @@ The coolest that the kiln can be comes from its earlier readings, what the eleme
 One probe can't show that a reading is false while it still behaves like a healthy kiln, so keep an independent cutoff as well. It may miss, or report too late:
 - a probe that's only partly out from early in the firing, or creeps out so slowly that the controller keeps up. Limits that fit the kiln catch more of these.
 - **a slow or partial slip while the elements cycle, as they always do under a power limit.** Each rest lets the kiln cool at `fastest_cooling`, so with the defaults and the elements on for 15 seconds in 20, a reading of 900 C may fall by over 500 degrees an hour. A probe that slips there to 80% of the heat, with a time constant of 10 minutes, is never reported, and a firing to 1,060 C can overshoot by 100 degrees or more. Nor is one that slips to half of the heat with a time constant of an hour. **If you limit the power, set `fastest_cooling` from your own kiln.** That catches the first of these in every simulated kiln, though smaller and slower slips can still pass.
-- a reading that sticks at the setpoint during a hold, while the elements go on cycling.
+- a reading that sticks at the setpoint during a hold, while the elements go on cycling. The same goes for one that sticks up to 30 degrees below it (the margin and 5), if noise or spikes of that size keep reaching the setpoint.
+- a stuck reading, if the firmware rests for glitches or hot spikes, and those come more than once a minute or the rests show in three samples or more.
 - a stuck reading that's hotter than the table's, if the firmware never gives full power. A cooler one can take one or two hours, which is too long for a small, fast kiln unless `slowest_climb` fits it.
-- at part power, a shorted probe whose terminals warm by 25 degrees within the wait, which starts it again.
+- a stuck reading whose noise wanders, since each degree that the noise gains starts the wait again. With a degree of such noise, the report can take an hour or more.
+- at part power, a probe that's shorted or left out, and warms by 25 degrees within the wait, which starts it again. A shorted one warms with its terminals. A small, fast kiln can then reach 800 to 1,000 C, unless `slowest_climb` fits it.
+- any bad probe, if the firmware's clock has stopped or `time_ms` isn't set. Samples that share a time are no evidence, so they're `doubtful` at worst.
 - a slip or a stuck reading, if spikes that are on the curve have spoiled a third of the samples or more ever since the start. They can also make a good climb look stalled.
 
 ## What's proved
@@ -105,6 +108,6 @@ The rest are laws about runs of samples ([proved.stet](proved.stet) and [laws/](
 - A stuck reading that's noisy, and that one is usually reported after a single wait. That the patience is about as long as the last 12 degrees took. That the coolest that the kiln can be rises by as much as `slowest_climb` at full power.
 - In the table for part power, the 30 minutes at 95%, and that a hotter reading or less power is never reported. Dead probes with glitches.
 - That good firings finish, through noise, glitches, four-hour holds and controlled cooling, with or without a power limit, and through a last climb of 4 degrees an hour with a degree of noise, which may take up to five minutes to change.
-- That a spike in the first sample, and in every 20 seconds after it, neither ends a good firing nor hides a short or a stuck reading.
+- That a spike in the first sample, and in every 20 seconds after it, neither ends a good firing nor hides a short. Nor does it hide a stuck reading, if the firmware heats through it. Firmware that rests for glitches is tested with one in 70 seconds or more.
 - Loose contacts, the reasons for faults, and samples more than 4 seconds apart.
 - The C caller, and the built library with its size and what it links to, by test/hosts.sh.
