@@ -193,6 +193,18 @@ test "a spike doesn't restart the wait when the floor has crept above a shorted 
   })
 }
 
+test "nor does a cool spike as the elements come on, though the terminals then warm a little" {
+  expect_dead_probe_is_reported(Setup {
+    model: :small,
+    control: :thermostat,
+    percent: 62,
+    cycle: 138,
+    switches_between_samples: false,
+    rests_in_doubt: false,
+    seed: 25_602,
+  })
+}
+
 // A climb that's as fast as it can be, a hold of four hours, and a controlled cooling.
 fn hold_and_cool(peak: F64) -> List<Segment> {
   [
