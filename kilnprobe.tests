@@ -262,6 +262,25 @@ test "a relay that spoils a sample in each cycle doesn't hide a dead probe" {
   expect bench.probe.fault == some(:too_cool)
 }
 
+// In tenths of a degree an hour. A shorted probe warms with its terminals.
+type Drift = Int where 0 <= it <= 120
+
+test "no spike at the start puts off the report of a dead probe that warms a little" (
+  drift: Drift,
+) {
+  set_time_limit(120s)
+  for spike in -300..=300 by 40 {
+    var bench = Bench.new()
+    _ = bench.read(200 + spike)
+    for second in 0..60 * 60 {
+      bench.elements_on = second % 20 < 15
+      _ = bench.read(200 + drift * second / 3_600)
+    }
+
+    expect bench.probe.fault == some(:too_cool)
+  }
+}
+
 test "a relay that spoils samples doesn't hide a good climb" {
   var bench = Bench.new()
   for second in 0..6 * 3_600 {
