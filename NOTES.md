@@ -3,7 +3,7 @@
 ## Open questions
 1. **May the library assume more of a healthy kiln, to catch slow, partial slips under a power limit?** Rule 2 doesn't hold for them with the default limits (README.md, "What it can miss"). Their readings are those of a kiln that keeps to the limits, or within a few degrees of them, and rule 3 has such a kiln trusted. One answer is to assume that a kiln never falls at the power that it climbed with, which would end a firing whose vent is opened or whose mains sag. Another is a lower default for `fastest_cooling`. For now neither is done, and README.md tells firmware that limits the power to set its own.
 2. **May the firmware also say whether it wants all the heat that it can get?** Today any rest may be a hold's. So a stuck reading is never reported under a power limit once it's hot, or if spikes keep making the firmware rest, and no dead probe is if the elements switch faster than the samples. One more field in each sample would tell those rests from a hold's, but every caller would have to set it. For now README.md lists these misses.
-3. **May the library assume that the terminals, and the air around the kiln, warm far more slowly than the kiln?** Rule 2's second sentence doesn't hold for a small, fast kiln with the default limits, if the dead probe warms by 25 degrees within the wait. That assumption would let it see a short, but could end a firing whose board is as warm as its kiln. For now README.md says to set `slowest_climb`.
+3. **May the library assume that the terminals, and the air around the kiln, warm far more slowly than the kiln?** Rule 2's second sentence doesn't hold for a small, fast kiln with the default limits, if the dead probe keeps warming by 25 degrees within each wait. That assumption would let it see a short, but could end a firing whose board is as warm as its kiln. For now README.md says to set `slowest_climb`.
 4. **Should a stopped clock be a fault?** With one, even an open circuit stays `doubtful` for ever, and firmware that goes by its last temperature heats on. A limit on the samples that share a time would catch it, but would also refuse firmware that samples far faster than its clock ticks. For now there's none.
 
 ## Rules that must always hold
@@ -24,7 +24,7 @@
 - Any rest of the elements starts the wait for a stall again, unless it directly follows a glitch, shows in at most two samples, and the wait is already a minute old. A glitch is a sample that counts against the probe, or is over a margin and 5 degrees hotter than the recent average.
 - A kiln that has been slow at full power may wait about as long as its last 12 degrees took, not counting the very last. That fades within 22 quick degrees, and is forgotten once the kiln has cooled by 15.
 - A steady reading that's too cool for part power is passed on until its fault. Its 20 seconds of evidence are weighed apart from other bad samples.
-- The count at part power starts again after 20 seconds of readings that are a margin away, up or down. One sample stands for at most a minute of heating.
+- The count at part power starts again after 20 seconds of readings that are a margin away, up or down. A second count begins once a reading is half a margin warmer than the first count's, and either can report. One sample stands for at most a minute of heating.
 - Opening a hot kiln's lid can be reported as `too_cool`. Raise `fastest_cooling` for a firing that does so.
 - Samples may share a time, and then add no evidence, so a stopped clock isn't noticed. A step forward of 2^31 ms (25 days) or more is taken as a step back.
 - A voltage in the gap where a seam steps up is read as the seam's temperature.

@@ -73,7 +73,7 @@ One probe can't show that a reading is false while it still behaves like a healt
 - a stuck reading, if the firmware rests for glitches or hot spikes, and those come more than once a minute or the rests show in three samples or more.
 - a stuck reading that's hotter than the table's, if the firmware never gives full power. A cooler one can take one or two hours, which is too long for a small, fast kiln unless `slowest_climb` fits it.
 - a stuck reading whose noise wanders, since each degree that the noise gains starts the wait again. With a degree of such noise, the report can take an hour or more.
-- at part power, a probe that's shorted or left out, and warms by 25 degrees within the wait, which starts it again. A shorted one warms with its terminals. A small, fast kiln can then reach 800 to 1,000 C, unless `slowest_climb` fits it.
+- at part power, a probe that's shorted or left out, and warms by 25 degrees within the wait, which starts it again. A shorted one warms with its terminals. If the probe gets a tenth of the kiln's heat, a small, fast kiln can reach 1,000 C, unless `slowest_climb` fits it.
 - any bad probe, if the firmware's clock has stopped or `time_ms` isn't set. Samples that share a time are no evidence, so they're `doubtful` at worst.
 - a slip or a stuck reading, if spikes that are on the curve have spoiled a third of the samples or more ever since the start. They can also make a good climb look stalled.
 
@@ -106,7 +106,7 @@ The rest are laws about runs of samples ([proved.stet](proved.stet) and [laws/](
 - That pots are safe, since no law says how hot the kiln has got by the time of a fault. Four simulated kilns under two kinds of control have their probes shorted or pulled out every 50 minutes until the final cooling. Each is reported before the kiln is 15 degrees too hot, or while it's still under 650 C. So are slow and partial slips and stuck readings on the climb above 900 C with no power limit, though the smallest kiln needs `stall_minutes` at 5 for the stuck ones.
 - That they're safe under a power limit, from half to full, in cycles of 10 seconds to 10 minutes. A probe that's left out or shorted from the start is reported under 650 C. In a firing to 700 C, one that slips to half of the heat or less, with a time constant of up to 5 minutes, is reported within 3 minutes. A few slower and smaller slips are tried at 900 C, at 75% and 95%.
 - A stuck reading that's noisy, and that one is usually reported after a single wait. That the patience is about as long as the last 12 degrees took. That the coolest that the kiln can be rises by as much as `slowest_climb` at full power.
-- In the table for part power, the 30 minutes at 95%, and that a hotter reading or less power is never reported. Dead probes with glitches.
+- In the table for part power, the 30 minutes at 95%, and that a hotter reading or less power is never reported. Dead probes with glitches, and those that warm by up to 12 degrees an hour.
 - That good firings finish, through noise, glitches, four-hour holds and controlled cooling, with or without a power limit, and through a last climb of 4 degrees an hour with a degree of noise, which may take up to five minutes to change.
 - That a spike in the first sample, and in every 20 seconds after it, neither ends a good firing nor hides a short. Nor does it hide a stuck reading, if the firmware heats through it. Firmware that rests for glitches is tested with one in 70 seconds or more.
 - Loose contacts, the reasons for faults, and samples more than 4 seconds apart.

@@ -57,6 +57,7 @@ pub type Probe {
   pub readonly smoother: Smoother = Smoother.new(),
   pub readonly stall: Stall = Stall.new(),
   pub readonly stretch: Stretch? = none,
+  pub readonly backup: Stretch? = none,
   pub readonly doubt: Doubt = Doubt.new(),
   pub readonly fault: Reason? = none,
 }
@@ -106,6 +107,10 @@ fn Probe.judge(edit self, sample: Sample) -> Reading {
     @stretch = before.after(@limits, elapsed_ms, sample.elements_on)
   }
 
+  if @backup is some(before) {
+    @backup = before.after(@limits, elapsed_ms, sample.elements_on)
+  }
+
   tenths = @curve.temperature(sample.nanovolts, sample.terminals) catch problem {
     return @distrust(reason_for(problem), elapsed_ms)
   }
@@ -135,7 +140,10 @@ fn Probe.judge(edit self, sample: Sample) -> Reading {
   var stretch = @stretch else Stretch.new(tenths)
   stretch.add(@limits, tenths, elapsed_ms)
   @stretch = stretch
-  if stretch.doubt.is_enough() { return :fault(:too_cool) }
+  @backup = stretch.next_backup(@backup, @limits, tenths, elapsed_ms)
+  if stretch.doubt.is_enough() or (@backup is some(backup) and backup.doubt.is_enough()) {
+    return :fault(:too_cool)
+  }
 
   :temperature(tenths)
 }

@@ -19,7 +19,7 @@ pub type Stretch {
   pub readonly ms: Span = 0,
   pub readonly on_ms: Span = 0,
   // The evidence that the reading has moved on. It's weighed like a fault's, so a glitch doesn't
-  // end a stretch, and a stretch that began with a glitch soon ends.
+  // end a stretch, and a stretch that began with a large one soon ends.
   pub readonly moved: Doubt = Doubt.new(),
   // The evidence that it hasn't, when it should have.
   pub readonly doubt: Doubt = Doubt.new(),
@@ -45,6 +45,25 @@ pub fn Stretch.add(edit self, limits: CheckedLimits, reading: Tenths, elapsed_ms
   if is_overdue { @doubt.add_bad(elapsed_ms) } else { @doubt.add_good(elapsed_ms) }
   if is_steady { @moved.add_good(elapsed_ms) } else { @moved.add_bad(elapsed_ms) }
   if @moved.is_enough() { self = Stretch.new(reading) }
+}
+
+// A stretch that began on a slightly cool spike has used up some of its margin, so a dead probe's
+// drift could start it again just before it's due. So a backup begins at any reading that's half a
+// margin warmer. Call this after `add`, and it returns the backup with the same reading added.
+pub fn Stretch.next_backup(
+  self,
+  backup: Stretch?,
+  limits: CheckedLimits,
+  reading: Tenths,
+  elapsed_ms: u32,
+) -> Stretch? {
+  if backup is some(before) {
+    var weighed = before
+    weighed.add(limits, reading, elapsed_ms)
+    if weighed.from == before.from { return weighed }
+  }
+
+  if 2 * (reading - @from) >= limits.margin { Stretch.new(reading) } else { none }
 }
 
 // Whether the slowest kiln would climb at a third of `slowest_climb` or more. With less to spare, a

@@ -91,6 +91,17 @@ spec fn time_on_ms(firing: [Observation]) -> Int {
   firing.sum(seen => if seen.step.elements_on { Int(seen.step.gap_ms) } else { 0 })
 }
 
+spec fn answers_between(limits: Limits, firing: [Observation], start: Int, end: Int) -> Bool {
+  0 <= start < end < firing.size
+    and answers_to_heat(
+      limits,
+      firing[start].kiln,
+      firing[end].kiln,
+      time_ms(firing[start + 1..end + 1]),
+      time_on_ms(firing[start + 1..end + 1]),
+    )
+}
+
 // What a firing has shown so far that bears on a stall.
 data Heating {
   // How long the readings have been in a hold, which is from `hold` to a margin and 4 degrees
@@ -119,7 +130,73 @@ spec fn Heating.fits(self, probe: Probe, hold: Tenths) -> Bool {
     and (@held_ms < 8 * 60_000 or not probe.stall.was_reaction)
 }
 
-// One sample of the law below, whose reading is too warm for the floor or the stretch to doubt.
+// Whether a stretch has no doubt, and the next reading is too warm to give it any.
+spec fn is_outrun(count: Stretch?, limits: CheckedLimits, step: Step, tenths: Tenths) -> Bool {
+  stretch = count else return true
+  stretch.doubt.amount == 0
+    and if stretch.after(limits, step.gap_ms, step.elements_on) is some(longer) {
+      not longer.is_due(limits) or tenths >= stretch.from + limits.margin
+    }
+}
+
+// Whether a stretch still has no doubt, and either began at this sample or has counted it.
+spec fn goes_on(before: Stretch?, after: Stretch?, step: Step, tenths: Tenths) -> Bool {
+  stretch = after else return true
+  stretch.doubt.amount == 0
+    and (begins_at(after, tenths)
+      or (before is some(shorter)
+        and stretch.from == shorter.from
+        and stretch.ms == shorter.ms + step.gap_ms
+        and stretch.on_ms == shorter.on_ms + heated_part(step)))
+}
+
+spec fn begins_at(count: Stretch?, tenths: Tenths) -> Bool {
+  count is some(stretch) and stretch.ms == 0 and stretch.from == tenths
+}
+
+// Whether a stretch began at the sample `start`, and has counted the others that came before `at`.
+spec fn dates_from(
+  count: Stretch?,
+  firing: [Observation],
+  start: Int,
+  at: Int,
+  noise: Int,
+) -> Bool {
+  stretch = count else return true
+  0 <= start < at <= firing.size
+    and stretch.doubt.amount == 0
+    and (stretch.from * fine_per_tenth - firing[start].kiln).abs() <= noise
+    and stretch.ms == time_ms(firing[start + 1..at])
+    and stretch.on_ms == time_on_ms(firing[start + 1..at])
+}
+
+// A kiln that answers to heat has always moved on before such a stretch is due.
+proof fn outruns_a_stretch(
+  limits: Limits,
+  checked: CheckedLimits,
+  count: Stretch?,
+  firing: [Observation],
+  start: Int,
+  at: Int,
+  tenths: Tenths,
+) {
+  require checked.are(limits), 0 <= at < firing.size
+  require dates_from(count, firing, start, at, limits.margin * fine_per_tenth / 2)
+  require 2 * (tenths * fine_per_tenth - firing[at].kiln).abs() <= limits.margin * fine_per_tenth
+  require if 0 <= start < at { answers_between(limits, firing, start, at) }
+  claim is_outrun(count, checked, firing[at].step, tenths)
+
+  step = firing[at].step
+  if count is some(stretch)
+      and stretch.after(checked, step.gap_ms, step.elements_on) is some(longer)
+      and longer.is_due(checked) {
+    prove longer.ms == time_ms(firing[start + 1..at + 1])
+    prove longer.on_ms == time_on_ms(firing[start + 1..at + 1])
+    has_gained_when_due(limits, checked, longer, firing[start].kiln, firing[at].kiln)
+  }
+}
+
+// One sample of the law below, whose reading is too warm for the floor or a stretch to doubt.
 fn feed_healthy(
   edit probe: Probe,
   edit heating: Heating,
@@ -136,16 +213,14 @@ fn feed_healthy(
   }
 
   proved require probe.fault is none, probe.doubt.amount == 0, heating.fits(probe, hold)
-  proved require if probe.last_ms is none { probe.stretch is none and heating.held_ms == 0 }
-  proved require temperature_of(probe.curve, step) == some(tenths)
-  proved require floor <= (tenths + probe.limits.margin) * fine_per_tenth
-  proved require if probe.stretch is some(stretch) {
-    stretch.doubt.amount == 0
-      and if stretch.after(probe.limits, step.gap_ms, step.elements_on) is some(longer) {
-        not longer.is_due(probe.limits) or tenths >= stretch.from + probe.limits.margin
-      }
+  proved require if probe.last_ms is none {
+    probe.stretch is none and probe.backup is none and heating.held_ms == 0
   }
 
+  proved require temperature_of(probe.curve, step) == some(tenths)
+  proved require floor <= (tenths + probe.limits.margin) * fine_per_tenth
+  proved require is_outrun(probe.stretch, probe.limits, step, tenths)
+  proved require is_outrun(probe.backup, probe.limits, step, tenths)
   claim identical(probe.curve, before.curve) and probe.limits == before.limits
   claim probe.last_ms is not none and probe.were_elements_on == step.elements_on
   claim probe.doubt.amount == 0 and probe.floor.level <= max(floor, tenths * fine_per_tenth)
@@ -156,14 +231,8 @@ fn feed_healthy(
     result == :temperature(tenths) and probe.fault is none
   }
 
-  claim if result != :fault(:stalled) and probe.stretch is some(stretch) {
-    stretch.doubt.amount == 0
-      and ((stretch.ms == 0 and stretch.from == tenths)
-        or (before.stretch is some(shorter)
-          and stretch.from == shorter.from
-          and stretch.ms == shorter.ms + step.gap_ms
-          and stretch.on_ms == shorter.on_ms + if step.elements_on { step.gap_ms } else { 0 }))
-  }
+  claim if result != :fault(:stalled) { goes_on(before.stretch, probe.stretch, step, tenths) }
+  claim if result != :fault(:stalled) { goes_on(before.backup, probe.backup, step, tenths) }
 
   heating = heating.after(step, tenths, hold, probe.limits.margin)
   feed(edit probe, step)
@@ -195,15 +264,7 @@ pub fn healthy_kiln_is_trusted(
   }
 
   proved require every end in 0..firing.size {
-    every start in 0..end {
-      answers_to_heat(
-        limits,
-        firing[start].kiln,
-        firing[end].kiln,
-        time_ms(firing[start + 1..end + 1]),
-        time_on_ms(firing[start + 1..end + 1]),
-      )
-    }
+    every start in 0..end { answers_between(limits, firing, start, end) }
   }
 
   claim result == limits.are_in_range()
@@ -212,6 +273,7 @@ pub fn healthy_kiln_is_trusted(
   var heating = Heating {}
   spec noise = limits.margin * fine_per_tenth / 2
   spec var start = 0
+  spec var backup_start = 0
   for at, seen in firing {
     invariant identical(probe.curve, curve) and probe.limits.are(limits)
     invariant probe.fault is none and probe.doubt.amount == 0
@@ -224,13 +286,8 @@ pub fn healthy_kiln_is_trusted(
         and probe.were_elements_on == firing[at - 1].step.elements_on
     }
 
-    invariant if probe.stretch is some(stretch) {
-      0 <= start < at
-        and stretch.doubt.amount == 0
-        and (stretch.from * fine_per_tenth - firing[start].kiln).abs() <= noise
-        and stretch.ms == time_ms(firing[start + 1..at])
-        and stretch.on_ms == time_on_ms(firing[start + 1..at])
-    }
+    invariant dates_from(probe.stretch, firing, start, at, noise)
+    invariant dates_from(probe.backup, firing, backup_start, at, noise)
 
     if at > 0 {
       before = firing[at - 1].kiln
@@ -241,24 +298,12 @@ pub fn healthy_kiln_is_trusted(
       )
     }
 
-    if probe.stretch is some(stretch)
-        and stretch.after(probe.limits, seen.step.gap_ms, seen.step.elements_on) is some(longer)
-        and longer.is_due(probe.limits) {
-      prove longer.ms == time_ms(firing[start + 1..at + 1])
-      prove longer.on_ms == time_on_ms(firing[start + 1..at + 1])
-      proof has_gained_when_due(limits, probe.limits, longer, firing[start].kiln, seen.kiln)
-    }
-
     tenths = temperature_of(curve, seen.step) else return false
+    proof outruns_a_stretch(limits, probe.limits, probe.stretch, firing, start, at, tenths)
+    proof outruns_a_stretch(limits, probe.limits, probe.backup, firing, backup_start, at, tenths)
     reading = feed_healthy(edit probe, edit heating, seen.step, tenths, hold)
-    spec start = if probe.stretch is some(stretch)
-        and stretch.ms == 0
-        and reading == :temperature(stretch.from) {
-      at
-    } else {
-      start
-    }
-
+    spec start = if begins_at(probe.stretch, tenths) { at } else { start }
+    spec backup_start = if begins_at(probe.backup, tenths) { at } else { backup_start }
     if reading == :fault(:stalled) { return heating.on_ms >= limits.stall_minutes * 60_000 }
     if reading != :temperature(tenths) or probe.doubt.amount > 0 { return false }
   }
