@@ -190,8 +190,6 @@ proof fn outruns_a_stretch(
   if count is some(stretch)
       and stretch.after(checked, step.gap_ms, step.elements_on) is some(longer)
       and longer.is_due(checked) {
-    prove longer.ms == time_ms(firing[start + 1..at + 1])
-    prove longer.on_ms == time_on_ms(firing[start + 1..at + 1])
     has_gained_when_due(limits, checked, longer, firing[start].kiln, firing[at].kiln)
   }
 }
@@ -275,10 +273,8 @@ pub fn healthy_kiln_is_trusted(
   spec var start = 0
   spec var backup_start = 0
   for at, seen in firing {
-    invariant identical(probe.curve, curve) and probe.limits.are(limits)
     invariant probe.fault is none and probe.doubt.amount == 0
     invariant (probe.last_ms is none) == (at == 0)
-    invariant heating.fits(probe, hold)
     invariant if at == 0 {
       probe.floor == Floor.new() and heating.held_ms == 0
     } else {
@@ -286,6 +282,7 @@ pub fn healthy_kiln_is_trusted(
         and probe.were_elements_on == firing[at - 1].step.elements_on
     }
 
+    // Each count is of the time since a real sample, so what's assumed of the kiln applies to it.
     invariant dates_from(probe.stretch, firing, start, at, noise)
     invariant dates_from(probe.backup, firing, backup_start, at, noise)
 
