@@ -219,6 +219,7 @@ test "a good firing to 1,000 degrees finishes at 75% power" {
     ..Firing.new(each(Model.all), each(Control.all)),
     schedule: hold_and_cool(1_000.0),
     power_limit: PowerLimit { on: 15 },
+    says_what_it_wants: each(false, true),
   }
 
   while not firing.is_over() { expect firing.step() is none }
@@ -298,6 +299,14 @@ test "under a power limit, a slow fall from the kiln or a quick slip into its wa
     report = report_of(firing, mishap) else panic("it wasn't reported")
     expect report.reason == :too_cool and report.kiln < 950.0
   }
+}
+
+test "a reading that sticks under a power limit is reported, if the firmware says what it wants" {
+  plain = bisque(:studio, each(Control.all), on: each(15, 19))
+  var firing = Firing { ..plain, says_what_it_wants: true }
+  while firing.tip < 900.0 { expect firing.step() is none }
+  report = report_of(firing, :sticks) else panic("it wasn't reported")
+  expect report.reason == :stalled and report.kiln < 1_000.0
 }
 
 test "a kiln's own rate of cooling catches a slow, partial slip under a power limit" {

@@ -70,6 +70,9 @@ pub data Firing {
   spike_seconds: Int = 20,
   // Whether the firmware cuts the power for a doubtful sample, or goes by its last temperature.
   rests_in_doubt: Bool = false,
+  // Whether the firmware sets `wants_full_heat`. If so, it goes by the cooler of its last two
+  // temperatures, as README.md advises.
+  says_what_it_wants: Bool = false,
   seconds: Int = 0,
   kiln: F64 = room,
   tip: F64 = room,
@@ -77,6 +80,8 @@ pub data Firing {
   felt_power: F64 = 0.0,
   elements_on: Bool = false,
   were_elements_on: Bool = false,
+  wants_full_heat: Bool = false,
+  last_temperature: F64 = room,
   reading: F64 = room,
   setpoint: F64 = room,
   integral: F64 = 0.0,
@@ -104,12 +109,15 @@ pub fn Firing.step(edit self) -> Reason? {
   match @probe.read(sample) {
     :fault(reason) => return reason
     :temperature(tenths) => {
-      @reading = F64(tenths) / 10.0
+      temperature = F64(tenths) / 10.0
+      @reading = if @says_what_it_wants { min(temperature, @last_temperature) } else { temperature }
+      @last_temperature = temperature
       @elements_on = @wants_heat()
     }
     :doubtful(_) => @elements_on = not @rests_in_doubt and @wants_heat()
   }
 
+  @wants_full_heat = @says_what_it_wants and @is_flat_out()
   if @seconds % @power_limit.cycle >= @power_limit.on { @elements_on = false }
   @follow_schedule()
   none
@@ -144,6 +152,7 @@ fn Firing.sample(edit self) -> Sample {
     nanovolts,
     terminals: (terminals * 10.0).round().to_int_clamped(0, 1_000),
     elements_on: @elements_on and (@were_elements_on or not @switches_between_samples),
+    wants_full_heat: @wants_full_heat,
   }
 }
 
@@ -155,6 +164,15 @@ fn Firing.wants_heat(edit self) -> Bool {
       @integral = (@integral + error.clamp(-20.0, 20.0) / 10_000.0).clamp(0.0, 1.0)
       F64(@seconds % 20) / 20.0 < @integral + error / 15.0
     }
+  }
+}
+
+// Whether the firmware is short of its setpoint, and its control wouldn't rest the elements.
+fn Firing.is_flat_out(self) -> Bool {
+  error = @setpoint - @reading
+  match @control {
+    :thermostat => error > 1.0
+    :proportional => error > 0.0 and @integral + error / 15.0 >= 1.0
   }
 }
 

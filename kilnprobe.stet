@@ -20,6 +20,9 @@ pub data Sample {
   terminals: Int,
   // Whether the elements are on. Pass false if they've been off at all since the sample before.
   elements_on: Bool,
+  // Whether, ever since the sample before, the firmware has been short of its setpoint and asking
+  // for all the heat that it's allowed. The elements needn't have been on. If unsure, pass false.
+  wants_full_heat: Bool = false,
 }
 
 pub type Reason =

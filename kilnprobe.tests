@@ -3,7 +3,13 @@ import ./curves { line }
 import ./limits { default_limits }
 
 // A probe on a straight curve, with its terminals at 0 degrees, and a clock to go with it.
-type Bench { probe: Probe, time_ms: u32 = 0, period_ms: u32 = 1_000, elements_on: Bool = false }
+type Bench {
+  probe: Probe,
+  time_ms: u32 = 0,
+  period_ms: u32 = 1_000,
+  elements_on: Bool = false,
+  wants_full_heat: Bool = false,
+}
 
 fn Bench.new() -> Bench {
   Bench { probe: Probe.new(Curve.new([line(-500, 14_000)]), default_limits()) }
@@ -11,8 +17,13 @@ fn Bench.new() -> Bench {
 
 fn Bench.read(edit self, tenths: Int, terminals: Int = 0) -> Reading {
   @time_ms = @time_ms +% @period_ms
-  nanovolts = tenths * 4_000
-  @probe.read(Sample { time_ms: @time_ms, nanovolts, terminals, elements_on: @elements_on })
+  @probe.read(Sample {
+    time_ms: @time_ms,
+    nanovolts: tenths * 4_000,
+    terminals,
+    elements_on: @elements_on,
+    wants_full_heat: @wants_full_heat,
+  })
 }
 
 const open_circuit = 99_999
@@ -356,4 +367,68 @@ test "a relay that has always spoiled a sample in each cycle doesn't hide a shor
 
   for _ in 0..19 { expect bench.read(200) == :doubtful(:too_cool) }
   expect bench.read(200) == :fault(:too_cool)
+}
+
+// Reads a temperature with the terminals at 20 degrees. It has to be given back, unless the probe
+// has stalled.
+fn Bench.stalls_at(edit self, tenths: Int) -> Bool {
+  reading = @read(tenths - 200, 200)
+  if reading == :fault(:stalled) { return true }
+  expect reading == :temperature(tenths)
+  false
+}
+
+test "a stuck reading is reported while the elements cycle, if full heat is wanted" {
+  (degrees, on) = each((900, 15), (900, 19), (20, 0))
+  var bench = Bench { ..Bench.new(), wants_full_heat: true }
+  for second in 0..25 * 60 {
+    bench.elements_on = second % 20 < on
+    if bench.stalls_at(degrees * 10) { expect second >= 20 * 60 }
+  }
+
+  expect bench.probe.fault == some(:stalled)
+}
+
+test "if it's never wanted, the same readings pass for a hold" {
+  (degrees, on) = each((900, 15), (900, 19), (20, 0))
+  expect minute_of_fault(degrees, on, 20) is none
+}
+
+test "hot spikes that keep making the firmware rest don't hide one, if full heat is wanted" {
+  (stuck, spike, spacing) = each((9_000, 11_000, 30), (10_400, 10_620, 300))
+  first = each(0, spacing - 1)
+  var bench = Bench { ..Bench.new(), elements_on: true, wants_full_heat: true }
+  for second in 0..25 * 60 {
+    is_spike = second % spacing == first
+    if bench.stalls_at(if is_spike { spike } else { stuck }) { expect second >= 20 * 60 }
+    bench.elements_on = not is_spike
+  }
+
+  expect bench.probe.fault == some(:stalled)
+}
+
+test "after a hold, the wait begins when full heat is wanted" {
+  var bench = Bench.new()
+  for second in -7_200..25 * 60 {
+    (bench.elements_on, bench.wants_full_heat) = (second.floor_mod(20) < 15, second >= 0)
+    if bench.stalls_at(9_000) { expect second >= 19 * 60 }
+  }
+
+  expect bench.probe.fault == some(:stalled)
+}
+
+test "a hold that wants full heat for all but one rest in 10 minutes isn't a stall" {
+  var bench = Bench.new()
+  for second in 0..12 * 3_600 {
+    (bench.elements_on, bench.wants_full_heat) = (second % 20 < 15, second % 600 != 599)
+    expect not bench.stalls_at(12_000)
+  }
+}
+
+test "nor is a noisy climb of 6 degrees an hour at a power limit" {
+  var bench = Bench { ..Bench.new(), wants_full_heat: true }, rng = random.new(u64(each(1..=10)))
+  for second in 0..6 * 3_600 {
+    bench.elements_on = second % 20 < 15
+    expect not bench.stalls_at(11_500 + second / 60 + rng.between(-10, 10))
+  }
 }
