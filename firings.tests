@@ -15,7 +15,8 @@ fn fire_to_the_end(edit firing: Firing) {
 
 test "a good firing is never stopped" {
   set_time_limit(120s)
-  var firing = Firing.new(each(Model.all), each(Control.all))
+  plain = Firing.new(each(Model.all), each(Control.all))
+  var firing = Firing { ..plain, says_what_it_wants: each(false, true) }
   fire_to_the_end(edit firing)
 }
 
@@ -126,14 +127,14 @@ test "a good firing is never stopped with no noise, or with twice as much" {
 test "a hold at nearly full power isn't stopped by 4 degrees of noise" {
   set_time_limit(120s)
   plain = Firing.new(:tired, :thermostat, seed: each(u64(1), 2, 3))
-  var firing = Firing { ..plain, noise: 4.0, glitches: 0.0 }
+  var firing = Firing { ..plain, noise: 4.0, glitches: 0.0, says_what_it_wants: each(false, true) }
   while not firing.is_over() { expect firing.step() is none }
 }
 
 test "the slow climb near peak heat isn't stopped by a degree of noise that wanders" {
   set_time_limit(120s)
   plain = Firing.new(:tired, :thermostat, seed: each(u64(1), 2, 3))
-  var firing = Firing { ..plain, noise_seconds: 60.0 }
+  var firing = Firing { ..plain, noise_seconds: 60.0, says_what_it_wants: each(false, true) }
   fire_to_the_end(edit firing)
 }
 
@@ -227,12 +228,35 @@ test "a good firing to 1,000 degrees finishes at 75% power" {
 
 type Heat = Int where 5 <= it <= 100
 
+// A share of the heat that every kiln can reach at this power.
+fn Setup.peak(self, heat: Heat) -> F64 { F64(400 + 8 * @percent) * F64(heat) / 100.0 }
+
 test "no power limit ends a good firing, whatever heat it's held at" (setup: Setup, heat: Heat) {
   set_time_limit(120s)
-  within_reach = F64(400 + 8 * setup.percent)
-  peak = within_reach * F64(heat) / 100.0
-  var firing = Firing { ..setup.firing(), schedule: hold_and_cool(peak) }
+  var firing = Firing { ..setup.firing(), schedule: hold_and_cool(setup.peak(heat)) }
   while not firing.is_over() { expect firing.step() is none }
+}
+
+test "nor does saying when full heat is wanted" (setup: Setup, heat: Heat) {
+  set_time_limit(120s)
+  schedule = hold_and_cool(setup.peak(heat))
+  var firing = Firing { ..setup.firing(), schedule, says_what_it_wants: true }
+  while not firing.is_over() { expect firing.step() is none }
+}
+
+test "if the firmware says so, no power limit hides a reading that sticks on the climb" (
+  setup: Setup,
+  heat: Heat,
+) {
+  set_time_limit(120s)
+  schedule = hold_and_cool(setup.peak(heat))
+  var firing = Firing { ..setup.firing(), schedule, says_what_it_wants: true }
+  while firing.tip < 0.8 * setup.peak(heat) { expect firing.step() is none }
+  firing.schedule = hold_and_cool(firing.tip + 20.0)
+
+  // It may gain one more degree, and so have two waits.
+  expect report_of(firing, :sticks, setup.rests_in_doubt) is some(report)
+    and report.seconds < 50 * 60
 }
 
 test "a reading that sticks at 300 degrees on the climb is reported at 95% power" {

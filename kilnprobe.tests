@@ -1,5 +1,5 @@
 import random
-import ./curves { line }
+import ./curves { line, whole }
 import ./limits { default_limits }
 
 // A probe on a straight curve, with its terminals at 0 degrees, and a clock to go with it.
@@ -430,5 +430,59 @@ test "nor is a noisy climb of 6 degrees an hour at a power limit" {
   for second in 0..6 * 3_600 {
     bench.elements_on = second % 20 < 15
     expect not bench.stalls_at(11_500 + second / 60 + rng.between(-10, 10))
+  }
+}
+
+// A reading with noise of up to a degree, and a hot spike in every `spacing` samples. All but the
+// spacing are in tenths of a degree.
+data Stuck { tenths: Int, noise: Int, spike: Int, spacing: Int }
+  where 2_000 <= tenths <= 12_000
+    and 0 <= noise <= 10
+    and 0 <= spike <= 3_000
+    and 10 <= spacing <= 600
+
+// Returns the second in which it's reported. The elements go through `cycle` again and again.
+fn Stuck.second_of_stall(self, cycle: [Bool], wants_full_heat: Bool) -> Int? {
+  var bench = Bench { ..Bench.new(), wants_full_heat }, rng = random.new(1)
+  for second in 0..3_600 {
+    bench.elements_on = cycle[second % cycle.size]
+    spike = if second % @spacing == @spacing - 1 { @spike } else { 0 }
+    reading = bench.read(@tenths + rng.between(-@noise, @noise) + spike)
+    if reading == :fault(:stalled) { return second }
+  }
+
+  none
+}
+
+test "however the elements cycle, a stuck reading is reported when it would be at full power" (
+  stuck: Stuck,
+  cycle: List<Bool>,
+) {
+  at_full_power = stuck.second_of_stall([true], wants_full_heat: false)
+  expect at_full_power is not none
+  expect stuck.second_of_stall(cycle + [false], wants_full_heat: true) == at_full_power
+}
+
+// The elements are on for `percent` of each cycle, and add `power` degrees an hour while they are.
+data PowerCycle { seconds: Int, percent: Int, power: Int }
+  where 2 <= seconds <= 600 and 50 <= percent <= 100 and 0 <= power <= 900
+
+// README.md has this table.
+test "a climb at a power limit isn't a stall if it's fast enough for its cycle" (
+  cycle: PowerCycle,
+  seed: u64,
+) {
+  set_time_limit(120s)
+  on = (cycle.seconds * cycle.percent).ceil_div(100)
+  (power, share) = (F64(cycle.power), F64(on) / F64(cycle.seconds))
+  swing = power * (1.0 - share) * F64(on) / 3_600.0
+  rate = if cycle.seconds <= 60 { 5.0 } else if swing <= 8.0 { 6.0 } else { 30.0 }
+
+  var bench = Bench { ..Bench.new(), wants_full_heat: true }, rng = random.new(seed)
+  var degrees = 1_150.0
+  for second in 0..3 * 3_600 {
+    bench.elements_on = second % cycle.seconds < on
+    degrees += (rate + power * ((if bench.elements_on { 1.0 } else { 0.0 }) - share)) / 3_600.0
+    expect not bench.stalls_at(whole(degrees * 10.0) + rng.between(-10, 10))
   }
 }

@@ -12,7 +12,13 @@ import ./stretch { Stretch }
 pub type Gap = u32 where it <= 4_000
 
 // A sample, which comes `gap_ms` after the one before.
-pub data Step { gap_ms: Gap, nanovolts: Int, terminals: Int, elements_on: Bool }
+pub data Step {
+  gap_ms: Gap,
+  nanovolts: Int,
+  terminals: Int,
+  elements_on: Bool,
+  wants_full_heat: Bool,
+}
 
 fn feed(edit probe: Probe, step: Step) -> Reading {
   time_ms = (probe.last_ms else 0) +% step.gap_ms
@@ -21,6 +27,7 @@ fn feed(edit probe: Probe, step: Step) -> Reading {
     nanovolts: step.nanovolts,
     terminals: step.terminals,
     elements_on: step.elements_on,
+    wants_full_heat: step.wants_full_heat,
   })
 }
 

@@ -107,14 +107,17 @@ data Heating {
   // How long the readings have been in a hold, which is from `hold` to a margin and 4 degrees
   // above it.
   held_ms: Int = 0,
-  // How long the elements have been on since a rest that has to count. Those are the rests that
-  // come within a minute's heating of the last one, or 8 minutes or more into the hold.
+  // How long the elements have been on, or full heat has been wanted, since a rest that has to
+  // count. Those are the rests in which it isn't wanted, and that come within a minute's heating of
+  // the last one, or 8 minutes or more into the hold.
   on_ms: Int = 0,
 }
 
 fn Heating.after(self, step: Step, tenths: Tenths, hold: Tenths, margin: Limit) -> Heating {
   held_ms = if hold <= tenths <= hold + margin + 40 { @held_ms + step.gap_ms } else { 0 }
-  if step.elements_on { return Heating { held_ms, on_ms: @on_ms + step.gap_ms } }
+  if step.elements_on or step.wants_full_heat {
+    return Heating { held_ms, on_ms: @on_ms + step.gap_ms }
+  }
 
   has_to_count = @on_ms < 60_000 or @held_ms >= 8 * 60_000
   Heating { held_ms, on_ms: if has_to_count { 0 } else { @on_ms } }

@@ -1,18 +1,29 @@
-// A reading that's stuck at full power is reported.
+// A reading that's stuck is reported, at full power or while the firmware wants full heat.
 part of proved
 
-// Whatever came before, the smoothing catches up with a stuck reading in 8 minutes at full power,
-// unless the probe is reported first.
+// Whatever came before, the smoothing catches up with a stuck reading in 12 minutes, or in 8 at
+// full power, unless the probe is reported first.
 pub fn stuck_reading_settles(edit probe: Probe, steps: [Step], stuck: Tenths) {
-  require is_heating(probe)
+  spec is_full_power = (old probe).were_elements_on and every step in steps { step.elements_on }
+
+  require probe.last_ms is not none
   proved require every step in steps { is_stuck_at(probe.curve, step, stuck) }
-  claim if duration_ms(steps) >= 8 * 60_000 { has_settled(probe, stuck) }
+  claim if duration_ms(steps) >= 12 * 60_000 { has_settled(probe, stuck) }
+  claim if duration_ms(steps) >= 8 * 60_000 and is_full_power { has_settled(probe, stuck) }
 
   for at, step in steps {
-    // A reading that's too cool for the floor isn't smoothed, but it's soon reported.
-    invariant probe.fault is not none
-      or probe.smoother.ms_behind(stuck) <= max(460_000 - duration_ms(steps[..at]), 0)
-      or is_reported_by(probe, stuck, 480_000 - duration_ms(steps[..at]))
+    // A reading that's too cool for the floor isn't smoothed. Rests can let the floor sink to it
+    // again, but it's reported if that leaves out more than a third of the samples.
+    invariant has_settled(probe, stuck)
+      or 3 * probe.smoother.ms_behind(stuck) - probe.doubt.amount
+        <= 3 * 460_000 - 2 * duration_ms(steps[..at])
+
+    // With no rests, it's soon reported.
+    invariant if is_full_power and probe.fault is none {
+      probe.were_elements_on
+        and (probe.smoother.ms_behind(stuck) <= max(460_000 - duration_ms(steps[..at]), 0)
+          or is_reported_by(probe, stuck, 480_000 - duration_ms(steps[..at])))
+    }
 
     feed_stuck(edit probe, step, stuck)
   }
@@ -23,7 +34,7 @@ pub fn stuck_reading_settles(edit probe: Probe, steps: [Step], stuck: Tenths) {
 pub fn stuck_reading_is_reported(edit probe: Probe, steps: [Step], stuck: Tenths) {
   spec wait_ms = max((old probe).limits.stall_minutes * 60_000, most_earned_ms(old probe))
 
-  require is_heating(probe)
+  require probe.last_ms is not none
   proved require has_settled(probe, stuck)
   proved require every step in steps { is_stuck_at(probe.curve, step, stuck) }
   claim if duration_ms(steps) >= 2 * wait_ms + 60_000 { probe.fault is not none }
@@ -31,11 +42,43 @@ pub fn stuck_reading_is_reported(edit probe: Probe, steps: [Step], stuck: Tenths
   for at, step in steps {
     invariant has_settled(probe, stuck)
     invariant probe.fault is not none
-      or is_reported_by(probe, stuck, 2 * wait_ms + 60_000 - duration_ms(steps[..at]))
-      or is_stalled_by(probe, stuck, wait_ms, 2 * wait_ms + 30_000 - duration_ms(steps[..at]))
+      or is_stalled_by(probe, stuck, wait_ms, 2 * wait_ms + 60_000 - duration_ms(steps[..at]))
 
     feed_stuck(edit probe, step, stuck)
   }
+}
+
+// Whatever the readings, and however the elements cycle, a probe whose firmware wants full heat is
+// reported by the sample at which it would stall at full power. What's too cool does go by the
+// elements, so this says nothing once a sample has counted against just one of the two.
+pub fn wanted_heat_stalls_as_soon(probe: Probe, steps: [Step]) -> Bool {
+  require probe.last_ms is not none, probe.fault is none
+  proved require every step in steps { step.wants_full_heat and step.gap_ms > 0 }
+  claim result
+
+  var cycling = probe, at_full_power = probe
+  for step in steps {
+    invariant cycling.fault is none and at_full_power.fault is none
+    invariant waits_alike(cycling, at_full_power)
+
+    _ = feed(edit cycling, step)
+    _ = feed(edit at_full_power, Step { ..step, elements_on: true, wants_full_heat: false })
+    if cycling.fault is not none or cycling.doubt != at_full_power.doubt { return true }
+    if at_full_power.fault is some(reason) { return reason != :stalled }
+  }
+
+  true
+}
+
+spec fn waits_alike(one: Probe, other: Probe) -> Bool {
+  identical(one.curve, other.curve)
+    and one.limits == other.limits
+    and one.last_ms is not none
+    and one.last_ms == other.last_ms
+    and one.doubt == other.doubt
+    and one.smoother == other.smoother
+    and one.stall.climb == other.stall.climb
+    and one.stall.pace == other.stall.pace
 }
 
 // The most patience that the probe can have, now or after one more degree.
@@ -44,10 +87,8 @@ spec fn most_earned_ms(probe: Probe) -> Int {
   min(pace.earned_ms + pace.last_ms, 120 * 60_000)
 }
 
-fn is_heating(probe: Probe) -> Bool { probe.last_ms is not none and probe.were_elements_on }
-
 spec fn is_stuck_at(curve: Curve, step: Step, stuck: Tenths) -> Bool {
-  step.elements_on and temperature_of(curve, step) == some(stuck)
+  (step.elements_on or step.wants_full_heat) and temperature_of(curve, step) == some(stuck)
 }
 
 spec fn has_settled(probe: Probe, stuck: Tenths) -> Bool {
@@ -67,26 +108,31 @@ const degree = 10 * fine_per_tenth
 spec fn is_stalled_by(probe: Probe, stuck: Tenths, wait_ms: Int, ms: Int) -> Bool {
   opaque
 
-  climb = probe.stall.climb else return most_earned_ms(probe) <= wait_ms and ms >= wait_ms + 8_000
+  // Only a sample that the floor allows can begin or end a wait. One comes by then, or a fault
+  // does.
+  allowed_ms = max((40_001 - probe.doubt.amount) / 2, 1)
+  whole_ms = wait_ms + 24_000
+  climb = probe.stall.climb
+    else return most_earned_ms(probe) <= wait_ms and ms >= allowed_ms + 4_000 + whole_ms
 
-  left_ms = max(wait_ms - climb.waited_ms, 1)
+  left_ms = if climb.waited_ms < wait_ms { whole_ms - climb.waited_ms } else { allowed_ms }
   if max(probe.smoother.level else 0, stuck * fine_per_tenth) >= climb.from + degree {
-    most_earned_ms(probe) <= wait_ms and ms >= left_ms + wait_ms + 8_000
+    most_earned_ms(probe) <= wait_ms and ms >= left_ms + 4_000 + whole_ms
   } else {
     (probe.stall.pace?.earned_ms else 0) <= wait_ms and ms >= left_ms
   }
 }
 
-// One sample of the laws above. The floor either doubts it, or lets it be smoothed and timed.
+// One sample of a stuck reading. The floor either doubts it, or lets it be smoothed and timed.
 fn feed_stuck(edit probe: Probe, step: Step, stuck: Tenths) {
   spec before = old probe
-  spec is_doubted = coolest_after(before.floor.level, before.limits, step.gap_ms, is_heated: true)
-    > (stuck + before.limits.margin) * fine_per_tenth
+  spec is_doubted =
+    aged(before, before.floor.level, step) > (stuck + before.limits.margin) * fine_per_tenth
 
-  proved require probe.fault is not none or is_heating(probe)
+  proved require probe.last_ms is not none
   proved require is_stuck_at(probe.curve, step, stuck)
-  claim identical(probe.curve, before.curve) and probe.limits == before.limits
-  claim if probe.fault is none { before.fault is none and is_heating(probe) }
+  claim has_read(probe, before, [step])
+  claim if probe.fault is none { before.fault is none }
   claim if probe.fault is none and is_doubted {
     probe.floor.level > (stuck + probe.limits.margin) * fine_per_tenth
       and probe.doubt.amount == before.doubt.amount + 2 * step.gap_ms
@@ -96,14 +142,14 @@ fn feed_stuck(edit probe: Probe, step: Step, stuck: Tenths) {
 
   claim if probe.fault is none and not is_doubted {
     probe.smoother.ms_behind(stuck) <= max(before.smoother.ms_behind(stuck) - step.gap_ms, 0)
+      and probe.doubt.amount >= before.doubt.amount - step.gap_ms
   }
 
   claim every wait_ms: Int {
     every ms: Int {
       if probe.fault is none
-          and not is_doubted
           and has_settled(before, stuck)
-          and wait_ms >= probe.limits.stall_minutes * 60_000
+          and probe.limits.stall_minutes * 60_000 <= wait_ms <= 20_000 * 60_000
           and is_stalled_by(before, stuck, wait_ms, ms) {
         is_stalled_by(probe, stuck, wait_ms, ms - step.gap_ms)
       }
