@@ -2,16 +2,16 @@
 
 ## Open questions
 1. **May the library assume more of a healthy kiln, to catch slow, partial slips under a power limit?** Rule 2 doesn't hold for them with the default limits (README.md, "What it can miss"). Their readings are those of a kiln that keeps to the limits, or within a few degrees of them, and rule 3 has such a kiln trusted. One answer is to assume that a kiln never falls at the power that it climbed with, which would end a firing whose vent is opened or whose mains sag. Another is a lower default for `fastest_cooling`. For now neither is done, and README.md tells firmware that limits the power to set its own.
-2. **May the firmware also say whether it wants all the heat that it can get?** Today any rest may be a hold's. So a stuck reading is never reported under a power limit once it's hot, or if spikes keep making the firmware rest, and no dead probe is if the elements switch faster than the samples. One more field in each sample would tell those rests from a hold's, but every caller would have to set it. For now README.md lists these misses.
-3. **May the library assume that the terminals, and the air around the kiln, warm far more slowly than the kiln?** Rule 2's second sentence doesn't hold for a small, fast kiln with the default limits, if the dead probe keeps warming by 25 degrees within each wait. That assumption would let it see a short, but could end a firing whose board is as warm as its kiln. For now README.md says to set `slowest_climb`.
-4. **Should a stopped clock be a fault?** With one, even an open circuit stays `doubtful` for ever, and firmware that goes by its last temperature heats on. A limit on the samples that share a time would catch it, but would also refuse firmware that samples far faster than its clock ticks. For now there's none.
+2. **May the library assume that the terminals, and the air around the kiln, warm far more slowly than the kiln?** Rule 2's second sentence doesn't hold for a small, fast kiln with the default limits, if the dead probe keeps warming by 25 degrees within each wait. That assumption would let it see a short, but could end a firing whose board is as warm as its kiln. For now README.md says to set `slowest_climb`.
+3. **Should a stopped clock be a fault?** With one, even an open circuit stays `doubtful` for ever, and firmware that goes by its last temperature heats on. A limit on the samples that share a time would catch it, but would also refuse firmware that samples far faster than its clock ticks. For now there's none.
 
 ## Rules that must always hold
 1. A temperature is within a degree of the exact curve, even where two pieces meet.
 2. If my probe breaks or slips out, I'm told before the kiln overfires my pots. If it's left out or shorted from the start, that goes for any power limit from half to full.
-3. Noise, a long hold at any heat, a controlled cooling or the slow climb near peak heat never ends a good firing, with or without a power limit.
+3. Noise, a long hold at any heat, a controlled cooling or the slow climb near peak heat never ends a good firing, with or without a power limit, and whether or not my firmware says when it wants full heat.
 4. Once the probe has been reported, it stays reported until I start again.
 5. Nothing that the firmware passes in can crash or hang the controller.
+6. If my reading sticks while the firmware wants full heat, it's `stalled` as soon as it would be at full power, however the elements cycle. What's `too_cool` goes by `elements_on` alone, so at full power that can come sooner.
 
 ## Other rules
 - A temperature is that sample's own, and isn't smoothed. A hot spike that's on the curve is passed on.
@@ -20,9 +20,9 @@
 - A good sample undoes half as much as a bad one adds, so a contact that spoils more than a third of the samples is reported. Samples that are off the curve or cooler than the kiln can be add up, and the fault has the last one's reason.
 - A new probe takes 20 seconds to learn the kiln's temperature, and 90 before it begins to time a stall.
 - Spikes in under a third of the samples don't keep the probe from learning the kiln's temperature, even if the first sample is one. Cool ones are then judged like any cool reading. But 20 seconds of hot readings are believed, and honest ones after them can be `too_cool`.
-- A kiln that can get no hotter at full power is `stalled`. With the default limits, a climb at full power needs about 3 degrees an hour, or 5 with a degree of noise, unless the kiln slowed gradually at full power. Then it needs a degree in two hours at the least.
-- Any rest of the elements starts the wait for a stall again, unless it directly follows a glitch, shows in at most two samples, and the wait is already a minute old. A glitch is a sample that counts against the probe, or is over a margin and 5 degrees hotter than the recent average.
-- A kiln that has been slow at full power may wait about as long as its last 12 degrees took, not counting the very last. That fades within 22 quick degrees, and is forgotten once the kiln has cooled by 15.
+- A kiln that can get no hotter at full power, or while full heat is wanted, is `stalled`. With the default limits, a climb at full power needs about 3 degrees an hour, or 5 with a degree of noise, unless the kiln slowed gradually. Then it needs a degree in two hours at the least.
+- A rest of the elements starts the wait for a stall again, unless full heat is wanted in that sample. Nor does it if it directly follows a glitch, shows in at most two samples, and the wait is already a minute old. A glitch is a sample that counts against the probe, or is over a margin and 5 degrees hotter than the recent average.
+- A kiln that has been slow at full power, or while full heat was wanted, may wait about as long as its last 12 degrees took, not counting the very last. That fades within 22 quick degrees, and is forgotten once the kiln has cooled by 15.
 - A steady reading that's too cool for part power is passed on until its fault. Its 20 seconds of evidence are weighed apart from other bad samples.
 - The count at part power starts again after 20 seconds of readings that are a margin away, up or down. A second count begins once a reading is half a margin warmer than the first count's, and either can report. One sample stands for at most a minute of heating.
 - Opening a hot kiln's lid can be reported as `too_cool`. Raise `fastest_cooling` for a firing that does so.

@@ -36,8 +36,8 @@ pub type Reason =
   // or climbed too slowly for the power. The probe has slipped out, shorted, broken or stuck, or
   // the elements are dead.
   | too_cool
-  // The elements have stayed on and the reading has stopped climbing. The probe is stuck, or the
-  // kiln can get no hotter.
+  // The elements have stayed on, or full heat has been wanted, and the reading has stopped
+  // climbing. The probe is stuck, or the kiln can get no hotter.
   | stalled
   // A sample is older than the one before it, so no rate can be judged.
   | clock_went_back
@@ -105,7 +105,7 @@ fn Probe.judge(edit self, sample: Sample) -> Reading {
   is_heated = @were_elements_on and sample.elements_on
   (@last_ms, @were_elements_on) = (sample.time_ms, sample.elements_on)
   @floor.pass_time(@limits, elapsed_ms, is_heated)
-  @stall.pass_time(elapsed_ms, sample.elements_on)
+  @stall.pass_time(elapsed_ms, sample.elements_on, sample.wants_full_heat)
   if @stretch is some(before) {
     @stretch = before.after(@limits, elapsed_ms, sample.elements_on)
   }

@@ -14,8 +14,8 @@ pub data Limits {
   fastest_cooling: Int,
   // How far noise and lag may take a reading below what those rates allow. From 1 to 20,000.
   margin: Int,
-  // How long the elements may stay on without the reading gaining a degree. A kiln that has been
-  // climbing slowly is given longer. From 1 to 20,000.
+  // How long the elements may stay on, or full heat be wanted, without the reading gaining a
+  // degree. A kiln that has been climbing slowly is given longer. From 1 to 20,000.
   stall_minutes: Int,
 }
 

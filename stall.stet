@@ -1,5 +1,6 @@
-// Notices when the elements stay on and the reading stops climbing. Near peak heat the floor no
-// longer rises, so only this can find a probe that's stuck at a plausible reading there.
+// Notices when the reading stops climbing, though the elements stay on or full heat is wanted. Near
+// peak heat the floor no longer rises, so only this can find a probe that's stuck at a plausible
+// reading there.
 must not panic
 
 import ./floor { Fine, fine_per_tenth }
@@ -8,8 +9,8 @@ import ./limits { CheckedLimits }
 const degree = 10 * fine_per_tenth
 const minute_ms = 60_000
 
-// A kiln that has been slow at full power can't overfire quickly, so it's given about as long as
-// its last dozen degrees took, up to a limit. Noise can make any few of them slow or quick.
+// A kiln that has been slow with all its heat can't overfire quickly, so it's given about as long
+// as its last dozen degrees took, up to a limit. Noise can make any few of them slow or quick.
 const degrees_of_patience = 12
 const longest_patience_ms = 120 * minute_ms
 
@@ -51,17 +52,20 @@ pub type Stall {
 pub fn Stall.new() -> Stall { Stall {} }
 
 // Call this for every sample, and then `add` if it's plausible.
-pub fn Stall.pass_time(edit self, elapsed_ms: u32, elements_on: Bool) {
+pub fn Stall.pass_time(edit self, elapsed_ms: u32, elements_on: Bool, wants_full_heat: Bool) {
+  // A rest isn't a hold's if the firmware wants all the heat that it can get.
+  is_heating = elements_on or wants_full_heat
+
   // Firmware that's holding a temperature rests the elements now and then, however briefly. But a
   // glitch can make it do that too, and occasional ones mustn't hide a stuck probe. Such a rest
   // shows in two samples if the relay closes again just after the first.
   is_excused = (@was_glitch or @was_reaction) and @waited_ms() >= minute_ms
-  if not elements_on and not is_excused { @climb = none }
+  if not is_heating and not is_excused { @climb = none }
   @was_reaction = @was_glitch and not elements_on
   @was_glitch = true
 
   // It takes several samples to show a climb, so one long pause mustn't use up the wait.
-  if elements_on and edit @climb is some(climb) {
+  if is_heating and edit @climb is some(climb) {
     climb.waited_ms = min(climb.waited_ms + min(Int(elapsed_ms), minute_ms), longest_wait_ms)
   }
 }
@@ -93,5 +97,5 @@ pub fn Stall.is_overdue(self, limits: CheckedLimits) -> Bool {
   @waited_ms() >= max(limits.stall_minutes * minute_ms, @pace?.earned_ms else 0)
 }
 
-// How long the elements have been on without the reading gaining a degree.
+// How long the heating has gone on without the reading gaining a degree.
 pub fn Stall.waited_ms(self) -> Int { @climb?.waited_ms else 0 }

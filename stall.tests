@@ -8,7 +8,7 @@ type Bench { stall: Stall = Stall.new(), degrees: Int = 1_200 }
 fn Bench.climb(edit self, minutes_each: [Int]) {
   @stall.add(defaults(), @degrees * degree, @degrees * degree)
   for minutes in minutes_each {
-    for _ in 0..minutes { @stall.pass_time(60_000, true) }
+    for _ in 0..minutes { @stall.pass_time(60_000, true, wants_full_heat: false) }
     @degrees += 1
     @stall.add(defaults(), @degrees * degree, @degrees * degree)
   }
@@ -19,7 +19,7 @@ fn Bench.patience(edit self) -> Int {
   var minutes = 0
   while not @stall.is_overdue(defaults()) {
     @stall.add(defaults(), @degrees * degree, @degrees * degree)
-    @stall.pass_time(60_000, true)
+    @stall.pass_time(60_000, true, wants_full_heat: false)
     minutes += 1
   }
 
@@ -66,7 +66,7 @@ test "a slow pace is remembered through a hold, and forgotten as the kiln cools"
   (fall, minutes) = each((0, 60), (15, 60), (16, 20))
   var bench = Bench {}
   bench.climb(List.filled(99, 5))
-  bench.stall.pass_time(1_000, false)
+  bench.stall.pass_time(1_000, false, wants_full_heat: false)
   bench.degrees -= fall
   expect bench.patience() == minutes
 }
@@ -74,13 +74,13 @@ test "a slow pace is remembered through a hold, and forgotten as the kiln cools"
 test "only the first degree is counted from the lowest point" {
   var stall = Stall.new()
   for degrees in [1_200, 1_195, 1_196] {
-    stall.pass_time(60_000, true)
+    stall.pass_time(60_000, true, wants_full_heat: false)
     stall.add(defaults(), degrees * degree, degrees * degree)
   }
 
   expect stall.waited_ms() == 0
   for degrees in [1_190, 1_196] {
-    stall.pass_time(60_000, true)
+    stall.pass_time(60_000, true, wants_full_heat: false)
     stall.add(defaults(), degrees * degree, degrees * degree)
   }
 
@@ -91,21 +91,21 @@ test "a rest starts the wait again, unless a glitch caused it" {
   var stall = Stall.new()
   level = 1_200 * degree
   stall.add(defaults(), level, level)
-  stall.pass_time(60_000, true)
+  stall.pass_time(60_000, true, wants_full_heat: false)
 
   // That sample was withheld, and this one is a spike.
-  stall.pass_time(1_000, false)
+  stall.pass_time(1_000, false, wants_full_heat: false)
   stall.add(defaults(), level + 31 * degree, level)
-  stall.pass_time(1_000, false)
+  stall.pass_time(1_000, false, wants_full_heat: false)
   expect stall.waited_ms() == 60_000
 
   // That rest may show in one more sample, and no others.
   stall.add(defaults(), level, level)
-  stall.pass_time(0, each(false, true))
+  stall.pass_time(0, each(false, true), wants_full_heat: false)
   expect stall.waited_ms() == 60_000
 
   stall.add(defaults(), level, level)
-  stall.pass_time(1_000, false)
+  stall.pass_time(1_000, false, wants_full_heat: false)
   expect stall.waited_ms() == 0
 }
 
@@ -113,8 +113,18 @@ test "a glitch that the firmware heats through excuses no rest" {
   var stall = Stall.new()
   level = 1_200 * degree
   stall.add(defaults(), level + 31 * degree, level)
-  stall.pass_time(60_000, true)
+  stall.pass_time(60_000, true, wants_full_heat: false)
   stall.add(defaults(), level, level)
-  stall.pass_time(1_000, false)
+  stall.pass_time(1_000, false, wants_full_heat: false)
   expect stall.waited_ms() == 0
+}
+
+test "a glitch's rest is still excused in its second sample, if its first wanted full heat" {
+  var stall = Stall.new()
+  level = 1_200 * degree
+  stall.add(defaults(), level + 31 * degree, level)
+  stall.pass_time(60_000, false, wants_full_heat: true)
+  stall.add(defaults(), level, level)
+  stall.pass_time(1_000, false, wants_full_heat: false)
+  expect stall.waited_ms() == 60_000
 }
