@@ -31,6 +31,9 @@ expect_firing() {
 
 # The pots get their whole hour, and the last five degrees of the climb take under 20 minutes.
 expect_firing 0 'Finished with the kiln at 1240 C, after [67][0-9] minutes at heat.'
-expect_firing 0 'Finished with the kiln at 1239 C, after [67][0-9] minutes at heat.' spikes
+expect_firing 0 'Finished with the kiln at 1240 C, after [67][0-9] minutes at heat.' spikes
 expect_firing 1 'Stopped with the kiln at 1100 C: the voltage is too high.' break
 expect_firing 1 'Stopped with the kiln at 1100 C: the probe reads cooler than the kiln can be.' slip
+
+# The reading sticks at 900 C under a power limit, and that's reported in one wait of 20 minutes.
+expect_firing 1 'Stopped with the kiln at 9[23][0-9] C: the reading has stopped climbing.' stick

@@ -1,6 +1,7 @@
 // A small controller that fires a simulated kiln to 1,240 degrees, and holds it there for an hour.
 // Run it with no argument for a good firing, or with "break" or "slip" to lose the probe at 1,100.
 // With "spikes", the firing is good, but one sample in 200 could be anything.
+// With "stick", the power is limited to 95%, and the reading sticks at 900, apart from hot spikes.
 #include "kilnprobe.h"
 #include <stdio.h>
 #include <stdlib.h>
@@ -14,11 +15,11 @@ static const kilnprobe_Piece pieces[] = {
 
 // ---- The simulated hardware ----
 
-enum mishap { NO_MISHAP, BREAKS, SLIPS, SPIKES };
+enum mishap { NO_MISHAP, BREAKS, SLIPS, SPIKES, STICKS };
 
 static const double room = 20, terminals = 25;
 static double kiln = 20, tip = 20;
-static int seconds_at_heat = 0;
+static int seconds = 0, seconds_at_heat = 0;
 static enum mishap mishap = NO_MISHAP;
 
 static double voltage_at(double degrees) {
@@ -30,13 +31,15 @@ static double voltage_at(double degrees) {
 
 static void run_for_a_second(bool elements_on) {
   kiln += 350.0 / 3600 * (elements_on - (kiln - room) / 1300);
-  tip += mishap == SLIPS ? (room - tip) / 300 : (kiln - tip) / 15;
+  if (mishap != STICKS) tip += mishap == SLIPS ? (room - tip) / 300 : (kiln - tip) / 15;
+  seconds++;
   if (kiln >= 1235) seconds_at_heat++;
 }
 
 static int64_t measure_nanovolts(void) {
   if (mishap == BREAKS) return 200000000;  // The input is pulled up.
   if (mishap == SPIKES && rand() % 200 == 0) return rand() % 60000 * 1000;
+  if (mishap == STICKS && seconds % 30 == 0) return (int64_t)voltage_at(1300);
   return (int64_t)(voltage_at(tip) - voltage_at(terminals)) + rand() % 40001 - 20000;
 }
 
@@ -57,18 +60,20 @@ static const char *describe(kilnprobe_Reason reason) {
 // Returns 0 if the firing finished, and 1 if it had to be stopped.
 static int fire(kilnprobe_Probe *probe, enum mishap planned) {
   const int64_t peak = 12400;
-  int64_t tenths = 200;
-  bool elements_on = false;
+  const uint32_t seconds_on_in_20 = planned == STICKS ? 19 : 20;  // The power limit
+  int64_t tenths = 200, tenths_before = 200;
+  bool elements_on = false, wants_full_heat = false;
 
   for (uint32_t second = 0, near_peak = 0, held = 0; held < 3600; second++) {
     run_for_a_second(elements_on);
-    if (kiln >= 1100 || planned == SPIKES) mishap = planned;
+    if (kiln >= (planned == STICKS ? 900 : 1100) || planned == SPIKES) mishap = planned;
 
     kilnprobe_Sample sample = {
       .time_ms = second * 1000,
       .nanovolts = measure_nanovolts(),
       .terminals = (int64_t)(terminals * 10),
       .elements_on = elements_on,
+      .wants_full_heat = wants_full_heat,
     };
     kilnprobe_Reading reading = kilnprobe_Probe_read(probe, &sample);
     if (reading.kind == kilnprobe_Reading_fault) {
@@ -78,10 +83,18 @@ static int fire(kilnprobe_Probe *probe, enum mishap planned) {
     }
 
     // A doubtful sample has no temperature, so go by the last one.
-    if (reading.kind == kilnprobe_Reading_temperature) tenths = reading.temperature;
+    if (reading.kind == kilnprobe_Reading_temperature) {
+      tenths_before = tenths;
+      tenths = reading.temperature;
+    }
 
     int64_t ramp = 200 + second / 2;  // 180 degrees an hour
-    elements_on = tenths < (ramp < peak ? ramp : peak);
+    int64_t setpoint = ramp < peak ? ramp : peak;
+
+    // It takes two temperatures to reach the setpoint, so a lone spike doesn't. The elements go by
+    // the same test. If they rested on noise while full heat was wanted, a hold could be a stall.
+    wants_full_heat = tenths < setpoint || tenths_before < setpoint;
+    elements_on = wants_full_heat && second % 20 < seconds_on_in_20;
 
     // A temperature can be a spike, so the hold only begins after a minute near the peak.
     near_peak = tenths >= peak - 100 ? near_peak + 1 : 0;
@@ -99,8 +112,9 @@ int main(int argc, char **argv) {
   if (argc == 2 && strcmp(argv[1], "break") == 0) planned = BREAKS;
   if (argc == 2 && strcmp(argv[1], "slip") == 0) planned = SLIPS;
   if (argc == 2 && strcmp(argv[1], "spikes") == 0) planned = SPIKES;
+  if (argc == 2 && strcmp(argv[1], "stick") == 0) planned = STICKS;
   if (argc > 1 && planned == NO_MISHAP) {
-    fputs("usage: firing [break | slip | spikes]\n", stderr);
+    fputs("usage: firing [break | slip | spikes | stick]\n", stderr);
     return 2;
   }
 
