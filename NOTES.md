@@ -1,13 +1,13 @@
 # Notes
 
 ## Open questions
-1. **May the library assume more of a healthy kiln, to catch slow, partial slips under a power limit?** Rule 2 doesn't hold for them with the default limits (README.md, "What it can miss"). Their readings are those of a kiln that keeps to the limits, or within a few degrees of them, and rule 3 has such a kiln trusted. One answer is to assume that a kiln never falls at the power that it climbed with, which would end a firing whose vent is opened or whose mains sag. Another is a lower default for `fastest_cooling`. For now neither is done, and README.md tells firmware that limits the power to set its own.
-2. **May the library assume that the terminals, and the air around the kiln, warm far more slowly than the kiln?** Rule 2's second sentence doesn't hold for a small, fast kiln with the default limits, if the dead probe keeps warming by 25 degrees within each wait. That assumption would let it see a short, but could end a firing whose board is as warm as its kiln. For now README.md says to set `slowest_climb`.
-3. **Should a stopped clock be a fault?** With one, even an open circuit stays `doubtful` for ever, and firmware that goes by its last temperature heats on. A limit on the samples that share a time would catch it, but would also refuse firmware that samples far faster than its clock ticks. For now there's none.
+1. **Should a stopped clock be a fault?** With one, even an open circuit stays `doubtful` for ever, and firmware that goes by its last temperature heats on. A limit on the samples that share a time would catch it, but would also refuse firmware that samples far faster than its clock ticks. For now there's none.
 
 ## Rules that must always hold
 1. A temperature is within a degree of the exact curve, even where two pieces meet.
-2. If my probe breaks or slips out, I'm told before the kiln overfires my pots. If it's left out or shorted from the start, that goes for any power limit from half to full.
+2. If my probe breaks or slips out, I'm told before the kiln overfires my pots. If it's left out or shorted from the start, that goes for any power limit from half to full. An opened vent, sagging mains or a warm board mustn't end a firing, so the library assumes no more of a healthy kiln than README.md says, and that leaves two limits with the defaults:
+   - A slow, partial slip under a power limit can be missed, since a healthy kiln could give its readings. Setting `fastest_cooling` catches more of them, and `wants_full_heat` those that stop the reading's climb.
+   - In a small, fast kiln at part power, a dead probe that keeps warming by 25 degrees within each wait can be reported too late, unless `slowest_climb` fits the kiln.
 3. Noise, a long hold at any heat, a controlled cooling or the slow climb near peak heat never ends a good firing, with or without a power limit, and whether or not my firmware says when it wants full heat.
 4. Once the probe has been reported, it stays reported until I start again.
 5. Nothing that the firmware passes in can crash or hang the controller.

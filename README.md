@@ -7,6 +7,7 @@ stet release --lib c kilnprobe.stet --freestanding -o dist/c
 cc -O2 -Idist/c hosts/c/firing.c dist/c/kilnprobe_rt.c dist/c/libkilnprobe.a -o dist/firing
 dist/firing        # A good firing of a simulated kiln
 dist/firing slip   # The probe slips out at 1,100 C, and the firing is stopped. Try "break" and "spikes".
+dist/firing stick  # The reading sticks at 900 C under a power limit, and the firing is stopped
 ```
 Start your own firmware from [hosts/c/firing.c](hosts/c/firing.c). The header, dist/c/kilnprobe.h, describes every type and call.
 
@@ -21,7 +22,7 @@ Start your own firmware from [hosts/c/firing.c](hosts/c/firing.c). The header, d
 | `doubtful`, with a reason | It may only be a glitch. Go by the last temperature. |
 | `fault`, with a reason | Turn the elements off. That probe gives the same fault from now on. |
 
-Temperatures are in tenths of a degree Celsius, voltages in nanovolts, and times in milliseconds on a 32-bit clock that may wrap. A sample's `elements_on` has to be false if the elements have been off at all since the sample before, or a hold can look like a stall. Nothing has to be freed, and a probe takes under 2 KB.
+Temperatures are in tenths of a degree Celsius, voltages in nanovolts, and times in milliseconds on a 32-bit clock that may wrap. A sample's `elements_on` has to be false if the elements have been off at all since the sample before, or a hold can look like a stall. Set its [`wants_full_heat`](#when-full-heat-is-wanted) too, or a stuck reading can look like a hold. Nothing has to be freed, and a probe takes under 2 KB.
 
 **The curve** gives the voltage at each temperature, as published tables do, in up to 16 pieces of degree 10 or less. If a table gives `c[k]` in millivolts per degree to the k, pass `c[k] * 1e6 * 2000^k`, rounded. Type K's exponential term has to be fitted into the pieces. The curve should cover the coldest workshop as well as the hottest firing. One that's flat or falls is refused, and so is a seam that steps down by 0.8 degrees of either piece, or up by about a degree.
 
@@ -31,7 +32,7 @@ Temperatures are in tenths of a degree Celsius, voltages in nanovolts, and times
 | `above_curve`, `below_curve` | 20 seconds of voltages that are off the curve | A broken or reversed probe |
 | `bad_terminals` | The same for the terminals' temperature | The board's own sensor |
 | `too_cool` | 20 seconds of readings more than `margin` below the coolest that the kiln can be, or of a steady reading that [should have climbed](#at-part-power) | A probe that has slipped out, shorted, broken or stuck, or dead elements |
-| `stalled` | `stall_minutes` at full power without gaining a degree, or up to two hours if the kiln was already slow | A stuck reading, or a kiln that can get no hotter |
+| `stalled` | `stall_minutes` at full power or with full heat wanted, without gaining a degree, or up to two hours if the kiln was already slow | A stuck reading, or a kiln that can get no hotter at the power that it's allowed |
 | `clock_went_back` | One sample that's older than the last | The firmware |
 
 The coolest that the kiln can be comes from its earlier readings, what the elements have done since, and these limits. `kilnprobe_default_limits` suits most electric kilns, but is loose. **Set them from your own kiln,** with some room for a full load and worn elements.
@@ -44,12 +45,29 @@ The coolest that the kiln can be comes from its earlier readings, what the eleme
 | `margin` | 250 (25 C) | The allowance for noise and lag |
 | `stall_minutes` | 20 | Shorten it for a small, fast kiln, which can gain 50 degrees or more in that time |
 
+### When full heat is wanted
+While a sample's `wants_full_heat` is true, the wait for a stall runs by the clock, and no rest starts it again. So a stuck reading is `stalled` as soon as it would be at full power, and so is a kiln that can get no hotter at its power limit. What's `too_cool` still goes by `elements_on`. Firmware that leaves the field false loses only this.
+
+- **Set it** if, ever since the sample before, the firmware has been short of its setpoint and asking for all the heat that it's allowed. Keep it set through the rests of a power limit, and through any rest for a doubtful sample or a lone spike.
+- **Clear it** if the firmware reached its setpoint or asked for less at any time since then, as it does in a hold, on a ramp that the kiln keeps up with, and while cooling. Clear it too while heating is paused, as for a delayed start or an open lid. It takes a sample with both this and `elements_on` false to start the wait again.
+- **Have it and the elements go by the same temperature,** such as the cooler of the last two, as the example does. Then a lone spike doesn't clear it. If the elements rest on peaks of noise that leave it set, a hold can be `stalled`.
+
+The kiln has to gain a degree in each wait, from the top of one power cycle to the top of a later one. With the default limits and a degree of noise:
+
+| Power cycle | The kiln swings in each by | The climb should be at least |
+|-|-|-|
+| Up to a minute | Up to 4 degrees | 5 degrees an hour, as at full power |
+| Up to 10 minutes | Up to 8 degrees | 6 degrees an hour |
+| Up to 10 minutes | Up to 40 degrees | 30 degrees an hour |
+
+For a slower climb or a longer cycle, raise `stall_minutes`, and keep it at twice the cycle or more. A cycle that's longer than `stall_minutes` can stall even a fast climb.
+
 ### At part power
 **The rule:** a reading is `too_cool` if it stays within 25 degrees (`margin`) of where it was, through heating that would warm the slowest kiln by twice that. Heating only counts while it's ample, which means that on average that kiln would climb at a third of `slowest_climb` or more. Rests in the cycle don't start the count again.
 
 **It assumes** that, given ample heat, a healthy kiln gains those 50 degrees when the slowest kiln would. At a share of the power, the slowest kiln climbs at that share of `slowest_climb` from cold, tapering to nothing at that share of `slow_from`. At half power, that's 40 degrees an hour, tapering to nothing at 500 C. A kiln that needs half power to hold 95 C with its lid open does worse, so lower `slow_from` for such a firing.
 
-**Where it stops,** with the default limits:
+**Where it stops,** with the default limits, if full heat is never wanted:
 
 | Samples with `elements_on` | A steady 20 C is reported within | A steady reading is reported, within two hours, up to |
 |-|-|-|
@@ -63,19 +81,25 @@ The coolest that the kiln can be comes from its earlier readings, what the eleme
 - **A reading that sticks partway through can take up to two hours more,** if a count that began at a nearby temperature has to run out first.
 - **A hotter reading is taken for a hold,** however long it lasts. The line is at `(share - 1/3) * slow_from - margin`, so a lower `slow_from` or a wider `margin` lowers it. Keep it above your terminals' temperature, which is what a shorted probe reads.
 - **Only the samples' word counts as heat.** Elements that switch between samples lose a sample in each cycle, so half power shows as 9 in 20, or 4 in 10. That's why the rule reaches a little below half. At half power, use a cycle of 20 samples or more, or 10 if the terminals are under 40 C.
-- **Elements that switch faster than the samples come** are never seen to be on. A probe that's left out, shorted from the start or stuck is then never reported.
+- **Elements that switch faster than the samples come** are never seen to be on. A probe that's left out, shorted from the start or stuck is then only reported while full heat is wanted.
 
 ### What it can miss
-One probe can't show that a reading is false while it still behaves like a healthy kiln, so keep an independent cutoff as well. It may miss, or report too late:
+One probe can't show that a reading is false while it still behaves like a healthy kiln, so keep an independent cutoff as well. Even with `wants_full_heat`, it may miss, or report too late:
 - a probe that's only partly out from early in the firing, or creeps out so slowly that the controller keeps up. Limits that fit the kiln catch more of these.
-- **a slow or partial slip while the elements cycle, as they always do under a power limit.** Each rest lets the kiln cool at `fastest_cooling`, so with the defaults and the elements on for 15 seconds in 20, a reading of 900 C may fall by over 500 degrees an hour. A probe that slips there to 80% of the heat, with a time constant of 10 minutes, is never reported, and a firing to 1,060 C can overshoot by 100 degrees or more. Nor is one that slips to half of the heat with a time constant of an hour. **If you limit the power, set `fastest_cooling` from your own kiln.** That catches the first of these in every simulated kiln, though smaller and slower slips can still pass.
-- a reading that sticks at the setpoint during a hold, while the elements go on cycling. The same goes for one that sticks up to 30 degrees below it (the margin and 5), if noise or spikes of that size keep reaching the setpoint.
-- a stuck reading, if the firmware rests for glitches or hot spikes, and those come more than once a minute or the rests show in three samples or more.
-- a stuck reading that's hotter than the table's, if the firmware never gives full power. A cooler one can take one or two hours, which is too long for a small, fast kiln unless `slowest_climb` fits it.
+- a slip under a power limit, while its reading keeps climbing. If the reading stops, `wants_full_heat` has it reported after a wait.
+- a reading that sticks at the setpoint during a hold, while the elements go on cycling. The same goes for one that sticks below it, if noise or runs of spikes keep clearing `wants_full_heat`.
+- a stuck reading in a small, fast kiln, which can gain over 100 degrees in the default wait. Any kiln that has been slow is given a longer wait, even if its power limit is then raised.
 - a stuck reading whose noise wanders, since each degree that the noise gains starts the wait again. With a degree of such noise, the report can take an hour or more.
 - at part power, a probe that's shorted or left out, and warms by 25 degrees within the wait, which starts it again. A shorted one warms with its terminals. If the probe gets a tenth of the kiln's heat, a small, fast kiln can reach 1,000 C, unless `slowest_climb` fits it.
 - any bad probe, if the firmware's clock has stopped or `time_ms` isn't set. Samples that share a time are no evidence, so they're `doubtful` at worst.
 - a slip or a stuck reading, if spikes that are on the curve have spoiled a third of the samples or more ever since the start. They can also make a good climb look stalled.
+
+**Without `wants_full_heat`,** it may also miss:
+- **a slow or partial slip while the elements cycle, as they always do under a power limit.** Each rest lets the kiln cool at `fastest_cooling`, so with the defaults and the elements on for 15 seconds in 20, a reading of 900 C may fall by over 500 degrees an hour. A probe that slips there to 80% of the heat, with a time constant of 10 minutes, is never reported, and a firing to 1,060 C can overshoot by 100 degrees or more. Nor is one that slips to half of the heat with a time constant of an hour. **If you limit the power, set `fastest_cooling` from your own kiln.** That catches the first of these in every simulated kiln, though smaller and slower slips can still pass.
+- a reading that sticks up to 30 degrees below the setpoint (the margin and 5), if noise or spikes of that size keep reaching it.
+- a stuck reading, if the firmware rests for glitches or hot spikes, and those come more than once a minute or the rests show in three samples or more.
+- a stuck reading that's hotter than the table's [at part power](#at-part-power), if the firmware never gives full power. A cooler one can take one or two hours, which is too long for a small, fast kiln unless `slowest_climb` fits it.
+- any dead or stuck probe, if the elements switch faster than the samples come.
 
 ## What's proved
 - Every temperature is within a degree of the exact curve, after cold-junction compensation, seams included. The exact curve is the firmware's sums of powers with no rounding, taken at every tenth of a degree, and on both sides of each seam.
@@ -91,23 +115,25 @@ The rest are laws about runs of samples ([proved.stet](proved.stet) and [laws/](
 **A bad probe is reported.**
 - 20 seconds of voltages that are off the curve end in a fault.
 - Suppose that the probe has read at least some temperature for 44 seconds. Take off what `fastest_cooling` lets a kiln at that heat lose in the elements' rests since those seconds began, and a little for rounding. Then nothing more than twice the margin cooler is given as a temperature, and 20 seconds of readings more than the margin cooler end in a fault. This says nothing of a slip that's slower than that, and it needs 44 seconds with no cool spike.
-- A reading that stays exactly the same at full power is reported within 10 minutes and two waits, whatever came before. A wait is `stall_minutes`, or if it's longer, the patience that the library's own record of the climb has earned 8 minutes in, up to two hours. That's a loose bound, and too late for most kilns.
+- A reading that stays exactly the same at full power is reported within 10 minutes and two waits, whatever came before. If full heat is wanted, it's 14 minutes and two waits, however the elements cycle. A wait is `stall_minutes`, or if it's longer, the patience that the library's own record of the climb has earned 8 or 12 minutes in, up to two hours. That's a loose bound, and too late for most kilns.
+- Whatever the readings, if full heat is wanted they're reported by the sample at which they'd be `stalled` at full power. That's for samples that don't share a time, and until one counts against the probe in just one of the two runs, as one that's only too cool for full power does.
 - Under the rule [at part power](#at-part-power), readings that are all less than a margin apart are reported within 50 seconds of when the slowest kiln, at a margin above the hottest of them, has gained its two margins for good. That's for any cycle whose heating so far has always been ample, counted from any sample that isn't withheld. The readings have to have been that steady since the probe was new, or else for as long as `slowest_climb` takes to make six margins, and 200 seconds more (116 minutes by default). The margin has to take `slowest_climb` at least 20 seconds.
 - On those terms the default limits give that section's table, except that at 95% the proof is of 43 minutes and not 30.
 - With the default limits, a probe that first reads 100 C or less, and moves less than 25 degrees from there, is reported within 101 minutes, if the elements have always been on for half of the time so far.
 
 **A good firing goes on.**
 - A kiln that keeps to its limits and to the assumption at part power, and is read on the curve to within half the margin, gets a temperature for every sample, unless it stalls. No sample counts against the probe.
-- It can only stall after `stall_minutes` of heating with no rest that has to count. A rest has to count if it comes within a minute's heating of the start or of the last such rest, or once the readings have stayed within a range of the margin and 4 degrees for 8 minutes. So from the first such rest a hold isn't a stall, at any heat and for any time, if the elements are never on for `stall_minutes` at a stretch.
-- Nor is a climb that never slows below a rate that gains 1.01 degrees and twice the noise in 90 seconds less than `stall_minutes`. With the defaults that's 4 degrees an hour if it's read to the nearest tenth, and 10 if the noise is up to a degree. The rate is at most 190 degrees an hour, though the kiln may go faster. The climb has to begin with a new wait, and with no earlier reading hotter than its noise allows. Its samples have to be at least 0.1 seconds apart, and none may count against the probe.
+- It can only stall after `stall_minutes` of heating with no rest that has to count. Time in which full heat is wanted is heating, and never a rest. A rest has to count if it comes within a minute's heating of the start or of the last such rest, or once the readings have stayed within a range of the margin and 4 degrees for 8 minutes. So from the first such rest a hold isn't a stall, at any heat and for any time, if the heating never lasts `stall_minutes` at a stretch.
+- Nor is a climb that never slows below a rate that gains 1.01 degrees and twice the noise in 90 seconds less than `stall_minutes`. With the defaults that's 4 degrees an hour if it's read to the nearest tenth, and 10 if the noise is up to a degree. That's whether or not full heat is wanted, and a power cycle's swing counts as noise. The rate is at most 190 degrees an hour, though the kiln may go faster. The climb has to begin with a new wait, and with no earlier reading hotter than its noise allows. Its samples have to be at least 0.1 seconds apart, and none may count against the probe.
 
 ## What's only tested
 - Accuracy between the tenths, on invented curves of up to degree 10. That a seam which steps up is refused, and which reason a refusal gives.
 - That pots are safe, since no law says how hot the kiln has got by the time of a fault. Four simulated kilns under two kinds of control have their probes shorted or pulled out every 50 minutes until the final cooling. Each is reported before the kiln is 15 degrees too hot, or while it's still under 650 C. So are slow and partial slips and stuck readings on the climb above 900 C with no power limit, though the smallest kiln needs `stall_minutes` at 5 for the stuck ones.
 - That they're safe under a power limit, from half to full, in cycles of 10 seconds to 10 minutes. A probe that's left out or shorted from the start is reported under 650 C. In a firing to 700 C, one that slips to half of the heat or less, with a time constant of up to 5 minutes, is reported within 3 minutes. A few slower and smaller slips are tried at 900 C, at 75% and 95%.
+- With firmware that sets `wants_full_heat`, that a reading which sticks on the climb is reported within 50 minutes under any of those power limits, and that slow slips at 900 C are reported. In the studio kiln at 75% and 95%, one that sticks at 900 C is reported under 1,000. The table of climbs and power cycles.
 - A stuck reading that's noisy, and that one is usually reported after a single wait. That the patience is about as long as the last 12 degrees took. That the coolest that the kiln can be rises by as much as `slowest_climb` at full power.
 - In the table for part power, the 30 minutes at 95%, and that a hotter reading or less power is never reported. Dead probes with glitches, and those that warm by up to 12 degrees an hour.
-- That good firings finish, through noise, glitches, four-hour holds and controlled cooling, with or without a power limit, and through a last climb of 4 degrees an hour with a degree of noise, which may take up to five minutes to change.
+- That good firings finish, through noise, glitches, four-hour holds and controlled cooling, with or without a power limit or `wants_full_heat`, and through a last climb of 4 degrees an hour with a degree of noise, which may take up to five minutes to change.
 - That a spike in the first sample, and in every 20 seconds after it, neither ends a good firing nor hides a short. Nor does it hide a stuck reading, if the firmware heats through it. Firmware that rests for glitches is tested with one in 70 seconds or more.
 - Loose contacts, the reasons for faults, and samples more than 4 seconds apart.
 - The C caller, and the built library with its size and what it links to, by test/hosts.sh.

@@ -333,6 +333,16 @@ test "a reading that sticks under a power limit is reported, if the firmware say
   expect report.reason == :stalled and report.kiln < 1_000.0
 }
 
+test "so is a slow, partial slip that stops the reading's climb" {
+  set_time_limit(120s)
+  plain = bisque(each(Model.all), each(Control.all), on: each(15, 19))
+  var firing = Firing { ..plain, says_what_it_wants: true }
+  while firing.tip < 900.0 { expect firing.step() is none }
+  for mishap in [slip(0.8, 600.0), slip(0.5, 3_600.0), slip(0.9, 3_600.0)] {
+    expect report_of(firing, mishap) is some(report) and report.kiln < 1_060.0
+  }
+}
+
 test "a kiln's own rate of cooling catches a slow, partial slip under a power limit" {
   set_time_limit(120s)
 
