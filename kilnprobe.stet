@@ -41,6 +41,8 @@ pub type Reason =
   | stalled
   // A sample is older than the one before it, so no rate can be judged.
   | clock_went_back
+  // Over 100 samples in a row have had the same time, so no evidence can build up.
+  | clock_stopped
 
 pub type Reading =
   // In tenths of a degree Celsius.

@@ -85,6 +85,25 @@ test "a step of under 25 days is a step forward" {
   expect bench.read(200) == :fault(:clock_went_back)
 }
 
+test "the 101st sample with the same time is a fault, whatever its voltage" {
+  (tenths, reading) =
+    each((open_circuit, Reading.doubtful(:above_curve)), (4_800, Reading.temperature(5_000)))
+  var bench = Bench { ..Bench.new(), period_ms: 0 }
+  for _ in 0..100 { expect bench.read(tenths, 200) == reading }
+  expect bench.read(tenths, 200) == :fault(:clock_stopped)
+  bench.period_ms = 1_000
+  expect bench.read(4_800, 200) == :fault(:clock_stopped)
+}
+
+test "100 samples may share each tick of the clock" {
+  var bench = Bench { ..Bench.new(), period_ms: 0 }
+  tick_ms = each(u32(1), 1_000)
+  for _ in 0..600 {
+    for _ in 0..100 { expect bench.read(4_800, 200) == :temperature(5_000) }
+    bench.time_ms += tick_ms
+  }
+}
+
 // A probe that has read the same for long enough to believe it.
 fn Bench.settled_at(tenths: Int, elements_on: Bool) -> Bench {
   var bench = Bench { ..Bench.new(), elements_on }

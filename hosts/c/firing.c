@@ -53,6 +53,7 @@ static const char *describe(kilnprobe_Reason reason) {
   case kilnprobe_Reason_too_cool: return "the probe reads cooler than the kiln can be";
   case kilnprobe_Reason_stalled: return "the reading has stopped climbing";
   case kilnprobe_Reason_clock_went_back: return "the clock went back";
+  case kilnprobe_Reason_clock_stopped: return "the clock has stopped";
   }
   abort();
 }
