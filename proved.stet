@@ -1,5 +1,5 @@
 // Laws about whole runs of samples. This module is only here for its proofs, and isn't built.
-part laws/climb, laws/cool, laws/dead, laws/healthy, laws/steady, laws/stuck
+part laws/climb, laws/clock, laws/cool, laws/dead, laws/healthy, laws/steady, laws/stuck
 
 import ./curve { Curve }
 import ./floor { Fine, Floor, coolest_after, fine_per_tenth, keeps_its_distance, time_constant }
