@@ -1,7 +1,7 @@
 # Notes
 
 ## Open questions
-1. **Should a stopped clock be a fault?** With one, even an open circuit stays `doubtful` for ever, and firmware that goes by its last temperature heats on. A limit on the samples that share a time would catch it, but would also refuse firmware that samples far faster than its clock ticks. For now there's none.
+None.
 
 ## Rules that must always hold
 1. A temperature is within a degree of the exact curve, even where two pieces meet.
@@ -12,6 +12,7 @@
 4. Once the probe has been reported, it stays reported until I start again.
 5. Nothing that the firmware passes in can crash or hang the controller.
 6. If my reading sticks while the firmware wants full heat, it's `stalled` as soon as it would be at full power, however the elements cycle. What's `too_cool` goes by `elements_on` alone, so at full power that can come sooner.
+7. A stopped clock always ends in a fault.
 
 ## Other rules
 - A temperature is that sample's own, and isn't smoothed. A hot spike that's on the curve is passed on.
@@ -26,5 +27,5 @@
 - A steady reading that's too cool for part power is passed on until its fault. Its 20 seconds of evidence are weighed apart from other bad samples.
 - The count at part power starts again after 20 seconds of readings that are a margin away, up or down. A second count begins once a reading is half a margin warmer than the first count's, and either can report. One sample stands for at most a minute of heating.
 - Opening a hot kiln's lid can be reported as `too_cool`. Raise `fastest_cooling` for a firing that does so.
-- Samples may share a time, and then add no evidence, so a stopped clock isn't noticed. A step forward of 2^31 ms (25 days) or more is taken as a step back.
+- Samples that share a time add no evidence against the probe. A step forward of 2^31 ms (25 days) or more is taken as a step back.
 - A voltage in the gap where a seam steps up is read as the seam's temperature.

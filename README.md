@@ -22,7 +22,7 @@ Start your own firmware from [hosts/c/firing.c](hosts/c/firing.c). The header, d
 | `doubtful`, with a reason | It may only be a glitch. Go by the last temperature. |
 | `fault`, with a reason | Turn the elements off. That probe gives the same fault from now on. |
 
-Temperatures are in tenths of a degree Celsius, voltages in nanovolts, and times in milliseconds on a 32-bit clock that may wrap. A sample's `elements_on` has to be false if the elements have been off at all since the sample before, or a hold can look like a stall. Set its [`wants_full_heat`](#when-full-heat-is-wanted) too, or a stuck reading can look like a hold. Nothing has to be freed, and a probe takes under 2 KB.
+Temperatures are in tenths of a degree Celsius, voltages in nanovolts, and times in milliseconds on a 32-bit clock that may wrap. Up to 100 samples in a row may have the same time, and any step forward starts that count again. A sample's `elements_on` has to be false if the elements have been off at all since the sample before, or a hold can look like a stall. Set its [`wants_full_heat`](#when-full-heat-is-wanted) too, or a stuck reading can look like a hold. Nothing has to be freed, and a probe takes under 2 KB.
 
 **The curve** gives the voltage at each temperature, as published tables do, in up to 16 pieces of degree 10 or less. If a table gives `c[k]` in millivolts per degree to the k, pass `c[k] * 1e6 * 2000^k`, rounded. Type K's exponential term has to be fitted into the pieces. The curve should cover the coldest workshop as well as the hottest firing. One that's flat or falls is refused, and so is a seam that steps down by 0.8 degrees of either piece, or up by about a degree.
 
@@ -34,6 +34,7 @@ Temperatures are in tenths of a degree Celsius, voltages in nanovolts, and times
 | `too_cool` | 20 seconds of readings more than `margin` below the coolest that the kiln can be, or of a steady reading that [should have climbed](#at-part-power) | A probe that has slipped out, shorted, broken or stuck, or dead elements |
 | `stalled` | `stall_minutes` at full power or with full heat wanted, without gaining a degree, or up to two hours if the kiln was already slow | A stuck reading, or a kiln that can get no hotter at the power that it's allowed |
 | `clock_went_back` | One sample that's older than the last | The firmware |
+| `clock_stopped` | 101 samples in a row with the same time, whatever their voltages | A stopped clock, or `time_ms` isn't set |
 
 The coolest that the kiln can be comes from its earlier readings, what the elements have done since, and these limits. `kilnprobe_default_limits` suits most electric kilns, but is loose. **Set them from your own kiln,** with some room for a full load and worn elements.
 
@@ -91,7 +92,7 @@ One probe can't show that a reading is false while it still behaves like a healt
 - a stuck reading in a small, fast kiln, which can gain over 100 degrees in the default wait. Any kiln that has been slow is given a longer wait, even if its power limit is then raised.
 - a stuck reading whose noise wanders, since each degree that the noise gains starts the wait again. With a degree of such noise, the report can take an hour or more.
 - at part power, a probe that's shorted or left out, and warms by 25 degrees within the wait, which starts it again. A shorted one warms with its terminals. If the probe gets a tenth of the kiln's heat, a small, fast kiln can reach 1,000 C, unless `slowest_climb` fits it.
-- any bad probe, if the firmware's clock has stopped or `time_ms` isn't set. Samples that share a time are no evidence, so they're `doubtful` at worst.
+- any bad probe, if the firmware's clock runs far too slowly, since every wait goes by it.
 - a slip or a stuck reading, if spikes that are on the curve have spoiled a third of the samples or more ever since the start. They can also make a good climb look stalled.
 
 **Without `wants_full_heat`,** it may also miss:
@@ -107,6 +108,7 @@ One probe can't show that a reading is false while it still behaves like a healt
 - With the terminals on the curve, `kilnprobe_Curve_temperature` converts every voltage between those at the curve's two ends, and none more than 44 nanovolts beyond them.
 - Limits are accepted just when each is from 1 to 20,000, and are kept as given.
 - `clock_went_back` is reported just when the clock steps back, or forward by 2^31 ms or more.
+- 101 samples in a row with the same time end in a fault, whatever came before. `clock_stopped` is reported just at the 101st, if there's been no fault yet.
 - A fault is the answer to every later sample.
 - No call panics or loops forever, whatever numbers it's given.
 
@@ -122,7 +124,7 @@ The rest are laws about runs of samples ([proved.stet](proved.stet) and [laws/](
 - With the default limits, a probe that first reads 100 C or less, and moves less than 25 degrees from there, is reported within 101 minutes, if the elements have always been on for half of the time so far.
 
 **A good firing goes on.**
-- A kiln that keeps to its limits and to the assumption at part power, and is read on the curve to within half the margin, gets a temperature for every sample, unless it stalls. No sample counts against the probe.
+- A kiln that keeps to its limits and to the assumption at part power, and is read on the curve to within half the margin, gets a temperature for every sample, unless it stalls or 101 samples in a row have the same time. No sample counts against the probe.
 - It can only stall after `stall_minutes` of heating with no rest that has to count. Time in which full heat is wanted is heating, and never a rest. A rest has to count if it comes within a minute's heating of the start or of the last such rest, or once the readings have stayed within a range of the margin and 4 degrees for 8 minutes. So from the first such rest a hold isn't a stall, at any heat and for any time, if the heating never lasts `stall_minutes` at a stretch.
 - Nor is a climb that never slows below a rate that gains 1.01 degrees and twice the noise in 90 seconds less than `stall_minutes`. With the defaults that's 4 degrees an hour if it's read to the nearest tenth, and 10 if the noise is up to a degree. That's whether or not full heat is wanted, and a power cycle's swing counts as noise. The rate is at most 190 degrees an hour, though the kiln may go faster. The climb has to begin with a new wait, and with no earlier reading hotter than its noise allows. Its samples have to be at least 0.1 seconds apart, and none may count against the probe.
 

@@ -52,11 +52,17 @@ pub type Reading =
   // The probe can't be trusted. Turn the elements off.
   | fault(Reason)
 
+// Firmware may sample faster than its clock ticks, but more than this means that it has stopped.
+const most_samples_at_a_time = 100
+
+pub type SamplesAtATime = Int where 0 <= it <= most_samples_at_a_time
+
 // Watches one probe through one firing.
 pub type Probe {
   pub readonly curve: Curve,
   pub readonly limits: CheckedLimits,
   pub readonly last_ms: u32? = none,
+  pub readonly samples_at_last_ms: SamplesAtATime = 0,
   pub readonly were_elements_on: Bool = false,
   pub readonly floor: Floor = Floor.new(),
   pub readonly smoother: Smoother = Smoother.new(),
@@ -104,6 +110,9 @@ export fn Probe.read(edit self, sample: Sample) -> Reading {
 
 fn Probe.judge(edit self, sample: Sample) -> Reading {
   elapsed_ms = time_since(@last_ms, sample.time_ms) else return :fault(:clock_went_back)
+  in_a_row = if elapsed_ms == 0 { @samples_at_last_ms + 1 } else { 1 }
+  @samples_at_last_ms = SamplesAtATime.of(in_a_row) else return :fault(:clock_stopped)
+
   is_heated = @were_elements_on and sample.elements_on
   (@last_ms, @were_elements_on) = (sample.time_ms, sample.elements_on)
   @floor.pass_time(@limits, elapsed_ms, is_heated)

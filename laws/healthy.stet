@@ -215,9 +215,13 @@ fn feed_healthy(
 
   proved require probe.fault is none, probe.doubt.amount == 0, heating.fits(probe, hold)
   proved require if probe.last_ms is none {
-    probe.stretch is none and probe.backup is none and heating.held_ms == 0
+    probe.stretch is none
+      and probe.backup is none
+      and probe.samples_at_last_ms == 0
+      and heating.held_ms == 0
   }
 
+  proved require step.gap_ms > 0 or probe.samples_at_last_ms < 100
   proved require temperature_of(probe.curve, step) == some(tenths)
   proved require floor <= (tenths + probe.limits.margin) * fine_per_tenth
   proved require is_outrun(probe.stretch, probe.limits, step, tenths)
@@ -225,6 +229,7 @@ fn feed_healthy(
   claim identical(probe.curve, before.curve) and probe.limits == before.limits
   claim probe.last_ms is not none and probe.were_elements_on == step.elements_on
   claim probe.doubt.amount == 0 and probe.floor.level <= max(floor, tenths * fine_per_tenth)
+  claim probe.samples_at_last_ms <= if step.gap_ms == 0 { before.samples_at_last_ms + 1 } else { 1 }
   claim heating.fits(probe, hold)
   claim if result == :fault(:stalled) {
     heating.on_ms >= probe.limits.stall_minutes * 60_000
@@ -268,6 +273,11 @@ pub fn healthy_kiln_is_trusted(
     every start in 0..end { answers_between(limits, firing, start, end) }
   }
 
+  // No 101 samples in a row have the same time.
+  proved require every at in 100..firing.size {
+    any since in at - 99..at + 1 { firing[since].step.gap_ms > 0 }
+  }
+
   claim result == limits.are_in_range()
 
   var probe = Probe.new(curve, limits) catch _ { return false }
@@ -283,6 +293,12 @@ pub fn healthy_kiln_is_trusted(
     } else {
       probe.floor.level <= firing[at - 1].kiln + noise
         and probe.were_elements_on == firing[at - 1].step.elements_on
+    }
+
+    // The samples that the probe has counted at its last time really do share it.
+    invariant probe.samples_at_last_ms <= at
+    invariant every since in at - probe.samples_at_last_ms + 1..at {
+      firing[since].step.gap_ms == 0
     }
 
     // Each count is of the time since a real sample, so what's assumed of the kiln applies to it.
