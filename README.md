@@ -57,9 +57,9 @@ The kiln has to gain a degree in each wait, from the top of one power cycle to t
 
 | Power cycle | The kiln swings in each by | The climb should be at least |
 |-|-|-|
-| Up to a minute | Up to 4 degrees | 5 degrees an hour, as at full power |
+| Up to a minute | Up to 3 degrees | 5 degrees an hour, as at full power |
 | Up to 10 minutes | Up to 8 degrees | 6 degrees an hour |
-| Up to 10 minutes | Up to 40 degrees | 30 degrees an hour |
+| Up to 10 minutes | Up to 35 degrees | 30 degrees an hour |
 
 For a slower climb or a longer cycle, raise `stall_minutes`, and keep it at twice the cycle or more. A cycle that's longer than `stall_minutes` can stall even a fast climb.
 
