@@ -14,6 +14,14 @@ None.
 6. If my reading sticks while the firmware wants full heat, it's `stalled` as soon as it would be at full power, however the elements cycle. What's `too_cool` goes by `elements_on` alone, so at full power that can come sooner.
 7. A stopped clock always ends in a fault.
 
+Those go for a pair of probes too. There I'm told of one bad probe by its own reading or by `low`, and the pair is a fault once no probe is left to go by. A pair also keeps these:
+
+8. Whatever one probe says, the pair never gives a temperature that's cooler than the other's own, and never goes by a low probe alone.
+9. As long as one probe gives a temperature and isn't low, and the pair has had no fault, I get a temperature. So losing one probe doesn't cost me the firing.
+10. Two good probes that stay within `most_apart` of each other are never marked low, and never end a firing that either would have finished alone.
+11. A probe's own reading is exactly what it would get alone from the same samples, even after the pair's fault.
+12. A low probe stays low, and the pair's fault stays the same, until I start again.
+
 ## Other rules
 - A temperature is that sample's own, and isn't smoothed. A hot spike that's on the curve is passed on.
 - A reading between one and two margins too cool is passed on, and counts toward a fault. A cooler one is `doubtful`.
@@ -29,3 +37,5 @@ None.
 - Opening a hot kiln's lid can be reported as `too_cool`. Raise `fastest_cooling` for a firing that does so.
 - Samples that share a time add no evidence against the probe. A step forward of 2^31 ms (25 days) or more is taken as a step back.
 - A voltage in the gap where a seam steps up is read as the seam's temperature.
+- If several of a pair's values are out of range, the refusal names the first, and `most_apart` comes after the limits.
+- A low probe's count goes by the time since the very last sample, even if that one didn't give two temperatures. The first sample adds nothing, and half of an odd millisecond isn't rounded.
