@@ -7,6 +7,7 @@ import ./curve { Curve, OffCurve }
 import ./doubt { Doubt }
 import ./floor { Floor, fine_per_tenth }
 import ./limits { BadLimit, CheckedLimits, Limits }
+import ./pair  // This puts its exports in the C library.
 import ./smoother { Smoother }
 import ./stall { Stall }
 import ./stretch { Stretch }

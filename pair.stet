@@ -1,0 +1,86 @@
+// Watches two probes that are side by side, so that a firing can outlast either of them.
+must not panic
+must terminate
+
+import ./curve { Curve }
+import ./kilnprobe { Probe, Reading, Reason, Sample }
+import ./limits { BadLimit, Limits }
+
+// What's measured for one probe of a pair.
+pub data Measurement {
+  nanovolts: Int,
+  // The temperature at this probe's terminals, in tenths of a degree Celsius.
+  terminals: Int,
+}
+
+// One measurement of each probe. The other fields are as in a Sample.
+pub data PairSample {
+  time_ms: u32,
+  first: Measurement,
+  second: Measurement,
+  elements_on: Bool,
+  wants_full_heat: Bool = false,
+}
+
+// How one probe of a pair is doing.
+pub data ProbeStatus {
+  // What it would get alone. This is for the display, and not for the elements.
+  reading: Reading,
+}
+
+pub data PairAnswer {
+  // The pair's reading, which is the one to go by.
+  reading: Reading,
+  first: ProbeStatus,
+  second: ProbeStatus,
+}
+
+// Watches two probes through one firing.
+pub type Pair {
+  pub readonly first: Probe,
+  pub readonly second: Probe,
+  pub readonly fault: Reason? = none,
+}
+
+// Begins to watch two probes, with a copy of each one's curve. Making a new pair is the only way to
+// clear a fault.
+export fn Pair.new(first: Curve, second: Curve, limits: Limits) -> Pair fails BadLimit {
+  Pair { first: Probe.new(first, limits), second: Probe.new(second, limits) }
+}
+
+// Call this with every sample, about once a second.
+export fn Pair.read(edit self, sample: PairSample) -> PairAnswer {
+  was_first_reported = @first.fault is not none
+  first = ProbeStatus { reading: @first.read(sample.with_only(sample.first)) }
+  second = ProbeStatus { reading: @second.read(sample.with_only(sample.second)) }
+
+  if @fault is some(reason) { return PairAnswer { reading: :fault(reason), first, second } }
+
+  reading = choose(first, second, was_first_reported)
+  if reading is :fault(reason) { @fault = reason }
+  PairAnswer { reading, first, second }
+}
+
+fn PairSample.with_only(self, measurement: Measurement) -> Sample {
+  Sample {
+    time_ms: @time_ms,
+    nanovolts: measurement.nanovolts,
+    terminals: measurement.terminals,
+    elements_on: @elements_on,
+    wants_full_heat: @wants_full_heat,
+  }
+}
+
+// The reading of a pair that has had no fault. `was_first_reported` is as of the sample before.
+fn choose(first: ProbeStatus, second: ProbeStatus, was_first_reported: Bool) -> Reading {
+  match (first.reading, second.reading) {
+    (:fault(_), :fault(_)) => if was_first_reported { second.reading } else { first.reading }
+
+    // A bad probe nearly always reads cool, and it's a cool reading that overfires the pots.
+    (:temperature(one), :temperature(other)) => :temperature(max(one, other))
+    (:temperature(_), _) => first.reading
+    (_, :temperature(_)) => second.reading
+    (:doubtful(_), _) => first.reading
+    (_, :doubtful(_)) => second.reading
+  }
+}

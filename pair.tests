@@ -1,0 +1,141 @@
+import ./curves { invented, line, measured }
+import ./limits { default_limits }
+
+// A pair on a straight curve, with its terminals at 20 degrees, and a clock that starts at 0.
+type Bench { pair: Pair, time_ms: u32 = 0, period_ms: u32 = 1_000 }
+
+fn straight() -> Curve { Curve.new([line(-500, 14_000)]) }
+
+fn Bench.new() -> Bench {
+  Bench { pair: Pair.new(straight(), straight(), default_limits()) }
+}
+
+fn reads(tenths: Int) -> Measurement {
+  Measurement { nanovolts: (tenths - 200) * 4_000, terminals: 200 }
+}
+
+fn Bench.read(edit self, first: Int, second: Int) -> PairAnswer {
+  @measure(reads(first), reads(second))
+}
+
+fn Bench.measure(edit self, first: Measurement, second: Measurement) -> PairAnswer {
+  sample = PairSample { time_ms: @time_ms, first, second, elements_on: false }
+  @time_ms = @time_ms +% @period_ms
+  @pair.read(sample)
+}
+
+const open_circuit = 99_999
+const reversed = -600
+const no_voltage = 200
+
+fn good(tenths: Int) -> ProbeStatus { ProbeStatus { reading: :temperature(tenths) } }
+
+fn both_good(first: Int, second: Int, pair: Int) -> PairAnswer {
+  PairAnswer { reading: :temperature(pair), first: good(first), second: good(second) }
+}
+
+// A pair whose probes have both read 500 degrees for 10 minutes.
+fn Bench.settled() -> Bench {
+  var bench = Bench.new()
+  for _ in 0..600 {
+    expect bench.read(5_000, 5_000) == both_good(5_000, 5_000, pair: 5_000)
+  }
+
+  bench
+}
+
+test "the pair gives the hotter of two steady readings" {
+  (first, second) = each((5_000, 5_100), (5_100, 5_000))
+  var bench = Bench.new()
+  for _ in 0..=7_200 {
+    expect bench.read(first, second) == both_good(first, second, pair: 5_100)
+  }
+}
+
+test "each probe has its own curve and its own terminals" {
+  (first, second) = each((5_000, 5_100), (5_100, 5_000))
+  var bench = Bench { pair: Pair.new(straight(), Curve.new(invented()), default_limits()) }
+  curved = Measurement { nanovolts: measured(invented(), F64(second) / 10.0, 35.0), terminals: 350 }
+  for _ in 0..=7_200 {
+    expect bench.measure(reads(first), curved) == both_good(first, second, pair: 5_100)
+  }
+}
+
+test "the pair goes on after one probe breaks, until the other does too" {
+  var bench = Bench.settled()
+  for second in 1..=620 {
+    answer = bench.read(open_circuit, 5_000)
+    expect answer.reading == :temperature(5_000) and answer.second == good(5_000)
+    expect answer.first.reading
+      == if second < 20 { :doubtful(:above_curve) } else { :fault(:above_curve) }
+  }
+
+  for second in 1..=60 {
+    answer = bench.read(open_circuit, no_voltage)
+    expect answer.reading == if second < 20 { :doubtful(:too_cool) } else { :fault(:too_cool) }
+    expect answer.second.reading == answer.reading and answer.first.reading == :fault(:above_curve)
+  }
+}
+
+test "the pair's fault has the later probe's reason, or the first's on a tie" {
+  (first_breaks, second_breaks, reason) =
+    each((0, 1, Reason.below_curve), (1, 0, Reason.above_curve), (1, 1, Reason.above_curve))
+  var bench = Bench.settled()
+  for second in 0..60 {
+    answer = bench.read(
+      if second >= first_breaks { open_circuit } else { 5_000 },
+      if second >= second_breaks { reversed } else { 5_000 },
+    )
+
+    expect (answer.reading == :fault(reason)) == (second >= 20)
+  }
+}
+
+test "if both probes are doubtful, the pair has the first's reason" {
+  var bench = Bench.settled()
+  expect bench.read(open_circuit, reversed).reading == :doubtful(:above_curve)
+  expect bench.read(reversed, open_circuit).reading == :doubtful(:below_curve)
+  expect bench.read(5_000, open_circuit).reading == :temperature(5_000)
+}
+
+test "hot spikes are passed on, and count against neither probe" {
+  var bench = Bench.new()
+  spike_at = each(0, 9)
+  for second in 0..=7_200 {
+    first = if second % 10 == spike_at { 9_000 } else { 5_000 }
+    expect bench.read(first, 5_000) == both_good(first, 5_000, pair: first)
+  }
+}
+
+test "a probe that reads hot for a minute is reported, and the pair goes by the other" {
+  var bench = Bench.settled()
+  for _ in 0..60 {
+    expect bench.read(9_000, 5_000) == both_good(9_000, 5_000, pair: 9_000)
+  }
+
+  for second in 1..=3_600 {
+    answer = bench.read(5_000, 5_000)
+    expect answer.reading == :temperature(5_000) and answer.second == good(5_000)
+    expect answer.first.reading
+      == if second < 20 { :doubtful(:too_cool) } else { :fault(:too_cool) }
+  }
+}
+
+test "a stopped clock is the pair's fault at the 101st sample" {
+  var bench = Bench { ..Bench.new(), period_ms: 0 }
+  for _ in 0..100 {
+    expect bench.read(5_000, 5_000) == both_good(5_000, 5_000, pair: 5_000)
+  }
+
+  expect bench.read(5_000, 5_000).reading == :fault(:clock_stopped)
+}
+
+test "a clock that goes back is the pair's fault" {
+  var bench = Bench.settled()
+  bench.time_ms -= 1_001
+  expect bench.read(5_000, 5_000).reading == :fault(:clock_went_back)
+}
+
+test "a limit that's out of range is refused" {
+  expect Pair.new(straight(), straight(), Limits { ..default_limits(), margin: 0 }) fails :margin
+}
