@@ -44,6 +44,8 @@ pub type Reason =
   | clock_went_back
   // Over 100 samples in a row have had the same time, so no evidence can build up.
   | clock_stopped
+  // One probe of a pair has been reported, and the other is known to read low.
+  | probes_disagree
 
 pub type Reading =
   // In tenths of a degree Celsius.
@@ -169,7 +171,7 @@ fn Probe.distrust(edit self, reason: Reason, elapsed_ms: u32) -> Reading {
 }
 
 // The clock wraps, so a step of half its range or more is taken to be a step back, and gives none.
-fn time_since(last_ms: u32?, now_ms: u32) -> u32? {
+pub fn time_since(last_ms: u32?, now_ms: u32) -> u32? {
   elapsed_ms = now_ms -% (last_ms else now_ms)
   if elapsed_ms < 1 << 31 { elapsed_ms } else { none }
 }

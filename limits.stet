@@ -31,7 +31,14 @@ export fn default_limits() -> Limits {
 }
 
 // The limit that's out of range.
-pub type BadLimit = slowest_climb | slow_from | fastest_cooling | margin | stall_minutes
+pub type BadLimit =
+  | slowest_climb
+  | slow_from
+  | fastest_cooling
+  | margin
+  | stall_minutes
+  // Only a pair of probes has this one.
+  | most_apart
 
 // Zero is refused, since that's what C leaves in a field that was forgotten.
 pub type Limit = Int where 1 <= it <= 20_000

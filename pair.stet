@@ -3,8 +3,9 @@ must not panic
 must terminate
 
 import ./curve { Curve }
-import ./kilnprobe { Probe, Reading, Reason, Sample }
-import ./limits { BadLimit, Limits }
+import ./kilnprobe { Probe, Reading, Reason, Sample, time_since }
+import ./limits { BadLimit, Limit, Limits }
+import ./shortfall { Shortfall }
 
 // What's measured for one probe of a pair.
 pub data Measurement {
@@ -26,6 +27,9 @@ pub data PairSample {
 pub data ProbeStatus {
   // What it would get alone. This is for the display, and not for the elements.
   reading: Reading,
+  // Whether it has been more than `most_apart` cooler than the other for five minutes, less half
+  // of the time between. That's only a warning, but the pair won't go by this probe alone.
+  low: Bool,
 }
 
 pub data PairAnswer {
@@ -39,21 +43,39 @@ pub data PairAnswer {
 pub type Pair {
   pub readonly first: Probe,
   pub readonly second: Probe,
+  pub readonly most_apart: Limit,
+  pub readonly first_shortfall: Shortfall = Shortfall.new(),
+  pub readonly second_shortfall: Shortfall = Shortfall.new(),
   pub readonly fault: Reason? = none,
 }
 
-// Begins to watch two probes, with a copy of each one's curve. Making a new pair is the only way to
-// clear a fault.
-export fn Pair.new(first: Curve, second: Curve, limits: Limits) -> Pair fails BadLimit {
-  Pair { first: Probe.new(first, limits), second: Probe.new(second, limits) }
+// Begins to watch two probes, with a copy of each one's curve. `most_apart` is how far two good
+// probes may differ, in tenths of a degree from 1 to 20,000. Making a new pair is the only way to
+// clear a fault or `low`.
+export fn Pair.new(first: Curve, second: Curve, limits: Limits, most_apart: Int) -> Pair
+    fails BadLimit {
+  Pair {
+    first: Probe.new(first, limits),
+    second: Probe.new(second, limits),
+    most_apart: Limit.of(most_apart) else fail :most_apart,
+  }
 }
 
 // Call this with every sample, about once a second.
 export fn Pair.read(edit self, sample: PairSample) -> PairAnswer {
   was_first_reported = @first.fault is not none
-  first = ProbeStatus { reading: @first.read(sample.with_only(sample.first)) }
-  second = ProbeStatus { reading: @second.read(sample.with_only(sample.second)) }
+  since_last = time_since(@first.last_ms, sample.time_ms)
+  first_reading = @first.read(sample.with_only(sample.first))
+  second_reading = @second.read(sample.with_only(sample.second))
+  if first_reading is :temperature(one)
+      and second_reading is :temperature(other)
+      and since_last is some(elapsed_ms) {
+    @first_shortfall.add(other - one > @most_apart, elapsed_ms)
+    @second_shortfall.add(one - other > @most_apart, elapsed_ms)
+  }
 
+  first = ProbeStatus { reading: first_reading, low: @first_shortfall.is_low() }
+  second = ProbeStatus { reading: second_reading, low: @second_shortfall.is_low() }
   if @fault is some(reason) { return PairAnswer { reading: :fault(reason), first, second } }
 
   reading = choose(first, second, was_first_reported)
@@ -75,12 +97,16 @@ fn PairSample.with_only(self, measurement: Measurement) -> Sample {
 fn choose(first: ProbeStatus, second: ProbeStatus, was_first_reported: Bool) -> Reading {
   match (first.reading, second.reading) {
     (:fault(_), :fault(_)) => if was_first_reported { second.reading } else { first.reading }
+    (:fault(_), _) if second.low => :fault(:probes_disagree)
+    (_, :fault(_)) if first.low => :fault(:probes_disagree)
 
     // A bad probe nearly always reads cool, and it's a cool reading that overfires the pots.
     (:temperature(one), :temperature(other)) => :temperature(max(one, other))
-    (:temperature(_), _) => first.reading
-    (_, :temperature(_)) => second.reading
+    (:temperature(_), _) if not first.low => first.reading
+    (_, :temperature(_)) if not second.low => second.reading
+
+    // At least one of them is doubtful by now.
     (:doubtful(_), _) => first.reading
-    (_, :doubtful(_)) => second.reading
+    else => second.reading
   }
 }

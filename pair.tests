@@ -6,9 +6,11 @@ type Bench { pair: Pair, time_ms: u32 = 0, period_ms: u32 = 1_000 }
 
 fn straight() -> Curve { Curve.new([line(-500, 14_000)]) }
 
-fn Bench.new() -> Bench {
-  Bench { pair: Pair.new(straight(), straight(), default_limits()) }
+fn straight_pair(limits: Limits, most_apart: Int) -> Pair {
+  Pair.new(straight(), straight(), limits, most_apart)
 }
+
+fn Bench.new() -> Bench { Bench { pair: straight_pair(default_limits(), 300) } }
 
 fn reads(tenths: Int) -> Measurement {
   Measurement { nanovolts: (tenths - 200) * 4_000, terminals: 200 }
@@ -28,7 +30,9 @@ const open_circuit = 99_999
 const reversed = -600
 const no_voltage = 200
 
-fn good(tenths: Int) -> ProbeStatus { ProbeStatus { reading: :temperature(tenths) } }
+fn good(tenths: Int) -> ProbeStatus { ProbeStatus { reading: :temperature(tenths), low: false } }
+
+fn low(tenths: Int) -> ProbeStatus { ProbeStatus { reading: :temperature(tenths), low: true } }
 
 fn both_good(first: Int, second: Int, pair: Int) -> PairAnswer {
   PairAnswer { reading: :temperature(pair), first: good(first), second: good(second) }
@@ -54,7 +58,7 @@ test "the pair gives the hotter of two steady readings" {
 
 test "each probe has its own curve and its own terminals" {
   (first, second) = each((5_000, 5_100), (5_100, 5_000))
-  var bench = Bench { pair: Pair.new(straight(), Curve.new(invented()), default_limits()) }
+  var bench = Bench { pair: Pair.new(straight(), Curve.new(invented()), default_limits(), 300) }
   curved = Measurement { nanovolts: measured(invented(), F64(second) / 10.0, 35.0), terminals: 350 }
   for _ in 0..=7_200 {
     expect bench.measure(reads(first), curved) == both_good(first, second, pair: 5_100)
@@ -136,6 +140,113 @@ test "a clock that goes back is the pair's fault" {
   expect bench.read(5_000, 5_000).reading == :fault(:clock_went_back)
 }
 
-test "a limit that's out of range is refused" {
-  expect Pair.new(straight(), straight(), Limits { ..default_limits(), margin: 0 }) fails :margin
+test "a value that's out of range is refused by name" {
+  expect straight_pair(default_limits(), each(0, 20_001, -1, Int.max_value())) fails :most_apart
+  expect straight_pair(Limits { ..default_limits(), margin: 0 }, each(300, 0)) fails :margin
+  for most_apart in [1, 20_000] {
+    expect straight_pair(default_limits(), most_apart).most_apart == most_apart
+  }
+}
+
+test "a probe is low after five minutes, and the firing can't finish on it alone" {
+  var bench = Bench.new()
+  for second in 0..600 {
+    first = if second < 300 { good(5_000) } else { low(5_000) }
+    expect bench.read(5_000, 5_400)
+      == PairAnswer { reading: :temperature(5_400), first, second: good(5_400) }
+  }
+
+  for _ in 0..3_600 {
+    expect bench.read(5_400, 5_400)
+      == PairAnswer { reading: :temperature(5_400), first: low(5_400), second: good(5_400) }
+  }
+
+  for _ in 0..19 {
+    answer = bench.read(5_400, open_circuit)
+    expect answer.reading == :doubtful(:above_curve) and answer.second.reading == answer.reading
+    expect answer.first == low(5_400)
+  }
+
+  for second in 0..60 {
+    answer = bench.read(5_400, if second == 0 { open_circuit } else { 5_400 })
+    expect answer.reading == :fault(:probes_disagree)
+    expect answer.first == low(5_400) and answer.second.reading == :fault(:above_curve)
+  }
+}
+
+// A pair whose second probe has just become low, at 500 degrees against 540.
+fn Bench.with_second_low() -> Bench {
+  var bench = Bench.new()
+  for _ in 0..300 {
+    expect bench.read(5_400, 5_000) == both_good(5_400, 5_000, pair: 5_400)
+  }
+
+  expect bench.read(5_400, 5_000).second == low(5_000)
+  bench
+}
+
+test "the pair's fault stays the same when the low probe is reported too" {
+  var bench = Bench.with_second_low()
+  for _ in 0..19 {
+    expect bench.read(open_circuit, 5_000).reading == :doubtful(:above_curve)
+  }
+
+  for second in 0..60 {
+    answer = bench.read(open_circuit, if second == 0 { 5_000 } else { reversed })
+    expect answer.reading == :fault(:probes_disagree) and answer.second.low
+    expect (answer.second.reading == :fault(:below_curve)) == (second >= 20)
+  }
+}
+
+test "the pair goes on if it's the low probe that breaks" {
+  var bench = Bench.with_second_low()
+  for _ in 0..600 {
+    expect bench.read(5_400, open_circuit).reading == :temperature(5_400)
+  }
+}
+
+test "if both are reported at once, it doesn't matter that one was low" {
+  var bench = Bench.with_second_low()
+  for _ in 0..19 {
+    expect bench.read(reversed, open_circuit).reading == :doubtful(:below_curve)
+  }
+
+  expect bench.read(reversed, open_circuit).reading == :fault(:below_curve)
+}
+
+test "both can be low, and then the pair only gives a temperature when both do" {
+  var bench = Bench.with_second_low()
+  for second in 1..=300 {
+    answer = bench.read(5_400, 5_800)
+    expect answer.reading == :temperature(5_800) and answer.first.low == (second == 300)
+  }
+
+  expect bench.read(5_400, reversed).reading == :doubtful(:below_curve)
+  expect bench.read(open_circuit, 5_800).reading == :doubtful(:above_curve)
+  expect bench.read(5_400, 5_800)
+    == PairAnswer { reading: :temperature(5_800), first: low(5_400), second: low(5_800) }
+}
+
+test "a probe that's just `most_apart` cooler is never low, and one that's a tenth more is" {
+  (first, second) = each((5_000, 5_300), (5_300, 5_000), (5_000, 5_301), (5_301, 5_000))
+  var bench = Bench.new()
+  for _ in 0..3_600 { _ = bench.read(first, second) }
+  answer = bench.read(first, second)
+  expect answer.first.low == (second == 5_301) and answer.second.low == (first == 5_301)
+}
+
+test "the count stands still while either probe gives no temperature" {
+  (first, second) = each((open_circuit, 5_400), (5_000, open_circuit))
+  var bench = Bench.new()
+  for _ in 0..299 { expect not bench.read(5_000, 5_400).first.low }
+  for _ in 0..10 { expect not bench.read(first, second).first.low }
+  expect not bench.read(5_000, 5_400).first.low
+  expect bench.read(5_000, 5_400).first.low
+}
+
+test "the count goes by the clock, which may wrap, but a sample adds at most 4 seconds" {
+  (period_ms, samples) = each((u32(100), 3_000), (u32(4_000), 75), (u32(600_000), 75))
+  var bench = Bench { ..Bench.new(), time_ms: 4_294_900_000, period_ms }
+  for _ in 0..samples { expect not bench.read(5_000, 5_400).first.low }
+  expect bench.read(5_000, 5_400).first.low
 }

@@ -54,6 +54,7 @@ static const char *describe(kilnprobe_Reason reason) {
   case kilnprobe_Reason_stalled: return "the reading has stopped climbing";
   case kilnprobe_Reason_clock_went_back: return "the clock went back";
   case kilnprobe_Reason_clock_stopped: return "the clock has stopped";
+  case kilnprobe_Reason_probes_disagree: return "the only probe that's left reads low";
   }
   abort();
 }

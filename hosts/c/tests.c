@@ -9,7 +9,7 @@ _Static_assert(sizeof(kilnprobe_Probe) < 2048, "README.md says that a probe take
 _Static_assert(kilnprobe_Reason_above_curve == 0 && kilnprobe_Reason_below_curve == 1 &&
                  kilnprobe_Reason_bad_terminals == 2 && kilnprobe_Reason_too_cool == 3 &&
                  kilnprobe_Reason_stalled == 4 && kilnprobe_Reason_clock_went_back == 5 &&
-                 kilnprobe_Reason_clock_stopped == 6,
+                 kilnprobe_Reason_clock_stopped == 6 && kilnprobe_Reason_probes_disagree == 7,
                "The reasons keep their numbers");
 
 static kilnprobe_Piece pieces[kilnprobe_max_pieces];
