@@ -3,7 +3,7 @@
 import random
 import ./curve { Curve }
 import ./curves { invented, measured }
-import ./kilnprobe { Probe, Reason, Sample }
+import ./kilnprobe { Probe, Reading, Reason, Sample }
 import ./limits { Limits, default_limits }
 import ./piecewise { Piece }
 
@@ -34,6 +34,15 @@ pub type Mishap =
 
 pub data Slip { share: F64, seconds: F64 }
 
+// Where a probe's tip is a second later.
+pub fn Mishap.next_tip(self, tip: F64, kiln: F64) -> F64 {
+  match self {
+    :slips(slip) => tip + (room + slip.share * (kiln - room) - tip) / slip.seconds
+    :sticks => tip
+    :no_mishap | :reads(_) => tip + (kiln - tip) / 15.0
+  }
+}
+
 // The setpoint moves at `rate` degrees an hour, and the hold begins once the reading has arrived.
 pub data Segment { target: F64, rate: F64, hold_minutes: Int }
 
@@ -47,7 +56,7 @@ const glaze_schedule: List<Segment> = [
   Segment { target: 100.0, rate: 9_999.0, hold_minutes: 0 },
 ]
 
-const room = 20.0
+pub const room = 20.0
 
 pub data Firing {
   model: Model,
@@ -104,9 +113,16 @@ pub fn Firing.is_over(self) -> Bool { @segment == @schedule.size }
 // Runs for a second, and returns the fault if one is reported.
 pub fn Firing.step(edit self) -> Reason? {
   @heat()
-  sample = @sample()
+  @tip = @mishap.next_tip(@tip, @kiln)
+  @deviations = @next_deviations(@deviations)
+  sample = @sample(@tip, @deviations, @mishap)
+  @act_on(@probe.read(sample))
+}
+
+// Does what the firmware would with a reading, and returns its reason if it's a fault.
+pub fn Firing.act_on(edit self, reading: Reading) -> Reason? {
   @were_elements_on = @elements_on
-  match @probe.read(sample) {
+  match reading {
     :fault(reason) => return reason
     :temperature(tenths) => {
       temperature = F64(tenths) / 10.0
@@ -123,26 +139,25 @@ pub fn Firing.step(edit self) -> Reason? {
   none
 }
 
-fn Firing.heat(edit self) {
+pub fn Firing.heat(edit self) {
   @seconds += 1
   @felt_power += ((if @elements_on { 1.0 } else { 0.0 }) - @felt_power) / @model.lag
 
   // Some of the heat is conducted away, and some is radiated.
   warmth = (@kiln - room) / (@model.top - room)
   @kiln += @model.power * (@felt_power - 0.7 * warmth - 0.3 * warmth.powi(4)) / 3_600.0
-  match @mishap {
-    :slips(slip) => @tip += (room + slip.share * (@kiln - room) - @tip) / slip.seconds
-    :sticks => {}
-    :no_mishap | :reads(_) => @tip += (@kiln - @tip) / 15.0
-  }
 }
 
-fn Firing.sample(edit self) -> Sample {
-  terminals = room + @kiln / 50.0
+// A probe's noise a second later, in standard deviations.
+pub fn Firing.next_deviations(edit self, deviations: F64) -> F64 {
   kept = 1.0 - 1.0 / @noise_seconds
-  @deviations = kept * @deviations + (1.0 - kept * kept).sqrt() * @rng.normal()
-  var nanovolts = measured(@pieces, @tip + @noise * @deviations, terminals)
-  if @mishap is :reads(fixed) { nanovolts = fixed }
+  kept * deviations + (1.0 - kept * kept).sqrt() * @rng.normal()
+}
+
+pub fn Firing.sample(edit self, tip: F64, deviations: F64, mishap: Mishap) -> Sample {
+  terminals = room + @kiln / 50.0
+  var nanovolts = measured(@pieces, tip + @noise * deviations, terminals)
+  if mishap is :reads(fixed) { nanovolts = fixed }
   if @rng.chance(@glitches) { nanovolts += @rng.between(-30_000_000, 30_000_000) }
   if @regular_spike is some(spike) and @seconds % @spike_seconds == 1 { nanovolts = spike }
 
