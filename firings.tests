@@ -54,7 +54,7 @@ test "an open circuit is reported at any point of a firing" {
   }
 }
 
-fn slip(share: F64, seconds: F64) -> Mishap { :slips(Slip { share, seconds }) }
+pub fn slip(share: F64, seconds: F64) -> Mishap { :slips(Slip { share, seconds }) }
 
 // No clay or glaze matures below 650 degrees, and above that a cone is worth 15 degrees or more.
 fn expect_pots_are_safe(report: Report) { expect report.kiln < 650.0 or report.excess < 15.0 }
@@ -138,8 +138,8 @@ test "the slow climb near peak heat isn't stopped by a degree of noise that wand
   fire_to_the_end(edit firing)
 }
 
-const left_out = slip(0.0, 1.0)
-const shorted = Mishap.reads(0)
+pub const left_out = slip(0.0, 1.0)
+pub const shorted = Mishap.reads(0)
 
 test "a probe that's dead from the start is reported though the power is limited" {
   power_limit = PowerLimit { on: each(10, 15, 18) }
@@ -148,11 +148,11 @@ test "a probe that's dead from the start is reported though the power is limited
   expect report.kiln < 650.0
 }
 
-type Percent = Int where 50 <= it <= 100
-type Cycle = Int where 10 <= it <= 600
+pub type Percent = Int where 50 <= it <= 100
+pub type Cycle = Int where 10 <= it <= 600
 
 // Any kiln, under any firmware that allows it half power or more.
-data Setup {
+pub data Setup {
   model: Model,
   control: Control,
   percent: Percent,
@@ -162,7 +162,7 @@ data Setup {
   seed: u64,
 }
 
-fn Setup.firing(self) -> Firing {
+pub fn Setup.firing(self) -> Firing {
   Firing {
     ..Firing.new(@model, @control, seed: @seed),
     power_limit: PowerLimit { on: (@cycle * @percent).ceil_div(100), cycle: @cycle },
@@ -207,7 +207,7 @@ test "nor does a cool spike as the elements come on, though the terminals then w
 }
 
 // A climb that's as fast as it can be, a hold of four hours, and a controlled cooling.
-fn hold_and_cool(peak: F64) -> List<Segment> {
+pub fn hold_and_cool(peak: F64) -> List<Segment> {
   [
     Segment { target: peak, rate: 9_999.0, hold_minutes: 240 },
     Segment { target: 0.75 * peak, rate: 80.0, hold_minutes: 0 },
@@ -226,10 +226,10 @@ test "a good firing to 1,000 degrees finishes at 75% power" {
   while not firing.is_over() { expect firing.step() is none }
 }
 
-type Heat = Int where 5 <= it <= 100
+pub type Heat = Int where 5 <= it <= 100
 
 // A share of the heat that every kiln can reach at this power.
-fn Setup.peak(self, heat: Heat) -> F64 { F64(400 + 8 * @percent) * F64(heat) / 100.0 }
+pub fn Setup.peak(self, heat: Heat) -> F64 { F64(400 + 8 * @percent) * F64(heat) / 100.0 }
 
 test "no power limit ends a good firing, whatever heat it's held at" (setup: Setup, heat: Heat) {
   set_time_limit(120s)
