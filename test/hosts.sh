@@ -1,10 +1,10 @@
 #!/bin/sh
-# Builds the library for C, and runs the C tests and the small controller against it.
+# Builds the library for C, and runs the C tests and the small controllers against it.
 set -eu
 
 stet build --lib c kilnprobe.stet --freestanding -o dist/c
 cc -O2 -ffreestanding -c dist/c/kilnprobe_rt.c -o dist/kilnprobe_rt.o
-for program in tests firing; do
+for program in tests firing pair; do
   cc -O2 -Wall -Wextra -Werror -Idist/c "hosts/c/$program.c" dist/kilnprobe_rt.o \
     dist/c/libkilnprobe.a -lm -o "dist/$program"
 done
@@ -37,3 +37,28 @@ expect_firing 1 'Stopped with the kiln at 1100 C: the probe reads cooler than th
 
 # The reading sticks at 900 C under a power limit, and that's reported in one wait of 20 minutes.
 expect_firing 1 'Stopped with the kiln at 9[23][0-9] C: the reading has stopped climbing.' stick
+
+# Takes the exit code, all that the two-probe controller prints but its hourly temperatures, and
+# then its arguments.
+expect_pair() {
+  code=$1 expected=$2
+  shift 2
+  status=0
+  dist/pair "$@" > dist/pair.txt || status=$?
+  printed=$(grep -v ' h  ' dist/pair.txt)
+  echo "$printed"
+  [ "$status" = "$code" ]
+  [ "$printed" = "$expected" ]
+}
+
+finished='Finished, after the kiln peaked at 1222 C.'
+first_broke='The first probe needs attention: the voltage is too high.'
+second_is_low='The second probe needs attention: it reads lower than the other.'
+expect_pair 0 "$finished"
+expect_pair 0 "$first_broke
+$finished" break
+expect_pair 0 "$second_is_low
+$finished" partial
+expect_pair 1 "$second_is_low
+$first_broke
+Stopped with the kiln at 901 C: the only probe that's left reads low." both

@@ -6,6 +6,7 @@
 #include <stdio.h>
 
 _Static_assert(sizeof(kilnprobe_Probe) < 2048, "README.md says that a probe takes under 2 KB");
+_Static_assert(sizeof(kilnprobe_Pair) < 4096, "README.md says that a pair takes under 4 KB");
 _Static_assert(kilnprobe_Reason_above_curve == 0 && kilnprobe_Reason_below_curve == 1 &&
                  kilnprobe_Reason_bad_terminals == 2 && kilnprobe_Reason_too_cool == 3 &&
                  kilnprobe_Reason_stalled == 4 && kilnprobe_Reason_clock_went_back == 5 &&
@@ -68,6 +69,11 @@ static void test_refusals(const kilnprobe_Curve *curve) {
   kilnprobe_ProbeOrBadLimit probe = kilnprobe_Probe_new(curve, &forgotten);
   assert(probe.kind == kilnprobe_ProbeOrBadLimit_failed);
   assert(probe.failed == kilnprobe_BadLimit_slowest_climb);
+
+  kilnprobe_Limits limits = kilnprobe_default_limits();
+  kilnprobe_PairOrBadLimit pair = kilnprobe_Pair_new(curve, curve, &limits, 0);
+  assert(pair.kind == kilnprobe_PairOrBadLimit_failed);
+  assert(pair.failed == kilnprobe_BadLimit_most_apart);
 }
 
 // A number of any magnitude, and either sign.
@@ -97,9 +103,51 @@ static void test_garbage_ends_in_a_lasting_fault(const kilnprobe_Curve *curve) {
   }
 }
 
+static bool is_same(kilnprobe_Reading one, kilnprobe_Reading other) {
+  if (one.kind != other.kind) return false;
+  if (one.kind == kilnprobe_Reading_temperature) return one.temperature == other.temperature;
+  if (one.kind == kilnprobe_Reading_doubtful) return one.doubtful == other.doubtful;
+  return one.fault == other.fault;
+}
+
+// Each probe reads well for a while, and then gives garbage.
+static void test_a_pair_reads_as_two_probes_do(const kilnprobe_Curve *curve) {
+  kilnprobe_Limits limits = kilnprobe_default_limits();
+  for (uint32_t run = 0; run < 400; run++) {
+    kilnprobe_PairOrBadLimit pair = kilnprobe_Pair_new(curve, curve, &limits, 300);
+    assert(pair.kind == kilnprobe_PairOrBadLimit_ok);
+    kilnprobe_Probe alone[2] = {kilnprobe_Probe_new(curve, &limits).ok,
+                                kilnprobe_Probe_new(curve, &limits).ok};
+
+    const uint32_t good_seconds[2] = {run % 20 * 25, run / 20 * 25};
+    kilnprobe_PairAnswer answer;
+    for (uint32_t second = 0; second < 700; second++) {
+      kilnprobe_Measurement measured[2];
+      kilnprobe_Reading own[2];
+      bool elements_on = garbage() < 0, wants_full_heat = garbage() < 0;
+      for (int i = 0; i < 2; i++) {
+        measured[i].nanovolts = second < good_seconds[i] ? 5000000 + 500000 * i : garbage();
+        measured[i].terminals = second < good_seconds[i] ? 200 + 10 * i : garbage();
+        own[i] = kilnprobe_Probe_read(&alone[i], &(kilnprobe_Sample){
+          .time_ms = second * 1000, .nanovolts = measured[i].nanovolts,
+          .terminals = measured[i].terminals, .elements_on = elements_on,
+          .wants_full_heat = wants_full_heat});
+      }
+
+      answer = kilnprobe_Pair_read(&pair.ok, &(kilnprobe_PairSample){
+        .time_ms = second * 1000, .first = measured[0], .second = measured[1],
+        .elements_on = elements_on, .wants_full_heat = wants_full_heat});
+      assert(is_same(answer.first.reading, own[0]) && is_same(answer.second.reading, own[1]));
+      if (second < good_seconds[1]) assert(answer.reading.kind == kilnprobe_Reading_temperature);
+    }
+    assert(answer.reading.kind == kilnprobe_Reading_fault);
+  }
+}
+
 int main(void) {
   kilnprobe_Curve curve = largest_curve();
   test_every_hundredth_of_a_degree(&curve);
   test_refusals(&curve);
   test_garbage_ends_in_a_lasting_fault(&curve);
+  test_a_pair_reads_as_two_probes_do(&curve);
 }
