@@ -104,6 +104,11 @@ export fn Probe.read(edit self, sample: Sample) -> Reading {
       == (old @last_ms is some(last) and (Int(sample.time_ms) - last).floor_mod(1 << 32) >= 1 << 31)
   }
 
+  // One probe has nothing to disagree with.
+  claim if old @fault is none {
+    result is not (:fault(:probes_disagree) | :doubtful(:probes_disagree))
+  }
+
   if @fault is some(reason) { return :fault(reason) }
 
   reading = @judge(sample)

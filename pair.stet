@@ -32,6 +32,8 @@ pub data ProbeStatus {
   low: Bool,
 }
 
+spec fn ProbeStatus.is_good(self) -> Bool { @reading is :temperature(_) and not @low }
+
 pub data PairAnswer {
   // The pair's reading, which is the one to go by.
   reading: Reading,
@@ -48,12 +50,19 @@ pub type Pair {
   pub readonly second_shortfall: Shortfall = Shortfall.new(),
   pub readonly fault: Reason? = none,
 }
+  // The pair is a fault just when one probe is reported, and the other is reported or low.
+  claim (@fault is not none)
+    == ((@first.fault is not none and (@second.fault is not none or @second_shortfall.is_low()))
+      or (@second.fault is not none and @first_shortfall.is_low()))
 
 // Begins to watch two probes, with a copy of each one's curve. `most_apart` is how far two good
 // probes may differ, in tenths of a degree from 1 to 20,000. Making a new pair is the only way to
 // clear a fault or `low`.
 export fn Pair.new(first: Curve, second: Curve, limits: Limits, most_apart: Int) -> Pair
     fails BadLimit {
+  claim succeeds == (limits.are_in_range() and 1 <= most_apart <= 20_000)
+  claim if succeeds { result.most_apart == most_apart and result.fault is none }
+
   Pair {
     first: Probe.new(first, limits),
     second: Probe.new(second, limits),
@@ -63,6 +72,33 @@ export fn Pair.new(first: Curve, second: Curve, limits: Limits, most_apart: Int)
 
 // Call this with every sample, about once a second.
 export fn Pair.read(edit self, sample: PairSample) -> PairAnswer {
+  // A temperature is within a degree of the curve, for a probe whose own reading it is.
+  claim if result.reading is :temperature(tenths) {
+    @first.curve.is_within_a_degree(tenths, sample.first.nanovolts, sample.first.terminals)
+      or @second.curve.is_within_a_degree(tenths, sample.second.nanovolts, sample.second.terminals)
+  }
+
+  // Whatever one probe says, the pair's temperature is never cooler than the other's own, and it's
+  // never that of a low probe alone.
+  claim if result.reading is :temperature(tenths) {
+    (result.first.reading is not :temperature(one) or tenths >= one)
+      and (result.second.reading is not :temperature(other) or tenths >= other)
+      and (result.first.is_good()
+        or result.second.is_good()
+        or (result.first.reading is :temperature(_) and result.second.reading is :temperature(_)))
+  }
+
+  // One good probe is enough.
+  claim if result.first.is_good() or result.second.is_good() { result.reading is :temperature(_) }
+
+  // A fault is remembered, and is then the answer to every sample. A low probe stays low.
+  claim @fault == if result.reading is :fault(reason) { some(reason) } else { none }
+  claim if old @fault is some(reason) { result.reading == :fault(reason) }
+  claim result.first.low == @first_shortfall.is_low()
+    and result.second.low == @second_shortfall.is_low()
+  claim if (old @first_shortfall).is_low() { result.first.low }
+  claim if (old @second_shortfall).is_low() { result.second.low }
+
   was_first_reported = @first.fault is not none
   since_last = time_since(@first.last_ms, sample.time_ms)
   first_reading = @first.read(sample.with_only(sample.first))
