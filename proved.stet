@@ -1,10 +1,18 @@
 // Laws about whole runs of samples. This module is only here for its proofs, and isn't built.
-part laws/climb, laws/clock, laws/cool, laws/dead, laws/healthy, laws/steady, laws/stuck
+part laws/climb
+part laws/clock
+part laws/cool
+part laws/dead
+part laws/healthy
+part laws/paired
+part laws/steady
+part laws/stuck
 
 import ./curve { Curve }
 import ./floor { Fine, Floor, coolest_after, fine_per_tenth, keeps_its_distance, time_constant }
-import ./kilnprobe { Probe, Reading, Sample }
+import ./kilnprobe { Probe, Reading, Reason, Sample }
 import ./limits { CheckedLimits, Limit, Limits, default_limits }
+import ./pair { Measurement, Pair, PairSample }
 import ./polynomial { Tenths }
 import ./smoother { follows }
 import ./stretch { Stretch }

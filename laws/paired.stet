@@ -1,0 +1,129 @@
+// A pair answers as README.md says. These laws are for any samples, however far apart.
+part of proved
+
+// The sample that one of the probes would get alone. Like the rest of this file, it's written from
+// README.md, and mustn't be shared with the pair that it checks.
+fn alone(sample: PairSample, own: Measurement) -> Sample {
+  Sample {
+    time_ms: sample.time_ms,
+    nanovolts: own.nanovolts,
+    terminals: own.terminals,
+    elements_on: sample.elements_on,
+    wants_full_heat: sample.wants_full_heat,
+  }
+}
+
+// Each probe's own reading is just what it would get alone, even after the pair's fault.
+pub fn own_readings_are_as_alone(
+  first_curve: Curve,
+  second_curve: Curve,
+  limits: Limits,
+  most_apart: Limit,
+  samples: [PairSample],
+) -> Bool {
+  claim result == limits.are_in_range()
+
+  var pair = Pair.new(first_curve, second_curve, limits, most_apart) catch _ { return false }
+  var first = Probe.new(first_curve, limits) catch _ { return false }
+  var second = Probe.new(second_curve, limits) catch _ { return false }
+  for sample in samples {
+    invariant identical(pair.first, first) and identical(pair.second, second)
+
+    answer = pair.read(sample)
+    if answer.first.reading != first.read(alone(sample, sample.first)) { return false }
+    if answer.second.reading != second.read(alone(sample, sample.second)) { return false }
+  }
+
+  true
+}
+
+// What the samples so far have shown of one probe. Its count is in half milliseconds.
+data History { count: Int = 0, low: Bool = false, reported_at: Int? = none }
+
+fn History.after(
+  self,
+  at: Int,
+  gap_ms: u32,
+  own: Reading,
+  other: Reading,
+  most_apart: Limit,
+) -> History {
+  if own is :fault(_) { return History { ..self, reported_at: @reported_at else at } }
+
+  :temperature(mine) = own else return self
+  :temperature(theirs) = other else return self
+  ms = min(Int(gap_ms), 4_000)
+  count = if mine < theirs - most_apart { @count + 2 * ms } else { max(@count - ms, 0) }
+  History { ..self, count, low: @low or count >= 2 * 5 * 60_000 }
+}
+
+// The six rules for the pair's reading, in their order.
+fn by_the_rules(
+  last: Reading?,
+  first: Reading,
+  second: Reading,
+  of_first: History,
+  of_second: History,
+) -> Reading? {
+  if last is some(:fault(_)) { return last }
+  if of_first.reported_at is some(first_at) and of_second.reported_at is some(second_at) {
+    return if second_at > first_at { second } else { first }
+  }
+
+  if (first is :fault(_) and of_second.low) or (second is :fault(_) and of_first.low) {
+    return :fault(:probes_disagree)
+  }
+
+  if first is :temperature(one) and second is :temperature(other) {
+    return if one >= other { first } else { second }
+  }
+
+  if first is :temperature(_) and not of_first.low { return first }
+  if second is :temperature(_) and not of_second.low { return second }
+  if first is :doubtful(_) { first } else if second is :doubtful(_) { second } else { none }
+}
+
+// Whether the pair has kept up with a probe's history, before the sample `at`.
+spec fn History.fits(self, probe: Probe, amount: Int, at: Int) -> Bool {
+  amount == (if @low { 600_000 } else { @count })
+    and (@low or @count < 600_000)
+    and 0 <= @count <= 8_000 * at
+    and (@reported_at is none) == (probe.fault is none)
+    and (@reported_at else -1) < at
+}
+
+// Given the probes' own readings, each is low just when its count says so, and the pair's reading
+// is that of the first rule that applies. One always does.
+pub fn pair_keeps_to_its_rules(
+  first_curve: Curve,
+  second_curve: Curve,
+  limits: Limits,
+  most_apart: Limit,
+  samples: [PairSample],
+) -> Bool {
+  claim result == limits.are_in_range()
+
+  var pair = Pair.new(first_curve, second_curve, limits, most_apart) catch _ { return false }
+  var first = History {}, second = History {}
+  var last: Reading? = none
+  for at, sample in samples {
+    invariant pair.most_apart == most_apart
+    invariant first.fits(pair.first, pair.first_shortfall.amount, at)
+    invariant second.fits(pair.second, pair.second_shortfall.amount, at)
+    invariant pair.fault == if last is some(:fault(reason)) { some(reason) } else { none }
+    invariant if pair.first.fault is none {
+      pair.first.last_ms == if at == 0 { none } else { some(samples[at - 1].time_ms) }
+    }
+
+    answer = pair.read(sample)
+    (one, other) = (answer.first.reading, answer.second.reading)
+    gap_ms = sample.time_ms -% samples[max(at - 1, 0)].time_ms
+    first = first.after(at, gap_ms, one, other, most_apart)
+    second = second.after(at, gap_ms, other, one, most_apart)
+    last = by_the_rules(last, one, other, first, second)
+    if answer.first.low != first.low or answer.second.low != second.low { return false }
+    if last != some(answer.reading) { return false }
+  }
+
+  true
+}
