@@ -111,9 +111,7 @@ pub fn pair_keeps_to_its_rules(
     invariant first.fits(pair.first, pair.first_shortfall.amount, at)
     invariant second.fits(pair.second, pair.second_shortfall.amount, at)
     invariant pair.fault == if last is some(:fault(reason)) { some(reason) } else { none }
-    invariant if pair.first.fault is none {
-      pair.first.last_ms == if at == 0 { none } else { some(samples[at - 1].time_ms) }
-    }
+    invariant is_up_to(pair.first, samples, at)
 
     answer = pair.read(sample)
     (one, other) = (answer.first.reading, answer.second.reading)
@@ -126,4 +124,103 @@ pub fn pair_keeps_to_its_rules(
   }
 
   true
+}
+
+// For as long as the probes' temperatures are within `most_apart` of each other, neither is low,
+// and the pair is only a fault if each of them would be one alone.
+pub fn close_probes_are_trusted(
+  first_curve: Curve,
+  second_curve: Curve,
+  limits: Limits,
+  most_apart: Limit,
+  samples: [PairSample],
+) -> Bool {
+  claim result == limits.are_in_range()
+
+  var pair = Pair.new(first_curve, second_curve, limits, most_apart) catch _ { return false }
+  var first = Probe.new(first_curve, limits) catch _ { return false }
+  var second = Probe.new(second_curve, limits) catch _ { return false }
+  for sample in samples {
+    invariant identical(pair.first, first) and identical(pair.second, second)
+    invariant pair.most_apart == most_apart
+    invariant pair.first_shortfall.amount == 0 and pair.second_shortfall.amount == 0
+
+    one = first.read(alone(sample, sample.first))
+    other = second.read(alone(sample, sample.second))
+    if one is :temperature(a) and other is :temperature(b) and (a - b).abs() > most_apart {
+      return true
+    }
+
+    answer = pair.read(sample)
+    if answer.first.low or answer.second.low { return false }
+    if answer.reading is :fault(_) and not (one is :fault(_) and other is :fault(_)) {
+      return false
+    }
+  }
+
+  true
+}
+
+// Whatever came before, and whatever they read, 101 samples with the same time end in a fault.
+pub fn stopped_clock_stops_a_pair(edit pair: Pair, samples: [PairSample], time_ms: u32) {
+  proved require every sample in samples { sample.time_ms == time_ms }
+  claim if samples.size >= 101 { pair.fault is not none }
+
+  for at, sample in samples {
+    invariant has_counted(pair.first, at, time_ms) and has_counted(pair.second, at, time_ms)
+
+    _ = pair.read(sample)
+  }
+}
+
+spec fn has_counted(probe: Probe, samples: Int, time_ms: u32) -> Bool {
+  samples == 0
+    or probe.fault is not none
+    or (probe.last_ms == some(time_ms) and samples <= probe.samples_at_last_ms)
+}
+
+// Firmware heats on by its last temperature while the pair is doubtful. That never lasts for 20
+// seconds, or for 80 if both probes are low, and can take turns to be doubtful. As ever, a sample
+// counts for at most 4 seconds.
+pub fn doubt_soon_ends(
+  first_curve: Curve,
+  second_curve: Curve,
+  limits: Limits,
+  most_apart: Limit,
+  samples: [PairSample],
+) -> Bool {
+  claim result == limits.are_in_range()
+
+  var pair = Pair.new(first_curve, second_curve, limits, most_apart) catch _ { return false }
+  var doubtful_ms = 0
+  for at, sample in samples {
+    invariant 0 <= doubtful_ms <= doubt_of(pair.first) + doubt_of(pair.second)
+    invariant pair.first_shortfall.is_low() or 2 * doubtful_ms <= doubt_of(pair.first)
+    invariant pair.second_shortfall.is_low() or 2 * doubtful_ms <= doubt_of(pair.second)
+    invariant is_up_to(pair.first, samples, at) and is_up_to(pair.second, samples, at)
+
+    answer = pair.read(sample)
+    gap_ms = sample.time_ms -% samples[max(at - 1, 0)].time_ms
+    doubtful_ms = if answer.reading is :doubtful(_) {
+      doubtful_ms + min(Int(gap_ms), 4_000)
+    } else {
+      0
+    }
+
+    longest_ms = if answer.first.low and answer.second.low { 80_000 } else { 20_000 }
+    if doubtful_ms >= longest_ms { return false }
+  }
+
+  true
+}
+
+// The evidence against a probe, in half milliseconds.
+spec fn doubt_of(probe: Probe) -> Int {
+  if probe.fault is none { probe.doubt.amount } else { 40_000 }
+}
+
+// Whether a probe has been reported, or has the time of the sample before `at`.
+spec fn is_up_to(probe: Probe, samples: [PairSample], at: Int) -> Bool {
+  probe.fault is not none
+    or probe.last_ms == if 0 < at <= samples.size { some(samples[at - 1].time_ms) } else { none }
 }
