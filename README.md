@@ -1,5 +1,5 @@
 # Kiln probe reader
-A library for kiln firmware in C. It turns thermocouple voltages into temperatures, and reports a probe that can no longer be trusted. It uses no heap and no floating point, and needs only `memmove` and `memset`. Stet builds for 64-bit processors only.
+A library for kiln firmware in C. It turns thermocouple voltages into temperatures, and reports a probe that can no longer be trusted. It can also watch [two probes as a pair](#two-probes). It uses no heap and no floating point, and needs only `memmove` and `memset`. Stet builds for 64-bit processors only.
 
 ## Try it
 ```sh
@@ -8,8 +8,11 @@ cc -O2 -Idist/c hosts/c/firing.c dist/c/kilnprobe_rt.c dist/c/libkilnprobe.a -o 
 dist/firing        # A good firing of a simulated kiln
 dist/firing slip   # The probe slips out at 1,100 C, and the firing is stopped. Try "break" and "spikes".
 dist/firing stick  # The reading sticks at 900 C under a power limit, and the firing is stopped
+
+cc -O2 -Idist/c hosts/c/pair.c dist/c/kilnprobe_rt.c dist/c/libkilnprobe.a -o dist/pair
+dist/pair break    # One of two probes breaks, and the firing finishes. Try "partial" and "both".
 ```
-Start your own firmware from [hosts/c/firing.c](hosts/c/firing.c). The header, dist/c/kilnprobe.h, describes every type and call.
+Start your own firmware from [hosts/c/firing.c](hosts/c/firing.c), or for two probes from [hosts/c/pair.c](hosts/c/pair.c). The header, dist/c/kilnprobe.h, describes every type and call.
 
 ## Use it
 1. At startup, pass the probe's pieces to `kilnprobe_Curve_new`.
@@ -35,6 +38,7 @@ Temperatures are in tenths of a degree Celsius, voltages in nanovolts, and times
 | `stalled` | `stall_minutes` at full power or with full heat wanted, without gaining a degree, or up to two hours if the kiln was already slow | A stuck reading, or a kiln that can get no hotter at the power that it's allowed |
 | `clock_went_back` | One sample that's older than the last | The firmware |
 | `clock_stopped` | 101 samples in a row with the same time, whatever their voltages | A stopped clock, or `time_ms` isn't set |
+| `probes_disagree` | Only for [a pair](#two-probes): one probe has been reported, and the other is low | Two bad probes, one that read too hot and then failed, or too small a `most_apart` |
 
 The coolest that the kiln can be comes from its earlier readings, what the elements have done since, and these limits. `kilnprobe_default_limits` suits most electric kilns, but is loose. **Set them from your own kiln,** with some room for a full load and worn elements.
 
@@ -102,6 +106,41 @@ One probe can't show that a reading is false while it still behaves like a healt
 - a stuck reading that's hotter than the table's [at part power](#at-part-power), if the firmware never gives full power. A cooler one can take one or two hours, which is too long for a small, fast kiln unless `slowest_climb` fits it.
 - any dead or stuck probe, if the elements switch faster than the samples come.
 
+## Two probes
+Two probes side by side can show that one is only partly in the kiln, and can finish a firing after one breaks.
+1. For each firing, pass a curve for each probe, the limits and `most_apart` to `kilnprobe_Pair_new`. The curves may differ. A refusal names the value that's out of range.
+2. About once a second, pass a sample to `kilnprobe_Pair_read`. It has one time, `elements_on` and `wants_full_heat`, and each probe's voltage and terminals.
+3. Treat the answer's `reading` as you would a single probe's. **Go by the pair's temperature for the elements and for `wants_full_heat`,** and never by one probe's.
+4. Show `first` and `second` on the display. Each has the `reading` that the probe would get alone, and whether it's `low`. One that's a fault or low needs attention, even if the firing finishes.
+
+A pair takes under 4 KB. Its reading is the first of these that applies:
+
+| If | The pair's reading is |
+|-|-|
+| It has been a fault | That same fault |
+| Both probes are faults | The fault of the one that was reported later, or the first's on a tie |
+| One is a fault, and the other is low | The fault `probes_disagree` |
+| Both give a temperature | The hotter, low or not |
+| One gives a temperature, and isn't low | That temperature |
+| Anything else | `doubtful`, with the reason of the first probe that's doubtful |
+
+**A low probe.** Each probe has a count, which only moves in samples where both give a temperature. If the probe is more than `most_apart` cooler than the other, the time since the sample before is added, up to 4 seconds. Otherwise half of that is taken off, down to zero. Once the count reaches five minutes, the probe is `low` until you start again. Both can be low. By itself that's only a warning.
+
+### Choosing `most_apart`
+It's in tenths of a degree, from 1 to 20,000. **Log both probes' own readings through a good firing, and take their widest steady gap with half as much again.** The gap is usually widest at peak heat, or in a fast climb or cooling if one sheath is thicker. Lone spikes don't matter, since a probe has to be too cool in over a third of the samples. Until you have a log, 300 (30 C) suits probes that are within 1.5% of each other, which is 18 degrees at 1,222 C.
+- **Too small,** and a good probe is marked low. You then lose the firing if the other breaks.
+- **Too large,** and a bad one is marked late or never. If the good one is then lost, the pots can overfire by `most_apart` or more. At 300, a probe that gets 90% of the heat is low five minutes after the kiln passes 320 C, and one that gets 98% isn't low in a firing to 1,300.
+
+### What a pair can miss
+**Two probes can't show which is right, so one that reads too hot is believed.** It can underfire the pots or hold up a cooling, and have the good one marked low. A reading that sticks in a hold or a cooling does that once the kiln is cooler than it. The schedule then waits while the kiln cools with its elements off. If the hot probe is reported after the good one is low, the firing ends with `probes_disagree`. So check both probes when one is low.
+
+While one probe is good and hasn't been reported, none of [a single probe's misses](#what-it-can-miss) in the other can overfire the pots, since the pair goes by the hotter. These remain, so keep the independent cutoff:
+- **Once one probe has been reported, all of them,** for the one that's left. It's no longer compared with anything, so if it's partly out and wasn't yet low, it's trusted.
+- **All of them, if both probes go wrong,** as when their holder is partly out, or they share a converter that sticks. Neither is low if they stay within `most_apart`. The pair's fault waits for the later of the two to be reported, unless that one is low.
+- **Whatever the two share:** a clock that runs far too slowly, or a terminals' temperature that's wrong for both but still on the curve.
+
+One miss is new. If both readings stick, and the firmware rests for lone spikes, each probe's spikes start the other's wait for a stall again. Keeping `wants_full_heat` set through a lone spike, as the example does, prevents that.
+
 ## What's proved
 - Every temperature is within a degree of the exact curve, after cold-junction compensation, seams included. The exact curve is the firmware's sums of powers with no rounding, taken at every tenth of a degree, and on both sides of each seam.
 - A curve is accepted if its pieces are in range and joined, it gains over 66 nanovolts across any 0.8 degrees or more (whichever piece is taken at a seam), and the tenth that ends at each seam gains at least 44 nanovolts less than the degree before it.
@@ -128,6 +167,16 @@ The rest are laws about runs of samples ([proved.stet](proved.stet) and [laws/](
 - It can only stall after `stall_minutes` of heating with no rest that has to count. Time in which full heat is wanted is heating, and never a rest. A rest has to count if it comes within a minute's heating of the start or of the last such rest, or once the readings have stayed within a range of the margin and 4 degrees for 8 minutes. So from the first such rest a hold isn't a stall, at any heat and for any time, if the heating never lasts `stall_minutes` at a stretch.
 - Nor is a climb that never slows below a rate that gains 1.01 degrees and twice the noise in 90 seconds less than `stall_minutes`. With the defaults that's 4 degrees an hour if it's read to the nearest tenth, and 10 if the noise is up to a degree. That's whether or not full heat is wanted, and a power cycle's swing counts as noise. The rate is at most 190 degrees an hour, though the kiln may go faster. The climb has to begin with a new wait, and with no earlier reading hotter than its noise allows. Its samples have to be at least 0.1 seconds apart, and none may count against the probe.
 
+**A pair** ([laws/paired.stet](laws/paired.stet)). These are for any samples, however far apart.
+- It's accepted just when the limits and `most_apart` are each from 1 to 20,000.
+- Each probe's own reading is exactly what it would get alone, even after the pair's fault. So all of the above goes for each of them. A probe alone never gives `probes_disagree`.
+- A probe is low just when its count says so, and the pair's reading is that of [the table](#two-probes). A low probe stays low, and a fault is the answer to every later sample.
+- The pair's temperature is within a degree of one probe's exact curve. It's never cooler than either probe's own, and never from a low probe unless the other gives a temperature too.
+- If a probe gives a temperature and isn't low, the pair gives a temperature.
+- For as long as the probes' temperatures have been within `most_apart` of each other, neither is low, and the pair is only a fault if each would be one alone, given the same samples.
+- The pair is never `doubtful` for 20 seconds on end, or for 80 if both probes are low. A sample counts for at most 4 of those.
+- 101 samples in a row with the same time end in the pair's fault, whatever came before.
+
 ## What's only tested
 - Accuracy between the tenths, on invented curves of up to degree 10. That a seam which steps up is refused, and which reason a refusal gives.
 - That pots are safe, since no law says how hot the kiln has got by the time of a fault. Four simulated kilns under two kinds of control have their probes shorted or pulled out every 50 minutes until the final cooling. Each is reported before the kiln is 15 degrees too hot, or while it's still under 650 C. So are slow and partial slips and stuck readings on the climb above 900 C with no power limit, though the smallest kiln needs `stall_minutes` at 5 for the stuck ones.
@@ -138,4 +187,6 @@ The rest are laws about runs of samples ([proved.stet](proved.stet) and [laws/](
 - That good firings finish, through noise, glitches, four-hour holds and controlled cooling, with or without a power limit or `wants_full_heat`, and through a last climb of 4 degrees an hour with a degree of noise, which may take up to five minutes to change.
 - That a spike in the first sample, and in every 20 seconds after it, neither ends a good firing nor hides a short. Nor does it hide a stuck reading, if the firmware heats through it. Firmware that rests for glitches is tested with one in 70 seconds or more.
 - Loose contacts, the reasons for faults, and samples more than 4 seconds apart.
-- The C caller, and the built library with its size and what it links to, by test/hosts.sh.
+- That pots are safe with a pair, and its firings finish. In the studio kiln, a firing to 1,222 C peaks within 10 degrees of that if either probe gets 90% of the heat from the start, or breaks, shorts, slips or sticks at 900 C. In every kiln, from half to full power, one that's lost on the climb leaves the peak within 15. If both break, short, fall out or stick, at 900 or 1,000 C in the studio kiln, firmware that sets `wants_full_heat` is stopped within 100 degrees of the second loss. Two that are dead from the start are reported under 650 C.
+- That two good probes, with noise, glitches and 1.5% between them, are never low or reported in those kilns. Which value a pair's refusal names.
+- The C callers, and the built library with its size and what it links to, by test/hosts.sh.

@@ -225,3 +225,32 @@ test "a probe that's partly out is missed if the good one breaks before it's low
   run.fire_to(1_300.0)
   expect not run.sides[0].needs_attention() and run.sides[1].needs_attention()
 }
+
+test "if both readings stick, each one's spikes hide the other from firmware that rests for them" {
+  says_what_it_wants = each(false, true)
+  var run = cone_six(:thermostat, says_what_it_wants)
+  run.fire_to(900.0)
+  (run.firing.noise, run.firing.glitches) = (0.0, 0.0)
+  for edit side in run.sides { side.mishap = :sticks }
+
+  // They take turns to spike, so each does so once in four minutes.
+  var fault: Reason? = none
+  while fault is none and run.firing.kiln < 1_250.0 {
+    spiking = (run.firing.seconds / 120) % 2
+    spike = if run.firing.seconds % 120 == 0 { 400.0 } else { 0.0 }
+    run.sides[spiking].tip += spike
+    fault = run.step()
+    run.sides[spiking].tip -= spike
+  }
+
+  expect fault == if says_what_it_wants { some(Reason.stalled) } else { none }
+}
+
+test "a reading that sticks in a hold holds up the cooling" {
+  plain = Firing { ..Firing.new(:studio, :thermostat), schedule: hold_and_cool(1_000.0) }
+  var run = PairFiring.new(Firing { ..plain, says_what_it_wants: true })
+  while run.firing.segment == 0 { expect run.step() is none }
+  run.sides[0].mishap = :sticks
+  for _ in 0..6 * 3_600 { expect run.step() is none }
+  expect run.firing.kiln < 600.0 and not run.firing.is_over() and run.sides[1].status.low
+}
