@@ -303,6 +303,8 @@ pub fn healthy_kiln_is_trusted(
 
     // Each count is of the time since a real sample, so what's assumed of the kiln applies to it.
     invariant dates_from(probe.stretch, firing, start, at, noise)
+
+    // So is the backup.
     invariant dates_from(probe.backup, firing, backup_start, at, noise)
 
     if at > 0 {
