@@ -1,10 +1,10 @@
 # Notes
 
 ## Open questions
-None.
+- Should a probe's own faults go by its corrected temperatures? The ticket for offsets only says that the pair's comparison does. So they go by what the probe reads before its offset, which keeps rules 2, 3 and 6: a new offset can't look like a fall or a climb, and a positive one can't make a shorted probe look like a warm hold. The cost is that the limits have to fit the uncorrected readings.
 
 ## Rules that must always hold
-1. A temperature is within a degree of the exact curve, even where two pieces meet.
+1. A temperature is within a degree of the exact curve plus that probe's offset, even where two pieces meet. With an offset of 0, every answer is as if none had ever been set.
 2. If my probe breaks or slips out, I'm told before the kiln overfires my pots. If it's left out or shorted from the start, that goes for any power limit from half to full. An opened vent, sagging mains or a warm board mustn't end a firing, so the library assumes no more of a healthy kiln than README.md says, and that leaves two limits with the defaults:
    - A slow, partial slip under a power limit can be missed, since a healthy kiln could give its readings. Setting `fastest_cooling` catches more of them, and `wants_full_heat` those that stop the reading's climb.
    - In a small, fast kiln at part power, a dead probe that keeps warming by 25 degrees within each wait can be reported too late, unless `slowest_climb` fits the kiln.
@@ -14,12 +14,12 @@ None.
 6. If my reading sticks while the firmware wants full heat, it's `stalled` as soon as it would be at full power, however the elements cycle. What's `too_cool` goes by `elements_on` alone, so at full power that can come sooner.
 7. A stopped clock always ends in a fault.
 
-Those go for a pair of probes too. There I'm told of one bad probe by its own reading or by `low`, and the pair is a fault once no probe is left to go by. A pair also keeps these:
+Those go for a pair of probes too. There I'm told of one bad probe by its own reading or by `low`, and the pair is a fault once no probe is left to go by. A pair also keeps these, in which each probe's temperature includes its offset:
 
 8. Whatever one probe says, the pair never gives a temperature that's cooler than the other's own, and never goes by a low probe alone.
 9. As long as one probe gives a temperature and isn't low, and the pair has had no fault, I get a temperature. So losing one probe doesn't cost me the firing.
 10. Two good probes that stay within `most_apart` of each other are never marked low, and never end a firing that either would have finished alone.
-11. A probe's own reading is exactly what it would get alone from the same samples, even after the pair's fault.
+11. A probe's own reading is exactly what it would get alone from the same samples and offsets, even after the pair's fault.
 12. A low probe stays low, and the pair's fault stays the same, until I start again.
 
 ## Other rules
@@ -39,3 +39,5 @@ Those go for a pair of probes too. There I'm told of one bad probe by its own re
 - A voltage in the gap where a seam steps up is read as the seam's temperature.
 - If several of a pair's values are out of range, the refusal names the first, and `most_apart` comes after the limits.
 - A low probe's count goes by the time since the very last sample, even if that one didn't give two temperatures. The first sample adds nothing, and half of an odd millisecond isn't rounded.
+- A probe's offset changes only its temperatures. It's doubtful or reported in the same samples, and for the same reasons, whatever its offsets have been.
+- Setting an offset clears nothing: not a fault, `low`, or the evidence toward either. It's accepted even after a fault.
