@@ -48,7 +48,7 @@ pub type Reason =
   | probes_disagree
 
 pub type Reading =
-  // In tenths of a degree Celsius.
+  // In tenths of a degree Celsius, with the probe's offset added.
   | temperature(Int)
   // This sample is no good, but it may only be a glitch. Carry on, and try the next.
   | doubtful(Reason)
@@ -60,10 +60,14 @@ const most_samples_at_a_time = 100
 
 pub type SamplesAtATime = Int where 0 <= it <= most_samples_at_a_time
 
+// What's added to a probe's temperatures, in tenths of a degree.
+pub type Offset = Int where -500 <= it <= 500
+
 // Watches one probe through one firing.
 pub type Probe {
   pub readonly curve: Curve,
   pub readonly limits: CheckedLimits,
+  pub readonly offset: Offset = 0,
   pub readonly last_ms: u32? = none,
   pub readonly samples_at_last_ms: SamplesAtATime = 0,
   pub readonly were_elements_on: Bool = false,
@@ -81,18 +85,29 @@ pub type Probe {
 export fn Probe.new(curve: Curve, limits: Limits) -> Probe fails BadLimit {
   claim succeeds == limits.are_in_range()
   claim if succeeds { identical(result.curve, curve) and result.fault is none }
-  claim if succeeds { result.limits.are(limits) }
+  claim if succeeds { result.limits.are(limits) and result.offset == 0 }
 
   Probe { curve, limits: limits.checked() }
+}
+
+// Corrects a probe that reads a little off. From the next sample, `offset` is added to each of its
+// temperatures in place of the offset before, so a probe that reads too hot needs a negative one.
+// It's in tenths of a degree. Returns false, and changes nothing, unless it's from -500 to 500.
+export fn Probe.set_offset(edit self, offset: Int) -> Bool {
+  claim result == (-500 <= offset <= 500)
+  claim identical(self, if result { Probe { ..old self, offset } } else { old self })
+
+  @offset = Offset.of(offset) else return false
+  true
 }
 
 // Call this with every sample, about once a second.
 export fn Probe.read(edit self, sample: Sample) -> Reading {
   claim if result is :temperature(tenths) {
-    @curve.is_within_a_degree(tenths, sample.nanovolts, sample.terminals)
+    @curve.is_within_a_degree(tenths - @offset, sample.nanovolts, sample.terminals)
   }
 
-  claim identical(@curve, old @curve) and @limits == old @limits
+  claim identical(@curve, old @curve) and @limits == old @limits and @offset == old @offset
 
   // A fault is remembered, and is then the answer to every sample.
   claim @fault == if result is :fault(reason) { some(reason) } else { none }
@@ -167,7 +182,9 @@ fn Probe.judge(edit self, sample: Sample) -> Reading {
     return :fault(:too_cool)
   }
 
-  :temperature(tenths)
+  // The evidence above leaves the offset out. Otherwise a new one could pass for a fall or a climb,
+  // and a positive one could make a shorted probe look like a warm hold.
+  :temperature(tenths + @offset)
 }
 
 fn Probe.distrust(edit self, reason: Reason, elapsed_ms: u32) -> Reading {

@@ -72,10 +72,9 @@ export fn Pair.new(first: Curve, second: Curve, limits: Limits, most_apart: Int)
 
 // Call this with every sample, about once a second.
 export fn Pair.read(edit self, sample: PairSample) -> PairAnswer {
-  // A temperature is within a degree of the curve, for a probe whose own reading it is.
+  // A temperature is within a degree of one probe's curve, plus that probe's offset.
   claim if result.reading is :temperature(tenths) {
-    @first.curve.is_within_a_degree(tenths, sample.first.nanovolts, sample.first.terminals)
-      or @second.curve.is_within_a_degree(tenths, sample.second.nanovolts, sample.second.terminals)
+    is_accurate(tenths, @first, sample.first) or is_accurate(tenths, @second, sample.second)
   }
 
   // Whatever one probe says, the pair's temperature is never cooler than the other's own, and it's
@@ -117,6 +116,10 @@ export fn Pair.read(edit self, sample: PairSample) -> PairAnswer {
   reading = choose(first, second, was_first_reported)
   if reading is :fault(reason) { @fault = reason }
   PairAnswer { reading, first, second }
+}
+
+spec fn is_accurate(tenths: Int, probe: Probe, measured: Measurement) -> Bool {
+  probe.curve.is_within_a_degree(tenths - probe.offset, measured.nanovolts, measured.terminals)
 }
 
 fn PairSample.with_only(self, measurement: Measurement) -> Sample {
