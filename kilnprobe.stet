@@ -95,11 +95,13 @@ export fn Probe.new(curve: Curve, limits: Limits) -> Probe fails BadLimit {
 // It's in tenths of a degree. Returns false, and changes nothing, unless it's from -500 to 500.
 export fn Probe.set_offset(edit self, offset: Int) -> Bool {
   claim result == (-500 <= offset <= 500)
-  claim identical(self, if result { Probe { ..old self, offset } } else { old self })
+  claim identical(self, if result { (old self).with_offset(offset) } else { old self })
 
   @offset = Offset.of(offset) else return false
   true
 }
+
+pub spec fn Probe.with_offset(self, offset: Offset) -> Probe { Probe { ..self, offset } }
 
 // Call this with every sample, about once a second.
 export fn Probe.read(edit self, sample: Sample) -> Reading {

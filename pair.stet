@@ -56,8 +56,8 @@ pub type Pair {
       or (@second.fault is not none and @first_shortfall.is_low()))
 
 // Begins to watch two probes, with a copy of each one's curve. `most_apart` is how far two good
-// probes may differ, in tenths of a degree from 1 to 20,000. Making a new pair is the only way to
-// clear a fault or `low`.
+// probes may differ after their offsets, in tenths of a degree from 1 to 20,000. Making a new pair
+// is the only way to clear a fault or `low`.
 export fn Pair.new(first: Curve, second: Curve, limits: Limits, most_apart: Int) -> Pair
     fails BadLimit {
   claim succeeds == (limits.are_in_range() and 1 <= most_apart <= 20_000)
@@ -68,6 +68,25 @@ export fn Pair.new(first: Curve, second: Curve, limits: Limits, most_apart: Int)
     second: Probe.new(second, limits),
     most_apart: Limit.of(most_apart) else fail :most_apart,
   }
+}
+
+// Sets the first probe's offset, as `Probe.set_offset` does. The pair compares the corrected
+// temperatures. Returns false, and changes nothing, unless it's from -500 to 500.
+export fn Pair.set_first_offset(edit self, offset: Int) -> Bool {
+  claim result == (-500 <= offset <= 500)
+  claim identical(self, Pair { ..old self, first: @first })
+  claim identical(@first, if result { (old @first).with_offset(offset) } else { old @first })
+
+  @first.set_offset(offset)
+}
+
+// Does the same for the second probe.
+export fn Pair.set_second_offset(edit self, offset: Int) -> Bool {
+  claim result == (-500 <= offset <= 500)
+  claim identical(self, Pair { ..old self, second: @second })
+  claim identical(@second, if result { (old @second).with_offset(offset) } else { old @second })
+
+  @second.set_offset(offset)
 }
 
 // Call this with every sample, about once a second.

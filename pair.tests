@@ -250,3 +250,57 @@ test "the count goes by the clock, which may wrap, but a sample adds at most 4 s
   for _ in 0..samples { expect not bench.read(5_000, 5_400).first.low }
   expect bench.read(5_000, 5_400).first.low
 }
+
+fn Bench.with_offsets(first: Int, second: Int) -> Bench {
+  var bench = Bench.new()
+  expect bench.pair.set_first_offset(first)
+  expect bench.pair.set_second_offset(second)
+  bench
+}
+
+test "the first probe keeps its last offset that was in range, and the second is left alone" {
+  var bench = Bench.settled()
+  for offset in [500, -500, 120] { expect bench.pair.set_first_offset(offset) }
+  for offset in [501, -501] { expect not bench.pair.set_first_offset(offset) }
+  expect bench.read(5_000, 5_000) == both_good(5_120, 5_000, pair: 5_120)
+}
+
+test "so does the second, and the first is left alone" {
+  var bench = Bench.settled()
+  for offset in [500, -500, 120] { expect bench.pair.set_second_offset(offset) }
+  for offset in [501, -501] { expect not bench.pair.set_second_offset(offset) }
+  expect bench.read(5_000, 5_000) == both_good(5_000, 5_120, pair: 5_120)
+}
+
+test "neither probe is low if an offset brings them together" {
+  var bench = Bench.with_offsets(0, -400)
+  for _ in 0..=7_200 {
+    expect bench.read(5_000, 5_400) == both_good(5_000, 5_000, pair: 5_000)
+  }
+}
+
+test "the pair goes by the probe that's hotter after its offset" {
+  var bench = Bench.with_offsets(200, 0)
+  for _ in 0..=7_200 {
+    expect bench.read(5_000, 5_100) == both_good(5_200, 5_100, pair: 5_200)
+  }
+}
+
+test "a probe is low if the offsets take the two apart" {
+  var bench = Bench.with_offsets(-200, 200)
+  for second in 0..600 {
+    first = if second < 300 { good(4_800) } else { low(4_800) }
+    expect bench.read(5_000, 5_000)
+      == PairAnswer { reading: :temperature(5_200), first, second: good(5_200) }
+  }
+}
+
+test "an offset clears neither `low` nor the pair's fault" {
+  var bench = Bench.with_second_low()
+  expect bench.pair.set_second_offset(400)
+  for _ in 0..3_600 { expect bench.read(5_400, 5_000).second == low(5_400) }
+
+  for _ in 0..20 { _ = bench.read(open_circuit, 5_000) }
+  expect bench.pair.set_first_offset(0)
+  expect bench.read(5_400, 5_000).reading == :fault(:probes_disagree)
+}
