@@ -10,11 +10,16 @@ import ./pair { Measurement, Pair, PairSample, ProbeStatus }
 data Side {
   mishap: Mishap = :no_mishap,
   tip: F64 = room,
+  // How many degrees too hot it reads.
+  drift: F64 = 0.0,
   deviations: F64 = 0.0,
   status: ProbeStatus = ProbeStatus { reading: :temperature(200), low: false },
 }
 
 fn Side.needs_attention(self) -> Bool { @status.low or @status.reading is :fault(_) }
+
+// Its temperature with this offset, and no noise.
+fn Side.corrected(self, offset: Int) -> F64 { @tip + @drift + F64(offset) / 10.0 }
 
 // `firing` is the kiln and its firmware. Its own probe isn't used.
 data PairFiring { firing: Firing, pair: Pair, sides: [Side; 2] = [Side {}; 2], peak: F64 = room }
@@ -33,8 +38,8 @@ fn PairFiring.step(edit self) -> Reason? {
     side.deviations = @firing.next_deviations(side.deviations)
   }
 
-  first = @firing.sample(@sides[0].tip, @sides[0].deviations, @sides[0].mishap)
-  second = @firing.sample(@sides[1].tip, @sides[1].deviations, @sides[1].mishap)
+  first = @firing.sample(@sides[0].tip + @sides[0].drift, @sides[0].deviations, @sides[0].mishap)
+  second = @firing.sample(@sides[1].tip + @sides[1].drift, @sides[1].deviations, @sides[1].mishap)
   answer = @pair.read(PairSample {
     time_ms: first.time_ms,
     first: Measurement { nanovolts: first.nanovolts, terminals: first.terminals },
@@ -44,7 +49,10 @@ fn PairFiring.step(edit self) -> Reason? {
   })
 
   (@sides[0].status, @sides[1].status) = (answer.first, answer.second)
-  @firing.tip = max(@sides[0].tip, @sides[1].tip)
+
+  // The schedule takes any reading that's far from this for a spike.
+  @firing.tip =
+    max(@sides[0].corrected(@pair.first.offset), @sides[1].corrected(@pair.second.offset))
   @firing.act_on(answer.reading)
 }
 
@@ -207,6 +215,29 @@ test "two stuck readings are stalled under a power limit, if the firmware says w
   run.fire_to(900.0)
   for edit side in run.sides { side.mishap = :sticks }
   expect run.fault_under(1_000.0) == :stalled
+}
+
+test "a probe that reads 20 degrees too hot underfires the pots, unless it has an offset" {
+  var run = cone_six(each(Control.all), each(false, true))
+  run.sides[1].drift = 20.0
+  var uncorrected = copy run
+  uncorrected.finish()
+  expect uncorrected.peak < 1_212.0
+
+  expect run.pair.set_second_offset(-200)
+  run.finish()
+  expect (run.peak - 1_222.0).abs() < 10.0 and not run.sides.any(side => side.needs_attention())
+}
+
+test "the largest offsets can be set late in the climb, and the firing finishes at the right heat" {
+  var run = cone_six(each(Control.all), each(false, true))
+  (drift, offset) = each((50.0, -500), (-50.0, 500))
+  for edit side in run.sides { side.drift = drift }
+  run.fire_to(1_150.0)
+  expect run.pair.set_first_offset(offset)
+  expect run.pair.set_second_offset(offset)
+  run.finish()
+  expect (run.peak - 1_222.0).abs() < 10.0 and not run.sides.any(side => side.needs_attention())
 }
 
 // README.md gives the limits that these last tests show.
