@@ -144,10 +144,40 @@ static void test_a_pair_reads_as_two_probes_do(const kilnprobe_Curve *curve) {
   }
 }
 
+static void test_offsets(const kilnprobe_Curve *curve) {
+  kilnprobe_Limits limits = kilnprobe_default_limits();
+  kilnprobe_Probe probe = kilnprobe_Probe_new(curve, &limits).ok;
+  kilnprobe_Pair pair = kilnprobe_Pair_new(curve, curve, &limits, 300).ok;
+  assert(kilnprobe_Probe_set_offset(&probe, 500));
+  assert(kilnprobe_Pair_set_first_offset(&pair, 500));
+  assert(kilnprobe_Pair_set_second_offset(&pair, -500));
+
+  const int64_t refused[] = {501, -501, INT64_C(1) << 32, INT64_MAX, INT64_MIN};
+  for (size_t i = 0; i < sizeof refused / sizeof *refused; i++) {
+    assert(!kilnprobe_Probe_set_offset(&probe, refused[i]));
+    assert(!kilnprobe_Pair_set_first_offset(&pair, refused[i]));
+    assert(!kilnprobe_Pair_set_second_offset(&pair, refused[i]));
+  }
+
+  // The offsets take the temperatures past both ends of the widest curve.
+  kilnprobe_Measurement top = {llroundl(exact(2000) - exact(20)), 200};
+  kilnprobe_Measurement bottom = {llroundl(exact(-2000) - exact(20)), 200};
+  kilnprobe_Reading above = {.kind = kilnprobe_Reading_temperature, .temperature = 20500};
+  kilnprobe_Reading below = {.kind = kilnprobe_Reading_temperature, .temperature = -20500};
+  kilnprobe_Sample sample = {.nanovolts = top.nanovolts, .terminals = top.terminals};
+  assert(is_same(kilnprobe_Probe_read(&probe, &sample), above));
+
+  kilnprobe_PairAnswer answer =
+    kilnprobe_Pair_read(&pair, &(kilnprobe_PairSample){.first = top, .second = bottom});
+  assert(is_same(answer.first.reading, above) && is_same(answer.second.reading, below));
+  assert(is_same(answer.reading, above));
+}
+
 int main(void) {
   kilnprobe_Curve curve = largest_curve();
   test_every_hundredth_of_a_degree(&curve);
   test_refusals(&curve);
   test_garbage_ends_in_a_lasting_fault(&curve);
   test_a_pair_reads_as_two_probes_do(&curve);
+  test_offsets(&curve);
 }
