@@ -77,7 +77,7 @@ pub fn heat_is_believed(edit probe: Probe, steps: [Step], heat: Fine) {
 }
 
 // From then on, nothing more than twice the margin cooler than the kiln can be is given as a
-// temperature, whatever the voltages are.
+// temperature, whatever the voltages are. That's before the probe's offset.
 pub fn falsely_cool_is_withheld(edit probe: Probe, steps: [Step], heat: Fine) -> ProofOnly<Bool> {
   require probe.last_ms is not none
   proved require believes(probe, heat)
@@ -91,7 +91,7 @@ pub fn falsely_cool_is_withheld(edit probe: Probe, steps: [Step], heat: Fine) ->
     reading = feed_floor(edit probe, step)
     spec is_withheld = is_withheld
       and if reading is :temperature(tenths) {
-        (tenths + 2 * probe.limits.margin) * fine_per_tenth
+        (tenths - probe.offset + 2 * probe.limits.margin) * fine_per_tenth
           >= coolest(old probe, heat, steps[..at + 1])
       }
   }
@@ -145,7 +145,7 @@ fn feed_floor(edit probe: Probe, step: Step) -> Reading {
   claim has_read(probe, before, [step])
   claim if probe.fault is none { before.fault is none and probe.floor.level >= level }
   claim if result is :temperature(tenths) {
-    probe.fault is none and tenths * fine_per_tenth + 2 * margin >= level
+    probe.fault is none and (tenths - probe.offset) * fine_per_tenth + 2 * margin >= level
   }
 
   claim if probe.fault is none {

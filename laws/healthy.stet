@@ -227,6 +227,7 @@ fn feed_healthy(
   proved require is_outrun(probe.stretch, probe.limits, step, tenths)
   proved require is_outrun(probe.backup, probe.limits, step, tenths)
   claim identical(probe.curve, before.curve) and probe.limits == before.limits
+  claim probe.offset == before.offset
   claim probe.last_ms is not none and probe.were_elements_on == step.elements_on
   claim probe.doubt.amount == 0 and probe.floor.level <= max(floor, tenths * fine_per_tenth)
   claim probe.samples_at_last_ms <= if step.gap_ms == 0 { before.samples_at_last_ms + 1 } else { 1 }
@@ -234,7 +235,7 @@ fn feed_healthy(
   claim if result == :fault(:stalled) {
     heating.on_ms >= probe.limits.stall_minutes * 60_000
   } else {
-    result == :temperature(tenths) and probe.fault is none
+    result == :temperature(tenths + probe.offset) and probe.fault is none
   }
 
   claim if result != :fault(:stalled) { goes_on(before.stretch, probe.stretch, step, tenths) }
