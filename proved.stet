@@ -4,6 +4,7 @@ part laws/clock
 part laws/cool
 part laws/dead
 part laws/healthy
+part laws/offset
 part laws/paired
 part laws/steady
 part laws/stuck
