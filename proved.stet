@@ -13,7 +13,7 @@ import ./curve { Curve }
 import ./floor { Fine, Floor, coolest_after, fine_per_tenth, keeps_its_distance, time_constant }
 import ./kilnprobe { Probe, Reading, Reason, Sample }
 import ./limits { CheckedLimits, Limit, Limits, default_limits }
-import ./pair { Measurement, Pair, PairSample }
+import ./pair { Measurement, Pair, PairAnswer, PairSample }
 import ./polynomial { Tenths }
 import ./smoother { follows }
 import ./stretch { Stretch }

@@ -1,5 +1,24 @@
-// A pair answers as README.md says. These laws are for any samples, however far apart.
+// A pair answers as README.md says. These laws are for any samples, however far apart, and any
+// offsets.
 part of proved
+
+// A sample, and the offsets that the firmware tries to set just before it. One that's out of range
+// changes nothing, so it also stands for setting none.
+pub data Turn { first_offset: Int, second_offset: Int, sample: PairSample }
+
+fn feed_pair(edit pair: Pair, turn: Turn) -> PairAnswer {
+  _ = pair.set_first_offset(turn.first_offset)
+  _ = pair.set_second_offset(turn.second_offset)
+  pair.read(turn.sample)
+}
+
+// The same turn, for two probes that aren't in a pair.
+fn feed_apart(edit first: Probe, edit second: Probe, turn: Turn) -> (Reading, Reading) {
+  _ = first.set_offset(turn.first_offset)
+  _ = second.set_offset(turn.second_offset)
+  sample = turn.sample
+  (first.read(alone(sample, sample.first)), second.read(alone(sample, sample.second)))
+}
 
 // The sample that one of the probes would get alone. Like the rest of this file, it's written from
 // README.md, and mustn't be shared with the pair that it checks.
@@ -19,19 +38,19 @@ pub fn own_readings_are_as_alone(
   second_curve: Curve,
   limits: Limits,
   most_apart: Limit,
-  samples: [PairSample],
+  turns: [Turn],
 ) -> Bool {
   claim result == limits.are_in_range()
 
   var pair = Pair.new(first_curve, second_curve, limits, most_apart) catch _ { return false }
   var first = Probe.new(first_curve, limits) catch _ { return false }
   var second = Probe.new(second_curve, limits) catch _ { return false }
-  for sample in samples {
+  for turn in turns {
     invariant identical(pair.first, first) and identical(pair.second, second)
 
-    answer = pair.read(sample)
-    if answer.first.reading != first.read(alone(sample, sample.first)) { return false }
-    if answer.second.reading != second.read(alone(sample, sample.second)) { return false }
+    answer = feed_pair(edit pair, turn)
+    (one, other) = feed_apart(edit first, edit second, turn)
+    if answer.first.reading != one or answer.second.reading != other { return false }
   }
 
   true
@@ -99,23 +118,23 @@ pub fn pair_keeps_to_its_rules(
   second_curve: Curve,
   limits: Limits,
   most_apart: Limit,
-  samples: [PairSample],
+  turns: [Turn],
 ) -> Bool {
   claim result == limits.are_in_range()
 
   var pair = Pair.new(first_curve, second_curve, limits, most_apart) catch _ { return false }
   var first = History {}, second = History {}
   var last: Reading? = none
-  for at, sample in samples {
+  for at, turn in turns {
     invariant pair.most_apart == most_apart
     invariant first.fits(pair.first, pair.first_shortfall.amount, at)
     invariant second.fits(pair.second, pair.second_shortfall.amount, at)
     invariant pair.fault == if last is some(:fault(reason)) { some(reason) } else { none }
-    invariant is_up_to(pair.first, samples, at)
+    invariant is_up_to(pair.first, turns, at)
 
-    answer = pair.read(sample)
+    answer = feed_pair(edit pair, turn)
     (one, other) = (answer.first.reading, answer.second.reading)
-    gap_ms = sample.time_ms -% samples[max(at - 1, 0)].time_ms
+    gap_ms = turn.sample.time_ms -% turns[max(at - 1, 0)].sample.time_ms
     first = first.after(at, gap_ms, one, other, most_apart)
     second = second.after(at, gap_ms, other, one, most_apart)
     last = by_the_rules(last, one, other, first, second)
@@ -133,25 +152,24 @@ pub fn close_probes_are_trusted(
   second_curve: Curve,
   limits: Limits,
   most_apart: Limit,
-  samples: [PairSample],
+  turns: [Turn],
 ) -> Bool {
   claim result == limits.are_in_range()
 
   var pair = Pair.new(first_curve, second_curve, limits, most_apart) catch _ { return false }
   var first = Probe.new(first_curve, limits) catch _ { return false }
   var second = Probe.new(second_curve, limits) catch _ { return false }
-  for sample in samples {
+  for turn in turns {
     invariant identical(pair.first, first) and identical(pair.second, second)
     invariant pair.most_apart == most_apart
     invariant pair.first_shortfall.amount == 0 and pair.second_shortfall.amount == 0
 
-    one = first.read(alone(sample, sample.first))
-    other = second.read(alone(sample, sample.second))
+    (one, other) = feed_apart(edit first, edit second, turn)
     if one is :temperature(a) and other is :temperature(b) and (a - b).abs() > most_apart {
       return true
     }
 
-    answer = pair.read(sample)
+    answer = feed_pair(edit pair, turn)
     if answer.first.low or answer.second.low { return false }
     if answer.reading is :fault(_) and not (one is :fault(_) and other is :fault(_)) {
       return false
@@ -187,20 +205,20 @@ pub fn doubt_soon_ends(
   second_curve: Curve,
   limits: Limits,
   most_apart: Limit,
-  samples: [PairSample],
+  turns: [Turn],
 ) -> Bool {
   claim result == limits.are_in_range()
 
   var pair = Pair.new(first_curve, second_curve, limits, most_apart) catch _ { return false }
   var doubtful_ms = 0
-  for at, sample in samples {
+  for at, turn in turns {
     invariant 0 <= doubtful_ms <= doubt_of(pair.first) + doubt_of(pair.second)
     invariant pair.first_shortfall.is_low() or 2 * doubtful_ms <= doubt_of(pair.first)
     invariant pair.second_shortfall.is_low() or 2 * doubtful_ms <= doubt_of(pair.second)
-    invariant is_up_to(pair.first, samples, at) and is_up_to(pair.second, samples, at)
+    invariant is_up_to(pair.first, turns, at) and is_up_to(pair.second, turns, at)
 
-    answer = pair.read(sample)
-    gap_ms = sample.time_ms -% samples[max(at - 1, 0)].time_ms
+    answer = feed_pair(edit pair, turn)
+    gap_ms = turn.sample.time_ms -% turns[max(at - 1, 0)].sample.time_ms
     doubtful_ms = if answer.reading is :doubtful(_) {
       doubtful_ms + min(Int(gap_ms), 4_000)
     } else {
@@ -220,7 +238,7 @@ spec fn doubt_of(probe: Probe) -> Int {
 }
 
 // Whether a probe has been reported, or has the time of the sample before `at`.
-spec fn is_up_to(probe: Probe, samples: [PairSample], at: Int) -> Bool {
+spec fn is_up_to(probe: Probe, turns: [Turn], at: Int) -> Bool {
   probe.fault is not none
-    or probe.last_ms == if 0 < at <= samples.size { some(samples[at - 1].time_ms) } else { none }
+    or probe.last_ms == if 0 < at <= turns.size { some(turns[at - 1].sample.time_ms) } else { none }
 }
