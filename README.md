@@ -1,5 +1,5 @@
 # Kiln probe reader
-A library for kiln firmware in C. It turns thermocouple voltages into temperatures, and reports a probe that can no longer be trusted. It can also watch [two probes as a pair](#two-probes). It uses no heap and no floating point, and needs only `memmove` and `memset`. Stet builds for 64-bit processors only.
+A library for kiln firmware in C. It turns thermocouple voltages into temperatures, and reports a probe that can no longer be trusted. It can also watch [two probes as a pair](#two-probes), and [correct one that reads a little off](#correcting-a-probe). It uses no heap and no floating point, and needs only `memmove` and `memset`. Stet builds for 64-bit processors only.
 
 ## Try it
 ```sh
@@ -132,7 +132,7 @@ It's in tenths of a degree, from 1 to 20,000. **Log both probes' own readings th
 - **Too large,** and a bad one is marked late or never. If the good one is then lost, the pots can overfire by `most_apart` or more. At 300, a probe that gets 90% of the heat is low five minutes after the kiln passes 320 C, and one that gets 98% isn't low in a firing to 1,300.
 
 ### What a pair can miss
-**Two probes can't show which is right, so one that reads too hot is believed.** It can underfire the pots or hold up a cooling, and have the good one marked low. A reading that sticks in a hold or a cooling does that once the kiln is cooler than it. The schedule then waits while the kiln cools with its elements off. If the hot probe is reported after the good one is low, the firing ends with `probes_disagree`. So check both probes when one is low.
+**Two probes can't show which is right, so one that reads too hot is believed.** Unless it's [corrected](#correcting-a-probe), it can underfire the pots or hold up a cooling, and have the good one marked low. A reading that sticks in a hold or a cooling does that once the kiln is cooler than it. The schedule then waits while the kiln cools with its elements off. If the hot probe is reported after the good one is low, the firing ends with `probes_disagree`. So check both probes when one is low.
 
 While one probe is good and hasn't been reported, none of [a single probe's misses](#what-it-can-miss) in the other can overfire the pots, since the pair goes by the hotter. These remain, so keep the independent cutoff:
 - **Once one probe has been reported, all of them,** for the one that's left. It's no longer compared with anything, so if it's partly out and wasn't yet low, it's trusted.
@@ -141,17 +141,42 @@ While one probe is good and hasn't been reported, none of [a single probe's miss
 
 One miss is new. If both readings stick, and the firmware rests for lone spikes, each probe's spikes start the other's wait for a stall again. Keeping `wants_full_heat` set through a lone spike, as the example does, prevents that.
 
+## Correcting a probe
+Probes drift with age, so each has an **offset** that's added to every temperature it gives, even past an end of the curve. It's in tenths of a degree, from -500 to 500. Set it with `kilnprobe_Probe_set_offset`, or in a pair with `kilnprobe_Pair_set_first_offset` and `kilnprobe_Pair_set_second_offset`:
+```c
+// The second probe reads 20 degrees too hot.
+if (!kilnprobe_Pair_set_second_offset(pair, -200)) puts("That offset is out of range.");
+```
+You can set it at any time. It applies from the next sample, and replaces the one before. If it's out of range, the call returns false and changes nothing. A new probe or pair starts at 0, so set it again for each firing. It doesn't correct the terminals' temperature, or change `kilnprobe_Curve_temperature`.
+
+### Choosing an offset from a witness cone
+**A probe that reads too hot needs a negative offset,** and leaves the cones underfired. One that reads too cool overfires them, and needs a positive offset.
+1. Fire witness cones near the probe, with a steady last climb and no hold, since a hold bends them further. Note the probe's temperature at the peak. In a pair, note each probe's own, and not the pair's.
+2. Find the cone that has just bent, and look up its temperature in the maker's chart, for your rate of climb.
+3. Take the probe's temperature from the cone's, in tenths. If the cone says 1,204 C and the probe said 1,222, that's 12040 - 12220 = **-180**.
+4. Add any offset that the probe had in that firing, since the new one replaces it. If it had -50, set -230.
+
+A probe that needs more than 50 degrees should be replaced, or checked to see that it's all the way in.
+
+### What an offset does and doesn't change
+- **A probe's own faults go by what it reads before its offset.** So a new offset isn't taken for a fall or a climb, and can't hide a dead probe. The same voltages are off the curve. The limits, and the temperatures under [Faults](#faults), are for those uncorrected readings.
+- **A pair goes by the corrected temperatures,** both for which is hotter and for which is `low`. An offset is the same at any heat, but probes that differ at the peak may agree when cold. So keep `most_apart` well above the difference between the two offsets, or one can be low five minutes into the firing.
+- **It clears nothing.** A probe that's low or reported stays so until you start again.
+- **A wrong offset is believed.** One that's too low overfires the pots by that much, unless a pair's other probe is right.
+
 ## What's proved
-- Every temperature is within a degree of the exact curve, after cold-junction compensation, seams included. The exact curve is the firmware's sums of powers with no rounding, taken at every tenth of a degree, and on both sides of each seam.
+- Every temperature is within a degree of the exact curve plus the probe's offset, after cold-junction compensation, seams included. The exact curve is the firmware's sums of powers with no rounding, taken at every tenth of a degree, and on both sides of each seam.
 - A curve is accepted if its pieces are in range and joined, it gains over 66 nanovolts across any 0.8 degrees or more (whichever piece is taken at a seam), and the tenth that ends at each seam gains at least 44 nanovolts less than the degree before it.
 - With the terminals on the curve, `kilnprobe_Curve_temperature` converts every voltage between those at the curve's two ends, and none more than 44 nanovolts beyond them.
 - Limits are accepted just when each is from 1 to 20,000, and are kept as given.
+- An offset is accepted just when it's from -500 to 500, alone or in a pair, and one that's refused changes nothing.
+- Whenever offsets are set, a probe answers exactly as one that never had any, except that the last one accepted is added to each temperature ([laws/offset.stet](laws/offset.stet)).
 - `clock_went_back` is reported just when the clock steps back, or forward by 2^31 ms or more.
 - 101 samples in a row with the same time end in a fault, whatever came before. `clock_stopped` is reported just at the 101st, if there's been no fault yet.
 - A fault is the answer to every later sample.
 - No call panics or loops forever, whatever numbers it's given.
 
-The rest are laws about runs of samples ([proved.stet](proved.stet) and [laws/](laws)). They're for samples at most 4 seconds apart, and for any limits unless they say otherwise.
+The rest are laws about runs of samples ([proved.stet](proved.stet) and [laws/](laws)). They're for samples at most 4 seconds apart, and for any limits unless they say otherwise. Those about one probe speak of its readings and temperatures before any offset.
 
 **A bad probe is reported.**
 - 20 seconds of voltages that are off the curve end in a fault.
@@ -167,11 +192,11 @@ The rest are laws about runs of samples ([proved.stet](proved.stet) and [laws/](
 - It can only stall after `stall_minutes` of heating with no rest that has to count. Time in which full heat is wanted is heating, and never a rest. A rest has to count if it comes within a minute's heating of the start or of the last such rest, or once the readings have stayed within a range of the margin and 4 degrees for 8 minutes. So from the first such rest a hold isn't a stall, at any heat and for any time, if the heating never lasts `stall_minutes` at a stretch.
 - Nor is a climb that never slows below a rate that gains 1.01 degrees and twice the noise in 90 seconds less than `stall_minutes`. With the defaults that's 4 degrees an hour if it's read to the nearest tenth, and 10 if the noise is up to a degree. That's whether or not full heat is wanted, and a power cycle's swing counts as noise. The rate is at most 190 degrees an hour, though the kiln may go faster. The climb has to begin with a new wait, and with no earlier reading hotter than its noise allows. Its samples have to be at least 0.1 seconds apart, and none may count against the probe.
 
-**A pair** ([laws/paired.stet](laws/paired.stet)). These are for any samples, however far apart.
+**A pair** ([laws/paired.stet](laws/paired.stet)). These are for any samples, however far apart, and any offsets, whenever they're set.
 - It's accepted just when the limits and `most_apart` are each from 1 to 20,000.
-- Each probe's own reading is exactly what it would get alone, even after the pair's fault. So all of the above goes for each of them. A probe alone never gives `probes_disagree`.
+- Each probe's own reading is exactly what it would get alone with the same offsets, even after the pair's fault. So all of the above goes for each of them. A probe alone never gives `probes_disagree`.
 - A probe is low just when its count says so, and the pair's reading is that of [the table](#two-probes). A low probe stays low, and a fault is the answer to every later sample.
-- The pair's temperature is within a degree of one probe's exact curve. It's never cooler than either probe's own, and never from a low probe unless the other gives a temperature too.
+- The pair's temperature is within a degree of one probe's exact curve plus that probe's offset. It's never cooler than either probe's own, and never from a low probe unless the other gives a temperature too.
 - If a probe gives a temperature and isn't low, the pair gives a temperature.
 - For as long as the probes' temperatures have been within `most_apart` of each other, neither is low, and the pair is only a fault if each would be one alone, given the same samples.
 - The pair is never `doubtful` for 20 seconds on end, or for 80 if both probes are low. A sample counts for at most 4 of those.
@@ -189,4 +214,5 @@ The rest are laws about runs of samples ([proved.stet](proved.stet) and [laws/](
 - Loose contacts, the reasons for faults, and samples more than 4 seconds apart.
 - That pots are safe with a pair, and its firings finish. In the studio kiln, a firing to 1,222 C peaks within 10 degrees of that if either probe gets 90% of the heat from the start, or breaks, shorts, slips or sticks at 900 C. In every kiln, from half to full power, one that's lost on the climb leaves the peak within 15. If both break, short, fall out or stick, at 900 or 1,000 C in the studio kiln, firmware that sets `wants_full_heat` is stopped within 100 degrees of the second loss. Two that are dead from the start are reported under 650 C.
 - That two good probes, with noise, glitches and 1.5% between them, are never low or reported in those kilns. Which value a pair's refusal names.
+- That offsets put a firing right. In the studio kiln, a pair's firing to 1,222 C peaks within 10 degrees of that if one probe reads 20 degrees too hot and is corrected from the start, or both are 50 degrees off and are corrected at 1,150 C.
 - The C callers, and the built library with its size and what it links to, by test/hosts.sh.
