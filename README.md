@@ -165,46 +165,59 @@ A probe that needs more than 50 degrees should be replaced, or checked to see th
 - **A wrong offset is believed.** One that's too low overfires the pots by that much, unless a pair's other probe is right.
 
 ## What's proved
-- Every temperature is within a degree of the exact curve plus the probe's offset, after cold-junction compensation, seams included. The exact curve is the firmware's sums of powers with no rounding, taken at every tenth of a degree, and on both sides of each seam.
-- A curve is accepted if its pieces are in range and joined, it gains over 66 nanovolts across any 0.8 degrees or more (whichever piece is taken at a seam), and the tenth that ends at each seam gains at least 44 nanovolts less than the degree before it.
+The proofs are about the numbers that the firmware passes in. None says how hot the kiln has got by the time of a fault, so that pots are safe is [only tested](#whats-only-tested).
+
+**For any input:**
+- Every temperature is within a degree of the exact curve plus the probe's offset, seams included. That's for the voltage and terminals' temperature that you give, so an error in either is passed on. The exact curve is your polynomials with no rounding, taken at every tenth of a degree and on both sides of each seam.
+- A good curve is accepted. That's one whose pieces are in range and joined, which gains over 66 nanovolts across any 0.8 degrees or more, and which doesn't jump up at a seam. (The tenth that ends at a seam has to gain at least 44 nanovolts less than the degree before it.)
 - With the terminals on the curve, `kilnprobe_Curve_temperature` converts every voltage between those at the curve's two ends, and none more than 44 nanovolts beyond them.
 - Limits are accepted just when each is from 1 to 20,000, and are kept as given.
 - An offset is accepted just when it's from -500 to 500, alone or in a pair, and one that's refused changes nothing.
-- Whenever offsets are set, a probe answers exactly as one that never had any, except that the last one accepted is added to each temperature ([laws/offset.stet](laws/offset.stet)).
-- `clock_went_back` is reported just when the clock steps back, or forward by 2^31 ms or more.
-- 101 samples in a row with the same time end in a fault, whatever came before. `clock_stopped` is reported just at the 101st, if there's been no fault yet.
+- An offset only moves temperatures. The last one that was accepted is added to each, and every other answer is as it would be with none ([laws/offset.stet](laws/offset.stet)).
+- Unless there's been a fault already, `clock_went_back` is reported just when the clock steps back, or forward by 2^31 ms or more. `clock_stopped` is reported just at the 101st sample in a row with the same time.
 - A fault is the answer to every later sample.
 - No call panics or loops forever, whatever numbers it's given.
 
-The rest are laws about runs of samples ([proved.stet](proved.stet) and [laws/](laws)). They're for samples at most 4 seconds apart, and for any limits unless they say otherwise. Those about one probe speak of its readings and temperatures before any offset.
+The rest are laws about runs of samples ([proved.stet](proved.stet) and [laws/](laws)). They're for any limits unless they say otherwise. Those about one probe are for samples at most 4 seconds apart, and for its readings before any offset. **What they ask of the readings has to be true of every sample,** so what happens with spikes and glitches is mostly only tested.
 
 **A bad probe is reported.**
-- 20 seconds of voltages that are off the curve end in a fault.
-- Suppose that the probe has read at least some temperature for 44 seconds. Take off what `fastest_cooling` lets a kiln at that heat lose in the elements' rests since those seconds began, and a little for rounding. Then nothing more than twice the margin cooler is given as a temperature, and 20 seconds of readings more than the margin cooler end in a fault. This says nothing of a slip that's slower than that, and it needs 44 seconds with no cool spike.
-- A reading that stays exactly the same at full power is reported within 10 minutes and two waits, whatever came before. If full heat is wanted, it's 14 minutes and two waits, however the elements cycle. A wait is `stall_minutes`, or if it's longer, the patience that the library's own record of the climb has earned 8 or 12 minutes in, up to two hours. That's a loose bound, and too late for most kilns.
-- Whatever the readings, if full heat is wanted they're reported by the sample at which they'd be `stalled` at full power. That's for samples that don't share a time, and until one counts against the probe in just one of the two runs, as one that's only too cool for full power does.
-- Under the rule [at part power](#at-part-power), readings that are all less than a margin apart are reported within 50 seconds of when the slowest kiln, at a margin above the hottest of them, has gained its two margins for good. That's for any cycle whose heating so far has always been ample, counted from any sample that isn't withheld. The readings have to have been that steady since the probe was new, or else for as long as `slowest_climb` takes to make six margins, and 200 seconds more (116 minutes by default). The margin has to take `slowest_climb` at least 20 seconds.
-- On those terms the default limits give that section's table, except that at 95% the proof is of 43 minutes and not 30.
-- With the default limits, a probe that first reads 100 C or less, and moves less than 25 degrees from there, is reported within 101 minutes, if the elements have always been on for half of the time so far.
+- **A break.** 20 seconds of voltages that are off the curve end in a fault.
+- **A sudden fall.** Once the probe has read at least some temperature for 44 seconds, the kiln is taken to be that hot, less what `fastest_cooling` lets it lose in every rest since those seconds began. 20 seconds of readings more than the margin below that end in a fault, and one more than twice the margin below is never given as a temperature. This says nothing of a slip that's slower or smaller.
+- **A stuck reading.** One that stays exactly the same at full power is reported within 10 minutes and two waits. If full heat is wanted, it's 14 minutes and two waits, however the elements cycle. A wait is `stall_minutes`, or up to two hours if the library has found the kiln to be slow. So the bound can be over four hours, which is too late for most kilns.
+  - **That doesn't cover a stuck voltage,** whose reading rises as the terminals warm. If they gain 3 or 4 degrees an hour, it can go unreported for many hours, even at full power.
+- **Wanted heat is as good as full power.** Whatever the readings, if full heat is wanted they're reported no later than they'd be `stalled` at full power. The samples mustn't share a time. The law stops at a sample that counts against the probe in just one of the two cases, as one that's only too cool for full power does.
+- **A steady reading [at part power](#at-part-power).** Readings that are all less than a margin apart are reported within 50 seconds of when the slowest kiln would have gained two margins for good. That kiln is taken at a margin above the hottest of them, and the margin has to take `slowest_climb` at least 20 seconds.
+  - The time runs from any sample that gives a temperature, and the heating since then has to have been ample at every moment.
+  - The readings have to have been that steady since the probe was new, or else for 116 minutes already. With other limits, that's as long as `slowest_climb` takes to make six margins, and 200 seconds more.
+  - On those terms the default limits give that section's table from 40% up, except that at 95% the proof is of 43 minutes and not 30.
+- **A probe that's dead from the start.** With the default limits, one that first reads 100 C or less, and stays less than 25 degrees from there, is reported within 101 minutes. The elements have to have been on for at least half of the time so far, at every moment.
 
 **A good firing goes on.**
-- A kiln that keeps to its limits and to the assumption at part power, and is read on the curve to within half the margin, gets a temperature for every sample, unless it stalls or 101 samples in a row have the same time. No sample counts against the probe.
-- It can only stall after `stall_minutes` of heating with no rest that has to count. Time in which full heat is wanted is heating, and never a rest. A rest has to count if it comes within a minute's heating of the start or of the last such rest, or once the readings have stayed within a range of the margin and 4 degrees for 8 minutes. So from the first such rest a hold isn't a stall, at any heat and for any time, if the heating never lasts `stall_minutes` at a stretch.
-- Nor is a climb that never slows below a rate that gains 1.01 degrees and twice the noise in 90 seconds less than `stall_minutes`. With the defaults that's 4 degrees an hour if it's read to the nearest tenth, and 10 if the noise is up to a degree. That's whether or not full heat is wanted, and a power cycle's swing counts as noise. The rate is at most 190 degrees an hour, though the kiln may go faster. The climb has to begin with a new wait, and with no earlier reading hotter than its noise allows. Its samples have to be at least 0.1 seconds apart, and none may count against the probe.
+- **A healthy kiln** gets a temperature for every sample, unless it stalls or the clock stops. Here that's a kiln which:
+  - is always read on the curve, to within half the margin.
+  - never cools while the elements are on, and climbs as `slowest_climb` and `slow_from` say. So an open lid, or a vent or sagging mains that cool it, isn't covered, and can end a firing.
+  - otherwise cools no faster than `fastest_cooling`, taken as a straight line through that rate at 1,000 C and nothing at -50.
+  - keeps to the assumption [at part power](#at-part-power).
+- **Such a kiln only stalls** after `stall_minutes` of heating, and time in which full heat is wanted is heating. A rest is sure to start that time again in two cases. One is within a minute's heating of the start, or of the last such rest. The other is once the readings have stayed for 8 minutes within a range of the margin plus 4 degrees (29 by default).
+- **So a hold isn't a stall,** from the first such rest, at any heat and for any time. Its readings have to stay in that range, and its heating mustn't last `stall_minutes` at a stretch.
+- **Nor is a steady climb,** if it's fast enough for its noise. With the defaults that's 4 degrees an hour if it's read to the nearest tenth, 10 if it's never more than a degree off, and 82 if it can be 12 degrees off. A power cycle's swing counts as noise.
+  - In general, its slowest rate has to gain 1.01 degrees and twice the noise in 90 seconds less than `stall_minutes`. Noise that needs over 190 degrees an hour isn't covered.
+  - The climb has to begin with a new wait, and with no earlier reading hotter than its noise allows. So a kiln that's climbing back from a dip isn't covered, and can be `stalled`.
+  - Its samples have to be at least 0.1 seconds apart, and none may count against the probe. None does in a healthy kiln.
 
 **A pair** ([laws/paired.stet](laws/paired.stet)). These are for any samples, however far apart, and any offsets, whenever they're set.
 - It's accepted just when the limits and `most_apart` are each from 1 to 20,000.
-- Each probe's own reading is exactly what it would get alone with the same offsets, even after the pair's fault. So all of the above goes for each of them. A probe alone never gives `probes_disagree`.
+- Each probe's own reading is exactly what it would get alone with the same samples and offsets, even after the pair's fault. So the laws above go for each of them. A probe alone never gives `probes_disagree`.
 - A probe is low just when its count says so, and the pair's reading is that of [the table](#two-probes). A low probe stays low, and a fault is the answer to every later sample.
 - The pair's temperature is within a degree of one probe's exact curve plus that probe's offset. It's never cooler than either probe's own, and never from a low probe unless the other gives a temperature too.
 - If a probe gives a temperature and isn't low, the pair gives a temperature.
-- For as long as the probes' temperatures have been within `most_apart` of each other, neither is low, and the pair is only a fault if each would be one alone, given the same samples.
+- Until the probes' temperatures are first more than `most_apart` apart, even for one sample, neither is low, and the pair is only a fault if each would be one alone.
 - The pair is never `doubtful` for 20 seconds on end, or for 80 if both probes are low. A sample counts for at most 4 of those.
 - 101 samples in a row with the same time end in the pair's fault, whatever came before.
 
 ## What's only tested
 - Accuracy between the tenths, on invented curves of up to degree 10. That a seam which steps up is refused, and which reason a refusal gives.
-- That pots are safe, since no law says how hot the kiln has got by the time of a fault. Four simulated kilns under two kinds of control have their probes shorted or pulled out every 50 minutes until the final cooling. Each is reported before the kiln is 15 degrees too hot, or while it's still under 650 C. So are slow and partial slips and stuck readings on the climb above 900 C with no power limit, though the smallest kiln needs `stall_minutes` at 5 for the stuck ones.
+- That pots are safe, since no law says how hot the kiln has got by the time of a fault. Four simulated kilns under two kinds of control have their probes shorted or pulled out every 50 minutes until the final cooling. Each is reported before the kiln is 15 degrees too hot, or while it's still under 650 C. So are three slow or partial slips, and stuck readings, on the climb above 900 C with no power limit, though the smallest kiln needs `stall_minutes` at 5 for the stuck ones. A slip whose reading keeps climbing can be missed, even at full power. In every simulated firing it's the reading that sticks, and not the voltage.
 - That they're safe under a power limit, from half to full, in cycles of 10 seconds to 10 minutes. A probe that's left out or shorted from the start is reported under 650 C. In a firing to 700 C, one that slips to half of the heat or less, with a time constant of up to 5 minutes, is reported within 3 minutes. A few slower and smaller slips are tried at 900 C, at 75% and 95%.
 - With firmware that sets `wants_full_heat`, that a reading which sticks on the climb is reported within 50 minutes under any of those power limits, and that slow slips at 900 C are reported. In the studio kiln at 75% and 95%, one that sticks at 900 C is reported under 1,000. The table of climbs and power cycles.
 - A stuck reading that's noisy, and that one is usually reported after a single wait. That the patience is about as long as the last 12 degrees took. That the coolest that the kiln can be rises by as much as `slowest_climb` at full power.
