@@ -48,3 +48,44 @@ These are named in README.md or NOTES.md, and each is real:
 | A good probe with an offset of -200, firing to 1,222 | Finishes at 1,242 |
 | 25 seconds of readings 60 degrees too hot, or a lid that loses 60 degrees in a minute | A good firing ends as `too_cool` |
 | Hot spikes in 40% of the samples from the start, or a power cycle of 50 minutes | A good firing ends as `stalled` |
+
+## 2027-01-07, second review, at b03fc38
+I looked where the review above didn't, and its three bugs aren't repeated here. I called the released C library from throwaway programs. Unless it says otherwise, a case has a curve of 40 microvolts a degree, the default limits, a sample a second and no noise. The kilns and their controls are those of kiln.tests.
+
+**Nothing was wrong with:**
+- 2,100 good firings with random climbs, drops and holds, from half to full power, with default or fitted limits. Nor with pauses of up to 19 minutes near the peak, converters with steps of up to 4 degrees, or samples a minute apart.
+- README.md's table of climbs and power cycles, in 300 tries of each row and of full power.
+- 600 firings by a pair in which one probe slipped, stuck, shorted, was reversed, came loose or floated, while the other had glitches. All finished, at most 3 degrees too hot.
+- A Type K curve from -270 to 1,372 C (0.06 degrees at worst), a null list of pieces, one curve for both probes, and the pair's example under C99 and the sanitizers.
+
+### Bugs, worst first
+**1. A probe that's shorted from the start goes unreported all day, if the elements switch faster than the samples come and the terminals are warming.**
+- Input: every sample has 0 nanovolts and `wants_full_heat`, and none has `elements_on`. The terminals start at 20 C and warm by 4 degrees an hour.
+- Right answer: `stalled` in about 22 minutes, as it is with steady terminals. Rule 2 of NOTES.md covers a probe that's shorted from the start at any power limit from half to full, and README.md says that with such elements it's reported while full heat is wanted. The miss that they name takes 25 degrees of warming within a wait.
+- What it did: gave a temperature for all of 12 hours. The studio kiln at 95% power, firing to 1,060 C with the terminals of kiln.tests, was stopped after 648 minutes at **1,304 C**, against 130 with steady terminals.
+- This is akin to bug 1 above, but the probe reads room temperature throughout, so try both after a fix.
+
+**2. A slow start leaves a stuck reading with a two-hour wait, 800 quick degrees later.**
+- Input: the reading climbs from 70 to 100 C at 5 degrees an hour, with `wants_full_heat`, and `elements_on` in 1 sample of 20. It then follows a ramp of 100 degrees an hour to 900 C, with `elements_on` in 15 of 20 and full heat not wanted. There it sticks, with both set. The terminals stay at 20 C.
+- Right answer: `stalled` in about 22 minutes, as it is without the slow start. README.md allows a longer wait after a power limit is raised, but NOTES.md says that it "fades within 22 quick degrees".
+- What it did: `stalled` after 122 minutes.
+- In a firing to 1,060 C, I warmed the studio kiln to 100 C at 5% power under proportional control, held it for 30 minutes, and then lifted the limit for that ramp. It was stopped at **1,155 C**, against 956 with no limit at first. With half power up to 820 C, a ramp of 60 degrees an hour and a reading that stuck at 1,000, it was 1,083 against 1,047. Under the thermostat, the wait did fade.
+
+**3. The example firmware begins its hold on a lone spike, and cuts it short.**
+- Input: hosts/c/firing.c as it is, run with `spikes` after `srand(27)`, which I called from a second file.
+- Right answer: 72 minutes at heat, as without spikes. The example is to hold for an hour, and test/hosts.sh asks for at least 60 minutes. README.md says not to move the schedule on for one spike, and to start your own firmware from this file.
+- What it did: "Finished with the kiln at 1240 C, after 49 minutes at heat." Of the seeds from 1 to 200, 56 gave under an hour. So did a single reading of 1,300 C with the kiln at 1,232, which gave 52 minutes.
+
+**4. With a clock that ticks more slowly than the samples come, a good hold can be `too_cool`, and a shorted probe can go unreported.**
+- Input: ten samples a second, with `time_ms` in whole seconds, which README.md allows. The elements cycle once a second, and full heat isn't wanted. In the hold, the reading is a steady 200 C, and `elements_on` is set in the first two samples of each second. For the short, it's a steady 20 C, and `elements_on` is set in all but the first.
+- Right answer: the hold goes on, by rule 3, and the short is reported within the hour, by rule 2 and README.md's table for part power. With exact times, the same samples give no fault in 8 hours, and a fault at 44 minutes.
+- What it did: ended the hold as `too_cool` after 49 minutes, and gave the short a temperature for all of 12 hours.
+
+### Gaps for the owner to decide
+| Case | Named? | Result |
+|-|-|-|
+| A probe that breaks to a hot voltage that's still on the curve, as when its converter saturates | Only for a pair. NOTES.md says that hot readings are believed. | No fault in a day, with the elements off. When its probe broke to 53 mV at 900 C, hosts/c/firing.c said "Finished", after no time at heat. |
+| Stuck 0.2 degrees under the setpoint in a four-hour hold at 1,060 C, under proportional control that sets `wants_full_heat` | Yes | It can overfire as well as underfire: no fault, and 1,173 in the studio kiln or 1,259 in the small one. At 0.4 under, they're reported at 1,185 and 1,310. |
+| Stuck at 900 C in the studio kiln, with 4 or 8 degrees of noise that doesn't wander | Only if it wanders | Reported at up to 1,009 or 1,021, in 20 tries each |
+| The clock jumps forward by 30 minutes, on a full-power climb at 200 C | No | A good firing ends as `too_cool`. A jump of 20 minutes is harmless. |
+| A thousand samples a second, on a climb of 5 degrees an hour | Only as outside the proof | A good climb is `stalled` at 22 minutes. At a hundred a second it isn't. |
