@@ -1,7 +1,7 @@
 # Notes
 
 ## Open questions
-- Should a probe's own faults go by its corrected temperatures? The ticket for offsets only says that the pair's comparison does. So they go by what the probe reads before its offset, which keeps rules 2, 3 and 6: a new offset can't look like a fall or a climb, and a positive one can't make a shorted probe look like a warm hold. The cost is that the limits have to fit the uncorrected readings.
+None.
 
 ## Rules that must always hold
 1. A temperature is within a degree of the exact curve plus that probe's offset, even where two pieces meet. With an offset of 0, every answer is as if none had ever been set.
@@ -39,5 +39,5 @@ Those go for a pair of probes too. There I'm told of one bad probe by its own re
 - A voltage in the gap where a seam steps up is read as the seam's temperature.
 - If several of a pair's values are out of range, the refusal names the first, and `most_apart` comes after the limits.
 - A low probe's count goes by the time since the very last sample, even if that one didn't give two temperatures. The first sample adds nothing, and half of an odd millisecond isn't rounded.
-- A probe's offset changes only its temperatures. It's doubtful or reported in the same samples, and for the same reasons, whatever its offsets have been.
+- A probe's offset changes only its temperatures, since its own faults go by its uncorrected readings. It's doubtful or reported in the same samples, and for the same reasons, whatever its offsets have been.
 - Setting an offset clears nothing: not a fault, `low`, or the evidence toward either. It's accepted even after a fault.
