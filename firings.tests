@@ -460,3 +460,34 @@ test "a degree of noise that wanders doesn't hide a stuck reading for hours" {
   report = report_of(firing, :sticks) else panic("it wasn't reported")
   expect report.reason == :stalled and report.seconds < 60 * 60
 }
+
+// The studio kiln, on its way to `target` as fast as it can go, under firmware like the example's.
+fn flat_out(target: F64) -> Firing {
+  Firing {
+    ..Firing.new(:studio, :thermostat),
+    schedule: [Segment { target, rate: 9_999.0, hold_minutes: 15 }],
+    noise: 0.0,
+    glitches: 0.0,
+    says_what_it_wants: true,
+  }
+}
+
+test "a voltage that freezes at 900 degrees is reported in time, though the terminals warm" {
+  var firing = Firing { ..flat_out(1_060.0), board_warming: 3.0 }
+  while firing.kiln < 900.0 { expect firing.step() is none }
+  frozen = firing.sample(firing.tip, 0.0, :no_mishap).nanovolts
+  report = report_of(firing, :reads(frozen)) else panic("it wasn't reported")
+  expect report.reason == :stalled and report.kiln < 1_000.0
+}
+
+test "so is a short from the start, with elements that are never seen to be on" {
+  firing = Firing {
+    ..flat_out(1_060.0),
+    power_limit: PowerLimit { on: 19 },
+    switches_faster_than_samples: true,
+    board_warming: 4.0,
+  }
+
+  report = report_of(firing, shorted) else panic("it wasn't reported")
+  expect report.reason == :stalled and report.kiln < 200.0
+}

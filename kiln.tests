@@ -68,6 +68,10 @@ pub data Firing {
   power_limit: PowerLimit = PowerLimit { on: 20 },
   // If so, the first sample after the elements come on has to say that they've been off.
   switches_between_samples: Bool = false,
+  // If so, every sample has to say that they've been off.
+  switches_faster_than_samples: Bool = false,
+  // How many degrees an hour the terminals gain. If it's none, they get 2% of the kiln's heat.
+  board_warming: F64? = none,
   mishap: Mishap = :no_mishap,
   // The noise's standard deviation, and the share of samples that are wildly wrong.
   noise: F64 = 1.0,
@@ -155,7 +159,7 @@ pub fn Firing.next_deviations(edit self, deviations: F64) -> F64 {
 }
 
 pub fn Firing.sample(edit self, tip: F64, deviations: F64, mishap: Mishap) -> Sample {
-  terminals = room + @kiln / 50.0
+  terminals = room + (@board_warming.map(rate => rate * F64(@seconds) / 3_600.0) else @kiln / 50.0)
   var nanovolts = measured(@pieces, tip + @noise * deviations, terminals)
   if mishap is :reads(fixed) { nanovolts = fixed }
   if @rng.chance(@glitches) { nanovolts += @rng.between(-30_000_000, 30_000_000) }
@@ -166,7 +170,9 @@ pub fn Firing.sample(edit self, tip: F64, deviations: F64, mishap: Mishap) -> Sa
     time_ms: u32.wrap((@seconds - 3_600) * 1_000),
     nanovolts,
     terminals: (terminals * 10.0).round().to_int_clamped(0, 1_000),
-    elements_on: @elements_on and (@were_elements_on or not @switches_between_samples),
+    elements_on: @elements_on
+      and (@were_elements_on or not @switches_between_samples)
+      and not @switches_faster_than_samples,
     wants_full_heat: @wants_full_heat,
   }
 }

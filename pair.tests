@@ -304,3 +304,22 @@ test "an offset clears neither `low` nor the pair's fault" {
   expect bench.pair.set_first_offset(0)
   expect bench.read(5_400, 5_000).reading == :fault(:probes_disagree)
 }
+
+test "two dead voltages are stalled in 20 to 25 minutes, though the terminals warm" {
+  var pair = straight_pair(default_limits(), 300)
+  rate = each(0, 4, 10)
+  for second in 0..=25 * 60 {
+    dead = Measurement { nanovolts: 40_000_000, terminals: 250 + rate * second / 360 }
+    answer = pair.read(PairSample {
+      time_ms: u32(second * 1_000),
+      first: dead,
+      second: dead,
+      elements_on: true,
+      wants_full_heat: true,
+    })
+
+    if second < 20 * 60 { expect answer.reading is :temperature(_) }
+  }
+
+  expect pair.fault == some(:stalled)
+}
