@@ -1,7 +1,9 @@
 // Readings and voltages that climb or stand still, and which of them are `stalled`. Temperatures
 // here are in degrees, and there's a sample a second.
+import math { tau }
+import random
 import ./curve { Curve }
-import ./curves { line, whole }
+import ./curves { invented, line, measured, piece, whole }
 import ./kilnprobe { Probe, Sample }
 import ./limits { default_limits }
 import ./piecewise { Piece }
@@ -52,4 +54,55 @@ test "a dead voltage is stalled in 20 to 25 minutes, though the terminals warm" 
   }
 
   expect bench.second >= 20 * minute
+}
+
+// A `bent` curve is twice as steep at peak heat as it is in the room, as a platinum probe's is.
+type Shape = straight | invented | bent
+
+fn Shape.pieces(self) -> List<Piece> {
+  match self {
+    :straight => straight()
+    :invented => invented()
+    :bent => [piece(-500, 14_000, [0, 12_000_000, 10_000_000])]
+  }
+}
+
+// Terminals that gain `rate` degrees an hour, and swing `swing` either way every `minutes`.
+data Drift { rate: Int, swing: Int, minutes: Int }
+  where -15 <= rate <= 60 and 0 <= swing <= 5 and 1 <= minutes <= 120
+
+fn Drift.terminals(self, hours: F64) -> F64 {
+  25.0 + F64(@rate) * hours + F64(@swing) * (tau * hours * 60.0 / F64(@minutes)).sin()
+}
+
+// A kiln that climbs from `from` at `rate` degrees an hour for `seconds`. The voltage then drops by
+// `drop` degrees' worth and stays there, apart from noise of up to `noise` tenths.
+data Freeze { from: Int, rate: Int, seconds: Int, drop: Int, noise: Int }
+  where 20 <= from <= 1_100
+    and 100 <= rate <= 400
+    and 0 <= seconds <= 1_800
+    and 0 <= drop <= 5
+    and 0 <= noise <= 10
+
+test "however the terminals drift, a voltage that stands still is stalled" (
+  freeze: Freeze,
+  drift: Drift,
+  shape: Shape,
+  seed: u64,
+) {
+  // Any cooler reading would be too cool for full power.
+  var bench = Bench { ..Bench.new(shape.pieces()), elements_on: freeze.from >= 1_000 }
+  var rng = random.new(seed)
+
+  // It's nearly always under 30, but an average that's still settling can start the wait again.
+  minutes = if freeze.noise == 0 { 40 } else { 50 }
+  loop {
+    hours = F64(min(bench.second, freeze.seconds)) / 3_600.0
+    drop = if bench.second < freeze.seconds { 0 } else { freeze.drop }
+    noise = F64(rng.between(-freeze.noise, freeze.noise)) / 10.0
+    tip = F64(freeze.from - drop) + F64(freeze.rate) * hours + noise
+    bench.terminals = drift.terminals(bench.hours())
+    if bench.stalls_on(measured(bench.pieces, tip, drift.terminals(hours))) { return }
+    expect bench.second < freeze.seconds + minutes * minute
+  }
 }

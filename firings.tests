@@ -1,4 +1,5 @@
 // Whole firings of the simulated kilns, with and without mishaps.
+import ./curves { measured }
 import ./kiln { Control, Firing, Mishap, Model, PowerLimit, Segment, Slip }
 import ./kilnprobe { Reason }
 import ./limits { Limits, default_limits }
@@ -472,11 +473,15 @@ fn flat_out(target: F64) -> Firing {
   }
 }
 
+// The voltage stays as it is now.
+fn frozen(firing: Firing) -> Mishap {
+  :reads(measured(firing.pieces, firing.tip, firing.terminals()))
+}
+
 test "a voltage that freezes at 900 degrees is reported in time, though the terminals warm" {
   var firing = Firing { ..flat_out(1_060.0), board_warming: 3.0 }
   while firing.kiln < 900.0 { expect firing.step() is none }
-  frozen = firing.sample(firing.tip, 0.0, :no_mishap).nanovolts
-  report = report_of(firing, :reads(frozen)) else panic("it wasn't reported")
+  report = report_of(firing, frozen(firing)) else panic("it wasn't reported")
   expect report.reason == :stalled and report.kiln < 1_000.0
 }
 
@@ -490,4 +495,28 @@ test "so is a short from the start, with elements that are never seen to be on" 
 
   report = report_of(firing, shorted) else panic("it wasn't reported")
   expect report.reason == :stalled and report.kiln < 200.0
+}
+
+// In degrees an hour.
+type Warming = Int where 0 <= it <= 10
+
+test "no warm board or power limit hides a voltage that freezes on the climb" (
+  setup: Setup,
+  heat: Heat,
+  warming: Warming,
+  switches_faster_than_samples: Bool,
+) {
+  set_time_limit(120s)
+  var firing = Firing {
+    ..setup.firing(),
+    schedule: hold_and_cool(setup.peak(heat)),
+    says_what_it_wants: true,
+    switches_faster_than_samples,
+    board_warming: F64(warming),
+  }
+
+  while firing.tip < 0.8 * setup.peak(heat) { expect firing.step() is none }
+  firing.schedule = hold_and_cool(firing.tip + 20.0)
+  expect report_of(firing, frozen(firing), setup.rests_in_doubt) is some(report)
+    and report.seconds < 50 * 60
 }

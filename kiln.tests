@@ -158,8 +158,12 @@ pub fn Firing.next_deviations(edit self, deviations: F64) -> F64 {
   kept * deviations + (1.0 - kept * kept).sqrt() * @rng.normal()
 }
 
+pub fn Firing.terminals(self) -> F64 {
+  room + (@board_warming.map(rate => rate * F64(@seconds) / 3_600.0) else @kiln / 50.0)
+}
+
 pub fn Firing.sample(edit self, tip: F64, deviations: F64, mishap: Mishap) -> Sample {
-  terminals = room + (@board_warming.map(rate => rate * F64(@seconds) / 3_600.0) else @kiln / 50.0)
+  terminals = @terminals()
   var nanovolts = measured(@pieces, tip + @noise * deviations, terminals)
   if mishap is :reads(fixed) { nanovolts = fixed }
   if @rng.chance(@glitches) { nanovolts += @rng.between(-30_000_000, 30_000_000) }
@@ -169,7 +173,7 @@ pub fn Firing.sample(edit self, tip: F64, deviations: F64, mishap: Mishap) -> Sa
   Sample {
     time_ms: u32.wrap((@seconds - 3_600) * 1_000),
     nanovolts,
-    terminals: (terminals * 10.0).round().to_int_clamped(0, 1_000),
+    terminals: (terminals * 10.0).round().to_int_clamped(0, 14_000),
     elements_on: @elements_on
       and (@were_elements_on or not @switches_between_samples)
       and not @switches_faster_than_samples,
