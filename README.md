@@ -25,7 +25,7 @@ Start your own firmware from [hosts/c/firing.c](hosts/c/firing.c), or for two pr
 | `doubtful`, with a reason | It may only be a glitch. Go by the last temperature. |
 | `fault`, with a reason | Turn the elements off. That probe gives the same fault from now on. |
 
-Temperatures are in tenths of a degree Celsius, voltages in nanovolts, and times in milliseconds on a 32-bit clock that may wrap. Up to 100 samples in a row may have the same time, and any step forward starts that count again. A sample's `elements_on` has to be false if the elements have been off at all since the sample before, or a hold can look like a stall. Set its [`wants_full_heat`](#when-full-heat-is-wanted) too, or a stuck reading can look like a hold. Nothing has to be freed, and a probe takes under 2 KB.
+Temperatures are in tenths of a degree Celsius, voltages in nanovolts, and times in milliseconds on a 32-bit clock that may wrap. Up to 100 samples in a row may have the same time, and any step forward starts that count again. A sample's `elements_on` has to be false if the elements have been off at all since the sample before, or a hold can look like a stall. Set its [`wants_full_heat`](#when-full-heat-is-wanted) too, or a stuck reading can look like a hold. Nothing has to be freed, and a probe takes under 2.5 KB.
 
 **The curve** gives the voltage at each temperature, as published tables do, in up to 16 pieces of degree 10 or less. If a table gives `c[k]` in millivolts per degree to the k, pass `c[k] * 1e6 * 2000^k`, rounded. Type K's exponential term has to be fitted into the pieces. The curve should cover the coldest workshop as well as the hottest firing. One that's flat or falls is refused, and so is a seam that steps down by 0.8 degrees of either piece, or up by about a degree.
 
@@ -35,7 +35,7 @@ Temperatures are in tenths of a degree Celsius, voltages in nanovolts, and times
 | `above_curve`, `below_curve` | 20 seconds of voltages that are off the curve | A broken or reversed probe |
 | `bad_terminals` | The same for the terminals' temperature | The board's own sensor |
 | `too_cool` | 20 seconds of readings more than `margin` below the coolest that the kiln can be, or of a steady reading that [should have climbed](#at-part-power) | A probe that has slipped out, shorted, broken or stuck, or dead elements |
-| `stalled` | `stall_minutes` at full power or with full heat wanted, without gaining a degree, or up to two hours if the kiln was already slow | A stuck reading, or a kiln that can get no hotter at the power that it's allowed |
+| `stalled` | `stall_minutes` at full power or with full heat wanted, without the reading gaining a degree, or without [the voltage moving](#a-voltage-that-stands-still). That wait is up to two hours if the kiln was already slow. | A stuck reading or voltage, or a kiln that can get no hotter at the power that it's allowed |
 | `clock_went_back` | One sample that's older than the last | The firmware |
 | `clock_stopped` | 101 samples in a row with the same time, whatever their voltages | A stopped clock, or `time_ms` isn't set |
 | `probes_disagree` | Only for [a pair](#two-probes): one probe has been reported, and the other is low | Two bad probes, one that read too hot and then failed, or too small a `most_apart` |
@@ -67,6 +67,11 @@ The kiln has to gain a degree in each wait, from the top of one power cycle to t
 
 For a slower climb or a longer cycle, raise `stall_minutes`, and keep it at twice the cycle or more. A cycle that's longer than `stall_minutes` can stall even a fast climb.
 
+### A voltage that stands still
+A dead probe's reading climbs as its terminals warm, so the voltage is watched too. **The rule:** it's `stalled` if the voltage's average stays within half a degree's worth of where it was, through a whole wait. A fall counts as much as a rise, and a burst of interference that's over in half a minute doesn't count. So a frozen or shorted probe is usually reported in 20 to 30 minutes, however the terminals drift.
+
+**Its limit:** a good kiln that climbs at its terminals' rate gives the same samples. With the default wait, **the two rates have to differ by 2 degrees an hour,** either way. A longer wait needs less in proportion, so raise `stall_minutes` if your board warms about as fast as your slowest climb. On a curve that's twice as steep in the kiln as at the terminals, as platinum's is, halve the terminals' rate.
+
 ### At part power
 **The rule:** a reading is `too_cool` if it stays within 25 degrees (`margin`) of where it was, through heating that would warm the slowest kiln by twice that. Heating only counts while it's ample, which means that on average that kiln would climb at a third of `slowest_climb` or more. Rests in the cycle don't start the count again.
 
@@ -94,8 +99,8 @@ One probe can't show that a reading is false while it still behaves like a healt
 - a slip under a power limit, while its reading keeps climbing. If the reading stops, `wants_full_heat` has it reported after a wait.
 - a reading that sticks at the setpoint during a hold, while the elements go on cycling. The same goes for one that sticks below it, if noise or runs of spikes keep clearing `wants_full_heat`.
 - a stuck reading in a small, fast kiln, which can gain over 100 degrees in the default wait. Any kiln that has been slow is given a longer wait, even if its power limit is then raised.
-- a stuck reading whose noise wanders, since each degree that the noise gains starts the wait again. With a degree of such noise, the report can take an hour or more.
-- at part power, a probe that's shorted or left out, and warms by 25 degrees within the wait, which starts it again. A shorted one warms with its terminals. If the probe gets a tenth of the kiln's heat, a small, fast kiln can reach 1,000 C, unless `slowest_climb` fits it.
+- a stuck reading whose noise wanders, since each degree that the noise gains starts the wait again. With a degree of such noise, the report can take an hour or more. A voltage that wanders like that isn't standing still, so it can be missed for as long as the terminals warm by 3 degrees an hour or more. Over 2 degrees of ordinary noise can then put the report off for an hour or more too.
+- at part power, a probe that's shorted or left out, and warms by 25 degrees within the wait, which starts it again. A shorted one warms with its terminals, which only matters if full heat isn't wanted. If the probe gets a tenth of the kiln's heat, a small, fast kiln can reach 1,000 C, unless `slowest_climb` fits it.
 - any bad probe, if the firmware's clock runs far too slowly, since every wait goes by it.
 - a slip or a stuck reading, if spikes that are on the curve have spoiled a third of the samples or more ever since the start. They can also make a good climb look stalled.
 
@@ -113,7 +118,7 @@ Two probes side by side can show that one is only partly in the kiln, and can fi
 3. Treat the answer's `reading` as you would a single probe's. **Go by the pair's temperature for the elements and for `wants_full_heat`,** and never by one probe's.
 4. Show `first` and `second` on the display. Each has the `reading` that the probe would get alone, and whether it's `low`. One that's a fault or low needs attention, even if the firing finishes.
 
-A pair takes under 4 KB. Its reading is the first of these that applies:
+A pair takes under 5 KB. Its reading is the first of these that applies:
 
 | If | The pair's reading is |
 |-|-|

@@ -44,6 +44,10 @@ fn Bench.stalls_on(edit self, nanovolts: Int) -> Bool {
   false
 }
 
+fn Bench.stalls_at(edit self, degrees: F64) -> Bool {
+  @stalls_on(measured(@pieces, degrees, @terminals))
+}
+
 test "a dead voltage is stalled in 20 to 25 minutes, though the terminals warm" {
   (nanovolts, room, elements_on) = each((40_000_000, 25.0, true), (0, 20.0, false))
   rate = each(0.0, 4.0, 10.0)
@@ -104,5 +108,58 @@ test "however the terminals drift, a voltage that stands still is stalled" (
     bench.terminals = drift.terminals(bench.hours())
     if bench.stalls_on(measured(bench.pieces, tip, drift.terminals(hours))) { return }
     expect bench.second < freeze.seconds + minutes * minute
+  }
+}
+
+test "nor do bursts of interference hide one, or spikes that make the firmware rest" {
+  (degrees, seconds, spacing) = each((12, 25, 10 * minute), (-12, 25, 10 * minute), (200, 1, 70))
+  var bench = Bench { ..Bench.new(), wants_full_heat: false }
+  loop {
+    is_burst = bench.second % spacing >= spacing - seconds
+    bench.terminals = 25.0 + 10.0 * bench.hours()
+    if bench.stalls_on(44_000_000 + if is_burst { degrees * 40_000 } else { 0 }) { return }
+    bench.elements_on = not (is_burst and degrees == 200)
+    expect bench.second <= 25 * minute
+  }
+}
+
+test "a climb of 10 degrees an hour isn't stalled by terminals that warm, cool or jump" {
+  (rate, jump) = each((4.0, 0.0), (-4.0, 0.0), (0.0, 15.0))
+  var bench = Bench.new()
+  while bench.second <= 3 * hour {
+    jumped = jump * F64((bench.second - hour).clamp(0, 10 * minute)) / 600.0
+    bench.terminals = 25.0 + rate * bench.hours() + jumped
+    expect not bench.stalls_at(1_150.0 + 10.0 * bench.hours())
+  }
+}
+
+// README.md has this limit.
+test "a warm board only stalls a climb that's within 2 degrees an hour of its own" {
+  rate = each(4.0, 10.0, 30.0)
+  (gap, is_stalled) = each((-20.0, false), (-2.0, false), (-1.0, true), (1.0, true), (2.0, false))
+  var bench = Bench.new()
+  while bench.second < 2 * hour and not bench.stalls_at(1_150.0 + rate * bench.hours()) {
+    bench.terminals = 20.0 + (rate - gap) * bench.hours()
+  }
+
+  expect (bench.second < 2 * hour) == is_stalled
+}
+
+// In degrees an hour.
+type Rate = Int where 10 <= it <= 60
+
+// The board gains or loses `degrees` in the 10 minutes from `start`, and does so again each hour.
+data Steps { degrees: Int, start: Int } where -15 <= degrees <= 15 and 0 <= start <= 3_000
+
+test "no steps in the terminals' temperature stall a good climb" (
+  rate: Rate,
+  steps: Steps,
+  shape: Shape,
+) {
+  var bench = Bench.new(shape.pieces())
+  while bench.second < 3 * hour {
+    part = F64((bench.second % hour - steps.start).clamp(0, 10 * minute)) / 600.0
+    bench.terminals = 25.0 + F64(steps.degrees) * (F64(bench.second / hour) + part)
+    expect not bench.stalls_at(1_150.0 + F64(rate) * bench.hours())
   }
 }

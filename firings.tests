@@ -520,3 +520,10 @@ test "no warm board or power limit hides a voltage that freezes on the climb" (
   expect report_of(firing, frozen(firing), setup.rests_in_doubt) is some(report)
     and report.seconds < 50 * 60
 }
+
+test "a board that warms by a few degrees an hour doesn't end the slow climb near peak heat" {
+  set_time_limit(120s)
+  var firing = Firing { ..Firing.new(each(Model.all), :thermostat), says_what_it_wants: true }
+  firing.board_warming = each(1.0, 2.0, 3.0)
+  fire_to_the_end(edit firing)
+}

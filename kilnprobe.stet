@@ -8,8 +8,10 @@ import ./doubt { Doubt }
 import ./floor { Floor, fine_per_tenth }
 import ./limits { BadLimit, CheckedLimits, Limits }
 import ./pair  // This puts its exports in the C library.
+import ./polynomial { Tenths }
 import ./smoother { Smoother }
 import ./stall { Stall }
+import ./standstill { Standstill }
 import ./stretch { Stretch }
 
 // One measurement.
@@ -38,7 +40,7 @@ pub type Reason =
   // the elements are dead.
   | too_cool
   // The elements have stayed on, or full heat has been wanted, and the reading has stopped
-  // climbing. The probe is stuck, or the kiln can get no hotter.
+  // climbing or the voltage has stood still. The probe is stuck, or the kiln can get no hotter.
   | stalled
   // A sample is older than the one before it, so no rate can be judged.
   | clock_went_back
@@ -74,6 +76,7 @@ pub type Probe {
   pub readonly floor: Floor = Floor.new(),
   pub readonly smoother: Smoother = Smoother.new(),
   pub readonly stall: Stall = Stall.new(),
+  pub readonly standstill: Standstill? = none,
   pub readonly stretch: Stretch? = none,
   pub readonly backup: Stretch? = none,
   pub readonly doubt: Doubt = Doubt.new(),
@@ -141,6 +144,11 @@ fn Probe.judge(edit self, sample: Sample) -> Reading {
   is_heated = @were_elements_on and sample.elements_on
   (@last_ms, @were_elements_on) = (sample.time_ms, sample.elements_on)
   @floor.pass_time(@limits, elapsed_ms, is_heated)
+  is_heating = sample.elements_on or sample.wants_full_heat
+  if @standstill is some(before) {
+    @standstill = before.after(elapsed_ms, is_heating, @stall.follows_a_glitch())
+  }
+
   @stall.pass_time(elapsed_ms, sample.elements_on, sample.wants_full_heat)
   if @stretch is some(before) {
     @stretch = before.after(@limits, elapsed_ms, sample.elements_on)
@@ -162,7 +170,10 @@ fn Probe.judge(edit self, sample: Sample) -> Reading {
         @stall.add(@limits, tenths * fine_per_tenth, smoothed)
       }
 
-      if @stall.is_overdue(@limits) { return :fault(:stalled) }
+      if is_heating { @standstill = @standstill_with(sample, tenths, elapsed_ms) }
+      if @stall.is_overdue(@limits) or (@standstill is some(still) and still.is_overdue()) {
+        return :fault(:stalled)
+      }
     }
 
     // This counts against the probe, but is still passed on. Firmware that cut the power for it
@@ -187,6 +198,20 @@ fn Probe.judge(edit self, sample: Sample) -> Reading {
   // The evidence above leaves the offset out. Otherwise a new one could pass for a fall or a climb,
   // and a positive one could make a shorted probe look like a warm hold.
   :temperature(tenths + @offset)
+}
+
+// The standstill with this sample's voltage in it, or none if that has moved. `tenths` is the
+// sample's own reading.
+fn Probe.standstill_with(self, sample: Sample, tenths: Tenths, elapsed_ms: u32) -> Standstill? {
+  still = @standstill else Standstill.new(sample.terminals)
+  without_drift = if sample.terminals == still.terminals {
+    tenths
+  } else {
+    // The first voltage was on the curve with those terminals, so one that isn't has moved.
+    @curve.temperature(sample.nanovolts, still.terminals) catch _ { return none }
+  }
+
+  still.with_reading(without_drift, elapsed_ms, @stall.allowed_ms(@limits))
 }
 
 fn Probe.distrust(edit self, reason: Reason, elapsed_ms: u32) -> Reading {

@@ -7,7 +7,7 @@ import ./floor { Fine, fine_per_tenth }
 import ./limits { CheckedLimits }
 
 const degree = 10 * fine_per_tenth
-const minute_ms = 60_000
+pub const minute_ms = 60_000
 
 // A kiln that has been slow with all its heat can't overfire quickly, so it's given about as long
 // as its last dozen degrees took, up to a limit. Noise can make any few of them slow or quick.
@@ -25,6 +25,11 @@ const spike = 5 * degree
 const longest_wait_ms = 20_000 * minute_ms
 
 pub type Wait = Int where 0 <= it <= longest_wait_ms
+
+// It takes several samples to show a climb, so one long pause mustn't use up a wait.
+pub fn waited_after(waited_ms: Wait, elapsed_ms: u32) -> Wait {
+  min(waited_ms + min(Int(elapsed_ms), minute_ms), longest_wait_ms)
+}
 
 // The climb toward the next degree. The first after the elements come on isn't timed, since it
 // includes their lag.
@@ -59,16 +64,18 @@ pub fn Stall.pass_time(edit self, elapsed_ms: u32, elements_on: Bool, wants_full
   // Firmware that's holding a temperature rests the elements now and then, however briefly. But a
   // glitch can make it do that too, and occasional ones mustn't hide a stuck probe. Such a rest
   // shows in two samples if the relay closes again just after the first.
-  is_excused = (@was_glitch or @was_reaction) and @waited_ms() >= minute_ms
+  is_excused = @follows_a_glitch() and @waited_ms() >= minute_ms
   if not is_heating and not is_excused { @climb = none }
   @was_reaction = @was_glitch and not elements_on
   @was_glitch = true
 
-  // It takes several samples to show a climb, so one long pause mustn't use up the wait.
   if is_heating and edit @climb is some(climb) {
-    climb.waited_ms = min(climb.waited_ms + min(Int(elapsed_ms), minute_ms), longest_wait_ms)
+    climb.waited_ms = waited_after(climb.waited_ms, elapsed_ms)
   }
 }
+
+// Whether a rest in the next sample may be the firmware's answer to a glitch.
+pub fn Stall.follows_a_glitch(self) -> Bool { @was_glitch or @was_reaction }
 
 pub fn Stall.add(edit self, limits: CheckedLimits, reading: Fine, smoothed: Fine) {
   @was_glitch = reading > smoothed + limits.margin * fine_per_tenth + spike
@@ -94,7 +101,12 @@ pub fn Stall.is_overdue(self, limits: CheckedLimits) -> Bool {
   claim if result { @waited_ms() >= limits.stall_minutes * minute_ms }
   claim if @waited_ms() >= max(limits.stall_minutes, 120) * minute_ms { result }
 
-  @waited_ms() >= max(limits.stall_minutes * minute_ms, @pace?.earned_ms else 0)
+  @waited_ms() >= @allowed_ms(limits)
+}
+
+// How long a wait may last.
+pub fn Stall.allowed_ms(self, limits: CheckedLimits) -> Wait {
+  max(limits.stall_minutes * minute_ms, @pace?.earned_ms else 0)
 }
 
 // How long the heating has gone on without the reading gaining a degree.

@@ -5,8 +5,8 @@
 #include <math.h>
 #include <stdio.h>
 
-_Static_assert(sizeof(kilnprobe_Probe) < 2048, "README.md says that a probe takes under 2 KB");
-_Static_assert(sizeof(kilnprobe_Pair) < 4096, "README.md says that a pair takes under 4 KB");
+_Static_assert(sizeof(kilnprobe_Probe) < 2560, "README.md says that a probe takes under 2.5 KB");
+_Static_assert(sizeof(kilnprobe_Pair) < 5120, "README.md says that a pair takes under 5 KB");
 _Static_assert(kilnprobe_Reason_above_curve == 0 && kilnprobe_Reason_below_curve == 1 &&
                  kilnprobe_Reason_bad_terminals == 2 && kilnprobe_Reason_too_cool == 3 &&
                  kilnprobe_Reason_stalled == 4 && kilnprobe_Reason_clock_went_back == 5 &&

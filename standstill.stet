@@ -1,0 +1,74 @@
+// Notices when the voltage stands still, though the elements stay on or full heat is wanted. The
+// reading can't show that, since it includes the terminals' temperature and climbs as they warm.
+must not panic
+
+import ./doubt { weight }
+import ./floor { Fine, fine_per_tenth }
+import ./polynomial { Tenths }
+import ./smoother { Smoother }
+import ./stall { Wait, minute_ms, waited_after }
+
+// A fall counts as much as a rise, since a good probe's voltage falls while its terminals outrun
+// the kiln. It's only half a degree, so that one which turns around needn't move over a degree.
+const still_within = 5 * fine_per_tenth
+
+// A burst of interference keeps the average away for less time than this.
+const moved_after_ms = 2 * minute_ms
+
+// The wait for the voltage's average to leave `from`.
+pub data Watch {
+  from: Fine,
+  // This is fixed as the wait begins, or the terminals' own degrees would earn it more patience.
+  allowed_ms: Wait,
+  waited_ms: Wait = 0,
+  is_away: Bool = false,
+  // The evidence that it has left. It's weighed like a fault's, in half milliseconds.
+  moved: Int = 0,
+} where 0 <= moved < 2 * moved_after_ms
+
+// A time of heating in which the voltage hasn't moved. Each voltage is read as if the terminals
+// were still at `terminals`, which puts it in degrees on any curve.
+pub type Standstill {
+  pub readonly terminals: Int,
+  pub readonly smoother: Smoother = Smoother.new(),
+  pub readonly watch: Watch? = none,
+}
+
+pub fn Standstill.new(terminals: Int) -> Standstill { Standstill { terminals } }
+
+// Call this for every sample, and then `with_reading` if it's plausible and heated. Returns none if
+// a rest ends the standstill, as it would the wait for a stall.
+pub fn Standstill.after(
+  self,
+  elapsed_ms: u32,
+  is_heating: Bool,
+  follows_a_glitch: Bool,
+) -> Standstill? {
+  if not is_heating {
+    return if follows_a_glitch and @smoother.seen_ms >= minute_ms { self } else { none }
+  }
+
+  watch = @watch else return self
+  waited_ms = waited_after(watch.waited_ms, elapsed_ms)
+  Standstill { ..self, watch: Watch { ..watch, waited_ms } }
+}
+
+// Takes what the voltage reads at `terminals`. Returns none once it has moved.
+pub fn Standstill.with_reading(
+  self,
+  tenths: Tenths,
+  elapsed_ms: u32,
+  allowed_ms: Wait,
+) -> Standstill? {
+  var smoother = @smoother
+  level = smoother.add(tenths, elapsed_ms) else return Standstill { ..self, smoother }
+  watch = @watch else Watch { from: level, allowed_ms }
+  is_away = (level - watch.from).abs() >= still_within
+  moved = max(watch.moved + (if is_away { 2 } else { -1 }) * weight(elapsed_ms), 0)
+  if moved >= 2 * moved_after_ms { return none }
+  Standstill { ..self, smoother, watch: Watch { ..watch, is_away, moved } }
+}
+
+pub fn Standstill.is_overdue(self) -> Bool {
+  @watch is some(watch) and not watch.is_away and watch.waited_ms >= watch.allowed_ms
+}
