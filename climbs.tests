@@ -163,3 +163,27 @@ test "no steps in the terminals' temperature stall a good climb" (
     expect not bench.stalls_at(1_150.0 + F64(rate) * bench.hours())
   }
 }
+
+// Climbs at `rate` degrees an hour, with the elements on in `on` samples of every 20.
+fn Bench.climb(edit self, from: F64, to: F64, rate: F64, on: Int) {
+  for second in 0..whole((to - from) / rate * 3_600.0) {
+    @elements_on = @second % 20 < on
+    expect not @stalls_at(from + rate * F64(second) / 3_600.0)
+  }
+}
+
+// How long a reading that's stuck from now on takes to be reported, with all the heat on.
+fn Bench.seconds_to_stall(edit self, degrees: F64) -> Int {
+  (@elements_on, @wants_full_heat) = (true, true)
+  start = @second
+  while not @stalls_at(degrees) { expect @second < start + 5 * hour }
+  @second - start
+}
+
+test "a slow start leaves no long wait after a ramp that the kiln keeps up with" {
+  var bench = Bench.new()
+  bench.climb(70.0, 100.0, rate: 5.0, on: 1)
+  bench.wants_full_heat = false
+  bench.climb(100.0, 900.0, rate: 100.0, on: 15)
+  expect bench.seconds_to_stall(900.0) <= 25 * minute
+}
