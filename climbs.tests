@@ -187,3 +187,22 @@ test "a slow start leaves no long wait after a ramp that the kiln keeps up with"
   bench.climb(100.0, 900.0, rate: 100.0, on: 15)
   expect bench.seconds_to_stall(900.0) <= 25 * minute
 }
+
+// A climb of `degrees` at `rate` degrees an hour. The firmware rests for the last 5 seconds of
+// every `cycle`, and either says that it wants full heat or doesn't.
+data Ramp { degrees: Int, rate: Int, cycle: Int, wants_full_heat: Bool }
+  where 23 <= degrees <= 60 and 200 <= rate <= 2_000 and 6 <= cycle <= 600
+
+test "however they're gained, quick degrees leave a stuck reading no long wait" (ramp: Ramp) {
+  set_time_limit(120s)
+  var bench = Bench.new()
+  bench.climb(1_100.0, 1_120.0, rate: 5.0, on: 20)
+  bench.wants_full_heat = ramp.wants_full_heat
+  for second in 0..ramp.degrees * 3_600 / ramp.rate {
+    bench.elements_on = second % ramp.cycle < ramp.cycle - 5
+    expect not bench.stalls_at(1_120.0 + F64(ramp.rate * second) / 3_600.0)
+  }
+
+  // The average takes up to 10 minutes to catch up.
+  expect bench.seconds_to_stall(1_120.0 + F64(ramp.degrees)) <= 32 * minute
+}
