@@ -98,7 +98,7 @@ One probe can't show that a reading is false while it still behaves like a healt
 - a probe that's only partly out from early in the firing, or creeps out so slowly that the controller keeps up. Limits that fit the kiln catch more of these.
 - a slip under a power limit, while its reading keeps climbing. If the reading stops, `wants_full_heat` has it reported after a wait.
 - a reading that sticks at the setpoint during a hold, while the elements go on cycling. The same goes for one that sticks below it, if noise or runs of spikes keep clearing `wants_full_heat`.
-- a stuck reading in a small, fast kiln, which can gain over 100 degrees in the default wait. Any kiln that has been slow is given a longer wait, even if its power limit is then raised.
+- a stuck reading in a small, fast kiln, which can gain over 100 degrees in the default wait. Any kiln that has been slow is given a longer wait, which takes up to 22 quick degrees to fade, even if its power limit is raised.
 - a stuck reading whose noise wanders, since each degree that the noise gains starts the wait again. With a degree of such noise, the report can take an hour or more. A voltage that wanders like that isn't standing still, so it can be missed for as long as the terminals warm by 3 degrees an hour or more. Over 2 degrees of ordinary noise can then put the report off for an hour or more too.
 - at part power, a probe that's shorted or left out, and warms by 25 degrees within the wait, which starts it again. A shorted one warms with its terminals, which only matters if full heat isn't wanted. If the probe gets a tenth of the kiln's heat, a small, fast kiln can reach 1,000 C, unless `slowest_climb` fits it.
 - any bad probe, if the firmware's clock runs far too slowly, since every wait goes by it.

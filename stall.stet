@@ -3,7 +3,7 @@
 // reading there.
 must not panic
 
-import ./floor { Fine, fine_per_tenth }
+import ./floor { Fine, fine_per_tenth, fine_scale }
 import ./limits { CheckedLimits }
 
 const degree = 10 * fine_per_tenth
@@ -37,13 +37,28 @@ pub data Climb { from: Fine, waited_ms: Wait = 0, is_timed: Bool }
 
 pub type Patience = Int where 0 <= it <= longest_patience_ms
 
-// How long the last timed degree took, where it ended, and what those before it have earned. It
-// only counts once another follows it, since a probe that sticks often ends on a slow one.
+// How long the last degree took, where it ended, and what those before it have earned. It only
+// counts once another follows it, since a probe that sticks often ends on a slow one.
 pub data Pace { last_ms: Wait, at: Fine, earned_ms: Patience }
 
 // Each degree adds its time, and fades those before it.
 fn Pace.earned_by_next_degree(self) -> Patience {
   min(@earned_ms - @earned_ms / degrees_of_patience + @last_ms, longest_patience_ms)
+}
+
+// A degree that wasn't timed doesn't show that the kiln is slow, so it counts as a quick one.
+// That's so while the elements cycle, and when the average jumps several at once.
+fn Pace.faded_up_to(self, level: Int) -> Pace {
+  require level <= fine_scale
+
+  var pace = self
+  while pace.at + degree <= level {
+    decreases level - pace.at
+
+    pace = Pace { last_ms: 0, at: pace.at + degree, earned_ms: pace.earned_by_next_degree() }
+  }
+
+  pace
 }
 
 pub type Stall {
@@ -82,7 +97,13 @@ pub fn Stall.add(edit self, limits: CheckedLimits, reading: Fine, smoothed: Fine
   if @pace is some(pace) and smoothed < pace.at - pace_holds_within { @pace = none }
 
   climb = @climb else Climb { from: smoothed, is_timed: false }
-  if smoothed < climb.from + degree {
+  has_gained = smoothed >= climb.from + degree
+  if @pace is some(pace) {
+    @pace =
+      pace.faded_up_to(if has_gained and climb.is_timed { smoothed - degree } else { smoothed })
+  }
+
+  if not has_gained {
     // The kiln may still be falling when the elements come on, so the first degree is counted from
     // the lowest point. Later ones aren't, or noise could pass for a climb again and again.
     if not climb.is_timed { @climb = Climb { ..climb, from: min(climb.from, smoothed) } }
