@@ -1,5 +1,5 @@
-// Readings and voltages that climb or stand still, and which of them are `stalled`. Temperatures
-// here are in degrees, and there's a sample a second.
+// Readings and voltages that climb, dip or stand still, and which of them are `stalled`.
+// Temperatures here are in degrees, and there's a sample a second.
 import math { tau }
 import random
 import ./curve { Curve }
@@ -205,4 +205,25 @@ test "however they're gained, quick degrees leave a stuck reading no long wait" 
 
   // The average takes up to 10 minutes to catch up.
   expect bench.seconds_to_stall(1_120.0 + F64(ramp.degrees)) <= 32 * minute
+}
+
+// Climbs to 1,250 degrees for an hour, and then loses 5 in 10 minutes.
+fn Bench.after_a_fall() -> Bench {
+  var bench = Bench.new()
+  bench.climb(1_220.0, 1_250.0, rate: 30.0, on: 20)
+  bench.climb(1_250.0, 1_245.0, rate: -30.0, on: 20)
+  bench
+}
+
+test "a reading that climbs back from a dip isn't stalled" {
+  var bench = Bench.after_a_fall()
+  bench.climb(1_245.0, 1_285.0, rate: 20.0, on: 20)
+}
+
+test "one that stays down or keeps falling is stalled within 30 minutes of when the fall began" {
+  var bench = Bench.after_a_fall()
+  rate = each(0.0, -30.0)
+  while not bench.stalls_at(1_245.0 + rate * F64(bench.second - 70 * minute) / 3_600.0) {
+    expect bench.second <= 90 * minute
+  }
 }

@@ -527,3 +527,13 @@ test "a board that warms by a few degrees an hour doesn't end the slow climb nea
   firing.board_warming = each(1.0, 2.0, 3.0)
   fire_to_the_end(edit firing)
 }
+
+test "15 minutes of sagging mains or an opened vent don't end a firing near peak heat" {
+  var firing = flat_out(1_280.0)
+  from = each(1_250.0, 1_270.0)
+  while firing.kiln < from { expect firing.step() is none }
+  (firing.mains, firing.losses) = each((0.81, 1.0), (1.0, 1.25))
+  for _ in 0..15 * 60 { expect firing.step() is none }
+  (firing.mains, firing.losses) = (1.0, 1.0)
+  fire_to_the_end(edit firing)
+}

@@ -72,6 +72,10 @@ pub data Firing {
   switches_faster_than_samples: Bool = false,
   // How many degrees an hour the terminals gain. If it's none, they get 2% of the kiln's heat.
   board_warming: F64? = none,
+  // The share of their usual power that the elements give, and of its usual heat that the kiln
+  // loses.
+  mains: F64 = 1.0,
+  losses: F64 = 1.0,
   mishap: Mishap = :no_mishap,
   // The noise's standard deviation, and the share of samples that are wildly wrong.
   noise: F64 = 1.0,
@@ -145,11 +149,12 @@ pub fn Firing.act_on(edit self, reading: Reading) -> Reason? {
 
 pub fn Firing.heat(edit self) {
   @seconds += 1
-  @felt_power += ((if @elements_on { 1.0 } else { 0.0 }) - @felt_power) / @model.lag
+  @felt_power += ((if @elements_on { @mains } else { 0.0 }) - @felt_power) / @model.lag
 
   // Some of the heat is conducted away, and some is radiated.
   warmth = (@kiln - room) / (@model.top - room)
-  @kiln += @model.power * (@felt_power - 0.7 * warmth - 0.3 * warmth.powi(4)) / 3_600.0
+  lost = @losses * (0.7 * warmth + 0.3 * warmth.powi(4))
+  @kiln += @model.power * (@felt_power - lost) / 3_600.0
 }
 
 // A probe's noise a second later, in standard deviations.
