@@ -227,3 +227,21 @@ test "one that stays down or keeps falling is stalled within 30 minutes of when 
     expect bench.second <= 90 * minute
   }
 }
+
+// A climb at `before` degrees an hour loses `degrees` in `minutes`, and then goes on at `after`.
+data Dip { before: Int, degrees: Int, minutes: Int, after: Int }
+  where 10 <= before <= 200 and 1 <= degrees <= 24 and 1 <= minutes <= 15 and 10 <= after <= 200
+
+// README.md says which dips are allowed.
+test "no dip is a stall if the reading is well on its way back when the wait runs out" (dip: Dip) {
+  set_time_limit(120s)
+  var bench = Bench.new()
+  (before, after) = (F64(dip.before), F64(dip.after))
+  bottom = 1_150.0 - F64(dip.degrees)
+  bench.climb(1_150.0 - before, 1_150.0, before, on: 20)
+
+  // The wait may have begun a degree before the dip, and two degrees have to be regained in it.
+  minutes = min(F64(dip.minutes), 19.0 - 60.0 / before - 120.0 / after)
+  bench.climb(1_150.0, bottom, rate: -60.0 * F64(dip.degrees) / minutes, on: 20)
+  bench.climb(bottom, 1_160.0, after, on: 20)
+}
