@@ -245,3 +245,29 @@ test "no dip is a stall if the reading is well on its way back when the wait run
   bench.climb(1_150.0, bottom, rate: -60.0 * F64(dip.degrees) / minutes, on: 20)
   bench.climb(bottom, 1_160.0, after, on: 20)
 }
+
+test "25 seconds of readings that are too hot don't stall a good climb" {
+  var bench = Bench.new()
+  excess = each(12.0, 24.0)
+  while bench.second <= 3 * hour {
+    is_disturbed = hour <= bench.second < hour + 25
+    expect not bench.stalls_at(
+      1_150.0 + 30.0 * bench.hours() + if is_disturbed { excess } else { 0.0 }
+    )
+  }
+}
+
+test "but if they keep coming, they don't hide a reading that's stuck" {
+  var bench = Bench.new()
+  while not bench.stalls_at(if bench.second % 600 >= 575 { 1_112.0 } else { 1_100.0 }) {
+    expect bench.second <= hour
+  }
+}
+
+test "nor does a swing of 3 degrees either way" {
+  var bench = Bench.new()
+  phase = each(0..10) * minute
+  while not bench.stalls_at(1_100.0 + 3.0 * (tau * F64(bench.second + phase) / 600.0).sin()) {
+    expect bench.second <= hour
+  }
+}
