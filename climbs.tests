@@ -271,3 +271,20 @@ test "nor does a swing of 3 degrees either way" {
     expect bench.second <= hour
   }
 }
+
+// Readings that are `degrees` too hot or too cool, for `seconds` from `start`.
+data Burst { degrees: Int, seconds: Int, start: Int }
+  where -24 <= degrees <= 24 and 1 <= seconds <= 60 and 0 <= start <= 3_600
+
+// In degrees an hour.
+type AnyRate = Int where 6 <= it <= 100
+
+test "no disturbance within the margin stalls a good climb" (rate: AnyRate, burst: Burst) {
+  set_time_limit(120s)
+  var bench = Bench.new()
+  while bench.second < burst.start + min(30 * hour / rate + hour, 3 * hour) {
+    is_disturbed = burst.start <= bench.second < burst.start + burst.seconds
+    error = if is_disturbed { F64(burst.degrees) } else { 0.0 }
+    expect not bench.stalls_at(1_100.0 + F64(rate) * bench.hours() + error)
+  }
+}
