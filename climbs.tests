@@ -71,22 +71,25 @@ fn Shape.pieces(self) -> List<Piece> {
   }
 }
 
+type Warming = Int where -15 <= it <= 60
+type Few = Int where 0 <= it <= 5
+type Period = Int where 1 <= it <= 120
+
 // Terminals that gain `rate` degrees an hour, and swing `swing` either way every `minutes`.
-data Drift { rate: Int, swing: Int, minutes: Int }
-  where -15 <= rate <= 60 and 0 <= swing <= 5 and 1 <= minutes <= 120
+data Drift { rate: Warming, swing: Few, minutes: Period }
 
 fn Drift.terminals(self, hours: F64) -> F64 {
   25.0 + F64(@rate) * hours + F64(@swing) * (tau * hours * 60.0 / F64(@minutes)).sin()
 }
 
+type Heat = Int where 20 <= it <= 1_100
+type BriskRate = Int where 100 <= it <= 400
+type Run = Int where 0 <= it <= 1_800
+type Noise = Int where 0 <= it <= 10
+
 // A kiln that climbs from `from` at `rate` degrees an hour for `seconds`. The voltage then drops by
 // `drop` degrees' worth and stays there, apart from noise of up to `noise` tenths.
-data Freeze { from: Int, rate: Int, seconds: Int, drop: Int, noise: Int }
-  where 20 <= from <= 1_100
-    and 100 <= rate <= 400
-    and 0 <= seconds <= 1_800
-    and 0 <= drop <= 5
-    and 0 <= noise <= 10
+data Freeze { from: Heat, rate: BriskRate, seconds: Run, drop: Few, noise: Noise }
 
 test "however the terminals drift, a voltage that stands still is stalled" (
   freeze: Freeze,
@@ -188,10 +191,13 @@ test "a slow start leaves no long wait after a ramp that the kiln keeps up with"
   expect bench.seconds_to_stall(900.0) <= 25 * minute
 }
 
+type Degrees = Int where 23 <= it <= 60
+type QuickRate = Int where 200 <= it <= 2_000
+type Cycle = Int where 6 <= it <= 600
+
 // A climb of `degrees` at `rate` degrees an hour. The firmware rests for the last 5 seconds of
 // every `cycle`, and either says that it wants full heat or doesn't.
-data Ramp { degrees: Int, rate: Int, cycle: Int, wants_full_heat: Bool }
-  where 23 <= degrees <= 60 and 200 <= rate <= 2_000 and 6 <= cycle <= 600
+data Ramp { degrees: Degrees, rate: QuickRate, cycle: Cycle, wants_full_heat: Bool }
 
 test "however they're gained, quick degrees leave a stuck reading no long wait" (ramp: Ramp) {
   set_time_limit(120s)
@@ -228,9 +234,12 @@ test "one that stays down or keeps falling is stalled within 30 minutes of when 
   }
 }
 
+type DipRate = Int where 10 <= it <= 200
+type Depth = Int where 1 <= it <= 24
+type Minutes = Int where 1 <= it <= 15
+
 // A climb at `before` degrees an hour loses `degrees` in `minutes`, and then goes on at `after`.
-data Dip { before: Int, degrees: Int, minutes: Int, after: Int }
-  where 10 <= before <= 200 and 1 <= degrees <= 24 and 1 <= minutes <= 15 and 10 <= after <= 200
+data Dip { before: DipRate, degrees: Depth, minutes: Minutes, after: DipRate }
 
 // README.md says which dips are allowed.
 test "no dip is a stall if the reading is well on its way back when the wait runs out" (dip: Dip) {
