@@ -5,8 +5,9 @@ None.
 
 ## Rules that must always hold
 1. A temperature is within a degree of the exact curve plus that probe's offset, even where two pieces meet. With an offset of 0, every answer is as if none had ever been set.
-2. If my probe breaks or slips out, I'm told before the kiln overfires my pots. If it's left out or shorted from the start, that goes for any power limit from half to full. An opened vent, sagging mains or a warm board mustn't end a firing, so the library assumes no more of a healthy kiln than README.md says, and that leaves two limits with the defaults:
+2. If my probe breaks or slips out, I'm told before the kiln overfires my pots. If it's left out or shorted from the start, that goes for any power limit from half to full. An opened vent, sagging mains or a warm board mustn't end a firing, within the dips and rates that README.md gives. So the library assumes no more of a healthy kiln than it says there, and that leaves three limits with the defaults:
    - A slow, partial slip under a power limit can be missed, since a healthy kiln could give its readings. Setting `fastest_cooling` catches more of them, and `wants_full_heat` those that stop the reading's climb.
+   - So can a small slip at any power, whose reading dips and climbs back as it would after a sag.
    - In a small, fast kiln at part power, a dead probe that keeps warming by 25 degrees within each wait can be reported too late, unless `slowest_climb` fits the kiln.
 3. Noise, a long hold at any heat, a controlled cooling or the slow climb near peak heat never ends a good firing, with or without a power limit, and whether or not my firmware says when it wants full heat. That's within README.md's limits, and a warm board only ends a climb that's at about its terminals' rate.
 4. Once the probe has been reported, it stays reported until I start again.
@@ -33,6 +34,7 @@ Those go for a pair of probes too. There I'm told of one bad probe by its own re
 - A kiln that can get no hotter at full power, or while full heat is wanted, is `stalled`. With the default limits, a climb at full power needs about 3 degrees an hour, or 5 with a degree of noise, unless the kiln slowed gradually. Then it needs a degree in two hours at the least.
 - A rest of the elements starts the wait for a stall again, unless full heat is wanted in that sample. Nor does it if it directly follows a glitch, shows in at most two samples, and the wait is already a minute old. A glitch is a sample that counts against the probe, or is over a margin and 5 degrees hotter than the recent average.
 - The voltage has its own wait, which rests start again in the same way. It begins after 90 seconds of heating, and is as long as the reading's is then. The voltage has moved once its average has been half a degree's worth away for two minutes, less half of the time between, and it isn't reported while it's away.
+- The time that a reading takes to climb back from a dip, once it has outlasted a wait, earns no longer wait.
 - A kiln that has been slow at full power, or while full heat was wanted, may wait about as long as its last 12 degrees took, not counting the very last. That fades within 22 quick degrees beyond where it was slow. Degrees gained between rests that start the wait again count as quick, however long they take. It's forgotten once the kiln has cooled by 15.
 - A steady reading that's too cool for part power is passed on until its fault. Its 20 seconds of evidence are weighed apart from other bad samples.
 - The count at part power starts again after 20 seconds of readings that are a margin away, up or down. A second count begins once a reading is half a margin warmer than the first count's, and either can report. One sample stands for at most a minute of heating.

@@ -35,7 +35,7 @@ Temperatures are in tenths of a degree Celsius, voltages in nanovolts, and times
 | `above_curve`, `below_curve` | 20 seconds of voltages that are off the curve | A broken or reversed probe |
 | `bad_terminals` | The same for the terminals' temperature | The board's own sensor |
 | `too_cool` | 20 seconds of readings more than `margin` below the coolest that the kiln can be, or of a steady reading that [should have climbed](#at-part-power) | A probe that has slipped out, shorted, broken or stuck, or dead elements |
-| `stalled` | `stall_minutes` at full power or with full heat wanted, without the reading gaining a degree, or without [the voltage moving](#a-voltage-that-stands-still). That wait is up to two hours if the kiln was already slow. | A stuck reading or voltage, or a kiln that can get no hotter at the power that it's allowed |
+| `stalled` | `stall_minutes` at full power or with full heat wanted, without the reading gaining a degree, or without [the voltage moving](#a-voltage-that-stands-still). That wait is up to two hours if the kiln was already slow, and a reading that's [climbing back from a dip](#dips-and-brief-disturbances) gets more. | A stuck reading or voltage, or a kiln that can get no hotter at the power that it's allowed |
 | `clock_went_back` | One sample that's older than the last | The firmware |
 | `clock_stopped` | 101 samples in a row with the same time, whatever their voltages | A stopped clock, or `time_ms` isn't set |
 | `probes_disagree` | Only for [a pair](#two-probes): one probe has been reported, and the other is low | Two bad probes, one that read too hot and then failed, or too small a `most_apart` |
@@ -67,6 +67,16 @@ The kiln has to gain a degree in each wait, from the top of one power cycle to t
 
 For a slower climb or a longer cycle, raise `stall_minutes`, and keep it at twice the cycle or more. A cycle that's longer than `stall_minutes` can stall even a fast climb.
 
+### Dips and brief disturbances
+Sagging mains or an opened vent can cool a kiln near peak heat, and a burst of hot readings leaves a false peak for it to pass. **The rule:** if the wait for a stall runs out with the reading a degree above its lowest point in that wait, it gets another. It's `stalled` as soon as it falls back to within a degree of that point. That goes on until it has passed its old peak by a degree. So a reading that stays down or keeps falling is reported after one wait, and one that swings up and down usually when it next falls. All of this goes by an average over about 90 seconds.
+
+**The dips that it allows,** with the default limits:
+- The reading falls by less than `margin`, for up to 15 minutes, and has regained two degrees within 19 minutes of the last degree that it gained. That covers 15 minutes of a 10% sag, or of a quarter more losses, in a kiln that then climbs at 40 degrees an hour.
+- Readings are up to 24 degrees too hot or too cool for up to a minute, on a climb of 6 degrees an hour or more.
+- It then keeps climbing, as fast as any climb has to.
+
+A longer or deeper dip ends the firing, and so can a second one before the first is made up. Raise `stall_minutes` for a longer one. A kiln that has gained over 40 degrees in about the last 10 minutes gets no second wait, since a sag can't cool one that's so fast, and its probe is more likely slipping.
+
 ### A voltage that stands still
 A dead probe's reading climbs as its terminals warm, so the voltage is watched too. **The rule:** it's `stalled` if the voltage's average stays within half a degree's worth of where it was, through a whole wait. A fall counts as much as a rise, and a burst of interference that's over in half a minute doesn't count. So a frozen or shorted probe is usually reported in 20 to 30 minutes, however the terminals drift.
 
@@ -97,6 +107,7 @@ A dead probe's reading climbs as its terminals warm, so the voltage is watched t
 One probe can't show that a reading is false while it still behaves like a healthy kiln, so keep an independent cutoff as well. Even with `wants_full_heat`, it may miss, or report too late:
 - a probe that's only partly out from early in the firing, or creeps out so slowly that the controller keeps up. Limits that fit the kiln catch more of these.
 - a slip under a power limit, while its reading keeps climbing. If the reading stops, `wants_full_heat` has it reported after a wait.
+- a small slip, even at full power, whose reading dips and climbs back as it would after a sag.
 - a reading that sticks at the setpoint during a hold, while the elements go on cycling. The same goes for one that sticks below it, if noise or runs of spikes keep clearing `wants_full_heat`.
 - a stuck reading in a small, fast kiln, which can gain over 100 degrees in the default wait. Any kiln that has been slow is given a longer wait, which takes up to 22 quick degrees to fade, even if its power limit is raised.
 - a stuck reading whose noise wanders, since each degree that the noise gains starts the wait again. With a degree of such noise, the report can take an hour or more. A voltage that wanders like that isn't standing still, so it can be missed for as long as the terminals warm by 3 degrees an hour or more. Over 2 degrees of ordinary noise can then put the report off for an hour or more too.

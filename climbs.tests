@@ -297,3 +297,40 @@ test "no disturbance within the margin stalls a good climb" (rate: AnyRate, burs
     expect not bench.stalls_at(1_100.0 + F64(rate) * bench.hours() + error)
   }
 }
+
+test "a reading that stops or falls again on its way back is stalled" {
+  var bench = Bench.after_a_fall()
+  bench.climb(1_245.0, 1_249.0, rate: 20.0, on: 20)
+  (rate, minutes) = each((0.0, 25), (-30.0, 10))
+  start = bench.second
+  while not bench.stalls_at(1_249.0 + rate * F64(bench.second - start) / 3_600.0) {
+    expect bench.second <= start + minutes * minute
+  }
+}
+
+// README.md gives these limits.
+test "a dip gets no second wait if it's deeper than the margin, or the kiln was very fast" {
+  (rate, bottom, is_stalled) =
+    each((220.0, 1_126.0, false), (220.0, 1_120.0, true), (320.0, 1_140.0, true))
+  var bench = Bench.new()
+  bench.climb(1_150.0 - rate, 1_150.0, rate, on: 15)
+  bench.climb(1_150.0, bottom, rate: (bottom - 1_150.0) * 6.0, on: 15)
+  for second in 0..hour {
+    if bench.stalls_at(bottom + F64(second) / 180.0) { break }
+  }
+
+  expect (bench.probe.fault is not none) == is_stalled
+}
+
+// A swing of `tenths` either way, every `seconds`.
+data Swing { tenths: Int, seconds: Int, phase: Int }
+  where 0 <= tenths <= 100 and 20 <= seconds <= 1_200 and 0 <= phase <= 1_200
+
+test "no swing up and down passes for a climb back" (swing: Swing) {
+  var bench = Bench.new()
+  loop {
+    angle = tau * F64(bench.second + swing.phase) / F64(swing.seconds)
+    if bench.stalls_at(1_100.0 + F64(swing.tenths) / 10.0 * angle.sin()) { return }
+    expect bench.second <= hour
+  }
+}

@@ -1,4 +1,5 @@
 // Whole firings of the simulated kilns, with and without mishaps.
+import random
 import ./curves { measured }
 import ./kiln { Control, Firing, Mishap, Model, PowerLimit, Segment, Slip }
 import ./kilnprobe { Reason }
@@ -536,4 +537,35 @@ test "15 minutes of sagging mains or an opened vent don't end a firing near peak
   for _ in 0..15 * 60 { expect firing.step() is none }
   (firing.mains, firing.losses) = (1.0, 1.0)
   fire_to_the_end(edit firing)
+}
+
+type NearPeak = Int where 1_150 <= it <= 1_275
+
+// The mains sag by up to 10%, or a vent adds up to a quarter to the losses.
+data Setback { is_vent: Bool, percent: Percent, seconds: Int } where 1 <= seconds <= 900
+
+test "nor does any such setback, with a degree of noise" (
+  from: NearPeak,
+  setback: Setback,
+  seed: u64,
+) {
+  set_time_limit(120s)
+  var firing = Firing {
+    ..flat_out(1_280.0),
+    rng: random.new(seed),
+    noise: 1.0,
+    kiln: 1_100.0,
+    tip: 1_100.0,
+    setpoint: 1_280.0,
+  }
+
+  while firing.kiln < F64(from) { expect firing.step() is none }
+  share = F64(setback.percent) / 100.0
+  if setback.is_vent { firing.losses += 0.25 * share } else { firing.mains -= 0.19 * share }
+  for _ in 0..setback.seconds {
+    if not firing.is_over() { expect firing.step() is none }
+  }
+
+  (firing.mains, firing.losses) = (1.0, 1.0)
+  while not firing.is_over() { expect firing.step() is none }
 }

@@ -31,9 +31,47 @@ pub fn waited_after(waited_ms: Wait, elapsed_ms: u32) -> Wait {
   min(waited_ms + min(Int(elapsed_ms), minute_ms), longest_wait_ms)
 }
 
-// The climb toward the next degree. The first after the elements come on isn't timed, since it
-// includes their lag.
-pub data Climb { from: Fine, waited_ms: Wait = 0, is_timed: Bool }
+pub type Stage =
+  // The first degree after the elements come on isn't timed, since it includes their lag.
+  | first
+  | timed
+  // The reading is climbing back from a dip, and has to stay this hot. That's a degree above its
+  // lowest in the wait before, so one that only wanders is soon reported.
+  | comeback(Fine)
+
+// A sag or a vent can't cool a kiln that has lately gained over 40 degrees in 10 minutes, so a dip
+// is then a probe that's slipping. A burst within the default margin doesn't pass for such a gain.
+const lately_ms = 10 * minute_ms
+const fast_gain = 40 * degree
+
+pub type Gain = Int where 0 <= it <= 2 * fine_scale
+
+// The climb toward the next degree.
+pub data Climb {
+  from: Fine,
+  // The lowest point of this wait.
+  lowest: Fine,
+  stage: Stage,
+  waited_ms: Wait = 0,
+  // About how much was gained in the 10 minutes before this wait.
+  gained_lately: Gain = 0,
+}
+
+// The climb that follows this one, once it has gained its degree.
+fn Climb.next(self, smoothed: Fine) -> Climb {
+  require smoothed >= @from
+
+  kept = @gained_lately * max(lately_ms - @waited_ms, 0) / lately_ms
+  gained_lately = min(kept + smoothed - @from, 2 * fine_scale)
+  Climb { from: smoothed, lowest: smoothed, stage: :timed, gained_lately }
+}
+
+// Whether the reading has regained a degree, in a dip that a good kiln and probe could give.
+fn Climb.is_coming_back(self, limits: CheckedLimits, smoothed: Fine) -> Bool {
+  smoothed >= @lowest + degree
+    and @from - @lowest <= limits.margin * fine_per_tenth
+    and @gained_lately <= fast_gain
+}
 
 pub type Patience = Int where 0 <= it <= longest_patience_ms
 
@@ -96,33 +134,52 @@ pub fn Stall.add(edit self, limits: CheckedLimits, reading: Fine, smoothed: Fine
   @was_glitch = reading > smoothed + limits.margin * fine_per_tenth + spike
   if @pace is some(pace) and smoothed < pace.at - pace_holds_within { @pace = none }
 
-  climb = @climb else Climb { from: smoothed, is_timed: false }
+  var climb = @climb else Climb { from: smoothed, lowest: smoothed, stage: :first }
   has_gained = smoothed >= climb.from + degree
+  is_timed = has_gained and climb.stage == :timed
   if @pace is some(pace) {
-    @pace =
-      pace.faded_up_to(if has_gained and climb.is_timed { smoothed - degree } else { smoothed })
+    @pace = pace.faded_up_to(if is_timed { smoothed - degree } else { smoothed })
   }
 
-  if not has_gained {
-    // The kiln may still be falling when the elements come on, so the first degree is counted from
-    // the lowest point. Later ones aren't, or noise could pass for a climb again and again.
-    if not climb.is_timed { @climb = Climb { ..climb, from: min(climb.from, smoothed) } }
-    return
-  }
-
-  if climb.is_timed {
+  if is_timed {
     earned_ms = @pace.map(pace => pace.earned_by_next_degree()) else 0
     @pace = Pace { last_ms: climb.waited_ms, at: smoothed, earned_ms }
   }
 
-  @climb = Climb { from: smoothed, is_timed: true }
+  // The kiln may still be falling when the elements come on, so the first degree is counted from
+  // the lowest point. Later ones aren't, or noise could pass for a climb again and again.
+  climb.lowest = min(climb.lowest, smoothed)
+  if climb.stage == :first { climb.from = min(climb.from, smoothed) }
+
+  @climb = if has_gained {
+    climb.next(smoothed)
+  } else if climb.waited_ms >= @allowed_ms(limits) and climb.is_coming_back(limits, smoothed) {
+    // The new wait needs a degree of its own, or a stuck reading could get a third.
+    Climb {
+      from: max(climb.from, smoothed),
+      lowest: smoothed,
+      stage: :comeback(climb.lowest + degree),
+    }
+  } else {
+    climb
+  }
 }
 
 pub fn Stall.is_overdue(self, limits: CheckedLimits) -> Bool {
-  claim if result { @waited_ms() >= limits.stall_minutes * minute_ms }
+  claim if result {
+    @waited_ms() >= limits.stall_minutes * minute_ms or @is_in_a_comeback()
+  }
+
   claim if @waited_ms() >= max(limits.stall_minutes, 120) * minute_ms { result }
 
-  @waited_ms() >= @allowed_ms(limits)
+  climb = @climb else return false
+  climb.waited_ms >= @allowed_ms(limits)
+    or (climb.stage is :comeback(least) and climb.lowest < least)
+}
+
+// Whether a whole wait has already run out, and been followed by another.
+pub spec fn Stall.is_in_a_comeback(self) -> Bool {
+  @climb is some(climb) and climb.stage is :comeback(_)
 }
 
 // How long a wait may last.
