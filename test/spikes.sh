@@ -1,0 +1,26 @@
+#!/bin/sh
+# Checks that no lone spike begins the hold in either of the small controllers.
+set -eu
+
+out=dist/spikes
+stet build --lib c kilnprobe.stet --freestanding -o $out
+build() {
+  cc -O2 -Wall -Wextra -Werror -I$out "$@" hosts/c/spiked.c $out/kilnprobe_rt.c $out/libkilnprobe.a
+}
+
+build -DEXAMPLE='"firing.c"' -o $out/firing
+build -DEXAMPLE='"pair.c"' -DPAIR -o $out/pair
+
+# Takes the controller, and then its arguments.
+expect_whole_hold() {
+  program=$1
+  shift
+  $out/$program "$@" > $out/printed.txt
+  echo "$program $*:" $(tail -n 2 $out/printed.txt)
+  grep -qx 'The hold began at the peak.' $out/printed.txt
+  [ "$program" = pair ] || grep -qx 'Finished .* after [67][0-9] minutes at heat.' $out/printed.txt
+}
+
+expect_whole_hold firing seed 27
+expect_whole_hold firing short 8
+expect_whole_hold pair short 8
