@@ -21,6 +21,8 @@ expect_whole_hold() {
   [ "$program" = pair ] || grep -qx 'Finished .* after [67][0-9] minutes at heat.' $out/printed.txt
 }
 
-expect_whole_hold firing seed 27
-expect_whole_hold firing short 8
-expect_whole_hold pair short 8
+for seed in $(seq 200); do expect_whole_hold firing seed "$seed"; done
+for degrees in $(seq 15) 100; do
+  expect_whole_hold firing short "$degrees"
+  expect_whole_hold pair short "$degrees"
+done
