@@ -98,9 +98,9 @@ static int fire(kilnprobe_Probe *probe, enum mishap planned) {
     wants_full_heat = tenths < setpoint || tenths_before < setpoint;
     elements_on = wants_full_heat && second % 20 < seconds_on_in_20;
 
-    // A temperature can be a spike, so the hold only begins after a minute near the peak.
+    // A temperature can be a spike, so the hold takes two at the peak, after a minute near it.
     near_peak = tenths >= peak - 100 ? near_peak + 1 : 0;
-    if (held > 0 || (tenths >= peak && near_peak >= 60)) held++;
+    if (held > 0 || (tenths >= peak && tenths_before >= peak && near_peak >= 60)) held++;
     if (second % 3600 == 0) printf("%2u h  %6.1f C\n", (unsigned)(second / 3600), tenths / 10.0);
   }
 
