@@ -200,7 +200,7 @@ The rest are laws about runs of samples ([proved.stet](proved.stet) and [laws/](
 - **A break.** 20 seconds of voltages that are off the curve end in a fault.
 - **A sudden fall.** Once the probe has read at least some temperature for 44 seconds, the kiln is taken to be that hot, less what `fastest_cooling` lets it lose in every rest since those seconds began. 20 seconds of readings more than the margin below that end in a fault, and one more than twice the margin below is never given as a temperature. This says nothing of a slip that's slower or smaller.
 - **A stuck reading.** One that stays exactly the same at full power is reported within 10 minutes and two waits. If full heat is wanted, it's 14 minutes and two waits, however the elements cycle. A wait is `stall_minutes`, or up to two hours if the library has found the kiln to be slow. So the bound can be over four hours, which is too late for most kilns.
-  - **That doesn't cover a stuck voltage,** whose reading rises as the terminals warm. If they gain 3 or 4 degrees an hour, it can go unreported for many hours, even at full power.
+- **A stuck voltage.** One that stays exactly the same, at full power or while full heat is wanted, is reported within 10 minutes and two such waits, whatever the terminals do. One that's dead from the first sample, with that heat on throughout, takes 4 minutes more than `stall_minutes` (or 8 minutes, if that's longer).
 - **Wanted heat is as good as full power.** Whatever the readings, if full heat is wanted they're reported no later than they'd be `stalled` at full power. The samples mustn't share a time. The law stops at a sample that counts against the probe in just one of the two cases, as one that's only too cool for full power does.
 - **A steady reading [at part power](#at-part-power).** Readings that are all less than a margin apart are reported within 50 seconds of when the slowest kiln would have gained two margins for good. That kiln is taken at a margin above the hottest of them, and the margin has to take `slowest_climb` at least 20 seconds.
   - The time runs from any sample that gives a temperature, and the heating since then has to have been ample at every moment.
@@ -216,10 +216,13 @@ The rest are laws about runs of samples ([proved.stet](proved.stet) and [laws/](
   - keeps to the assumption [at part power](#at-part-power).
 - **Such a kiln only stalls** after `stall_minutes` of heating, and time in which full heat is wanted is heating. A rest is sure to start that time again in two cases. One is within a minute's heating of the start, or of the last such rest. The other is once the readings have stayed for 8 minutes within a range of the margin plus 4 degrees (29 by default).
 - **So a hold isn't a stall,** from the first such rest, at any heat and for any time. Its readings have to stay in that range, and its heating mustn't last `stall_minutes` at a stretch.
-- **Nor is a steady climb,** if it's fast enough for its noise. With the defaults that's 4 degrees an hour if it's read to the nearest tenth, 10 if it's never more than a degree off, and 82 if it can be 12 degrees off. A power cycle's swing counts as noise.
+- **Nor is a steady climb,** if it's fast enough for its noise, unless its voltage stands still. With the defaults that's 4 degrees an hour if it's read to the nearest tenth, 10 if it's never more than a degree off, and 82 if it can be 12 degrees off. A power cycle's swing counts as noise.
   - In general, its slowest rate has to gain 1.01 degrees and twice the noise in 90 seconds less than `stall_minutes`. Noise that needs over 190 degrees an hour isn't covered.
-  - The climb has to begin with a new wait, and with no earlier reading hotter than its noise allows. So a kiln that's climbing back from a dip isn't covered, and can be `stalled`.
+  - The climb has to begin with a new wait, and with no earlier reading hotter than its noise allows. So climbing back from a dip or a false peak is only tested.
   - Its samples have to be at least 0.1 seconds apart, and none may count against the probe. None does in a healthy kiln.
+- **A voltage doesn't stand still** if it keeps rising, or keeps falling, by 0.51 degrees' worth and twice the noise in 90 seconds less than `stall_minutes`. With steady terminals, that's true of every such climb. With the defaults, the kiln's rate and the terminals' have to differ by 2 degrees an hour if it's read to the nearest tenth, or 9 if it's never more than a degree off.
+  - A bend in the curve counts as noise, over the range that the terminals cover.
+  - That has to begin with a new probe or a rest that starts the wait again, and the same goes for its samples as for a climb's.
 
 **A pair** ([laws/paired.stet](laws/paired.stet)). These are for any samples, however far apart, and any offsets, whenever they're set.
 - It's accepted just when the limits and `most_apart` are each from 1 to 20,000.
@@ -233,10 +236,12 @@ The rest are laws about runs of samples ([proved.stet](proved.stet) and [laws/](
 
 ## What's only tested
 - Accuracy between the tenths, on invented curves of up to degree 10. That a seam which steps up is refused, and which reason a refusal gives.
-- That pots are safe, since no law says how hot the kiln has got by the time of a fault. Four simulated kilns under two kinds of control have their probes shorted or pulled out every 50 minutes until the final cooling. Each is reported before the kiln is 15 degrees too hot, or while it's still under 650 C. So are three slow or partial slips, and stuck readings, on the climb above 900 C with no power limit, though the smallest kiln needs `stall_minutes` at 5 for the stuck ones. A slip whose reading keeps climbing can be missed, even at full power. In every simulated firing it's the reading that sticks, and not the voltage.
+- That pots are safe, since no law says how hot the kiln has got by the time of a fault. Four simulated kilns under two kinds of control have their probes shorted or pulled out every 50 minutes until the final cooling. Each is reported before the kiln is 15 degrees too hot, or while it's still under 650 C. So are three slow or partial slips, and stuck readings, on the climb above 900 C with no power limit, though the smallest kiln needs `stall_minutes` at 5 for the stuck ones. A slip whose reading keeps climbing can be missed, even at full power.
 - That they're safe under a power limit, from half to full, in cycles of 10 seconds to 10 minutes. A probe that's left out or shorted from the start is reported under 650 C. In a firing to 700 C, one that slips to half of the heat or less, with a time constant of up to 5 minutes, is reported within 3 minutes. A few slower and smaller slips are tried at 900 C, at 75% and 95%.
 - With firmware that sets `wants_full_heat`, that a reading which sticks on the climb is reported within 50 minutes under any of those power limits, and that slow slips at 900 C are reported. In the studio kiln at 75% and 95%, one that sticks at 900 C is reported under 1,000. The table of climbs and power cycles.
-- A stuck reading that's noisy, and that one is usually reported after a single wait. That the patience is about as long as the last 12 degrees took. That the coolest that the kiln can be rises by as much as `slowest_climb` at full power.
+- That a frozen voltage is usually reported after a single wait, and within 50 minutes with a degree of noise, as the terminals warm, cool or swing. In the studio kiln, one that freezes at 900 C is reported under 1,000, and a short from the start under 200. That a good climb goes on through steps in the terminals' temperature, which turn its voltage around.
+- All that's said of [dips and disturbances](#dips-and-brief-disturbances), and that a reading which swings by up to 10 degrees either way, in up to 20 minutes, is reported within an hour.
+- A stuck reading that's noisy, and that one is usually reported after a single wait. That the patience is about as long as the last 12 degrees took, and fades on quick degrees, with or without rests. That the coolest that the kiln can be rises by as much as `slowest_climb` at full power.
 - In the table for part power, the 30 minutes at 95%, and that a hotter reading or less power is never reported. Dead probes with glitches, and those that warm by up to 12 degrees an hour.
 - That good firings finish, through noise, glitches, four-hour holds and controlled cooling, with or without a power limit or `wants_full_heat`, and through a last climb of 4 degrees an hour with a degree of noise, which may take up to five minutes to change.
 - That a spike in the first sample, and in every 20 seconds after it, neither ends a good firing nor hides a short. Nor does it hide a stuck reading, if the firmware heats through it. Firmware that rests for glitches is tested with one in 70 seconds or more.
@@ -244,4 +249,4 @@ The rest are laws about runs of samples ([proved.stet](proved.stet) and [laws/](
 - That pots are safe with a pair, and its firings finish. In the studio kiln, a firing to 1,222 C peaks within 10 degrees of that if either probe gets 90% of the heat from the start, or breaks, shorts, slips or sticks at 900 C. In every kiln, from half to full power, one that's lost on the climb leaves the peak within 15. If both break, short, fall out or stick, at 900 or 1,000 C in the studio kiln, firmware that sets `wants_full_heat` is stopped within 100 degrees of the second loss. Two that are dead from the start are reported under 650 C.
 - That two good probes, with noise, glitches and 1.5% between them, are never low or reported in those kilns. Which value a pair's refusal names.
 - That offsets put a firing right. In the studio kiln, a pair's firing to 1,222 C peaks within 10 degrees of that if one probe reads 20 degrees too hot and is corrected from the start, or both are 50 degrees off and are corrected at 1,150 C.
-- The C callers, and the built library with its size and what it links to, by test/hosts.sh.
+- The C callers, and the built library with its size and what it links to, by test/hosts.sh. That a lone spike doesn't begin either caller's hold, by test/spikes.sh.

@@ -4,10 +4,12 @@ part laws/clock
 part laws/cool
 part laws/dead
 part laws/healthy
+part laws/moving
 part laws/offset
 part laws/paired
 part laws/steady
 part laws/stuck
+part laws/voltage
 
 import ./curve { Curve }
 import ./floor { Fine, Floor, coolest_after, fine_per_tenth, keeps_its_distance, time_constant }
@@ -16,6 +18,8 @@ import ./limits { CheckedLimits, Limit, Limits, default_limits }
 import ./pair { Measurement, Pair, PairAnswer, PairSample }
 import ./polynomial { Tenths }
 import ./smoother { follows }
+import ./stall { Wait }
+import ./standstill { Standstill }
 import ./stretch { Stretch }
 
 pub type Gap = u32 where it <= 4_000

@@ -27,6 +27,7 @@ pub fn Smoother.add(edit self, tenths: Tenths, elapsed_ms: u32) -> Fine? {
   spec given = tenths * fine_per_tenth
 
   claim @level is some(level) and follows(old @level else given, level, given, elapsed_ms)
+  claim @level is some(level) and follows(-(old @level else given), -level, -given, elapsed_ms)
   claim every heat: Tenths {
     if heat <= tenths and elapsed_ms <= 4_000 {
       @ms_behind(heat) <= max((old self).ms_behind(heat) - elapsed_ms, 0)

@@ -88,9 +88,13 @@ fn Pace.earned_by_next_degree(self) -> Patience {
 // That's so while the elements cycle, and when the average jumps several at once.
 fn Pace.faded_up_to(self, level: Int) -> Pace {
   require level <= fine_scale
+  claim result.earned_ms + result.last_ms <= @earned_ms + @last_ms
+  claim if level < @at + degree { result == self }
 
   var pace = self
   while pace.at + degree <= level {
+    invariant pace.earned_ms + pace.last_ms <= @earned_ms + @last_ms
+    invariant if level < @at + degree { pace == self }
     decreases level - pace.at
 
     pace = Pace { last_ms: 0, at: pace.at + degree, earned_ms: pace.earned_by_next_degree() }

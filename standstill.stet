@@ -33,6 +33,8 @@ pub type Standstill {
   pub readonly smoother: Smoother = Smoother.new(),
   pub readonly watch: Watch? = none,
 }
+  // The watch begins once there's an average.
+  claim @watch is none or @smoother.seen_ms == 90_000
 
 pub fn Standstill.new(terminals: Int) -> Standstill { Standstill { terminals } }
 

@@ -8,8 +8,8 @@ pub type Rate = Int where 1 <= it <= 190
 pub data Ascent { from: Fine, rate: Rate, noise: Fine }
 
 // A kiln that keeps climbing is never `stalled`, if in 90 seconds less than `stall_minutes` it
-// gains 1.01 degrees and twice the noise. This says nothing once a sample has counted against the
-// probe, which `healthy_kiln_is_trusted` rules out.
+// gains 1.01 degrees and twice the noise, unless its voltage stands still. This says nothing once a
+// sample has counted against the probe, which `healthy_kiln_is_trusted` rules out.
 pub fn slow_climb_is_not_a_stall(edit probe: Probe, firing: [Observation], ascent: Ascent) -> Bool {
   require probe.last_ms is not none, probe.fault is none, probe.doubt.amount == 0
   proved require has_just_begun_to_wait(probe)
@@ -29,7 +29,8 @@ pub fn slow_climb_is_not_a_stall(edit probe: Probe, firing: [Observation], ascen
 
     before = if at == 0 { ascent.from } else { firing[at - 1].kiln }
     tenths = temperature_of(probe.curve, seen.step) else return false
-    if feed_climbing(edit probe, before, seen, tenths, ascent) == :fault(:stalled) { return false }
+    reading = feed_climbing(edit probe, before, seen, tenths, ascent)
+    if reading == :fault(:stalled) { return stands_still(probe) }
     if probe.fault is not none or probe.doubt.amount > 0 { return true }
   }
 
@@ -40,6 +41,7 @@ pub fn slow_climb_is_not_a_stall(edit probe: Probe, firing: [Observation], ascen
 spec fn has_just_begun_to_wait(probe: Probe) -> Bool {
   if probe.stall.climb is some(climb) {
     climb.waited_ms == 0
+      and not probe.stall.is_in_a_comeback()
       and probe.smoother.level == some(climb.from)
       and probe.smoother.seen_ms == 90_000
   }
@@ -71,6 +73,7 @@ spec fn Ascent.is_followed_by(self, probe: Probe, kiln: Int) -> Bool {
   level <= kiln + @noise
     and if probe.stall.climb is some(climb) {
       probe.smoother.seen_ms == 90_000
+        and not probe.stall.is_in_a_comeback()
         and ms_per_fine * (kiln + @noise - climb.from) >= @rate * climb.waited_ms
         and ms_per_fine * (level + 2 * @noise + 900 - climb.from)
           >= @rate * climb.waited_ms - @rate * 90_000
@@ -89,7 +92,7 @@ fn feed_climbing(
   proved require temperature_of(probe.curve, seen.step) == some(tenths)
   proved require ascent.is_followed_by(probe, before)
   claim identical(probe.curve, old probe.curve) and probe.limits == old probe.limits
-  claim probe.last_ms is not none and result != :fault(:stalled)
+  claim probe.last_ms is not none and (result != :fault(:stalled) or stands_still(probe))
   claim if probe.fault is none and probe.doubt.amount == 0 {
     ascent.is_followed_by(probe, seen.kiln)
   }
@@ -101,11 +104,12 @@ fn feed_climbing(
       and probe.smoother.level is some(level)
       and was_timed(probe, reading) {
     (rate, gap_ms, waited_ms) = (ascent.rate, seen.step.gap_ms, probe.stall.waited_ms())
+    spec longest_ms = climb.waited_ms + gap_ms
     spec line = ms_per_fine * (climb.from - 2 * ascent.noise) + rate * climb.waited_ms
     proof smoother_keeps_up(was, level, tenths * fine_per_tenth, line, rate, gap_ms)
     prove rate * waited_ms <= rate * climb.waited_ms + rate * gap_ms
     stall_ms = probe.limits.stall_minutes * 60_000
-    prove if waited_ms >= stall_ms { rate * waited_ms >= rate * stall_ms }
+    prove if longest_ms >= stall_ms { rate * longest_ms >= rate * stall_ms }
   }
 
   reading
@@ -123,10 +127,13 @@ fn feed_timed(edit probe: Probe, step: Step, tenths: Tenths) -> Reading {
   proved require probe.last_ms is not none, probe.fault is none, probe.doubt.amount == 0
   proved require step.gap_ms > 0, temperature_of(probe.curve, step) == some(tenths)
   proved require if probe.stall.climb is not none { probe.smoother.seen_ms == 90_000 }
+  proved require not probe.stall.is_in_a_comeback()
   claim identical(probe.curve, before.curve) and probe.limits == before.limits
   claim probe.last_ms is not none
   claim if result == :fault(:stalled) {
     probe.stall.waited_ms() >= probe.limits.stall_minutes * 60_000
+      or probe.stall.is_in_a_comeback()
+      or stands_still(probe)
   }
 
   claim if was_timed(probe, result) {
@@ -143,11 +150,15 @@ fn feed_timed(edit probe: Probe, step: Step, tenths: Tenths) -> Reading {
       and probe.stall.climb is some(climb)
       and probe.smoother.level is some(level) {
     probe.smoother.seen_ms == 90_000
-      and ((climb.waited_ms == 0 and climb.from == level)
+      and ((climb.waited_ms == 0 and climb.from == level and not probe.stall.is_in_a_comeback())
         or (before.stall.climb is some(earlier)
-          and climb.from <= earlier.from
-          and level < climb.from + degree
-          and climb.waited_ms <= earlier.waited_ms + step.gap_ms))
+          and level < earlier.from + degree
+          and climb.waited_ms <= earlier.waited_ms + step.gap_ms
+          and if probe.stall.is_in_a_comeback() {
+            earlier.waited_ms + step.gap_ms >= probe.limits.stall_minutes * 60_000
+          } else {
+            climb.from <= earlier.from
+          }))
   }
 
   feed(edit probe, step)

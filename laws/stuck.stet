@@ -29,8 +29,9 @@ pub fn stuck_reading_settles(edit probe: Probe, steps: [Step], stuck: Tenths) {
   }
 }
 
-// From then on it's reported within two waits and a minute, since it can still gain one degree. A
-// wait is `stall_minutes`, or the patience that its timed degrees have earned, up to two hours.
+// From then on it's reported within two waits and a minute, since it can still gain or regain one
+// degree. A wait is `stall_minutes`, or the patience that its timed degrees have earned, up to two
+// hours.
 pub fn stuck_reading_is_reported(edit probe: Probe, steps: [Step], stuck: Tenths) {
   spec wait_ms = max((old probe).limits.stall_minutes * 60_000, most_earned_ms(old probe))
 
@@ -79,6 +80,7 @@ spec fn waits_alike(one: Probe, other: Probe) -> Bool {
     and one.smoother == other.smoother
     and one.stall.climb == other.stall.climb
     and one.stall.pace == other.stall.pace
+    and one.standstill == other.standstill
 }
 
 // The most patience that the probe can have, now or after one more degree.
@@ -116,8 +118,11 @@ spec fn is_stalled_by(probe: Probe, stuck: Tenths, wait_ms: Int, ms: Int) -> Boo
     else return most_earned_ms(probe) <= wait_ms and ms >= allowed_ms + 4_000 + whole_ms
 
   left_ms = if climb.waited_ms < wait_ms { whole_ms - climb.waited_ms } else { allowed_ms }
-  if max(probe.smoother.level else 0, stuck * fine_per_tenth) >= climb.from + degree {
+  highest = max(probe.smoother.level else 0, stuck * fine_per_tenth)
+  if highest >= min(climb.from, climb.lowest) + degree {
     most_earned_ms(probe) <= wait_ms and ms >= left_ms + 4_000 + whole_ms
+  } else if probe.stall.pace is some(pace) and highest >= pace.at + degree {
+    most_earned_ms(probe) <= wait_ms and ms >= left_ms
   } else {
     (probe.stall.pace?.earned_ms else 0) <= wait_ms and ms >= left_ms
   }

@@ -1,0 +1,188 @@
+// A voltage that stands still is reported, whatever the terminals do.
+part of proved
+
+// Whatever came before, a voltage that stays the same at full power, or while full heat is wanted,
+// is reported within 10 minutes and two waits of `wait_ms`. This says nothing once the library has
+// found the kiln so slow that it gives the voltage a longer wait than that.
+pub fn stuck_voltage_is_reported(
+  edit probe: Probe,
+  steps: [Step],
+  nanovolts: Int,
+  wait_ms: Wait,
+) -> Bool {
+  require probe.last_ms is not none
+  proved require every step in steps { is_stuck_on(step, nanovolts) }
+  claim if duration_ms(steps) >= 2 * wait_ms + 10 * 60_000 { result }
+
+  for at, step in steps {
+    invariant probe.last_ms is not none
+    invariant probe.fault is not none
+      or is_overdue_by(
+        probe,
+        nanovolts,
+        wait_ms,
+        2 * wait_ms + 10 * 60_000 - duration_ms(steps[..at]),
+      )
+
+    if probe.fault is not none or waits_longer(probe, wait_ms) { return true }
+    feed_still(edit probe, step)
+  }
+
+  probe.fault is not none or waits_longer(probe, wait_ms)
+}
+
+// One that's dead from the start takes a single wait and 4 minutes, since the terminals' degrees
+// can't earn it a longer one.
+pub fn dead_voltage_is_reported(curve: Curve, limits: Limits, first: Step, steps: [Step]) -> Bool {
+  spec wait_ms = max(limits.stall_minutes, 4) * 60_000
+
+  proved require limits.are_in_range(), is_stuck_on(first, first.nanovolts)
+  proved require every step in steps { is_stuck_on(step, first.nanovolts) }
+  claim if duration_ms(steps) >= wait_ms + 4 * 60_000 { result }
+
+  var probe = Probe.new(curve, limits) catch _ { return false }
+  _ = feed(edit probe, first)
+  for at, step in steps {
+    invariant probe.last_ms is not none and probe.limits.are(limits)
+    invariant probe.fault is not none
+      or (is_exact(probe, first.nanovolts)
+        and not waits_longer(probe, wait_ms)
+        and time_in_climbs(probe) <= duration_ms(steps[..at])
+        and is_overdue_by(
+          probe,
+          first.nanovolts,
+          wait_ms,
+          wait_ms + 4 * 60_000 - duration_ms(steps[..at]),
+        ))
+
+    if probe.fault is not none { return true }
+    feed_still(edit probe, step)
+  }
+
+  probe.fault is not none
+}
+
+spec fn is_stuck_on(step: Step, nanovolts: Int) -> Bool {
+  (step.elements_on or step.wants_full_heat) and step.nanovolts == nanovolts
+}
+
+fn waits_longer(probe: Probe, wait_ms: Int) -> Bool {
+  probe.standstill is some(still) and still.watch is some(watch) and watch.allowed_ms > wait_ms
+}
+
+// All the time that could yet earn patience.
+spec fn time_in_climbs(probe: Probe) -> Int {
+  probe.stall.waited_ms() + (probe.stall.pace.map(pace => pace.earned_ms + pace.last_ms) else 0)
+}
+
+fn reading_at(curve: Curve, nanovolts: Int, terminals: Int) -> Tenths? {
+  curve.temperature(nanovolts, terminals) catch _ { return none }
+}
+
+// Whether the standstill has seen no other voltage.
+spec fn is_exact(probe: Probe, nanovolts: Int) -> Bool {
+  still = probe.standstill else return true
+  reading_at(probe.curve, nanovolts, still.terminals) is some(tenths)
+    and still.smoother.level == some(tenths * fine_per_tenth)
+    and if still.watch is some(watch) { watch.from == tenths * fine_per_tenth and watch.moved == 0 }
+}
+
+// Whether the voltage will have used up its waits within `ms`. A standstill that has seen another
+// voltage may end, and be followed by one that's exact.
+spec fn is_overdue_by(probe: Probe, nanovolts: Int, wait_ms: Int, ms: Int) -> Bool {
+  opaque
+
+  // Only a sample that the floor allows is averaged. Two in three are, or a fault comes.
+  spare = 2 * ms - (40_001 - probe.doubt.amount)
+  whole = 2 * wait_ms + 48_002
+  still = probe.standstill else return spare >= 3 * 94_000 + whole
+
+  after = if is_exact(probe, nanovolts) { 0 } else { 3 * 124_000 + 3 * 94_000 + whole }
+  watch = still.watch else return spare >= 3 * (94_000 - still.smoother.seen_ms) + whole + after
+  if watch.waited_ms < wait_ms {
+    2 * ms >= whole - 2 * watch.waited_ms + after
+  } else {
+    spare >= after - 3 * watch.moved / 2
+  }
+}
+
+// One sample of a stuck voltage.
+fn feed_still(edit probe: Probe, step: Step) {
+  spec before = old probe
+
+  proved require probe.last_ms is not none, probe.fault is none
+  proved require step.elements_on or step.wants_full_heat
+  claim has_read(probe, before, [step])
+  claim if probe.fault is none and is_exact(before, step.nanovolts) {
+    is_exact(probe, step.nanovolts)
+  }
+
+  claim if probe.fault is none {
+    time_in_climbs(probe) <= time_in_climbs(before) + step.gap_ms
+  }
+
+  claim if probe.fault is none and probe.standstill is some(still) and still.watch is some(watch) {
+    if before.standstill is some(earlier) and earlier.watch is some(was) {
+      watch.allowed_ms == was.allowed_ms
+    } else {
+      watch.allowed_ms <= max(probe.limits.stall_minutes * 60_000, time_in_climbs(probe))
+    }
+  }
+
+  claim every wait_ms: Wait {
+    every ms: Int {
+      if probe.fault is none
+          and not waits_longer(before, wait_ms)
+          and is_overdue_by(before, step.nanovolts, wait_ms, ms) {
+        is_overdue_by(probe, step.nanovolts, wait_ms, ms - step.gap_ms)
+      }
+    }
+  }
+
+  _ = feed_watched(edit probe, step)
+}
+
+// What one sample does to the standstill, and when it's a stall.
+fn feed_watched(edit probe: Probe, step: Step) -> Reading {
+  spec before = old probe
+  spec is_plausible = temperature_of(before.curve, step) is some(tenths)
+    and aged(before, before.floor.level, step) <= (tenths + before.limits.margin) * fine_per_tenth
+
+  proved require probe.last_ms is not none, probe.fault is none
+  claim has_read(probe, before, [step])
+  claim if result == :fault(:stalled) {
+    is_plausible and (probe.stall.is_overdue(probe.limits) or stands_still(probe))
+  }
+
+  claim if is_plausible and (probe.fault is none or result == :fault(:stalled)) {
+    probe.standstill == standstill_after(before, step, probe.stall.allowed_ms(probe.limits))
+      and probe.doubt.amount == max(before.doubt.amount - step.gap_ms, 0)
+  }
+
+  claim if probe.fault is none {
+    time_in_climbs(probe) <= time_in_climbs(before) + step.gap_ms
+      and if is_plausible {
+        not probe.stall.is_overdue(probe.limits) and not stands_still(probe)
+      } else {
+        probe.standstill == aged_standstill(before, step)
+          and probe.doubt.amount == before.doubt.amount + 2 * step.gap_ms
+          and probe.doubt.amount < 40_000
+      }
+  }
+
+  feed(edit probe, step)
+}
+
+fn stands_still(probe: Probe) -> Bool { probe.standstill is some(still) and still.is_overdue() }
+
+fn aged_standstill(probe: Probe, step: Step) -> Standstill? {
+  is_heating = step.elements_on or step.wants_full_heat
+  (try probe.standstill).after(step.gap_ms, is_heating, probe.stall.follows_a_glitch())
+}
+
+fn standstill_after(probe: Probe, step: Step, allowed_ms: Wait) -> Standstill? {
+  if not step.elements_on and not step.wants_full_heat { return aged_standstill(probe, step) }
+  still = aged_standstill(probe, step) else Standstill.new(step.terminals)
+  tenths = try reading_at(probe.curve, step.nanovolts, still.terminals)
+  still.with_reading(tenths, step.gap_ms, allowed_ms)
+}
