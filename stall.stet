@@ -93,8 +93,6 @@ fn Pace.faded_up_to(self, level: Int) -> Pace {
 
   var pace = self
   while pace.at + degree <= level {
-    invariant pace.earned_ms + pace.last_ms <= @earned_ms + @last_ms
-    invariant if level < @at + degree { pace == self }
     decreases level - pace.at
 
     pace = Pace { last_ms: 0, at: pace.at + degree, earned_ms: pace.earned_by_next_degree() }

@@ -24,6 +24,7 @@ pub fn moving_voltage_is_trusted(edit probe: Probe, run: [Lead], movement: Movem
   claim result
 
   for at, seen in run {
+    // This is why the average has left before the wait runs out.
     invariant movement.is_followed_by(
       probe.standstill,
       probe.limits,

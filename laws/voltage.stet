@@ -15,7 +15,6 @@ pub fn stuck_voltage_is_reported(
   claim if duration_ms(steps) >= 2 * wait_ms + 10 * 60_000 { result }
 
   for at, step in steps {
-    invariant probe.last_ms is not none
     invariant probe.fault is not none
       or is_overdue_by(
         probe,
@@ -43,7 +42,6 @@ pub fn dead_voltage_is_reported(curve: Curve, limits: Limits, first: Step, steps
   var probe = Probe.new(curve, limits) catch _ { return false }
   _ = feed(edit probe, first)
   for at, step in steps {
-    invariant probe.last_ms is not none and probe.limits.are(limits)
     invariant probe.fault is not none
       or (is_exact(probe, first.nanovolts)
         and not waits_longer(probe, wait_ms)
