@@ -70,10 +70,10 @@ For a slower climb or a longer cycle, raise `stall_minutes`, and keep it at twic
 ### Dips and brief disturbances
 Sagging mains or an opened vent can cool a kiln near peak heat, and a burst of hot readings leaves a false peak for it to pass. **The rule:** if the wait for a stall runs out with the reading a degree above its lowest point in that wait, it gets another. It's `stalled` as soon as it falls back to within a degree of that point. That goes on until it has passed its old peak by a degree. So a reading that stays down or keeps falling is reported after one wait, and one that swings up and down usually when it next falls. All of this goes by an average over about 90 seconds.
 
-**The dips that it allows,** with the default limits:
-- The reading falls by less than `margin`, for up to 15 minutes, and has regained two degrees within 19 minutes of the last degree that it gained. That covers 15 minutes of a 10% sag, or of a quarter more losses, in the tests' studio kiln, which climbs at only 40 degrees an hour near its peak.
+**The dips that it allows,** with the default limits, if the reading then keeps climbing as fast as any climb has to:
+- The reading falls by less than `margin`, for up to 15 minutes, and has regained two degrees within 18 minutes of the last degree that it gained.
+- The mains sag by 10%, or a vent adds a quarter to the losses, for up to 15 minutes. That's for the tests' studio kiln, which climbs at only 40 degrees an hour near its peak.
 - Readings are up to 24 degrees too hot or too cool for up to a minute, on a climb of 6 degrees an hour or more.
-- It then keeps climbing, as fast as any climb has to.
 
 A longer or deeper dip ends the firing, and so can a second one before the first is made up. Raise `stall_minutes` for a longer one. A kiln that has gained over 40 degrees in about the last 10 minutes gets no second wait, since a sag can't cool one that's so fast, and its probe is more likely slipping.
 

@@ -250,7 +250,7 @@ test "no dip is a stall if the reading is well on its way back when the wait run
   bench.climb(1_150.0 - before, 1_150.0, before, on: 20)
 
   // The wait may have begun a degree before the dip, and two degrees have to be regained in it.
-  minutes = min(F64(dip.minutes), 19.0 - 60.0 / before - 120.0 / after)
+  minutes = min(F64(dip.minutes), 18.0 - 60.0 / before - 120.0 / after)
   bench.climb(1_150.0, bottom, rate: -60.0 * F64(dip.degrees) / minutes, on: 20)
   bench.climb(bottom, 1_160.0, after, on: 20)
 }
