@@ -35,7 +35,7 @@ Those go for a pair of probes too. There I'm told of one bad probe by its own re
 - A rest of the elements starts the wait for a stall again, unless full heat is wanted in that sample. Nor does it if it directly follows a glitch, shows in at most two samples, and the wait is already a minute old. A glitch is a sample that counts against the probe, or is over a margin and 5 degrees hotter than the recent average.
 - The voltage has its own wait, which rests start again in the same way. It begins after 90 seconds of heating, and is as long as the reading's is then. The voltage has moved once its average has been half a degree's worth away for two minutes, less half of the time between, and it isn't reported while it's away.
 - The time that a reading takes to climb back from a dip, once it has outlasted a wait, earns no longer wait.
-- A kiln that has been slow at full power, or while full heat was wanted, may wait about as long as its last 12 degrees took, not counting the very last. That fades within 22 quick degrees beyond where it was slow. Degrees gained between rests that start the wait again count as quick, however long they take. It's forgotten once the kiln has cooled by 15.
+- A kiln that has been slow at full power, or while full heat was wanted, may wait about as long as its last 12 degrees took, not counting the very last. That fades within 22 quick degrees beyond where it was slow. Degrees gained between rests that start the wait again count as quick, however long they take. The longer wait is forgotten once the kiln has cooled by 15.
 - A steady reading that's too cool for part power is passed on until its fault. Its 20 seconds of evidence are weighed apart from other bad samples.
 - The count at part power starts again after 20 seconds of readings that are a margin away, up or down. A second count begins once a reading is half a margin warmer than the first count's, and either can report. One sample stands for at most a minute of heating.
 - Opening a hot kiln's lid can be reported as `too_cool`. Raise `fastest_cooling` for a firing that does so.
