@@ -2,62 +2,20 @@
 // Temperatures here are in degrees, and there's a sample a second.
 import math { tau }
 import random
-import ./curve { Curve }
-import ./curves { invented, line, measured, piece, whole }
-import ./kilnprobe { Probe, Sample }
-import ./limits { default_limits }
+import ./bench { Bench, hour, minute, straight }
+import ./curves { invented, measured, piece, whole }
 import ./piecewise { Piece }
-
-const minute = 60
-const hour = 60 * minute
-
-fn straight() -> List<Piece> { [line(-500, 14_000)] }
-
-type Bench {
-  pieces: List<Piece>,
-  probe: Probe,
-  second: Int = 0,
-  terminals: F64 = 20.0,
-  elements_on: Bool = true,
-  wants_full_heat: Bool = true,
-}
-
-fn Bench.new(pieces: List<Piece> = straight()) -> Bench {
-  Bench { pieces, probe: Probe.new(Curve.new(pieces), default_limits()) }
-}
-
-fn Bench.hours(self) -> F64 { F64(@second) / 3_600.0 }
-
-// Takes the next sample. It has to give a temperature, unless the probe has stalled.
-fn Bench.stalls_on(edit self, nanovolts: Int) -> Bool {
-  reading = @probe.read(Sample {
-    time_ms: u32(@second * 1_000),
-    nanovolts,
-    terminals: whole(@terminals * 10.0),
-    elements_on: @elements_on,
-    wants_full_heat: @wants_full_heat,
-  })
-
-  if reading == :fault(:stalled) { return true }
-  expect reading is :temperature(_)
-  @second += 1
-  false
-}
-
-fn Bench.stalls_at(edit self, degrees: F64) -> Bool {
-  @stalls_on(measured(@pieces, degrees, @terminals))
-}
 
 test "a dead voltage is stalled in 20 to 25 minutes, though the terminals warm" {
   (nanovolts, room, elements_on) = each((40_000_000, 25.0, true), (0, 20.0, false))
   rate = each(0.0, 4.0, 10.0)
-  var bench = Bench { ..Bench.new(), terminals: room, elements_on }
+  var bench = Bench { ..Bench.flat_out(), terminals: room, elements_on }
   while not bench.stalls_on(nanovolts) {
-    expect bench.second <= 25 * minute
+    expect bench.second() <= 25 * minute
     bench.terminals = room + rate * bench.hours()
   }
 
-  expect bench.second >= 20 * minute
+  expect bench.second() >= 20 * minute
 }
 
 // A `bent` curve is twice as steep at peak heat as it is in the room, as a platinum probe's is.
@@ -98,39 +56,39 @@ test "however the terminals drift, a voltage that stands still is stalled" (
   seed: u64,
 ) {
   // Any cooler reading would be too cool for full power.
-  var bench = Bench { ..Bench.new(shape.pieces()), elements_on: freeze.from >= 1_000 }
+  var bench = Bench { ..Bench.flat_out(shape.pieces()), elements_on: freeze.from >= 1_000 }
   var rng = random.new(seed)
 
   // It's nearly always under 30, but an average that's still settling can start the wait again.
   minutes = if freeze.noise == 0 { 40 } else { 50 }
   loop {
-    hours = F64(min(bench.second, freeze.seconds)) / 3_600.0
-    drop = if bench.second < freeze.seconds { 0 } else { freeze.drop }
+    hours = F64(min(bench.second(), freeze.seconds)) / 3_600.0
+    drop = if bench.second() < freeze.seconds { 0 } else { freeze.drop }
     noise = F64(rng.between(-freeze.noise, freeze.noise)) / 10.0
     tip = F64(freeze.from - drop) + F64(freeze.rate) * hours + noise
     bench.terminals = drift.terminals(bench.hours())
     if bench.stalls_on(measured(bench.pieces, tip, drift.terminals(hours))) { return }
-    expect bench.second < freeze.seconds + minutes * minute
+    expect bench.second() < freeze.seconds + minutes * minute
   }
 }
 
 test "nor do bursts of interference hide one, or spikes that make the firmware rest" {
   (degrees, seconds, spacing) = each((12, 25, 10 * minute), (-12, 25, 10 * minute), (200, 1, 70))
-  var bench = Bench { ..Bench.new(), wants_full_heat: false }
+  var bench = Bench { ..Bench.flat_out(), wants_full_heat: false }
   loop {
-    is_burst = bench.second % spacing >= spacing - seconds
+    is_burst = bench.second() % spacing >= spacing - seconds
     bench.terminals = 25.0 + 10.0 * bench.hours()
     if bench.stalls_on(44_000_000 + if is_burst { degrees * 40_000 } else { 0 }) { return }
     bench.elements_on = not (is_burst and degrees == 200)
-    expect bench.second <= 25 * minute
+    expect bench.second() <= 25 * minute
   }
 }
 
 test "a climb of 10 degrees an hour isn't stalled by terminals that warm, cool or jump" {
   (rate, jump) = each((4.0, 0.0), (-4.0, 0.0), (0.0, 15.0))
-  var bench = Bench.new()
-  while bench.second <= 3 * hour {
-    jumped = jump * F64((bench.second - hour).clamp(0, 10 * minute)) / 600.0
+  var bench = Bench.flat_out()
+  while bench.second() <= 3 * hour {
+    jumped = jump * F64((bench.second() - hour).clamp(0, 10 * minute)) / 600.0
     bench.terminals = 25.0 + rate * bench.hours() + jumped
     expect not bench.stalls_at(1_150.0 + 10.0 * bench.hours())
   }
@@ -140,12 +98,12 @@ test "a climb of 10 degrees an hour isn't stalled by terminals that warm, cool o
 test "a warm board only stalls a climb that's within 2 degrees an hour of its own" {
   rate = each(4.0, 10.0, 30.0)
   (gap, is_stalled) = each((-20.0, false), (-2.0, false), (-1.0, true), (1.0, true), (2.0, false))
-  var bench = Bench.new()
-  while bench.second < 2 * hour and not bench.stalls_at(1_150.0 + rate * bench.hours()) {
+  var bench = Bench.flat_out()
+  while bench.second() < 2 * hour and not bench.stalls_at(1_150.0 + rate * bench.hours()) {
     bench.terminals = 20.0 + (rate - gap) * bench.hours()
   }
 
-  expect (bench.second < 2 * hour) == is_stalled
+  expect (bench.second() < 2 * hour) == is_stalled
 }
 
 // In degrees an hour.
@@ -159,10 +117,10 @@ test "no steps in the terminals' temperature stall a good climb" (
   steps: Steps,
   shape: Shape,
 ) {
-  var bench = Bench.new(shape.pieces())
-  while bench.second < 3 * hour {
-    part = F64((bench.second % hour - steps.start).clamp(0, 10 * minute)) / 600.0
-    bench.terminals = 25.0 + F64(steps.degrees) * (F64(bench.second / hour) + part)
+  var bench = Bench.flat_out(shape.pieces())
+  while bench.second() < 3 * hour {
+    part = F64((bench.second() % hour - steps.start).clamp(0, 10 * minute)) / 600.0
+    bench.terminals = 25.0 + F64(steps.degrees) * (F64(bench.second() / hour) + part)
     expect not bench.stalls_at(1_150.0 + F64(rate) * bench.hours())
   }
 }
@@ -170,7 +128,7 @@ test "no steps in the terminals' temperature stall a good climb" (
 // Climbs at `rate` degrees an hour, with the elements on in `on` samples of every 20.
 fn Bench.climb(edit self, from: F64, to: F64, rate: F64, on: Int) {
   for second in 0..whole((to - from) / rate * 3_600.0) {
-    @elements_on = @second % 20 < on
+    @elements_on = @second() % 20 < on
     expect not @stalls_at(from + rate * F64(second) / 3_600.0)
   }
 }
@@ -178,13 +136,13 @@ fn Bench.climb(edit self, from: F64, to: F64, rate: F64, on: Int) {
 // How long a reading that's stuck from now on takes to be reported, with all the heat on.
 fn Bench.seconds_to_stall(edit self, degrees: F64) -> Int {
   (@elements_on, @wants_full_heat) = (true, true)
-  start = @second
-  while not @stalls_at(degrees) { expect @second < start + 5 * hour }
-  @second - start
+  start = @second()
+  while not @stalls_at(degrees) { expect @second() < start + 5 * hour }
+  @second() - start
 }
 
 test "a slow start leaves no long wait after a ramp that the kiln keeps up with" {
-  var bench = Bench.new()
+  var bench = Bench.flat_out()
   bench.climb(70.0, 100.0, rate: 5.0, on: 1)
   bench.wants_full_heat = false
   bench.climb(100.0, 900.0, rate: 100.0, on: 15)
@@ -201,7 +159,7 @@ data Ramp { degrees: Degrees, rate: QuickRate, cycle: Cycle, wants_full_heat: Bo
 
 test "however they're gained, quick degrees leave a stuck reading no long wait" (ramp: Ramp) {
   set_time_limit(120s)
-  var bench = Bench.new()
+  var bench = Bench.flat_out()
   bench.climb(1_100.0, 1_120.0, rate: 5.0, on: 20)
   bench.wants_full_heat = ramp.wants_full_heat
   for second in 0..ramp.degrees * 3_600 / ramp.rate {
@@ -215,7 +173,7 @@ test "however they're gained, quick degrees leave a stuck reading no long wait" 
 
 // Climbs to 1,250 degrees for an hour, and then loses 5 in 10 minutes.
 fn Bench.after_a_fall() -> Bench {
-  var bench = Bench.new()
+  var bench = Bench.flat_out()
   bench.climb(1_220.0, 1_250.0, rate: 30.0, on: 20)
   bench.climb(1_250.0, 1_245.0, rate: -30.0, on: 20)
   bench
@@ -229,8 +187,8 @@ test "a reading that climbs back from a dip isn't stalled" {
 test "one that stays down or keeps falling is stalled within 30 minutes of when the fall began" {
   var bench = Bench.after_a_fall()
   rate = each(0.0, -30.0)
-  while not bench.stalls_at(1_245.0 + rate * F64(bench.second - 70 * minute) / 3_600.0) {
-    expect bench.second <= 90 * minute
+  while not bench.stalls_at(1_245.0 + rate * F64(bench.second() - 70 * minute) / 3_600.0) {
+    expect bench.second() <= 90 * minute
   }
 }
 
@@ -244,7 +202,7 @@ data Dip { before: DipRate, degrees: Depth, minutes: Minutes, after: DipRate }
 // README.md says which dips are allowed.
 test "no dip is a stall if the reading is well on its way back when the wait runs out" (dip: Dip) {
   set_time_limit(120s)
-  var bench = Bench.new()
+  var bench = Bench.flat_out()
   (before, after) = (F64(dip.before), F64(dip.after))
   bottom = 1_150.0 - F64(dip.degrees)
   bench.climb(1_150.0 - before, 1_150.0, before, on: 20)
@@ -256,10 +214,10 @@ test "no dip is a stall if the reading is well on its way back when the wait run
 }
 
 test "25 seconds of readings that are too hot don't stall a good climb" {
-  var bench = Bench.new()
+  var bench = Bench.flat_out()
   excess = each(12.0, 24.0)
-  while bench.second <= 3 * hour {
-    is_disturbed = hour <= bench.second < hour + 25
+  while bench.second() <= 3 * hour {
+    is_disturbed = hour <= bench.second() < hour + 25
     expect not bench.stalls_at(
       1_150.0 + 30.0 * bench.hours() + if is_disturbed { excess } else { 0.0 }
     )
@@ -267,17 +225,17 @@ test "25 seconds of readings that are too hot don't stall a good climb" {
 }
 
 test "but if they keep coming, they don't hide a reading that's stuck" {
-  var bench = Bench.new()
-  while not bench.stalls_at(if bench.second % 600 >= 575 { 1_112.0 } else { 1_100.0 }) {
-    expect bench.second <= hour
+  var bench = Bench.flat_out()
+  while not bench.stalls_at(if bench.second() % 600 >= 575 { 1_112.0 } else { 1_100.0 }) {
+    expect bench.second() <= hour
   }
 }
 
 test "nor does a swing of 3 degrees either way" {
-  var bench = Bench.new()
+  var bench = Bench.flat_out()
   phase = each(0..10) * minute
-  while not bench.stalls_at(1_100.0 + 3.0 * (tau * F64(bench.second + phase) / 600.0).sin()) {
-    expect bench.second <= hour
+  while not bench.stalls_at(1_100.0 + 3.0 * (tau * F64(bench.second() + phase) / 600.0).sin()) {
+    expect bench.second() <= hour
   }
 }
 
@@ -290,9 +248,9 @@ type AnyRate = Int where 6 <= it <= 100
 
 test "no disturbance within the margin stalls a good climb" (rate: AnyRate, burst: Burst) {
   set_time_limit(120s)
-  var bench = Bench.new()
-  while bench.second < burst.start + min(30 * hour / rate + hour, 3 * hour) {
-    is_disturbed = burst.start <= bench.second < burst.start + burst.seconds
+  var bench = Bench.flat_out()
+  while bench.second() < burst.start + min(30 * hour / rate + hour, 3 * hour) {
+    is_disturbed = burst.start <= bench.second() < burst.start + burst.seconds
     error = if is_disturbed { F64(burst.degrees) } else { 0.0 }
     expect not bench.stalls_at(1_100.0 + F64(rate) * bench.hours() + error)
   }
@@ -302,9 +260,9 @@ test "a reading that stops or falls again on its way back is stalled" {
   var bench = Bench.after_a_fall()
   bench.climb(1_245.0, 1_249.0, rate: 20.0, on: 20)
   (rate, minutes) = each((0.0, 25), (-30.0, 10))
-  start = bench.second
-  while not bench.stalls_at(1_249.0 + rate * F64(bench.second - start) / 3_600.0) {
-    expect bench.second <= start + minutes * minute
+  start = bench.second()
+  while not bench.stalls_at(1_249.0 + rate * F64(bench.second() - start) / 3_600.0) {
+    expect bench.second() <= start + minutes * minute
   }
 }
 
@@ -312,7 +270,7 @@ test "a reading that stops or falls again on its way back is stalled" {
 test "a dip gets no second wait if it's deeper than the margin, or the kiln was very fast" {
   (rate, bottom, is_stalled) =
     each((220.0, 1_126.0, false), (220.0, 1_120.0, true), (320.0, 1_140.0, true))
-  var bench = Bench.new()
+  var bench = Bench.flat_out()
   bench.climb(1_150.0 - rate, 1_150.0, rate, on: 15)
   bench.climb(1_150.0, bottom, rate: (bottom - 1_150.0) * 6.0, on: 15)
   for second in 0..hour {
@@ -327,10 +285,10 @@ data Swing { tenths: Int, seconds: Int, phase: Int }
   where 0 <= tenths <= 100 and 20 <= seconds <= 1_200 and 0 <= phase <= 1_200
 
 test "no swing up and down passes for a climb back" (swing: Swing) {
-  var bench = Bench.new()
+  var bench = Bench.flat_out()
   loop {
-    angle = tau * F64(bench.second + swing.phase) / F64(swing.seconds)
+    angle = tau * F64(bench.second() + swing.phase) / F64(swing.seconds)
     if bench.stalls_at(1_100.0 + F64(swing.tenths) / 10.0 * angle.sin()) { return }
-    expect bench.second <= hour
+    expect bench.second() <= hour
   }
 }

@@ -1,44 +1,21 @@
 import random
+import ./bench { Bench, minute, open_circuit }
 import ./curves { line, whole }
 import ./limits { default_limits }
 
-// A probe on a straight curve, with its terminals at 0 degrees, and a clock to go with it.
-type Bench {
-  probe: Probe,
-  time_ms: u32 = 0,
-  period_ms: u32 = 1_000,
-  elements_on: Bool = false,
-  wants_full_heat: Bool = false,
-}
-
-fn Bench.new() -> Bench {
-  Bench { probe: Probe.new(Curve.new([line(-500, 14_000)]), default_limits()) }
-}
-
-fn Bench.read(edit self, tenths: Int, terminals: Int = 0) -> Reading {
-  @time_ms = @time_ms +% @period_ms
-  @probe.read(Sample {
-    time_ms: @time_ms,
-    nanovolts: tenths * 4_000,
-    terminals,
-    elements_on: @elements_on,
-    wants_full_heat: @wants_full_heat,
-  })
-}
-
-const open_circuit = 99_999
-
 test "20 seconds of bad samples are a fault, which lasts" {
   (tenths, terminals, reason) = each(
-    (open_circuit, 0, Reason.above_curve),
-    (-600, 0, Reason.below_curve),
-    (200, -600, Reason.bad_terminals),
+    (open_circuit, 20.0, Reason.above_curve),
+    (-600, 20.0, Reason.below_curve),
+    (200, -60.0, Reason.bad_terminals),
   )
 
   var bench = Bench.new()
   expect bench.read(200) == :temperature(200)
-  for _ in 0..19 { expect bench.read(tenths, terminals) == :doubtful(reason) }
-  expect bench.read(tenths, terminals) == :fault(reason)
+  bench.terminals = terminals
+  for _ in 0..19 { expect bench.read(tenths) == :doubtful(reason) }
+  expect bench.read(tenths) == :fault(reason)
+  bench.terminals = 20.0
   for _ in 0..100 { expect bench.read(200) == :fault(reason) }
 }
 
@@ -73,7 +50,7 @@ test "the clock may wrap or repeat, but not go back" {
   var bench = Bench { ..Bench.new(), time_ms: 4_294_965_000 }
   for _ in 0..5 { expect bench.read(200) == :temperature(200) }
   bench.period_ms = 0
-  expect bench.read(200) == :temperature(200)
+  for _ in 0..2 { expect bench.read(200) == :temperature(200) }
   bench.time_ms -= 1
   expect bench.read(200) == :fault(:clock_went_back)
 }
@@ -81,34 +58,27 @@ test "the clock may wrap or repeat, but not go back" {
 test "a step of under 25 days is a step forward" {
   var bench = Bench { ..Bench.new(), period_ms: (1 << 31) - 1 }
   for _ in 0..3 { expect bench.read(200) == :temperature(200) }
-  bench.period_ms += 1
+  bench.time_ms += 1
   expect bench.read(200) == :fault(:clock_went_back)
 }
 
 test "the 101st sample with the same time is a fault, whatever its voltage" {
   (tenths, reading) =
-    each((open_circuit, Reading.doubtful(:above_curve)), (4_800, Reading.temperature(5_000)))
+    each((open_circuit, Reading.doubtful(:above_curve)), (5_000, Reading.temperature(5_000)))
   var bench = Bench { ..Bench.new(), period_ms: 0 }
-  for _ in 0..100 { expect bench.read(tenths, 200) == reading }
-  expect bench.read(tenths, 200) == :fault(:clock_stopped)
-  bench.period_ms = 1_000
-  expect bench.read(4_800, 200) == :fault(:clock_stopped)
+  for _ in 0..100 { expect bench.read(tenths) == reading }
+  expect bench.read(tenths) == :fault(:clock_stopped)
+  bench.time_ms += 1_000
+  expect bench.read(5_000) == :fault(:clock_stopped)
 }
 
 test "100 samples may share each tick of the clock" {
   var bench = Bench { ..Bench.new(), period_ms: 0 }
   tick_ms = each(u32(1), 1_000)
   for _ in 0..600 {
-    for _ in 0..100 { expect bench.read(4_800, 200) == :temperature(5_000) }
+    for _ in 0..100 { expect bench.read(5_000) == :temperature(5_000) }
     bench.time_ms += tick_ms
   }
-}
-
-// A probe that has read the same for long enough to believe it.
-fn Bench.settled_at(tenths: Int, elements_on: Bool) -> Bench {
-  var bench = Bench { ..Bench.new(), elements_on }
-  for _ in 0..41 { expect bench.read(tenths) == :temperature(tenths) }
-  bench
 }
 
 test "a sudden drop is withheld, and then reported" {
@@ -238,15 +208,15 @@ test "a hold isn't a stall though the relay spoils a sample each time that it cl
   }
 }
 
-// Reads a steady temperature for 12 hours, with the terminals at 20 degrees and the elements on for
-// the first `on` of every `cycle` samples. Returns the minute in which it's called too cool, if it
-// is. Every sample until then has to give its temperature.
+// Reads a steady temperature for 12 hours, with the elements on for the first `on` of every `cycle`
+// samples. Returns the minute in which it's called too cool, if it is. Every sample until then has
+// to give its temperature.
 fn minute_of_fault(degrees: Int, on: Int, cycle: Int, noise: Int = 0) -> Int? {
   var bench = Bench.new(), rng = random.new(1)
   for second in 0..12 * 3_600 {
     bench.elements_on = second % cycle < on
     tenths = degrees * 10 + rng.between(-noise, noise)
-    reading = bench.read(tenths - 200, 200)
+    reading = bench.read(tenths)
     if reading == :fault(:too_cool) { return second / 60 }
     expect reading == :temperature(tenths)
   }
@@ -256,11 +226,12 @@ fn minute_of_fault(degrees: Int, on: Int, cycle: Int, noise: Int = 0) -> Int? {
 
 test "a probe that gives no voltage is reported at part power" {
   (on, cycle, minutes) = each((15, 20, 60), (45, 60, 60), (10, 20, 120))
-  expect minute_of_fault(20, on, cycle) is some(minute) and minute < minutes
+  expect minute_of_fault(20, on, cycle) is some(minutes_taken) and minutes_taken < minutes
 }
 
 test "a steady 300 degrees at 95% power is reported" {
-  expect minute_of_fault(300, 19, 20, noise: each(0, 10)) is some(minute) and minute < 90
+  expect minute_of_fault(300, 19, 20, noise: each(0, 10)) is some(minutes_taken)
+    and minutes_taken < 90
 }
 
 test "drying with the lid open, and hot holds at part power, are trusted" {
@@ -275,7 +246,7 @@ test "the power decides how soon a steady reading is reported, and up to what he
   (on, minutes, degrees) =
     each((8, 110, 40), (9, 95, 90), (10, 85, 140), (15, 56, 390), (19, 30, 590))
   expect minute_of_fault(20, on, 20) is some(soonest) and soonest < minutes
-  expect minute_of_fault(degrees, on, 20) is some(minute) and minute < 120
+  expect minute_of_fault(degrees, on, 20) is some(minutes_taken) and minutes_taken < 120
   expect minute_of_fault(degrees + 5, on, 20) is none
 }
 
@@ -388,13 +359,10 @@ test "a relay that has always spoiled a sample in each cycle doesn't hide a shor
   expect bench.read(200) == :fault(:too_cool)
 }
 
-// Reads a temperature with the terminals at 20 degrees. It has to be given back, unless the probe
-// has stalled.
-fn Bench.stalls_at(edit self, tenths: Int) -> Bool {
-  reading = @read(tenths - 200, 200)
-  if reading == :fault(:stalled) { return true }
-  expect reading == :temperature(tenths)
-  false
+// The reading has to be given back exactly, unless the probe has stalled and `may_stall` is set.
+fn expect_read(edit bench: Bench, tenths: Int, may_stall: Bool) {
+  reading = bench.read(tenths)
+  expect reading == :temperature(tenths) or (may_stall and reading == :fault(:stalled))
 }
 
 test "a stuck reading is reported while the elements cycle, if full heat is wanted" {
@@ -402,7 +370,7 @@ test "a stuck reading is reported while the elements cycle, if full heat is want
   var bench = Bench { ..Bench.new(), wants_full_heat: true }
   for second in 0..25 * 60 {
     bench.elements_on = second % 20 < on
-    if bench.stalls_at(degrees * 10) { expect second >= 20 * 60 }
+    expect_read(edit bench, degrees * 10, may_stall: second >= 20 * minute)
   }
 
   expect bench.probe.fault == some(:stalled)
@@ -419,7 +387,7 @@ test "hot spikes that keep making the firmware rest don't hide one, if full heat
   var bench = Bench { ..Bench.new(), elements_on: true, wants_full_heat: true }
   for second in 0..25 * 60 {
     is_spike = second % spacing == first
-    if bench.stalls_at(if is_spike { spike } else { stuck }) { expect second >= 20 * 60 }
+    expect_read(edit bench, if is_spike { spike } else { stuck }, may_stall: second >= 20 * minute)
     bench.elements_on = not is_spike
   }
 
@@ -430,7 +398,7 @@ test "after a hold, the wait begins when full heat is wanted" {
   var bench = Bench.new()
   for second in -7_200..25 * 60 {
     (bench.elements_on, bench.wants_full_heat) = (second.floor_mod(20) < 15, second >= 0)
-    if bench.stalls_at(9_000) { expect second >= 19 * 60 }
+    expect_read(edit bench, 9_000, may_stall: second >= 19 * minute)
   }
 
   expect bench.probe.fault == some(:stalled)
@@ -440,7 +408,7 @@ test "a hold that wants full heat for all but one rest in 10 minutes isn't a sta
   var bench = Bench.new()
   for second in 0..12 * 3_600 {
     (bench.elements_on, bench.wants_full_heat) = (second % 20 < 15, second % 600 != 599)
-    expect not bench.stalls_at(12_000)
+    expect bench.read(12_000) == :temperature(12_000)
   }
 }
 
@@ -448,7 +416,8 @@ test "nor is a noisy climb of 6 degrees an hour at a power limit" {
   var bench = Bench { ..Bench.new(), wants_full_heat: true }, rng = random.new(u64(each(1..=10)))
   for second in 0..6 * 3_600 {
     bench.elements_on = second % 20 < 15
-    expect not bench.stalls_at(11_500 + second / 60 + rng.between(-10, 10))
+    tenths = 11_500 + second / 60 + rng.between(-10, 10)
+    expect bench.read(tenths) == :temperature(tenths)
   }
 }
 
@@ -502,12 +471,10 @@ test "a climb at a power limit isn't a stall if it's fast enough for its cycle" 
   for second in 0..3 * 3_600 {
     bench.elements_on = second % cycle.seconds < on
     degrees += (rate + power * ((if bench.elements_on { 1.0 } else { 0.0 }) - share)) / 3_600.0
-    expect not bench.stalls_at(whole(degrees * 10.0) + rng.between(-10, 10))
+    tenths = whole(degrees * 10.0) + rng.between(-10, 10)
+    expect bench.read(tenths) == :temperature(tenths)
   }
 }
-
-// Reads this before any offset, with the terminals at 20 degrees.
-fn Bench.read_in_a_room(edit self, tenths: Int) -> Reading { @read(tenths - 200, 200) }
 
 fn Bench.with_offset(offset: Int) -> Bench {
   var bench = Bench.new()
@@ -518,9 +485,7 @@ fn Bench.with_offset(offset: Int) -> Bench {
 test "an offset is added to every temperature" {
   offset = each(120, -120, 0)
   var bench = Bench.with_offset(offset)
-  for _ in 0..=3_600 {
-    expect bench.read_in_a_room(5_000) == :temperature(5_000 + offset)
-  }
+  for _ in 0..=3_600 { expect bench.read(5_000) == :temperature(5_000 + offset) }
 }
 
 test "an offset that's out of range is refused, and the last one stays" {
@@ -528,18 +493,16 @@ test "an offset that's out of range is refused, and the last one stays" {
   for offset in [500, -500, 120] { expect bench.probe.set_offset(offset) }
   for offset in [501, -501, Int.max_value(), Int.min_value()] {
     expect not bench.probe.set_offset(offset)
-    expect bench.read_in_a_room(5_000) == :temperature(5_120)
+    expect bench.read(5_000) == :temperature(5_120)
   }
 }
 
 test "a new offset applies from the next sample, and replaces the one before" {
   var bench = Bench.new()
-  for _ in 0..600 { expect bench.read_in_a_room(5_000) == :temperature(5_000) }
+  for _ in 0..600 { expect bench.read(5_000) == :temperature(5_000) }
   for offset in [30, 50, 0] {
     expect bench.probe.set_offset(offset)
-    for _ in 0..600 {
-      expect bench.read_in_a_room(5_000) == :temperature(5_000 + offset)
-    }
+    for _ in 0..600 { expect bench.read(5_000) == :temperature(5_000 + offset) }
   }
 }
 
@@ -552,13 +515,14 @@ test "an offset may take a temperature past an end of the curve, but doesn't mov
   )
 
   var bench = Bench.with_offset(offset)
-  expect bench.read_in_a_room(tenths) == reading
+  expect bench.read(tenths) == reading
 }
 
 test "an offset doesn't correct the terminals" {
   var raised = Bench.with_offset(500), lowered = Bench.with_offset(-500)
-  expect raised.read(5_600, terminals: -600) == :doubtful(:bad_terminals)
-  expect lowered.read(5_400, terminals: -400) == :temperature(4_500)
+  (raised.terminals, lowered.terminals) = (-60.0, -40.0)
+  expect raised.read(5_000) == :doubtful(:bad_terminals)
+  expect lowered.read(5_000) == :temperature(4_500)
 }
 
 test "a lower offset isn't taken for a fall" {
@@ -598,7 +562,7 @@ test "an offset doesn't make a shorted probe pass for a hold at part power" {
   var bench = Bench.with_offset(500)
   for second in 0..110 * 60 {
     bench.elements_on = second % 20 < 8
-    _ = bench.read_in_a_room(200)
+    _ = bench.read(200)
   }
 
   expect bench.probe.fault == some(:too_cool)

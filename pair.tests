@@ -1,32 +1,31 @@
-import ./curves { invented, line, measured }
+import ./bench { open_circuit, straight }
+import ./curves { invented, measured }
 import ./limits { default_limits }
 
 // A pair on a straight curve, with its terminals at 20 degrees, and a clock that starts at 0.
-type Bench { pair: Pair, time_ms: u32 = 0, period_ms: u32 = 1_000 }
-
-fn straight() -> Curve { Curve.new([line(-500, 14_000)]) }
+type PairBench { pair: Pair, time_ms: u32 = 0, period_ms: u32 = 1_000 }
 
 fn straight_pair(limits: Limits, most_apart: Int) -> Pair {
-  Pair.new(straight(), straight(), limits, most_apart)
+  curve = Curve.new(straight())
+  Pair.new(curve, curve, limits, most_apart)
 }
 
-fn Bench.new() -> Bench { Bench { pair: straight_pair(default_limits(), 300) } }
+fn PairBench.new() -> PairBench { PairBench { pair: straight_pair(default_limits(), 300) } }
 
 fn reads(tenths: Int) -> Measurement {
   Measurement { nanovolts: (tenths - 200) * 4_000, terminals: 200 }
 }
 
-fn Bench.read(edit self, first: Int, second: Int) -> PairAnswer {
+fn PairBench.read(edit self, first: Int, second: Int) -> PairAnswer {
   @measure(reads(first), reads(second))
 }
 
-fn Bench.measure(edit self, first: Measurement, second: Measurement) -> PairAnswer {
+fn PairBench.measure(edit self, first: Measurement, second: Measurement) -> PairAnswer {
   sample = PairSample { time_ms: @time_ms, first, second, elements_on: false }
   @time_ms = @time_ms +% @period_ms
   @pair.read(sample)
 }
 
-const open_circuit = 99_999
 const reversed = -600
 const no_voltage = 200
 
@@ -39,8 +38,8 @@ fn both_good(first: Int, second: Int, pair: Int) -> PairAnswer {
 }
 
 // A pair whose probes have both read 500 degrees for 10 minutes.
-fn Bench.settled() -> Bench {
-  var bench = Bench.new()
+fn PairBench.settled() -> PairBench {
+  var bench = PairBench.new()
   for _ in 0..600 {
     expect bench.read(5_000, 5_000) == both_good(5_000, 5_000, pair: 5_000)
   }
@@ -50,7 +49,7 @@ fn Bench.settled() -> Bench {
 
 test "the pair gives the hotter of two steady readings" {
   (first, second) = each((5_000, 5_100), (5_100, 5_000))
-  var bench = Bench.new()
+  var bench = PairBench.new()
   for _ in 0..=7_200 {
     expect bench.read(first, second) == both_good(first, second, pair: 5_100)
   }
@@ -58,7 +57,8 @@ test "the pair gives the hotter of two steady readings" {
 
 test "each probe has its own curve and its own terminals" {
   (first, second) = each((5_000, 5_100), (5_100, 5_000))
-  var bench = Bench { pair: Pair.new(straight(), Curve.new(invented()), default_limits(), 300) }
+  pair = Pair.new(Curve.new(straight()), Curve.new(invented()), default_limits(), 300)
+  var bench = PairBench { pair }
   curved = Measurement { nanovolts: measured(invented(), F64(second) / 10.0, 35.0), terminals: 350 }
   for _ in 0..=7_200 {
     expect bench.measure(reads(first), curved) == both_good(first, second, pair: 5_100)
@@ -66,7 +66,7 @@ test "each probe has its own curve and its own terminals" {
 }
 
 test "the pair goes on after one probe breaks, until the other does too" {
-  var bench = Bench.settled()
+  var bench = PairBench.settled()
   for second in 1..=620 {
     answer = bench.read(open_circuit, 5_000)
     expect answer.reading == :temperature(5_000) and answer.second == good(5_000)
@@ -84,7 +84,7 @@ test "the pair goes on after one probe breaks, until the other does too" {
 test "the pair's fault has the later probe's reason, or the first's on a tie" {
   (first_breaks, second_breaks, reason) =
     each((0, 1, Reason.below_curve), (1, 0, Reason.above_curve), (1, 1, Reason.above_curve))
-  var bench = Bench.settled()
+  var bench = PairBench.settled()
   for second in 0..60 {
     answer = bench.read(
       if second >= first_breaks { open_circuit } else { 5_000 },
@@ -96,14 +96,14 @@ test "the pair's fault has the later probe's reason, or the first's on a tie" {
 }
 
 test "if both probes are doubtful, the pair has the first's reason" {
-  var bench = Bench.settled()
+  var bench = PairBench.settled()
   expect bench.read(open_circuit, reversed).reading == :doubtful(:above_curve)
   expect bench.read(reversed, open_circuit).reading == :doubtful(:below_curve)
   expect bench.read(5_000, open_circuit).reading == :temperature(5_000)
 }
 
 test "hot spikes are passed on, and count against neither probe" {
-  var bench = Bench.new()
+  var bench = PairBench.new()
   spike_at = each(0, 9)
   for second in 0..=7_200 {
     first = if second % 10 == spike_at { 9_000 } else { 5_000 }
@@ -112,7 +112,7 @@ test "hot spikes are passed on, and count against neither probe" {
 }
 
 test "a probe that reads hot for a minute is reported, and the pair goes by the other" {
-  var bench = Bench.settled()
+  var bench = PairBench.settled()
   for _ in 0..60 {
     expect bench.read(9_000, 5_000) == both_good(9_000, 5_000, pair: 9_000)
   }
@@ -126,7 +126,7 @@ test "a probe that reads hot for a minute is reported, and the pair goes by the 
 }
 
 test "a stopped clock is the pair's fault at the 101st sample" {
-  var bench = Bench { ..Bench.new(), period_ms: 0 }
+  var bench = PairBench { ..PairBench.new(), period_ms: 0 }
   for _ in 0..100 {
     expect bench.read(5_000, 5_000) == both_good(5_000, 5_000, pair: 5_000)
   }
@@ -135,7 +135,7 @@ test "a stopped clock is the pair's fault at the 101st sample" {
 }
 
 test "a clock that goes back is the pair's fault" {
-  var bench = Bench.settled()
+  var bench = PairBench.settled()
   bench.time_ms -= 1_001
   expect bench.read(5_000, 5_000).reading == :fault(:clock_went_back)
 }
@@ -149,7 +149,7 @@ test "a value that's out of range is refused by name" {
 }
 
 test "a probe is low after five minutes, and the firing can't finish on it alone" {
-  var bench = Bench.new()
+  var bench = PairBench.new()
   for second in 0..600 {
     first = if second < 300 { good(5_000) } else { low(5_000) }
     expect bench.read(5_000, 5_400)
@@ -175,8 +175,8 @@ test "a probe is low after five minutes, and the firing can't finish on it alone
 }
 
 // A pair whose second probe has just become low, at 500 degrees against 540.
-fn Bench.with_second_low() -> Bench {
-  var bench = Bench.new()
+fn PairBench.with_second_low() -> PairBench {
+  var bench = PairBench.new()
   for _ in 0..300 {
     expect bench.read(5_400, 5_000) == both_good(5_400, 5_000, pair: 5_400)
   }
@@ -186,7 +186,7 @@ fn Bench.with_second_low() -> Bench {
 }
 
 test "the pair's fault stays the same when the low probe is reported too" {
-  var bench = Bench.with_second_low()
+  var bench = PairBench.with_second_low()
   for _ in 0..19 {
     expect bench.read(open_circuit, 5_000).reading == :doubtful(:above_curve)
   }
@@ -199,14 +199,14 @@ test "the pair's fault stays the same when the low probe is reported too" {
 }
 
 test "the pair goes on if it's the low probe that breaks" {
-  var bench = Bench.with_second_low()
+  var bench = PairBench.with_second_low()
   for _ in 0..600 {
     expect bench.read(5_400, open_circuit).reading == :temperature(5_400)
   }
 }
 
 test "if both are reported at once, it doesn't matter that one was low" {
-  var bench = Bench.with_second_low()
+  var bench = PairBench.with_second_low()
   for _ in 0..19 {
     expect bench.read(reversed, open_circuit).reading == :doubtful(:below_curve)
   }
@@ -215,7 +215,7 @@ test "if both are reported at once, it doesn't matter that one was low" {
 }
 
 test "both can be low, and then the pair only gives a temperature when both do" {
-  var bench = Bench.with_second_low()
+  var bench = PairBench.with_second_low()
   for second in 1..=300 {
     answer = bench.read(5_400, 5_800)
     expect answer.reading == :temperature(5_800) and answer.first.low == (second == 300)
@@ -229,7 +229,7 @@ test "both can be low, and then the pair only gives a temperature when both do" 
 
 test "a probe that's just `most_apart` cooler is never low, and one that's a tenth more is" {
   (first, second) = each((5_000, 5_300), (5_300, 5_000), (5_000, 5_301), (5_301, 5_000))
-  var bench = Bench.new()
+  var bench = PairBench.new()
   for _ in 0..3_600 { _ = bench.read(first, second) }
   answer = bench.read(first, second)
   expect answer.first.low == (second == 5_301) and answer.second.low == (first == 5_301)
@@ -237,7 +237,7 @@ test "a probe that's just `most_apart` cooler is never low, and one that's a ten
 
 test "the count stands still while either probe gives no temperature" {
   (first, second) = each((open_circuit, 5_400), (5_000, open_circuit))
-  var bench = Bench.new()
+  var bench = PairBench.new()
   for _ in 0..299 { expect not bench.read(5_000, 5_400).first.low }
   for _ in 0..10 { expect not bench.read(first, second).first.low }
   expect not bench.read(5_000, 5_400).first.low
@@ -246,48 +246,48 @@ test "the count stands still while either probe gives no temperature" {
 
 test "the count goes by the clock, which may wrap, but a sample adds at most 4 seconds" {
   (period_ms, samples) = each((u32(100), 3_000), (u32(4_000), 75), (u32(600_000), 75))
-  var bench = Bench { ..Bench.new(), time_ms: 4_294_900_000, period_ms }
+  var bench = PairBench { ..PairBench.new(), time_ms: 4_294_900_000, period_ms }
   for _ in 0..samples { expect not bench.read(5_000, 5_400).first.low }
   expect bench.read(5_000, 5_400).first.low
 }
 
-fn Bench.with_offsets(first: Int, second: Int) -> Bench {
-  var bench = Bench.new()
+fn PairBench.with_offsets(first: Int, second: Int) -> PairBench {
+  var bench = PairBench.new()
   expect bench.pair.set_first_offset(first)
   expect bench.pair.set_second_offset(second)
   bench
 }
 
 test "the first probe keeps its last offset that was in range, and the second is left alone" {
-  var bench = Bench.settled()
+  var bench = PairBench.settled()
   for offset in [500, -500, 120] { expect bench.pair.set_first_offset(offset) }
   for offset in [501, -501] { expect not bench.pair.set_first_offset(offset) }
   expect bench.read(5_000, 5_000) == both_good(5_120, 5_000, pair: 5_120)
 }
 
 test "so does the second, and the first is left alone" {
-  var bench = Bench.settled()
+  var bench = PairBench.settled()
   for offset in [500, -500, 120] { expect bench.pair.set_second_offset(offset) }
   for offset in [501, -501] { expect not bench.pair.set_second_offset(offset) }
   expect bench.read(5_000, 5_000) == both_good(5_000, 5_120, pair: 5_120)
 }
 
 test "neither probe is low if an offset brings them together" {
-  var bench = Bench.with_offsets(0, -400)
+  var bench = PairBench.with_offsets(0, -400)
   for _ in 0..=7_200 {
     expect bench.read(5_000, 5_400) == both_good(5_000, 5_000, pair: 5_000)
   }
 }
 
 test "the pair goes by the probe that's hotter after its offset" {
-  var bench = Bench.with_offsets(200, 0)
+  var bench = PairBench.with_offsets(200, 0)
   for _ in 0..=7_200 {
     expect bench.read(5_000, 5_100) == both_good(5_200, 5_100, pair: 5_200)
   }
 }
 
 test "a probe is low if the offsets take the two apart" {
-  var bench = Bench.with_offsets(-200, 200)
+  var bench = PairBench.with_offsets(-200, 200)
   for second in 0..600 {
     first = if second < 300 { good(4_800) } else { low(4_800) }
     expect bench.read(5_000, 5_000)
@@ -296,7 +296,7 @@ test "a probe is low if the offsets take the two apart" {
 }
 
 test "an offset clears neither `low` nor the pair's fault" {
-  var bench = Bench.with_second_low()
+  var bench = PairBench.with_second_low()
   expect bench.pair.set_second_offset(400)
   for _ in 0..3_600 { expect bench.read(5_400, 5_000).second == low(5_400) }
 
