@@ -51,6 +51,11 @@ pub fn Bench.second(self) -> Int { Int(@time_ms) / 1_000 }
 
 pub fn Bench.hours(self) -> F64 { F64(@second()) / 3_600.0 }
 
+// Has the terminals warm from 20 degrees by `rate` an hour, in whole tenths that are rounded down.
+pub fn Bench.warm_terminals(edit self, rate: Int) {
+  @terminals = F64(200 + 10 * rate * @second() / hour) / 10.0
+}
+
 pub fn Bench.read_voltage(edit self, nanovolts: Int) -> Reading {
   sample = Sample {
     time_ms: @time_ms,
@@ -85,4 +90,9 @@ pub fn Bench.stalls_on(edit self, nanovolts: Int) -> Bool {
 
 pub fn Bench.stalls_at(edit self, degrees: F64) -> Bool {
   @stalls_on(measured(@pieces, degrees, @terminals))
+}
+
+// When `stalls_on` or `stalls_at` found the probe stalled, if it did.
+pub fn Bench.second_of_stall(self) -> Int? {
+  if @probe.fault == some(:stalled) { @second() } else { none }
 }

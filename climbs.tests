@@ -4,6 +4,7 @@ import math { tau }
 import random
 import ./bench { Bench, hour, minute, straight }
 import ./curves { invented, measured, piece, whole }
+import ./limits { Limits, default_limits }
 import ./piecewise { Piece }
 
 test "a dead voltage is stalled in 20 to 25 minutes, though the terminals warm" {
@@ -106,6 +107,28 @@ test "a warm board only stalls a climb that's within 2 degrees an hour of its ow
   expect (bench.second() < 2 * hour) == is_stalled
 }
 
+test "a longer wait lets the kiln's rate be nearer its terminals'" {
+  (stall_minutes, stalled_at) = each((20, some(1_290)), (60, none))
+  var bench = Bench.flat_out(limits: Limits { ..default_limits(), stall_minutes })
+  while bench.second() <= 3 * hour and not bench.stalls_at(1_150.0 + 10.0 * bench.hours()) {
+    bench.warm_terminals(rate: 9)
+  }
+
+  expect bench.second_of_stall() == stalled_at
+}
+
+test "a pause starts a still voltage's wait again" {
+  (spacing, stalled_at) = each((900, none), (1_800, some(1_290)))
+  var bench = Bench.flat_out()
+  while bench.second() <= 6 * hour and not bench.stalls_on(44_000_000) {
+    is_heating = bench.second() % spacing != 0
+    (bench.elements_on, bench.wants_full_heat) = (is_heating, is_heating)
+    bench.warm_terminals(rate: 4)
+  }
+
+  expect bench.second_of_stall() == stalled_at
+}
+
 // In degrees an hour.
 type Rate = Int where 10 <= it <= 60
 
@@ -190,6 +213,26 @@ test "one that stays down or keeps falling is stalled within 30 minutes of when 
   while not bench.stalls_at(1_245.0 + rate * F64(bench.second() - 70 * minute) / 3_600.0) {
     expect bench.second() <= 90 * minute
   }
+}
+
+// Climbs from 1,220 degrees for an hour, loses 10 in 25 minutes, and then climbs again.
+fn long_dip(hours: F64) -> F64 {
+  bottom_at = 1.0 + 25.0 / 60.0
+  if hours < 1.0 { return 1_220.0 + 30.0 * hours }
+  if hours < bottom_at {
+    1_250.0 - 24.0 * (hours - 1.0)
+  } else {
+    1_240.0 + 20.0 * (hours - bottom_at)
+  }
+}
+
+test "a longer wait allows a longer dip" {
+  var bench = Bench.flat_out()
+  while not bench.stalls_at(long_dip(bench.hours())) { expect bench.second() <= hour + 25 * minute }
+  expect bench.second() >= hour + 20 * minute
+
+  var patient = Bench.flat_out(limits: Limits { ..default_limits(), stall_minutes: 40 })
+  while patient.second() <= 3 * hour { expect not patient.stalls_at(long_dip(patient.hours())) }
 }
 
 type DipRate = Int where 10 <= it <= 200

@@ -46,6 +46,20 @@ test "a loose contact that spoils every other sample is a fault" {
   expect bench.read(open_circuit) == :fault(:above_curve)
 }
 
+test "bad samples of different kinds add up, and the fault has the last one's reason" {
+  var bench = Bench.flat_out()
+  for _ in 0..60 { expect bench.read(11_000) == :temperature(11_000) }
+  for _ in 0..10 {
+    expect bench.read_voltage(200_000_000) == :doubtful(:above_curve)
+  }
+
+  for _ in 0..9 { expect bench.read_voltage(0) == :doubtful(:too_cool) }
+  bench.terminals = -60.0
+  expect bench.read_voltage(43_200_000) == :fault(:bad_terminals)
+  bench.terminals = 20.0
+  expect bench.read(11_000) == :fault(:bad_terminals)
+}
+
 test "the clock may wrap or repeat, but not go back" {
   var bench = Bench { ..Bench.new(), time_ms: 4_294_965_000 }
   for _ in 0..5 { expect bench.read(200) == :temperature(200) }

@@ -148,6 +148,11 @@ test "a value that's out of range is refused by name" {
   }
 }
 
+test "of several values that are out of range, the first is named" {
+  limits = Limits { ..default_limits(), slow_from: 0, stall_minutes: 20_001 }
+  expect straight_pair(limits, most_apart: 0) fails :slow_from
+}
+
 test "a probe is low after five minutes, and the firing can't finish on it alone" {
   var bench = PairBench.new()
   for second in 0..600 {
@@ -322,4 +327,25 @@ test "two dead voltages are stalled in 20 to 25 minutes, though the terminals wa
   }
 
   expect pair.fault == some(:stalled)
+}
+
+test "a pair outlasts one frozen voltage on a warming board" {
+  var pair = straight_pair(default_limits(), 300)
+  for second in 0..=7_200 {
+    terminals = 200 + 4 * second / 360
+    kiln = measured(straight(), 1_120.0 + F64(second) / 120.0, F64(terminals) / 10.0)
+    answer = pair.read(PairSample {
+      time_ms: u32(second * 1_000),
+      first: Measurement { nanovolts: 44_000_000, terminals },
+      second: Measurement { nanovolts: kiln, terminals },
+      elements_on: true,
+      wants_full_heat: true,
+    })
+
+    expect answer.first.reading
+      == if second < 1_290 { :temperature(11_000 + terminals) } else { :fault(:stalled) }
+    expect not answer.first.low and not answer.second.low
+    expect answer.reading is :temperature(_) and answer.reading == answer.second.reading
+    if second == 7_200 { expect answer.reading == :temperature(11_800) }
+  }
 }
