@@ -73,7 +73,7 @@ test "however the terminals drift, a voltage that stands still is stalled" (
   }
 }
 
-test "nor do bursts of interference hide one, or spikes that make the firmware rest" {
+test "neither bursts of interference nor rests for spikes hide a voltage that stands still" {
   (degrees, seconds, spacing) = each((12, 25, 10 * minute), (-12, 25, 10 * minute), (200, 1, 70))
   var bench = Bench { ..Bench.flat_out(), wants_full_heat: false }
   loop {
@@ -207,7 +207,7 @@ test "a reading that climbs back from a dip isn't stalled" {
   bench.climb(1_245.0, 1_285.0, rate: 20.0, on: 20)
 }
 
-test "one that stays down or keeps falling is stalled within 30 minutes of when the fall began" {
+test "a reading that stays down or keeps falling is stalled within 30 minutes of its peak" {
   var bench = Bench.after_a_fall()
   rate = each(0.0, -30.0)
   while not bench.stalls_at(1_245.0 + rate * F64(bench.second() - 70 * minute) / 3_600.0) {
@@ -267,14 +267,14 @@ test "25 seconds of readings that are too hot don't stall a good climb" {
   }
 }
 
-test "but if they keep coming, they don't hide a reading that's stuck" {
+test "25 seconds of hot readings in every 10 minutes don't hide a stuck reading" {
   var bench = Bench.flat_out()
   while not bench.stalls_at(if bench.second() % 600 >= 575 { 1_112.0 } else { 1_100.0 }) {
     expect bench.second() <= hour
   }
 }
 
-test "nor does a swing of 3 degrees either way" {
+test "a swing of 3 degrees either way doesn't hide a stuck reading" {
   var bench = Bench.flat_out()
   phase = each(0..10) * minute
   while not bench.stalls_at(1_100.0 + 3.0 * (tau * F64(bench.second() + phase) / 600.0).sin()) {

@@ -85,7 +85,10 @@ test "a curve of degree 10 whose terms nearly cancel is read to the nearest tent
 
 type Terminals = Int where -500 <= it <= 1_000
 
-test "so is any such curve, with its terminals anywhere" (rippled: Rippled, terminals: Terminals) {
+test "any rippled curve is read to the nearest tenth, with its terminals anywhere" (
+  rippled: Rippled,
+  terminals: Terminals,
+) {
   expect_nearest_tenth(rippled, terminals, step: 997)
 }
 

@@ -196,7 +196,7 @@ test "a spike doesn't restart the wait when the floor has crept above a shorted 
   })
 }
 
-test "nor does a cool spike as the elements come on, though the terminals then warm a little" {
+test "a cool spike as the elements come on doesn't hide a dead probe whose terminals warm" {
   expect_dead_probe_is_reported(Setup {
     model: :small,
     control: :thermostat,
@@ -239,14 +239,17 @@ test "no power limit ends a good firing, whatever heat it's held at" (setup: Set
   while not firing.is_over() { expect firing.step() is none }
 }
 
-test "nor does saying when full heat is wanted" (setup: Setup, heat: Heat) {
+test "saying when full heat is wanted ends no good firing, under any power limit" (
+  setup: Setup,
+  heat: Heat,
+) {
   set_time_limit(120s)
   schedule = hold_and_cool(setup.peak(heat))
   var firing = Firing { ..setup.firing(), schedule, says_what_it_wants: true }
   while not firing.is_over() { expect firing.step() is none }
 }
 
-test "if the firmware says so, no power limit hides a reading that sticks on the climb" (
+test "if full heat is wanted, no power limit hides a reading that sticks on the climb" (
   setup: Setup,
   heat: Heat,
 ) {
@@ -335,7 +338,7 @@ test "a reading that sticks under a power limit is reported, if the firmware say
   expect report.reason == :stalled and report.kiln < 1_000.0
 }
 
-test "so is a slow, partial slip that stops the reading's climb" {
+test "a slow, partial slip that stops the reading's climb is reported, if full heat is wanted" {
   set_time_limit(120s)
   plain = bisque(each(Model.all), each(Control.all), on: each(15, 19))
   var firing = Firing { ..plain, says_what_it_wants: true }
@@ -430,7 +433,10 @@ test "occasional glitches don't hide a stuck reading from firmware that rests fo
 // Noise of up to a degree, which takes up to five minutes to change.
 data Wander { tenths: Int, seconds: Int } where 0 <= tenths <= 10 and 1 <= seconds <= 300
 
-test "no such noise ends any kiln's last climb or its hold" (setup: Setup, wander: Wander) {
+test "no wandering noise of up to a degree ends any kiln's last climb or its hold" (
+  setup: Setup,
+  wander: Wander,
+) {
   set_time_limit(120s)
   var firing = Firing {
     ..Setup { ..setup, percent: 100 }.firing(),
@@ -486,7 +492,7 @@ test "a voltage that freezes at 900 degrees is reported in time, though the term
   expect report.reason == :stalled and report.kiln < 1_000.0
 }
 
-test "so is a short from the start, with elements that are never seen to be on" {
+test "a short is reported though the terminals warm and the elements are never seen to be on" {
   firing = Firing {
     ..flat_out(1_060.0),
     power_limit: PowerLimit { on: 19 },
@@ -544,7 +550,7 @@ type NearPeak = Int where 1_150 <= it <= 1_275
 // The mains sag by up to 10%, or a vent adds up to a quarter to the losses.
 data Setback { is_vent: Bool, percent: Percent, seconds: Int } where 1 <= seconds <= 900
 
-test "nor does any such setback, with a degree of noise" (
+test "no brief sag or opened vent ends a firing near peak heat, with a degree of noise" (
   from: NearPeak,
   setback: Setback,
   seed: u64,

@@ -151,7 +151,8 @@ test "hot spikes that make the firmware rest don't hide a stuck reading" {
   expect bench.probe.fault == some(:stalled)
 }
 
-test "nor do they if that rest shows in two samples, as it does when the relay follows a sample" {
+// That's how it shows when the relay closes again just after a sample.
+test "hot spikes don't hide a stuck reading, though each one's rest shows in two samples" {
   var bench = Bench.new()
   for second in 0..23 * 60 {
     bench.elements_on = second % 300 is not 201 | 202
@@ -351,7 +352,7 @@ test "a spike in the first sample, and in every 20 seconds after it, doesn't end
   }
 }
 
-test "nor do such spikes put off the report of a stuck reading" {
+test "a spike in the first sample, and in every 20 seconds after it, doesn't hide a stuck reading" {
   var bench = Bench { ..Bench.new(), elements_on: true }
   spike = each(14_000, 11_900, 10_000)
   for second in 0..23 * 60 {
@@ -390,12 +391,12 @@ test "a stuck reading is reported while the elements cycle, if full heat is want
   expect bench.probe.fault == some(:stalled)
 }
 
-test "if it's never wanted, the same readings pass for a hold" {
+test "a stuck reading passes for a hold while the elements cycle, if full heat is never wanted" {
   (degrees, on) = each((900, 15), (900, 19), (20, 0))
   expect minute_of_fault(degrees, on, 20) is none
 }
 
-test "hot spikes that keep making the firmware rest don't hide one, if full heat is wanted" {
+test "frequent rests for hot spikes don't hide a stuck reading, if full heat is wanted" {
   (stuck, spike, spacing) = each((9_000, 11_000, 30), (10_400, 10_620, 300))
   first = each(0, spacing - 1)
   var bench = Bench { ..Bench.new(), elements_on: true, wants_full_heat: true }
@@ -426,7 +427,7 @@ test "a hold that wants full heat for all but one rest in 10 minutes isn't a sta
   }
 }
 
-test "nor is a noisy climb of 6 degrees an hour at a power limit" {
+test "a noisy climb of 6 degrees an hour at a power limit isn't a stall" {
   var bench = Bench { ..Bench.new(), wants_full_heat: true }, rng = random.new(u64(each(1..=10)))
   for second in 0..6 * 3_600 {
     bench.elements_on = second % 20 < 15
@@ -547,7 +548,7 @@ test "a lower offset isn't taken for a fall" {
   }
 }
 
-test "nor does it stall a slow climb" {
+test "a lower offset doesn't stall a slow climb" {
   var bench = Bench { ..Bench.new(), elements_on: true }
   for second in 0..3 * 3_600 {
     if second == 3_600 { expect bench.probe.set_offset(-200) }
@@ -562,7 +563,7 @@ test "a higher offset doesn't hide a fall" {
   expect bench.read(10_600) == :fault(:too_cool)
 }
 
-test "nor does it pass for a climb, or clear a fault" {
+test "a rising offset doesn't pass for a climb, or clear a fault" {
   var bench = Bench { ..Bench.new(), elements_on: true }
   for second in 0..1_500 {
     offset = second / 3

@@ -210,7 +210,7 @@ test "the pair goes on if it's the low probe that breaks" {
   }
 }
 
-test "if both are reported at once, it doesn't matter that one was low" {
+test "if both probes are reported at once, it doesn't matter that one was low" {
   var bench = PairBench.with_second_low()
   for _ in 0..19 {
     expect bench.read(reversed, open_circuit).reading == :doubtful(:below_curve)
@@ -219,7 +219,7 @@ test "if both are reported at once, it doesn't matter that one was low" {
   expect bench.read(reversed, open_circuit).reading == :fault(:below_curve)
 }
 
-test "both can be low, and then the pair only gives a temperature when both do" {
+test "both probes can be low, and then the pair only gives a temperature when both do" {
   var bench = PairBench.with_second_low()
   for second in 1..=300 {
     answer = bench.read(5_400, 5_800)
@@ -270,7 +270,7 @@ test "the first probe keeps its last offset that was in range, and the second is
   expect bench.read(5_000, 5_000) == both_good(5_120, 5_000, pair: 5_120)
 }
 
-test "so does the second, and the first is left alone" {
+test "the second probe keeps its last offset that was in range, and the first is left alone" {
   var bench = PairBench.settled()
   for offset in [500, -500, 120] { expect bench.pair.set_second_offset(offset) }
   for offset in [501, -501] { expect not bench.pair.set_second_offset(offset) }

@@ -158,7 +158,7 @@ test "two good probes that differ a little are trusted through a climb, a hold a
   expect_good_probes_are_trusted(firing, cooler: each(0, 1))
 }
 
-test "so they are under any power limit, whatever heat they're held at" (
+test "two good probes are trusted under any power limit, whatever heat they're held at" (
   setup: Setup,
   heat: Heat,
   says_what_it_wants: Bool,
@@ -168,7 +168,7 @@ test "so they are under any power limit, whatever heat they're held at" (
   expect_good_probes_are_trusted(Firing { ..setup.firing(), schedule, says_what_it_wants }, 1)
 }
 
-test "so they are in the slow climb near peak heat" {
+test "two good probes are trusted in the slow climb near peak heat" {
   set_time_limit(120s)
   plain = Firing.new(:tired, each(Control.all))
   firing = Firing { ..plain, noise_seconds: each(1.0, 60.0), says_what_it_wants: each(false, true) }
@@ -184,7 +184,7 @@ test "the firing is stopped if the good probe breaks once the other is low" {
   expect run.fault_under(905.0) == :probes_disagree
 }
 
-test "it's stopped in time if both are lost, together or one after the other" {
+test "a firing is stopped in time if both probes are lost, together or one after the other" {
   set_time_limit(120s)
   var before = cone_six(each(Control.all), true)
   before.fire_to(900.0)

@@ -18,7 +18,10 @@ test "the largest coefficients don't overflow" {
   expect polynomial.evaluate(-full_scale) == sign * max_coefficient
 }
 
-test "it agrees with a sum of powers" (coefficients: [i32; term_count], temperature: Tenths) {
+test "a polynomial agrees with a sum of powers" (
+  coefficients: [i32; term_count],
+  temperature: Tenths,
+) {
   var polynomial = with_term(0, 0), exact = 0.0
   for power, coefficient in coefficients {
     polynomial.coefficients[power] = coefficient

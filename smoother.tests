@@ -1,6 +1,6 @@
 import random
 
-test "it stays within half a degree through noise and spikes" {
+test "the average stays within half a degree through noise and spikes" {
   var smoother = Smoother.new(), rng = random.new(each(u64(1), 2, 3))
   for second in 0..7_200 {
     noise = if rng.chance(0.05) { rng.between(-5_000, 5_000) } else { rng.between(-20, 20) }
@@ -9,7 +9,7 @@ test "it stays within half a degree through noise and spikes" {
   }
 }
 
-test "it's never more than its reach and two windows behind a fast kiln" {
+test "the average is never more than its reach and two windows behind a fast kiln" {
   var smoother = Smoother.new()
   direction = each(-1, 1)
   for second in 1..1_000 {
@@ -21,7 +21,7 @@ test "it's never more than its reach and two windows behind a fast kiln" {
 
 type Spacing = Int where 5 <= it <= 40
 
-test "regular spikes don't mislead it, though the first sample is one" (
+test "regular spikes don't mislead the average, though the first sample is one" (
   steady: Tenths,
   spike: Tenths,
   spacing: Spacing,
@@ -35,7 +35,7 @@ test "regular spikes don't mislead it, though the first sample is one" (
   }
 }
 
-test "a spike in every 20 seconds doesn't hold it back behind a fast kiln" {
+test "a spike in every 20 seconds doesn't hold the average back behind a fast kiln" {
   var smoother = Smoother.new()
   direction = each(-1, 1)
   for second in 1..1_000 {
@@ -45,7 +45,7 @@ test "a spike in every 20 seconds doesn't hold it back behind a fast kiln" {
   }
 }
 
-test "a burst of 19 seconds moves it by about a degree, whenever it comes" {
+test "a burst of 19 seconds moves the average by about a degree, whenever it comes" {
   var smoother = Smoother.new()
   for _ in 0..each(100..120) { _ = smoother.add(10_000, 1_000) }
   burst = each(0, 20_000)
