@@ -96,3 +96,11 @@ pub fn Bench.stalls_at(edit self, degrees: F64) -> Bool {
 pub fn Bench.second_of_stall(self) -> Int? {
   if @probe.fault == some(:stalled) { @second() } else { none }
 }
+
+// Climbs at `rate` degrees an hour without stalling, with the elements on in `on` of 20 samples.
+pub fn Bench.climb(edit self, from: F64, to: F64, rate: F64, on: Int) {
+  for second in 0..whole((to - from) / rate * 3_600.0) {
+    @elements_on = @second() % 20 < on
+    expect not @stalls_at(from + rate * F64(second) / 3_600.0)
+  }
+}

@@ -47,6 +47,21 @@ fn PairBench.settled() -> PairBench {
   bench
 }
 
+test "a value that's out of range is refused by name" {
+  expect straight_pair(default_limits(), each(0, 20_001, -1, Int.max_value())) fails :most_apart
+  expect straight_pair(Limits { ..default_limits(), margin: 0 }, each(300, 0)) fails :margin
+  for most_apart in [1, 20_000] {
+    expect straight_pair(default_limits(), most_apart).most_apart == most_apart
+  }
+}
+
+test "of several values that are out of range, the first is named" {
+  limits = Limits { ..default_limits(), slow_from: 0, stall_minutes: 20_001 }
+  expect straight_pair(limits, most_apart: 0) fails :slow_from
+}
+
+// ---- Which probe the pair goes by ----
+
 test "the pair gives the hotter of two steady readings" {
   (first, second) = each((5_000, 5_100), (5_100, 5_000))
   var bench = PairBench.new()
@@ -64,6 +79,24 @@ test "each probe has its own curve and its own terminals" {
     expect bench.measure(reads(first), curved) == both_good(first, second, pair: 5_100)
   }
 }
+
+test "if both probes are doubtful, the pair has the first's reason" {
+  var bench = PairBench.settled()
+  expect bench.read(open_circuit, reversed).reading == :doubtful(:above_curve)
+  expect bench.read(reversed, open_circuit).reading == :doubtful(:below_curve)
+  expect bench.read(5_000, open_circuit).reading == :temperature(5_000)
+}
+
+test "hot spikes are passed on, and count against neither probe" {
+  var bench = PairBench.new()
+  spike_at = each(0, 9)
+  for second in 0..=7_200 {
+    first = if second % 10 == spike_at { 9_000 } else { 5_000 }
+    expect bench.read(first, 5_000) == both_good(first, 5_000, pair: first)
+  }
+}
+
+// ---- Probes that are reported ----
 
 test "the pair goes on after one probe breaks, until the other does too" {
   var bench = PairBench.settled()
@@ -95,22 +128,6 @@ test "the pair's fault has the later probe's reason, or the first's on a tie" {
   }
 }
 
-test "if both probes are doubtful, the pair has the first's reason" {
-  var bench = PairBench.settled()
-  expect bench.read(open_circuit, reversed).reading == :doubtful(:above_curve)
-  expect bench.read(reversed, open_circuit).reading == :doubtful(:below_curve)
-  expect bench.read(5_000, open_circuit).reading == :temperature(5_000)
-}
-
-test "hot spikes are passed on, and count against neither probe" {
-  var bench = PairBench.new()
-  spike_at = each(0, 9)
-  for second in 0..=7_200 {
-    first = if second % 10 == spike_at { 9_000 } else { 5_000 }
-    expect bench.read(first, 5_000) == both_good(first, 5_000, pair: first)
-  }
-}
-
 test "a probe that reads hot for a minute is reported, and the pair goes by the other" {
   var bench = PairBench.settled()
   for _ in 0..60 {
@@ -122,6 +139,46 @@ test "a probe that reads hot for a minute is reported, and the pair goes by the 
     expect answer.reading == :temperature(5_000) and answer.second == good(5_000)
     expect answer.first.reading
       == if second < 20 { :doubtful(:too_cool) } else { :fault(:too_cool) }
+  }
+}
+
+test "two dead voltages are stalled in 20 to 25 minutes, though the terminals warm" {
+  var pair = straight_pair(default_limits(), 300)
+  rate = each(0, 4, 10)
+  for second in 0..=25 * 60 {
+    dead = Measurement { nanovolts: 40_000_000, terminals: 250 + rate * second / 360 }
+    answer = pair.read(PairSample {
+      time_ms: u32(second * 1_000),
+      first: dead,
+      second: dead,
+      elements_on: true,
+      wants_full_heat: true,
+    })
+
+    if second < 20 * 60 { expect answer.reading is :temperature(_) }
+  }
+
+  expect pair.fault == some(:stalled)
+}
+
+test "a pair outlasts one frozen voltage on a warming board" {
+  var pair = straight_pair(default_limits(), 300)
+  for second in 0..=7_200 {
+    terminals = 200 + 4 * second / 360
+    kiln = measured(straight(), 1_120.0 + F64(second) / 120.0, F64(terminals) / 10.0)
+    answer = pair.read(PairSample {
+      time_ms: u32(second * 1_000),
+      first: Measurement { nanovolts: 44_000_000, terminals },
+      second: Measurement { nanovolts: kiln, terminals },
+      elements_on: true,
+      wants_full_heat: true,
+    })
+
+    expect answer.first.reading
+      == if second < 1_290 { :temperature(11_000 + terminals) } else { :fault(:stalled) }
+    expect not answer.first.low and not answer.second.low
+    expect answer.reading is :temperature(_) and answer.reading == answer.second.reading
+    if second == 7_200 { expect answer.reading == :temperature(11_800) }
   }
 }
 
@@ -140,18 +197,7 @@ test "a clock that goes back is the pair's fault" {
   expect bench.read(5_000, 5_000).reading == :fault(:clock_went_back)
 }
 
-test "a value that's out of range is refused by name" {
-  expect straight_pair(default_limits(), each(0, 20_001, -1, Int.max_value())) fails :most_apart
-  expect straight_pair(Limits { ..default_limits(), margin: 0 }, each(300, 0)) fails :margin
-  for most_apart in [1, 20_000] {
-    expect straight_pair(default_limits(), most_apart).most_apart == most_apart
-  }
-}
-
-test "of several values that are out of range, the first is named" {
-  limits = Limits { ..default_limits(), slow_from: 0, stall_minutes: 20_001 }
-  expect straight_pair(limits, most_apart: 0) fails :slow_from
-}
+// ---- A low probe ----
 
 test "a probe is low after five minutes, and the firing can't finish on it alone" {
   var bench = PairBench.new()
@@ -256,6 +302,8 @@ test "the count goes by the clock, which may wrap, but a sample adds at most 4 s
   expect bench.read(5_000, 5_400).first.low
 }
 
+// ---- Offsets ----
+
 fn PairBench.with_offsets(first: Int, second: Int) -> PairBench {
   var bench = PairBench.new()
   expect bench.pair.set_first_offset(first)
@@ -308,44 +356,4 @@ test "an offset clears neither `low` nor the pair's fault" {
   for _ in 0..20 { _ = bench.read(open_circuit, 5_000) }
   expect bench.pair.set_first_offset(0)
   expect bench.read(5_400, 5_000).reading == :fault(:probes_disagree)
-}
-
-test "two dead voltages are stalled in 20 to 25 minutes, though the terminals warm" {
-  var pair = straight_pair(default_limits(), 300)
-  rate = each(0, 4, 10)
-  for second in 0..=25 * 60 {
-    dead = Measurement { nanovolts: 40_000_000, terminals: 250 + rate * second / 360 }
-    answer = pair.read(PairSample {
-      time_ms: u32(second * 1_000),
-      first: dead,
-      second: dead,
-      elements_on: true,
-      wants_full_heat: true,
-    })
-
-    if second < 20 * 60 { expect answer.reading is :temperature(_) }
-  }
-
-  expect pair.fault == some(:stalled)
-}
-
-test "a pair outlasts one frozen voltage on a warming board" {
-  var pair = straight_pair(default_limits(), 300)
-  for second in 0..=7_200 {
-    terminals = 200 + 4 * second / 360
-    kiln = measured(straight(), 1_120.0 + F64(second) / 120.0, F64(terminals) / 10.0)
-    answer = pair.read(PairSample {
-      time_ms: u32(second * 1_000),
-      first: Measurement { nanovolts: 44_000_000, terminals },
-      second: Measurement { nanovolts: kiln, terminals },
-      elements_on: true,
-      wants_full_heat: true,
-    })
-
-    expect answer.first.reading
-      == if second < 1_290 { :temperature(11_000 + terminals) } else { :fault(:stalled) }
-    expect not answer.first.low and not answer.second.low
-    expect answer.reading is :temperature(_) and answer.reading == answer.second.reading
-    if second == 7_200 { expect answer.reading == :temperature(11_800) }
-  }
 }
