@@ -1,18 +1,15 @@
 // Whole firings of the simulated kilns, with and without mishaps.
 import random
 import ./curves { measured }
-import ./kiln { Control, Firing, Mishap, Model, PowerLimit, Segment, Slip }
+import ./kiln { Control, Firing, Mishap, Model, PowerLimit, Segment, hold_and_cool }
+import ./kiln { left_out, shorted, slip }
+import ./setups { Heat, Percent, Setup }
 import ./kilnprobe { Reason }
 import ./limits { Limits, default_limits }
 
 fn fire_to_the_end(edit firing: Firing) {
-  var peak = 0.0
-  while not firing.is_over() {
-    expect firing.step() is none
-    peak = max(peak, firing.kiln)
-  }
-
-  expect 1_277.0 < peak < 1_295.0
+  firing.finish()
+  expect 1_277.0 < firing.peak < 1_295.0
 }
 
 test "a good firing is never stopped" {
@@ -41,8 +38,9 @@ fn report_of(before: Firing, mishap: Mishap, rests_in_doubt: Bool = false) -> Re
 fn moments(model: Model, control: Control, limits: Limits = default_limits()) -> List<Firing> {
   var firing = Firing.new(model, control, limits), found = List<Firing>()
   while firing.segment < 6 {
-    if firing.seconds % 3_001 == 0 { found.push(firing) }
-    expect firing.step() is none
+    found.push(firing)
+    next = firing.seconds + 3_001
+    firing.run_until(now => now.seconds == next or now.segment == 6)
   }
 
   found
@@ -55,8 +53,6 @@ test "an open circuit is reported at any point of a firing" {
     expect report.reason == :above_curve and report.seconds <= 21 and report.excess < 3.0
   }
 }
-
-pub fn slip(share: F64, seconds: F64) -> Mishap { :slips(Slip { share, seconds }) }
 
 // No clay or glaze matures below 650 degrees, and above that a cone is worth 15 degrees or more.
 fn expect_pots_are_safe(report: Report) { expect report.kiln < 650.0 or report.excess < 15.0 }
@@ -123,14 +119,14 @@ test "a good firing is never stopped with no noise, or with twice as much" {
   set_time_limit(120s)
   plain = Firing.new(each(Model.all), each(Control.all), seed: 2)
   var firing = Firing { ..plain, noise: each(0.0, 2.0), rests_in_doubt: each(false, true) }
-  while not firing.is_over() { expect firing.step() is none }
+  firing.finish()
 }
 
 test "a hold at nearly full power isn't stopped by 4 degrees of noise" {
   set_time_limit(120s)
   plain = Firing.new(:tired, :thermostat, seed: each(u64(1), 2, 3))
   var firing = Firing { ..plain, noise: 4.0, glitches: 0.0, says_what_it_wants: each(false, true) }
-  while not firing.is_over() { expect firing.step() is none }
+  firing.finish()
 }
 
 test "the slow climb near peak heat isn't stopped by a degree of noise that wanders" {
@@ -140,37 +136,11 @@ test "the slow climb near peak heat isn't stopped by a degree of noise that wand
   fire_to_the_end(edit firing)
 }
 
-pub const left_out = slip(0.0, 1.0)
-pub const shorted = Mishap.reads(0)
-
 test "a probe that's dead from the start is reported though the power is limited" {
   power_limit = PowerLimit { on: each(10, 15, 18) }
   firing = Firing { ..Firing.new(:studio, each(Control.all)), power_limit }
   report = report_of(firing, each(left_out, shorted)) else panic("it wasn't reported")
   expect report.kiln < 650.0
-}
-
-pub type Percent = Int where 50 <= it <= 100
-pub type Cycle = Int where 10 <= it <= 600
-
-// Any kiln, under any firmware that allows it half power or more.
-pub data Setup {
-  model: Model,
-  control: Control,
-  percent: Percent,
-  cycle: Cycle,
-  switches_between_samples: Bool,
-  rests_in_doubt: Bool,
-  seed: u64,
-}
-
-pub fn Setup.firing(self) -> Firing {
-  Firing {
-    ..Firing.new(@model, @control, seed: @seed),
-    power_limit: PowerLimit { on: (@cycle * @percent).ceil_div(100), cycle: @cycle },
-    switches_between_samples: @switches_between_samples,
-    rests_in_doubt: @rests_in_doubt,
-  }
 }
 
 fn expect_dead_probe_is_reported(setup: Setup) {
@@ -208,14 +178,6 @@ test "a cool spike as the elements come on doesn't hide a dead probe whose termi
   })
 }
 
-// A climb that's as fast as it can be, a hold of four hours, and a controlled cooling.
-pub fn hold_and_cool(peak: F64) -> List<Segment> {
-  [
-    Segment { target: peak, rate: 9_999.0, hold_minutes: 240 },
-    Segment { target: 0.75 * peak, rate: 80.0, hold_minutes: 0 },
-  ]
-}
-
 test "a good firing to 1,000 degrees finishes at 75% power" {
   set_time_limit(120s)
   var firing = Firing {
@@ -225,18 +187,13 @@ test "a good firing to 1,000 degrees finishes at 75% power" {
     says_what_it_wants: each(false, true),
   }
 
-  while not firing.is_over() { expect firing.step() is none }
+  firing.finish()
 }
-
-pub type Heat = Int where 5 <= it <= 100
-
-// A share of the heat that every kiln can reach at this power.
-pub fn Setup.peak(self, heat: Heat) -> F64 { F64(400 + 8 * @percent) * F64(heat) / 100.0 }
 
 test "no power limit ends a good firing, whatever heat it's held at" (setup: Setup, heat: Heat) {
   set_time_limit(120s)
   var firing = Firing { ..setup.firing(), schedule: hold_and_cool(setup.peak(heat)) }
-  while not firing.is_over() { expect firing.step() is none }
+  firing.finish()
 }
 
 test "saying when full heat is wanted ends no good firing, under any power limit" (
@@ -246,7 +203,7 @@ test "saying when full heat is wanted ends no good firing, under any power limit
   set_time_limit(120s)
   schedule = hold_and_cool(setup.peak(heat))
   var firing = Firing { ..setup.firing(), schedule, says_what_it_wants: true }
-  while not firing.is_over() { expect firing.step() is none }
+  firing.finish()
 }
 
 test "if full heat is wanted, no power limit hides a reading that sticks on the climb" (
@@ -256,7 +213,7 @@ test "if full heat is wanted, no power limit hides a reading that sticks on the 
   set_time_limit(120s)
   schedule = hold_and_cool(setup.peak(heat))
   var firing = Firing { ..setup.firing(), schedule, says_what_it_wants: true }
-  while firing.tip < 0.8 * setup.peak(heat) { expect firing.step() is none }
+  firing.heat_tip_to(0.8 * setup.peak(heat))
   firing.schedule = hold_and_cool(firing.tip + 20.0)
 
   // It may gain one more degree, and so have two waits.
@@ -268,7 +225,7 @@ test "a reading that sticks at 300 degrees on the climb is reported at 95% power
   set_time_limit(120s)
   plain = Firing.new(each(Model.all), each(Control.all))
   var firing = Firing { ..plain, power_limit: PowerLimit { on: 19 } }
-  while firing.tip < 300.0 { expect firing.step() is none }
+  firing.heat_tip_to(300.0)
   report = report_of(firing, :sticks) else panic("it wasn't reported")
   expect report.seconds < 90 * 60
 
@@ -281,7 +238,7 @@ test "limits that fit a small kiln catch a stuck reading sooner, and let a good 
   limits = Limits { ..default_limits(), slowest_climb: 700, slow_from: 12_500 }
   plain = Firing.new(:small, each(Control.all), limits)
   var firing = Firing { ..plain, power_limit: PowerLimit { on: 19 } }
-  while firing.tip < 300.0 { expect firing.step() is none }
+  firing.heat_tip_to(300.0)
   expect_pots_are_safe(report_of(firing, :sticks) else panic("it wasn't reported"))
   fire_to_the_end(edit firing)
 }
@@ -298,8 +255,8 @@ test "no power limit hides a quick slip, on the climb, in a hold or while coolin
 ) {
   set_time_limit(120s)
   var firing = Firing { ..setup.firing(), schedule: hold_and_cool(700.0) }
-  while firing.kiln < 650.0 { expect firing.step() is none }
-  for _ in 0..minutes * 60 { expect firing.step() is none }
+  firing.fire_to(650.0)
+  firing.run_for(minutes: minutes)
 
   // Wherever the schedule has got to, it has to go on for long enough to show the slip.
   firing.schedule.push(Segment { target: 500.0, rate: 80.0, hold_minutes: 60 })
@@ -323,7 +280,7 @@ fn bisque(model: Model, control: Control, on: Int, limits: Limits = default_limi
 test "under a power limit, a slow fall from the kiln or a quick slip into its wall is reported" {
   set_time_limit(120s)
   var firing = bisque(each(Model.all), each(Control.all), on: each(15, 19))
-  while firing.tip < 900.0 { expect firing.step() is none }
+  firing.heat_tip_to(900.0)
   for mishap in [slip(0.05, 3_600.0), slip(0.5, 600.0), slip(0.8, 120.0), slip(0.9, 120.0)] {
     report = report_of(firing, mishap) else panic("it wasn't reported")
     expect report.reason == :too_cool and report.kiln < 950.0
@@ -333,7 +290,7 @@ test "under a power limit, a slow fall from the kiln or a quick slip into its wa
 test "a reading that sticks under a power limit is reported, if the firmware says what it wants" {
   plain = bisque(:studio, each(Control.all), on: each(15, 19))
   var firing = Firing { ..plain, says_what_it_wants: true }
-  while firing.tip < 900.0 { expect firing.step() is none }
+  firing.heat_tip_to(900.0)
   report = report_of(firing, :sticks) else panic("it wasn't reported")
   expect report.reason == :stalled and report.kiln < 1_000.0
 }
@@ -342,7 +299,7 @@ test "a slow, partial slip that stops the reading's climb is reported, if full h
   set_time_limit(120s)
   plain = bisque(each(Model.all), each(Control.all), on: each(15, 19))
   var firing = Firing { ..plain, says_what_it_wants: true }
-  while firing.tip < 900.0 { expect firing.step() is none }
+  firing.heat_tip_to(900.0)
   for mishap in [slip(0.8, 600.0), slip(0.5, 3_600.0), slip(0.9, 3_600.0)] {
     expect report_of(firing, mishap) is some(report) and report.kiln < 1_060.0
   }
@@ -355,12 +312,12 @@ test "a kiln's own rate of cooling catches a slow, partial slip under a power li
   model = each(Model.all)
   limits = Limits { ..default_limits(), fastest_cooling: model.power.to_int_clamped(1, 20_000) }
   var firing = bisque(model, each(Control.all), on: each(15, 19), limits)
-  while firing.tip < 900.0 { expect firing.step() is none }
+  firing.heat_tip_to(900.0)
   report = report_of(firing, slip(0.8, 600.0)) else panic("it wasn't reported")
   expect report.reason == :too_cool and report.kiln < 950.0
 
   // Without the slip, the same limits let the firing finish.
-  while not firing.is_over() { expect firing.step() is none }
+  firing.finish()
 }
 
 // README.md and NOTES.md give this miss. It can't be mended while every kiln that keeps to the
@@ -397,9 +354,9 @@ test "regular spikes neither end a good firing nor hide a short" (setup: Setup, 
     regular_spike: spike * 1_000,
   }
 
-  while firing.held_seconds < 3_600 { expect firing.step() is none }
+  firing.run_until(now => now.held_seconds >= 3_600)
   expect report_of(firing, shorted) is some(report) and report.seconds < 30
-  while not firing.is_over() { expect firing.step() is none }
+  firing.finish()
 }
 
 type Spacing = Int where 70 <= it <= 1_200
@@ -448,7 +405,7 @@ test "no wandering noise of up to a degree ends any kiln's last climb or its hol
     setpoint: 1_150.0,
   }
 
-  while not firing.is_over() { expect firing.step() is none }
+  firing.finish()
 }
 
 test "a degree of noise that wanders doesn't hide a stuck reading for hours" {
@@ -462,7 +419,7 @@ test "a degree of noise that wanders doesn't hide a stuck reading for hours" {
     setpoint: 1_120.0,
   }
 
-  while firing.tip < 1_100.0 { expect firing.step() is none }
+  firing.heat_tip_to(1_100.0)
 
   // The noise itself gains a few degrees, and each of those starts the wait again.
   report = report_of(firing, :sticks) else panic("it wasn't reported")
@@ -487,7 +444,7 @@ fn frozen(firing: Firing) -> Mishap {
 
 test "a voltage that freezes at 900 degrees is reported in time, though the terminals warm" {
   var firing = Firing { ..flat_out(1_060.0), board_warming: 3.0 }
-  while firing.kiln < 900.0 { expect firing.step() is none }
+  firing.fire_to(900.0)
   report = report_of(firing, frozen(firing)) else panic("it wasn't reported")
   expect report.reason == :stalled and report.kiln < 1_000.0
 }
@@ -522,7 +479,7 @@ test "no warm board or power limit hides a voltage that freezes on the climb" (
     board_warming: F64(warming),
   }
 
-  while firing.tip < 0.8 * setup.peak(heat) { expect firing.step() is none }
+  firing.heat_tip_to(0.8 * setup.peak(heat))
   firing.schedule = hold_and_cool(firing.tip + 20.0)
   expect report_of(firing, frozen(firing), setup.rests_in_doubt) is some(report)
     and report.seconds < 50 * 60
@@ -538,9 +495,9 @@ test "a board that warms by a few degrees an hour doesn't end the slow climb nea
 test "15 minutes of sagging mains or an opened vent don't end a firing near peak heat" {
   var firing = flat_out(1_280.0)
   from = each(1_250.0, 1_270.0)
-  while firing.kiln < from { expect firing.step() is none }
+  firing.fire_to(from)
   (firing.mains, firing.losses) = each((0.81, 1.0), (1.0, 1.25))
-  for _ in 0..15 * 60 { expect firing.step() is none }
+  firing.run_for(minutes: 15)
   (firing.mains, firing.losses) = (1.0, 1.0)
   fire_to_the_end(edit firing)
 }
@@ -565,13 +522,11 @@ test "no brief sag or opened vent ends a firing near peak heat, with a degree of
     setpoint: 1_280.0,
   }
 
-  while firing.kiln < F64(from) { expect firing.step() is none }
+  firing.fire_to(F64(from))
   share = F64(setback.percent) / 100.0
   if setback.is_vent { firing.losses += 0.25 * share } else { firing.mains -= 0.19 * share }
-  for _ in 0..setback.seconds {
-    if not firing.is_over() { expect firing.step() is none }
-  }
-
+  end = firing.seconds + setback.seconds
+  firing.run_until(now => now.seconds == end or now.is_over())
   (firing.mains, firing.losses) = (1.0, 1.0)
-  while not firing.is_over() { expect firing.step() is none }
+  firing.finish()
 }

@@ -34,6 +34,11 @@ pub type Mishap =
 
 pub data Slip { share: F64, seconds: F64 }
 
+pub fn slip(share: F64, seconds: F64) -> Mishap { :slips(Slip { share, seconds }) }
+
+pub const left_out = slip(0.0, 1.0)
+pub const shorted = Mishap.reads(0)
+
 // Where a probe's tip is a second later.
 pub fn Mishap.next_tip(self, tip: F64, kiln: F64) -> F64 {
   match self {
@@ -55,6 +60,14 @@ const glaze_schedule: List<Segment> = [
   Segment { target: 750.0, rate: 80.0, hold_minutes: 0 },
   Segment { target: 100.0, rate: 9_999.0, hold_minutes: 0 },
 ]
+
+// A climb that's as fast as it can be, a hold of four hours, and a controlled cooling.
+pub fn hold_and_cool(peak: F64) -> List<Segment> {
+  [
+    Segment { target: peak, rate: 9_999.0, hold_minutes: 240 },
+    Segment { target: 0.75 * peak, rate: 80.0, hold_minutes: 0 },
+  ]
+}
 
 pub const room = 20.0
 
@@ -92,6 +105,7 @@ pub data Firing {
   says_what_it_wants: Bool = false,
   seconds: Int = 0,
   kiln: F64 = room,
+  peak: F64 = room,
   tip: F64 = room,
   deviations: F64 = 0.0,
   felt_power: F64 = 0.0,
@@ -127,6 +141,22 @@ pub fn Firing.step(edit self) -> Reason? {
   @act_on(@probe.read(sample))
 }
 
+// These all expect no fault on the way.
+pub fn Firing.run_until(edit self, is_done: fn(Firing) -> Bool) {
+  while not is_done(self) { expect @step() is none }
+}
+
+pub fn Firing.run_for(edit self, minutes: Int) {
+  end = @seconds + minutes * 60
+  @run_until(now => now.seconds == end)
+}
+
+pub fn Firing.fire_to(edit self, degrees: F64) { @run_until(now => now.kiln >= degrees) }
+
+pub fn Firing.heat_tip_to(edit self, degrees: F64) { @run_until(now => now.tip >= degrees) }
+
+pub fn Firing.finish(edit self) { @run_until(now => now.is_over()) }
+
 // Does what the firmware would with a reading, and returns its reason if it's a fault.
 pub fn Firing.act_on(edit self, reading: Reading) -> Reason? {
   @were_elements_on = @elements_on
@@ -155,6 +185,7 @@ pub fn Firing.heat(edit self) {
   warmth = (@kiln - room) / (@model.top - room)
   lost = @losses * (0.7 * warmth + 0.3 * warmth.powi(4))
   @kiln += @model.power * (@felt_power - lost) / 3_600.0
+  @peak = max(@peak, @kiln)
 }
 
 // A probe's noise a second later, in standard deviations.

@@ -1,7 +1,8 @@
 // Whole firings of the simulated kilns, by firmware that goes by a pair of probes.
 import ./curve { Curve }
-import ./firings { Heat, Setup, hold_and_cool, left_out, shorted, slip }
-import ./kiln { Control, Firing, Mishap, Model, PowerLimit, Segment, room }
+import ./kiln { Control, Firing, Mishap, Model, PowerLimit, Segment, hold_and_cool, room }
+import ./kiln { left_out, shorted, slip }
+import ./setups { Heat, Setup }
 import ./kilnprobe { Reason }
 import ./limits { default_limits }
 import ./pair { Measurement, Pair, PairSample, ProbeStatus }
@@ -22,7 +23,7 @@ fn Side.needs_attention(self) -> Bool { @status.low or @status.reading is :fault
 fn Side.corrected(self, offset: Int) -> F64 { @tip + @drift + F64(offset) / 10.0 }
 
 // `firing` is the kiln and its firmware. Its own probe isn't used.
-data PairFiring { firing: Firing, pair: Pair, sides: [Side; 2] = [Side {}; 2], peak: F64 = room }
+data PairFiring { firing: Firing, pair: Pair, sides: [Side; 2] = [Side {}; 2] }
 
 fn PairFiring.new(firing: Firing) -> PairFiring {
   curve = Curve.new(firing.pieces)
@@ -32,7 +33,6 @@ fn PairFiring.new(firing: Firing) -> PairFiring {
 // Runs for a second, and returns the pair's fault if it has one.
 fn PairFiring.step(edit self) -> Reason? {
   @firing.heat()
-  @peak = max(@peak, @firing.kiln)
   for edit side in @sides {
     side.tip = side.mishap.next_tip(side.tip, @firing.kiln)
     side.deviations = @firing.next_deviations(side.deviations)
@@ -88,7 +88,7 @@ test "a probe that's partly out from the start is soon low, and the pots aren't 
   run.sides[bad].mishap = partly_out
   while not run.sides[bad].status.low { expect run.step() is none and run.firing.kiln < 400.0 }
   run.finish()
-  expect (run.peak - 1_222.0).abs() < 10.0 and not run.sides[1 - bad].needs_attention()
+  expect (run.firing.peak - 1_222.0).abs() < 10.0 and not run.sides[1 - bad].needs_attention()
 }
 
 test "a firing finishes though a probe breaks, shorts, slips out or sticks at 900 degrees" {
@@ -100,7 +100,7 @@ test "a firing finishes though a probe breaks, shorts, slips out or sticks at 90
       var run = copy before
       run.sides[bad].mishap = mishap
       run.finish()
-      expect (run.peak - 1_222.0).abs() < 10.0
+      expect (run.firing.peak - 1_222.0).abs() < 10.0
       expect run.sides[bad].needs_attention() and not run.sides[1 - bad].needs_attention()
     }
   }
@@ -135,7 +135,7 @@ test "losing one probe on the climb costs no kiln its firing, under any power li
   run.finish()
 
   // A cone is worth 15 degrees or more.
-  expect (run.peak - target).abs() < 15.0 and not run.sides[1].needs_attention()
+  expect (run.firing.peak - target).abs() < 15.0 and not run.sides[1].needs_attention()
 }
 
 // Both probes are good, but one reads 1.5% less of the kiln's heat.
@@ -222,11 +222,12 @@ test "a probe that reads 20 degrees too hot underfires the pots, unless it has a
   run.sides[1].drift = 20.0
   var uncorrected = copy run
   uncorrected.finish()
-  expect uncorrected.peak < 1_212.0
+  expect uncorrected.firing.peak < 1_212.0
 
   expect run.pair.set_second_offset(-200)
   run.finish()
-  expect (run.peak - 1_222.0).abs() < 10.0 and not run.sides.any(side => side.needs_attention())
+  expect (run.firing.peak - 1_222.0).abs() < 10.0
+    and not run.sides.any(side => side.needs_attention())
 }
 
 test "the largest offsets can be set late in the climb, and the firing finishes at the right heat" {
@@ -237,7 +238,8 @@ test "the largest offsets can be set late in the climb, and the firing finishes 
   expect run.pair.set_first_offset(offset)
   expect run.pair.set_second_offset(offset)
   run.finish()
-  expect (run.peak - 1_222.0).abs() < 10.0 and not run.sides.any(side => side.needs_attention())
+  expect (run.firing.peak - 1_222.0).abs() < 10.0
+    and not run.sides.any(side => side.needs_attention())
 }
 
 // README.md gives the limits that these last tests show.
@@ -245,7 +247,9 @@ test "a probe that reads too hot is believed, and has the good one marked low" {
   var run = cone_six(:thermostat, true)
   run.sides[0].mishap = slip(1.1, 15.0)
   run.finish()
-  expect run.peak < 1_130.0 and run.sides[1].status.low and not run.sides[0].needs_attention()
+  expect run.firing.peak < 1_130.0
+    and run.sides[1].status.low
+    and not run.sides[0].needs_attention()
 }
 
 test "a probe that's partly out is missed if the good one breaks before it's low" {
