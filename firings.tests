@@ -1,21 +1,21 @@
 // Whole firings of the simulated kilns, with and without mishaps.
-import random
-import ./curves { measured }
-import ./kiln { Control, Firing, Mishap, Model, PowerLimit, Segment, hold_and_cool }
-import ./kiln { left_out, shorted, slip }
-import ./setups { Heat, Percent, Setup }
 import ./kilnprobe { Reason }
 import ./limits { Limits, default_limits }
+import ./simulation/firing { Firing }
+import ./simulation/firmware { Control, Firmware, PowerLimit, Segment, hold_and_cool, straight_to }
+import ./simulation/kiln { Model }
+import ./simulation/setups { Heat, Percent, Setup }
+import ./simulation/thermocouple { Mishap, Noise, broken, left_out, no_noise, shorted, slip }
 
 fn fire_to_the_end(edit firing: Firing) {
   firing.finish()
-  expect 1_277.0 < firing.peak < 1_295.0
+  expect 1_277.0 < firing.kiln.peak < 1_295.0
 }
 
 test "a good firing is never stopped" {
   set_time_limit(120s)
-  plain = Firing.new(each(Model.all), each(Control.all))
-  var firing = Firing { ..plain, says_what_it_wants: each(false, true) }
+  firmware = Firmware { control: each(Control.all), says_what_it_wants: each(false, true) }
+  var firing = Firing.new(each(Model.all), firmware)
   fire_to_the_end(edit firing)
 }
 
@@ -23,11 +23,13 @@ test "a good firing is never stopped" {
 data Report { reason: Reason, seconds: Int, kiln: F64, excess: F64 }
 
 fn report_of(before: Firing, mishap: Mishap, rests_in_doubt: Bool = false) -> Report? {
-  var firing = Firing { ..before, mishap, rests_in_doubt }
-  while not firing.is_over() and firing.seconds - before.seconds < 12 * 3_600 {
+  var firing = copy before
+  (firing.thermocouple.mishap, firing.firmware.rests_in_doubt) = (mishap, rests_in_doubt)
+  while not firing.firmware.is_over() and firing.kiln.seconds - before.kiln.seconds < 12 * 3_600 {
     if firing.step() is some(reason) {
-      excess = firing.kiln - max(firing.setpoint, before.kiln)
-      return Report { reason, seconds: firing.seconds - before.seconds, kiln: firing.kiln, excess }
+      excess = firing.kiln.degrees - max(firing.firmware.setpoint, before.kiln.degrees)
+      seconds = firing.kiln.seconds - before.kiln.seconds
+      return Report { reason, seconds, kiln: firing.kiln.degrees, excess }
     }
   }
 
@@ -36,11 +38,11 @@ fn report_of(before: Firing, mishap: Mishap, rests_in_doubt: Bool = false) -> Re
 
 // A good firing as it stands every 50 minutes, until it's left to cool.
 fn moments(model: Model, control: Control, limits: Limits = default_limits()) -> List<Firing> {
-  var firing = Firing.new(model, control, limits), found = List<Firing>()
-  while firing.segment < 6 {
+  var firing = Firing.new(model, Firmware { control }, limits: limits), found = List<Firing>()
+  while firing.firmware.segment < 6 {
     found.push(firing)
-    next = firing.seconds + 3_001
-    firing.run_until(now => now.seconds == next or now.segment == 6)
+    next = firing.kiln.seconds + 3_001
+    firing.run_until(now => now.kiln.seconds == next or now.firmware.segment == 6)
   }
 
   found
@@ -49,7 +51,7 @@ fn moments(model: Model, control: Control, limits: Limits = default_limits()) ->
 test "an open circuit is reported at any point of a firing" {
   set_time_limit(120s)
   for moment in moments(:studio, each(Control.all)) {
-    report = report_of(moment, :reads(200_000_000)) else panic("it wasn't reported")
+    report = report_of(moment, broken) else panic("it wasn't reported")
     expect report.reason == :above_curve and report.seconds <= 21 and report.excess < 3.0
   }
 }
@@ -60,14 +62,15 @@ fn expect_pots_are_safe(report: Report) { expect report.kiln < 650.0 or report.e
 test "a probe that shorts or falls out is reported before the pots overfire" {
   set_time_limit(120s)
   for moment in moments(each(Model.all), each(Control.all)) {
-    for mishap in [Mishap.reads(0), slip(0.05, 30.0), slip(0.05, 600.0)] {
+    for mishap in [shorted, slip(0.05, 30.0), slip(0.05, 600.0)] {
       for rests_in_doubt in [false, true] {
         report = report_of(moment, mishap, rests_in_doubt) else panic("it wasn't reported")
 
         // A probe that's still near room temperature has no fall to show, and may stall first.
-        expect report.reason == :too_cool or (report.reason == :stalled and moment.kiln < 50.0)
+        expect report.reason == :too_cool
+          or (report.reason == :stalled and moment.kiln.degrees < 50.0)
         expect_pots_are_safe(report)
-        if moment.kiln > 600.0 { expect report.seconds < 180 }
+        if moment.kiln.degrees > 600.0 { expect report.seconds < 180 }
       }
     }
   }
@@ -76,7 +79,7 @@ test "a probe that shorts or falls out is reported before the pots overfire" {
 test "a probe that creeps out of a hot kiln, or slips into its wall, is reported in time" {
   set_time_limit(120s)
   for moment in moments(each(Model.all), each(Control.all)) {
-    if moment.kiln < 900.0 or moment.segment > 3 { continue }
+    if moment.kiln.degrees < 900.0 or moment.firmware.segment > 3 { continue }
     for mishap in [slip(0.05, 3_600.0), slip(0.5, 300.0), slip(0.9, 120.0)] {
       expect_pots_are_safe(report_of(moment, mishap, true) else panic("it wasn't reported"))
     }
@@ -93,7 +96,7 @@ test "limits that fit the kiln catch a probe that's half out before the kiln is 
   }
 
   control = each(Control.all)
-  var firing = Firing.new(:studio, control, limits)
+  var firing = Firing.new(:studio, Firmware { control }, limits: limits)
   fire_to_the_end(edit firing)
 
   for moment in moments(:studio, control, limits) {
@@ -108,7 +111,12 @@ test "a reading that sticks on the way to peak heat is reported in time" {
   model = each(Model.all)
   limits = Limits { ..default_limits(), stall_minutes: if model == :small { 5 } else { 20 } }
   for moment in moments(model, each(Control.all), limits) {
-    if moment.kiln < 900.0 or moment.segment > 3 or moment.held_seconds > 0 { continue }
+    if moment.kiln.degrees < 900.0
+        or moment.firmware.segment > 3
+        or moment.firmware.held_seconds > 0 {
+      continue
+    }
+
     report = report_of(moment, :sticks, true) else panic("it wasn't reported")
     expect report.reason == :stalled
     expect_pots_are_safe(report)
@@ -117,28 +125,31 @@ test "a reading that sticks on the way to peak heat is reported in time" {
 
 test "a good firing is never stopped with no noise, or with twice as much" {
   set_time_limit(120s)
-  plain = Firing.new(each(Model.all), each(Control.all), seed: 2)
-  var firing = Firing { ..plain, noise: each(0.0, 2.0), rests_in_doubt: each(false, true) }
+  firmware = Firmware { control: each(Control.all), rests_in_doubt: each(false, true) }
+  noise = Noise { ..Noise.seeded(2), degrees: each(0.0, 2.0) }
+  var firing = Firing.new(each(Model.all), firmware, noise)
   firing.finish()
 }
 
 test "a hold at nearly full power isn't stopped by 4 degrees of noise" {
   set_time_limit(120s)
-  plain = Firing.new(:tired, :thermostat, seed: each(u64(1), 2, 3))
-  var firing = Firing { ..plain, noise: 4.0, glitches: 0.0, says_what_it_wants: each(false, true) }
+  firmware = Firmware { control: :thermostat, says_what_it_wants: each(false, true) }
+  noise = Noise { ..Noise.seeded(each(u64(1), 2, 3)), degrees: 4.0, glitches: 0.0 }
+  var firing = Firing.new(:tired, firmware, noise)
   firing.finish()
 }
 
 test "the slow climb near peak heat isn't stopped by a degree of noise that wanders" {
   set_time_limit(120s)
-  plain = Firing.new(:tired, :thermostat, seed: each(u64(1), 2, 3))
-  var firing = Firing { ..plain, noise_seconds: 60.0, says_what_it_wants: each(false, true) }
+  firmware = Firmware { control: :thermostat, says_what_it_wants: each(false, true) }
+  noise = Noise { ..Noise.seeded(each(u64(1), 2, 3)), seconds: 60.0 }
+  var firing = Firing.new(:tired, firmware, noise)
   fire_to_the_end(edit firing)
 }
 
 test "a probe that's dead from the start is reported though the power is limited" {
   power_limit = PowerLimit { on: each(10, 15, 18) }
-  firing = Firing { ..Firing.new(:studio, each(Control.all)), power_limit }
+  firing = Firing.new(:studio, Firmware { control: each(Control.all), power_limit })
   report = report_of(firing, each(left_out, shorted)) else panic("it wasn't reported")
   expect report.kiln < 650.0
 }
@@ -180,19 +191,21 @@ test "a cool spike as the elements come on doesn't hide a dead probe whose termi
 
 test "a good firing to 1,000 degrees finishes at 75% power" {
   set_time_limit(120s)
-  var firing = Firing {
-    ..Firing.new(each(Model.all), each(Control.all)),
+  firmware = Firmware {
+    control: each(Control.all),
     schedule: hold_and_cool(1_000.0),
     power_limit: PowerLimit { on: 15 },
     says_what_it_wants: each(false, true),
   }
 
+  var firing = Firing.new(each(Model.all), firmware)
   firing.finish()
 }
 
 test "no power limit ends a good firing, whatever heat it's held at" (setup: Setup, heat: Heat) {
   set_time_limit(120s)
-  var firing = Firing { ..setup.firing(), schedule: hold_and_cool(setup.peak(heat)) }
+  var firing = setup.firing()
+  firing.firmware.schedule = hold_and_cool(setup.peak(heat))
   firing.finish()
 }
 
@@ -201,8 +214,9 @@ test "saying when full heat is wanted ends no good firing, under any power limit
   heat: Heat,
 ) {
   set_time_limit(120s)
-  schedule = hold_and_cool(setup.peak(heat))
-  var firing = Firing { ..setup.firing(), schedule, says_what_it_wants: true }
+  var firing = setup.firing()
+  firing.firmware.schedule = hold_and_cool(setup.peak(heat))
+  firing.firmware.says_what_it_wants = true
   firing.finish()
 }
 
@@ -211,10 +225,11 @@ test "if full heat is wanted, no power limit hides a reading that sticks on the 
   heat: Heat,
 ) {
   set_time_limit(120s)
-  schedule = hold_and_cool(setup.peak(heat))
-  var firing = Firing { ..setup.firing(), schedule, says_what_it_wants: true }
+  var firing = setup.firing()
+  firing.firmware.schedule = hold_and_cool(setup.peak(heat))
+  firing.firmware.says_what_it_wants = true
   firing.heat_tip_to(0.8 * setup.peak(heat))
-  firing.schedule = hold_and_cool(firing.tip + 20.0)
+  firing.firmware.schedule = hold_and_cool(firing.thermocouple.tip + 20.0)
 
   // It may gain one more degree, and so have two waits.
   expect report_of(firing, :sticks, setup.rests_in_doubt) is some(report)
@@ -223,21 +238,21 @@ test "if full heat is wanted, no power limit hides a reading that sticks on the 
 
 test "a reading that sticks at 300 degrees on the climb is reported at 95% power" {
   set_time_limit(120s)
-  plain = Firing.new(each(Model.all), each(Control.all))
-  var firing = Firing { ..plain, power_limit: PowerLimit { on: 19 } }
+  firmware = Firmware { control: each(Control.all), power_limit: PowerLimit { on: 19 } }
+  var firing = Firing.new(each(Model.all), firmware)
   firing.heat_tip_to(300.0)
   report = report_of(firing, :sticks) else panic("it wasn't reported")
   expect report.seconds < 90 * 60
 
   // The small kiln gains too much in that time, unless its limits say how fast it is.
-  if firing.model != :small { expect_pots_are_safe(report) }
+  if firing.kiln.model != :small { expect_pots_are_safe(report) }
 }
 
 test "limits that fit a small kiln catch a stuck reading sooner, and let a good firing finish" {
   set_time_limit(120s)
   limits = Limits { ..default_limits(), slowest_climb: 700, slow_from: 12_500 }
-  plain = Firing.new(:small, each(Control.all), limits)
-  var firing = Firing { ..plain, power_limit: PowerLimit { on: 19 } }
+  firmware = Firmware { control: each(Control.all), power_limit: PowerLimit { on: 19 } }
+  var firing = Firing.new(:small, firmware, limits: limits)
   firing.heat_tip_to(300.0)
   expect_pots_are_safe(report_of(firing, :sticks) else panic("it wasn't reported"))
   fire_to_the_end(edit firing)
@@ -254,15 +269,16 @@ test "no power limit hides a quick slip, on the climb, in a hold or while coolin
   minutes: Minutes,
 ) {
   set_time_limit(120s)
-  var firing = Firing { ..setup.firing(), schedule: hold_and_cool(700.0) }
+  var firing = setup.firing()
+  firing.firmware.schedule = hold_and_cool(700.0)
   firing.fire_to(650.0)
   firing.run_for(minutes: minutes)
 
   // Wherever the schedule has got to, it has to go on for long enough to show the slip.
-  firing.schedule.push(Segment { target: 500.0, rate: 80.0, hold_minutes: 60 })
+  firing.firmware.schedule.push(Segment { target: 500.0, rate: 80.0, hold_minutes: 60 })
   mishap = slip(F64(quick.percent) / 100.0, F64(quick.seconds))
   report = report_of(firing, mishap, setup.rests_in_doubt) else panic("it wasn't reported")
-  expect report.seconds < 180 and report.kiln < firing.kiln + 15.0
+  expect report.seconds < 180 and report.kiln < firing.kiln.degrees + 15.0
 
   // The fault has the last bad sample's reason, and that may be a glitch that's off the curve.
   expect report.reason is :too_cool | :below_curve | :above_curve
@@ -270,11 +286,8 @@ test "no power limit hides a quick slip, on the climb, in a hold or while coolin
 
 // A bisque firing to 1,060 degrees, with the elements on for at most `on` seconds in 20.
 fn bisque(model: Model, control: Control, on: Int, limits: Limits = default_limits()) -> Firing {
-  Firing {
-    ..Firing.new(model, control, limits),
-    schedule: hold_and_cool(1_060.0),
-    power_limit: PowerLimit { on },
-  }
+  firmware = Firmware { control, schedule: hold_and_cool(1_060.0), power_limit: PowerLimit { on } }
+  Firing.new(model, firmware, limits: limits)
 }
 
 test "under a power limit, a slow fall from the kiln or a quick slip into its wall is reported" {
@@ -288,8 +301,8 @@ test "under a power limit, a slow fall from the kiln or a quick slip into its wa
 }
 
 test "a reading that sticks under a power limit is reported, if the firmware says what it wants" {
-  plain = bisque(:studio, each(Control.all), on: each(15, 19))
-  var firing = Firing { ..plain, says_what_it_wants: true }
+  var firing = bisque(:studio, each(Control.all), on: each(15, 19))
+  firing.firmware.says_what_it_wants = true
   firing.heat_tip_to(900.0)
   report = report_of(firing, :sticks) else panic("it wasn't reported")
   expect report.reason == :stalled and report.kiln < 1_000.0
@@ -297,8 +310,8 @@ test "a reading that sticks under a power limit is reported, if the firmware say
 
 test "a slow, partial slip that stops the reading's climb is reported, if full heat is wanted" {
   set_time_limit(120s)
-  plain = bisque(each(Model.all), each(Control.all), on: each(15, 19))
-  var firing = Firing { ..plain, says_what_it_wants: true }
+  var firing = bisque(each(Model.all), each(Control.all), on: each(15, 19))
+  firing.firmware.says_what_it_wants = true
   firing.heat_tip_to(900.0)
   for mishap in [slip(0.8, 600.0), slip(0.5, 3_600.0), slip(0.9, 3_600.0)] {
     expect report_of(firing, mishap) is some(report) and report.kiln < 1_060.0
@@ -324,23 +337,23 @@ test "a kiln's own rate of cooling catches a slow, partial slip under a power li
 // limits is trusted, since one of those could give just the same readings.
 test "the default limits can't tell a slow, partial slip from a healthy kiln at 75% power" {
   set_time_limit(120s)
-  var firing = Firing { ..bisque(:studio, :thermostat, on: 15), noise: 0.0, glitches: 0.0 }
+  var firing = Firing { ..bisque(:studio, :thermostat, on: 15), noise: no_noise }
 
   // The coolest kiln that keeps to the default limits, and is within half a margin of the readings.
   var healthy = 7.5, were_on = false
-  while firing.kiln < 1_150.0 {
-    if firing.tip >= 900.0 { firing.mishap = slip(0.8, 720.0) }
-    is_heated = were_on and firing.elements_on
-    were_on = firing.elements_on
+  while firing.kiln.degrees < 1_150.0 {
+    if firing.thermocouple.tip >= 900.0 { firing.thermocouple.mishap = slip(0.8, 720.0) }
+    is_heated = were_on and firing.firmware.elements_on
+    were_on = firing.firmware.elements_on
     expect firing.step() is none
 
     climb = 80.0 * max(1.0 - healthy / 1_000.0, 0.0)
     rate = if is_heated { climb } else { -2_000.0 * (healthy + 50.0) / 1_050.0 }
-    healthy = max(healthy + rate / 3_600.0, firing.reading - 12.5)
-    expect healthy <= firing.reading + 12.5
+    healthy = max(healthy + rate / 3_600.0, firing.firmware.reading - 12.5)
+    expect healthy <= firing.firmware.reading + 12.5
   }
 
-  expect firing.reading < 1_060.0
+  expect firing.firmware.reading < 1_060.0
 }
 
 // In microvolts, from below the curve to above it.
@@ -348,13 +361,10 @@ type Spike = Int where -5_000 <= it <= 65_000
 
 test "regular spikes neither end a good firing nor hide a short" (setup: Setup, spike: Spike) {
   set_time_limit(120s)
-  var firing = Firing {
-    ..setup.firing(),
-    schedule: hold_and_cool(700.0),
-    regular_spike: spike * 1_000,
-  }
-
-  firing.run_until(now => now.held_seconds >= 3_600)
+  var firing = setup.firing()
+  firing.firmware.schedule = hold_and_cool(700.0)
+  firing.noise.regular_spike = spike * 1_000
+  firing.run_until(now => now.firmware.held_seconds >= 3_600)
   expect report_of(firing, shorted) is some(report) and report.seconds < 30
   firing.finish()
 }
@@ -367,17 +377,10 @@ test "occasional glitches don't hide a stuck reading from firmware that rests fo
   spike_seconds: Spacing,
 ) {
   set_time_limit(120s)
-  var firing = Firing {
-    ..Setup { ..setup, percent: 100 }.firing(),
-    schedule: hold_and_cool(1_200.0),
-    noise: 0.0,
-    glitches: 0.0,
-    regular_spike: spike * 1_000,
-    spike_seconds,
-    kiln: 1_000.0,
-    tip: 1_000.0,
-    setpoint: 1_200.0,
-  }
+  var firing = Setup { ..setup, percent: 100 }.firing()
+  firing.firmware.schedule = hold_and_cool(1_200.0)
+  firing.noise = Noise { ..no_noise, regular_spike: spike * 1_000, spike_seconds }
+  firing.start_at(1_000.0, setpoint: 1_200.0)
 
   // The first wait may start again, if a glitch comes in its first minute. And a first sample
   // that's 23 degrees cool leaves the smoothing a degree behind, so it can gain that and wait once
@@ -395,30 +398,19 @@ test "no wandering noise of up to a degree ends any kiln's last climb or its hol
   wander: Wander,
 ) {
   set_time_limit(120s)
-  var firing = Firing {
-    ..Setup { ..setup, percent: 100 }.firing(),
-    schedule: [Segment { target: 1_280.0, rate: 60.0, hold_minutes: 60 }],
-    noise: F64(wander.tenths) / 10.0,
-    noise_seconds: F64(wander.seconds),
-    kiln: 1_150.0,
-    tip: 1_150.0,
-    setpoint: 1_150.0,
-  }
-
+  var firing = Setup { ..setup, percent: 100 }.firing()
+  firing.firmware.schedule = [Segment { target: 1_280.0, rate: 60.0, hold_minutes: 60 }]
+  (firing.noise.degrees, firing.noise.seconds) = (F64(wander.tenths) / 10.0, F64(wander.seconds))
+  firing.start_at(1_150.0, setpoint: 1_150.0)
   firing.finish()
 }
 
 test "a degree of noise that wanders doesn't hide a stuck reading for hours" {
   set_time_limit(120s)
-  var firing = Firing {
-    ..Firing.new(:studio, :thermostat, seed: u64(each(1..=100))),
-    schedule: hold_and_cool(1_120.0),
-    noise_seconds: 60.0,
-    kiln: 1_050.0,
-    tip: 1_050.0,
-    setpoint: 1_120.0,
-  }
-
+  firmware = Firmware { control: :thermostat, schedule: hold_and_cool(1_120.0) }
+  noise = Noise { ..Noise.seeded(u64(each(1..=100))), seconds: 60.0 }
+  var firing = Firing.new(:studio, firmware, noise)
+  firing.start_at(1_050.0, setpoint: 1_120.0)
   firing.heat_tip_to(1_100.0)
 
   // The noise itself gains a few degrees, and each of those starts the wait again.
@@ -427,36 +419,25 @@ test "a degree of noise that wanders doesn't hide a stuck reading for hours" {
 }
 
 // The studio kiln, on its way to `target` as fast as it can go, under firmware like the example's.
-fn flat_out(target: F64) -> Firing {
-  Firing {
-    ..Firing.new(:studio, :thermostat),
-    schedule: [Segment { target, rate: 9_999.0, hold_minutes: 15 }],
-    noise: 0.0,
-    glitches: 0.0,
-    says_what_it_wants: true,
-  }
-}
-
-// The voltage stays as it is now.
-fn frozen(firing: Firing) -> Mishap {
-  :reads(measured(firing.pieces, firing.tip, firing.terminals()))
+fn flat_out(target: F64, noise: Noise = no_noise) -> Firing {
+  schedule = straight_to(target, hold_minutes: 15)
+  Firing.new(:studio, Firmware { control: :thermostat, schedule, says_what_it_wants: true }, noise)
 }
 
 test "a voltage that freezes at 900 degrees is reported in time, though the terminals warm" {
-  var firing = Firing { ..flat_out(1_060.0), board_warming: 3.0 }
+  var firing = flat_out(1_060.0)
+  firing.kiln.board_warming = 3.0
   firing.fire_to(900.0)
-  report = report_of(firing, frozen(firing)) else panic("it wasn't reported")
+  report =
+    report_of(firing, firing.thermocouple.frozen(firing.kiln)) else panic("it wasn't reported")
   expect report.reason == :stalled and report.kiln < 1_000.0
 }
 
 test "a short is reported though the terminals warm and the elements are never seen to be on" {
-  firing = Firing {
-    ..flat_out(1_060.0),
-    power_limit: PowerLimit { on: 19 },
-    switches_faster_than_samples: true,
-    board_warming: 4.0,
-  }
-
+  var firing = flat_out(1_060.0)
+  firing.firmware.power_limit = PowerLimit { on: 19 }
+  firing.firmware.switches_faster_than_samples = true
+  firing.kiln.board_warming = 4.0
   report = report_of(firing, shorted) else panic("it wasn't reported")
   expect report.reason == :stalled and report.kiln < 200.0
 }
@@ -471,24 +452,23 @@ test "no warm board or power limit hides a voltage that freezes on the climb" (
   switches_faster_than_samples: Bool,
 ) {
   set_time_limit(120s)
-  var firing = Firing {
-    ..setup.firing(),
-    schedule: hold_and_cool(setup.peak(heat)),
-    says_what_it_wants: true,
-    switches_faster_than_samples,
-    board_warming: F64(warming),
-  }
-
+  var firing = setup.firing()
+  firing.firmware.schedule = hold_and_cool(setup.peak(heat))
+  firing.firmware.says_what_it_wants = true
+  firing.firmware.switches_faster_than_samples = switches_faster_than_samples
+  firing.kiln.board_warming = F64(warming)
   firing.heat_tip_to(0.8 * setup.peak(heat))
-  firing.schedule = hold_and_cool(firing.tip + 20.0)
-  expect report_of(firing, frozen(firing), setup.rests_in_doubt) is some(report)
+  firing.firmware.schedule = hold_and_cool(firing.thermocouple.tip + 20.0)
+  expect report_of(firing, firing.thermocouple.frozen(firing.kiln), setup.rests_in_doubt)
+      is some(report)
     and report.seconds < 50 * 60
 }
 
 test "a board that warms by a few degrees an hour doesn't end the slow climb near peak heat" {
   set_time_limit(120s)
-  var firing = Firing { ..Firing.new(each(Model.all), :thermostat), says_what_it_wants: true }
-  firing.board_warming = each(1.0, 2.0, 3.0)
+  firmware = Firmware { control: :thermostat, says_what_it_wants: true }
+  var firing = Firing.new(each(Model.all), firmware)
+  firing.kiln.board_warming = each(1.0, 2.0, 3.0)
   fire_to_the_end(edit firing)
 }
 
@@ -496,9 +476,9 @@ test "15 minutes of sagging mains or an opened vent don't end a firing near peak
   var firing = flat_out(1_280.0)
   from = each(1_250.0, 1_270.0)
   firing.fire_to(from)
-  (firing.mains, firing.losses) = each((0.81, 1.0), (1.0, 1.25))
+  (firing.kiln.mains, firing.kiln.losses) = each((0.81, 1.0), (1.0, 1.25))
   firing.run_for(minutes: 15)
-  (firing.mains, firing.losses) = (1.0, 1.0)
+  (firing.kiln.mains, firing.kiln.losses) = (1.0, 1.0)
   fire_to_the_end(edit firing)
 }
 
@@ -513,20 +493,18 @@ test "no brief sag or opened vent ends a firing near peak heat, with a degree of
   seed: u64,
 ) {
   set_time_limit(120s)
-  var firing = Firing {
-    ..flat_out(1_280.0),
-    rng: random.new(seed),
-    noise: 1.0,
-    kiln: 1_100.0,
-    tip: 1_100.0,
-    setpoint: 1_280.0,
-  }
-
+  var firing = flat_out(1_280.0, Noise { ..Noise.seeded(seed), glitches: 0.0 })
+  firing.start_at(1_100.0, setpoint: 1_280.0)
   firing.fire_to(F64(from))
   share = F64(setback.percent) / 100.0
-  if setback.is_vent { firing.losses += 0.25 * share } else { firing.mains -= 0.19 * share }
-  end = firing.seconds + setback.seconds
-  firing.run_until(now => now.seconds == end or now.is_over())
-  (firing.mains, firing.losses) = (1.0, 1.0)
+  if setback.is_vent {
+    firing.kiln.losses += 0.25 * share
+  } else {
+    firing.kiln.mains -= 0.19 * share
+  }
+
+  end = firing.kiln.seconds + setback.seconds
+  firing.run_until(now => now.kiln.seconds == end or now.firmware.is_over())
+  (firing.kiln.mains, firing.kiln.losses) = (1.0, 1.0)
   firing.finish()
 }

@@ -1,5 +1,9 @@
 // The kilns and firmware that tests draw at random.
-import ./kiln { Control, Firing, Model, PowerLimit }
+import ./firing { Firing }
+import ./firmware { Control, Firmware, PowerLimit }
+import ./kiln { Model }
+import ./pair_firing { PairFiring }
+import ./thermocouple { Noise }
 
 pub type Percent = Int where 50 <= it <= 100
 pub type Cycle = Int where 10 <= it <= 600
@@ -15,13 +19,19 @@ pub data Setup {
   seed: u64,
 }
 
-pub fn Setup.firing(self) -> Firing {
-  Firing {
-    ..Firing.new(@model, @control, seed: @seed),
+fn Setup.firmware(self) -> Firmware {
+  Firmware {
+    control: @control,
     power_limit: PowerLimit { on: (@cycle * @percent).ceil_div(100), cycle: @cycle },
     switches_between_samples: @switches_between_samples,
     rests_in_doubt: @rests_in_doubt,
   }
+}
+
+pub fn Setup.firing(self) -> Firing { Firing.new(@model, @firmware(), Noise.seeded(@seed)) }
+
+pub fn Setup.pair_firing(self) -> PairFiring {
+  PairFiring.new(@model, @firmware(), Noise.seeded(@seed))
 }
 
 pub type Heat = Int where 5 <= it <= 100
