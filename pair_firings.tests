@@ -14,6 +14,49 @@ fn cone_six(control: Control, says_what_it_wants: Bool) -> PairFiring {
 
 const partly_out = slip(0.9, 15.0)
 
+// ---- Two good probes ----
+
+// Both probes are good, but one reads 1.5% less of the kiln's heat.
+fn expect_good_probes_are_trusted(edit run: PairFiring, cooler: Int) {
+  run.thermocouples[cooler].mishap = slip(0.985, 15.0)
+  run.finish()
+  expect run.trusts_both()
+}
+
+test "two good probes that differ a little are trusted through a climb, a hold and a cooling" {
+  set_time_limit(120s)
+  firmware = Firmware {
+    control: each(Control.all),
+    schedule: hold_and_cool(1_000.0),
+    power_limit: PowerLimit { on: each(20, 15) },
+    says_what_it_wants: each(false, true),
+  }
+
+  var run = PairFiring.new(each(Model.all), firmware)
+  expect_good_probes_are_trusted(edit run, cooler: each(0, 1))
+}
+
+test "two good probes are trusted under any power limit, whatever heat they're held at" (
+  setup: Setup,
+  heat: Heat,
+  says_what_it_wants: Bool,
+) {
+  set_time_limit(120s)
+  var run = setup.pair_firing()
+  run.firmware.schedule = hold_and_cool(setup.peak(heat))
+  run.firmware.says_what_it_wants = says_what_it_wants
+  expect_good_probes_are_trusted(edit run, cooler: 1)
+}
+
+test "two good probes are trusted in the slow climb near peak heat" {
+  set_time_limit(120s)
+  firmware = Firmware { control: each(Control.all), says_what_it_wants: each(false, true) }
+  var run = PairFiring.new(:tired, firmware, Noise { seconds: each(1.0, 60.0) })
+  expect_good_probes_are_trusted(edit run, cooler: 1)
+}
+
+// ---- One is lost ----
+
 test "a probe that's partly out from the start is soon low, and the pots aren't overfired" {
   set_time_limit(120s)
   var run = cone_six(each(Control.all), each(false, true))
@@ -72,44 +115,7 @@ test "losing one probe on the climb costs no kiln its firing, under any power li
   expect (run.kiln.peak - target).abs() < 15.0 and not run.needs_attention(1)
 }
 
-// Both probes are good, but one reads 1.5% less of the kiln's heat.
-fn expect_good_probes_are_trusted(edit run: PairFiring, cooler: Int) {
-  run.thermocouples[cooler].mishap = slip(0.985, 15.0)
-  run.finish()
-  expect run.trusts_both()
-}
-
-test "two good probes that differ a little are trusted through a climb, a hold and a cooling" {
-  set_time_limit(120s)
-  firmware = Firmware {
-    control: each(Control.all),
-    schedule: hold_and_cool(1_000.0),
-    power_limit: PowerLimit { on: each(20, 15) },
-    says_what_it_wants: each(false, true),
-  }
-
-  var run = PairFiring.new(each(Model.all), firmware)
-  expect_good_probes_are_trusted(edit run, cooler: each(0, 1))
-}
-
-test "two good probes are trusted under any power limit, whatever heat they're held at" (
-  setup: Setup,
-  heat: Heat,
-  says_what_it_wants: Bool,
-) {
-  set_time_limit(120s)
-  var run = setup.pair_firing()
-  run.firmware.schedule = hold_and_cool(setup.peak(heat))
-  run.firmware.says_what_it_wants = says_what_it_wants
-  expect_good_probes_are_trusted(edit run, cooler: 1)
-}
-
-test "two good probes are trusted in the slow climb near peak heat" {
-  set_time_limit(120s)
-  firmware = Firmware { control: each(Control.all), says_what_it_wants: each(false, true) }
-  var run = PairFiring.new(:tired, firmware, Noise { seconds: each(1.0, 60.0) })
-  expect_good_probes_are_trusted(edit run, cooler: 1)
-}
+// ---- Both are lost ----
 
 test "the firing is stopped if the good probe breaks once the other is low" {
   var run = cone_six(each(Control.all), true)
@@ -153,6 +159,8 @@ test "two stuck readings are stalled under a power limit, if the firmware says w
   expect run.fault_under(1_000.0) == :stalled
 }
 
+// ---- Offsets ----
+
 test "a probe that reads 20 degrees too hot underfires the pots, unless it has an offset" {
   var run = cone_six(each(Control.all), each(false, true))
   run.thermocouples[1].drift = 20.0
@@ -176,7 +184,8 @@ test "the largest offsets can be set late in the climb, and the firing finishes 
   expect (run.kiln.peak - 1_222.0).abs() < 10.0 and run.trusts_both()
 }
 
-// README.md gives the limits that these last tests show.
+// ---- What a pair can miss, which README.md names ----
+
 test "a probe that reads too hot is believed, and has the good one marked low" {
   var run = cone_six(:thermostat, true)
   run.thermocouples[0].mishap = slip(1.1, 15.0)
