@@ -4,14 +4,9 @@ must not panic
 
 import ./doubt { needed_ms, weight }
 import ./limits { CheckedLimits }
-import ./polynomial { Tenths, full_scale }
+import ./polynomial { Tenths }
 import ./streak { Streak }
-
-// The floor moves by far less than a tenth between samples, so it's kept in finer units.
-pub const fine_per_tenth = 10_000
-pub const fine_scale = full_scale * fine_per_tenth
-
-pub type Fine = Int where -fine_scale <= it <= fine_scale
+import ./units { Fine, fine_per_tenth, fine_scale, ms_per_tenth }
 
 type Distance = Int where -2 * fine_scale <= it <= 2 * fine_scale
 
@@ -66,9 +61,6 @@ pub fn Floor.add(edit self, limits: CheckedLimits, reading: Tenths, elapsed_ms: 
 // In tenths of a degree. No workshop is colder than `coldest_room`.
 const coldest_room = -500
 const cooling_given_at = 10_000
-
-// How long a tenth of a degree takes at one degree an hour.
-pub const ms_per_tenth = 360_000
 
 // The coolest that a kiln within the limits can be, a while after it was at `start`.
 pub fn coolest_after(start: Fine, limits: CheckedLimits, elapsed_ms: u32, is_heated: Bool) -> Fine {

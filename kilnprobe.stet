@@ -5,7 +5,7 @@ must terminate
 
 import ./curve { Curve, OffCurve }
 import ./doubt { Doubt }
-import ./floor { Floor, fine_per_tenth }
+import ./floor { Floor }
 import ./limits { BadLimit, CheckedLimits, Limits }
 import ./pair  // This puts its exports in the C library.
 import ./polynomial { Tenths }
@@ -13,6 +13,7 @@ import ./smoother { Smoother }
 import ./stall { Stall }
 import ./standstill { Standstill }
 import ./stretch { Stretch }
+import ./units { fine_per_tenth }
 
 // One measurement.
 pub data Sample {

@@ -12,7 +12,7 @@ part laws/stuck
 part laws/voltage
 
 import ./curve { Curve }
-import ./floor { Fine, Floor, coolest_after, fine_per_tenth, keeps_its_distance, time_constant }
+import ./floor { Floor, coolest_after, keeps_its_distance, time_constant }
 import ./kilnprobe { Probe, Reading, Reason, Sample }
 import ./limits { CheckedLimits, Limit, Limits, default_limits }
 import ./pair { Measurement, Pair, PairAnswer, PairSample }
@@ -21,6 +21,7 @@ import ./smoother { follows }
 import ./stall { Wait }
 import ./standstill { Standstill }
 import ./stretch { Stretch }
+import ./units { Fine, fine_per_tenth }
 
 pub type Gap = u32 where it <= 4_000
 

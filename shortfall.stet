@@ -2,9 +2,10 @@
 must not panic
 
 import ./doubt { weight }
+import ./units { minute_ms }
 
 // This is longer than a run of hot spikes in the other probe, or a lag as the elements come on.
-const low_after_ms = 5 * 60_000
+const low_after_ms = 5 * minute_ms
 
 // Other samples undo half as much as a cool one adds, so it's counted in half milliseconds.
 pub type Shortfall { pub readonly amount: Int = 0 } where 0 <= amount <= 2 * low_after_ms

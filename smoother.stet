@@ -2,9 +2,9 @@
 must not panic
 
 import ./doubt { weight }
-import ./floor { Fine, fine_per_tenth }
 import ./polynomial { Tenths }
 import ./streak { Streak }
+import ./units { Fine, fine_per_tenth }
 
 // About how far back the average goes.
 const memory_ms = 90_000

@@ -3,11 +3,8 @@
 // reading there.
 must not panic
 
-import ./floor { Fine, fine_per_tenth, fine_scale }
 import ./limits { CheckedLimits }
-
-const degree = 10 * fine_per_tenth
-pub const minute_ms = 60_000
+import ./units { Fine, degree, fine_per_tenth, fine_scale, minute_ms }
 
 // A kiln that has been slow with all its heat can't overfire quickly, so it's given about as long
 // as its last dozen degrees took, up to a limit. Noise can make any few of them slow or quick.

@@ -3,10 +3,10 @@
 must not panic
 
 import ./doubt { weight }
-import ./floor { Fine, fine_per_tenth }
 import ./polynomial { Tenths }
 import ./smoother { Smoother }
-import ./stall { Wait, minute_ms, waited_after }
+import ./stall { Wait, waited_after }
+import ./units { Fine, fine_per_tenth, minute_ms }
 
 // A fall counts as much as a rise, since a good probe's voltage falls while its terminals outrun
 // the kiln. It's only half a degree, so that one which turns around needn't move over a degree.

@@ -3,7 +3,7 @@
 must not panic
 
 import ./doubt { needed_ms, weight }
-import ./floor { Fine, fine_scale }
+import ./units { Fine, fine_scale }
 
 // `lowest` is the lowest of the readings that were above the line.
 pub data Streak { ms: Int = 0, lowest: Fine = fine_scale } where 0 <= ms < needed_ms

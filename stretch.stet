@@ -3,15 +3,16 @@
 must not panic
 
 import ./doubt { Doubt }
-import ./floor { ms_per_tenth, time_constant }
+import ./floor { time_constant }
 import ./limits { CheckedLimits }
 import ./polynomial { Tenths }
+import ./units { minute_ms, ms_per_tenth }
 
 // This holds the longest stretch that any limits allow.
 type Span = Int where 0 <= it <= 9 * 20_000 * ms_per_tenth
 
 // As with a stall, one long pause mustn't stand for all of the heating.
-const longest_heating_ms = 60_000
+const longest_heating_ms = minute_ms
 
 // A time in which the power has been ample, and the reading has stayed within a margin of `from`.
 pub type Stretch {
