@@ -2,7 +2,7 @@
 // have done since. A probe that has broken or slipped out reads cooler than that.
 must not panic
 
-import ./doubt { needed_ms, weight }
+import ./evidence { needed_ms, weight }
 import ./limits { CheckedLimits }
 import ./polynomial { Tenths }
 import ./streak { Streak }

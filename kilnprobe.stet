@@ -4,7 +4,7 @@ must not panic
 must terminate
 
 import ./curve { Curve, OffCurve }
-import ./doubt { Doubt }
+import ./evidence { Doubt }
 import ./floor { Floor }
 import ./limits { BadLimit, CheckedLimits, Limits }
 import ./pair  // This puts its exports in the C library.
@@ -165,7 +165,7 @@ fn Probe.judge(edit self, sample: Sample) -> Reading {
 
   match @floor.verdict(@limits, tenths) {
     :plausible => {
-      @doubt.add_good(elapsed_ms)
+      @doubt.fade(elapsed_ms)
       @floor.add(@limits, tenths, elapsed_ms)
       if @smoother.add(tenths, elapsed_ms) is some(smoothed) {
         @stall.add(@limits, tenths * fine_per_tenth, smoothed)
@@ -180,7 +180,7 @@ fn Probe.judge(edit self, sample: Sample) -> Reading {
     // This counts against the probe, but is still passed on. Firmware that cut the power for it
     // would let the floor sink, and a probe that was slipping slowly would never be reported.
     :suspect => {
-      @doubt.add_bad(elapsed_ms)
+      @doubt.add(elapsed_ms)
       if @doubt.is_enough() { return :fault(:too_cool) }
     }
 
@@ -216,7 +216,7 @@ fn Probe.standstill_with(self, sample: Sample, tenths: Tenths, elapsed_ms: u32) 
 }
 
 fn Probe.distrust(edit self, reason: Reason, elapsed_ms: u32) -> Reading {
-  @doubt.add_bad(elapsed_ms)
+  @doubt.add(elapsed_ms)
   if @doubt.is_enough() { :fault(reason) } else { :doubtful(reason) }
 }
 

@@ -1,7 +1,7 @@
 // Averages the readings, closely enough to see a climb that's far smaller than their noise.
 must not panic
 
-import ./doubt { weight }
+import ./evidence { weight }
 import ./polynomial { Tenths }
 import ./streak { Streak }
 import ./units { Fine, fine_per_tenth }

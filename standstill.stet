@@ -2,7 +2,7 @@
 // reading can't show that, since it includes the terminals' temperature and climbs as they warm.
 must not panic
 
-import ./doubt { weight }
+import ./evidence { Evidence }
 import ./polynomial { Tenths }
 import ./smoother { Smoother }
 import ./stall { Wait, waited_after }
@@ -22,9 +22,9 @@ pub data Watch {
   allowed_ms: Wait,
   waited_ms: Wait = 0,
   is_away: Bool = false,
-  // The evidence that it has left. It's weighed like a fault's, in half milliseconds.
-  moved: Int = 0,
-} where 0 <= moved < 2 * moved_after_ms
+  // The evidence that it has left.
+  moved: Evidence<moved_after_ms> = Evidence.new(),
+} where not moved.is_enough()
 
 // A time of heating in which the voltage hasn't moved. Each voltage is read as if the terminals
 // were still at `terminals`, which puts it in degrees on any curve.
@@ -66,8 +66,9 @@ pub fn Standstill.with_reading(
   level = smoother.add(tenths, elapsed_ms) else return Standstill { ..self, smoother }
   watch = @watch else Watch { from: level, allowed_ms }
   is_away = (level - watch.from).abs() >= still_within
-  moved = max(watch.moved + (if is_away { 2 } else { -1 }) * weight(elapsed_ms), 0)
-  if moved >= 2 * moved_after_ms { return none }
+  var moved = watch.moved
+  moved.weigh(is_away, elapsed_ms)
+  if moved.is_enough() { return none }
   Standstill { ..self, smoother, watch: Watch { ..watch, is_away, moved } }
 }
 

@@ -2,7 +2,7 @@
 // spoils a sample in each cycle could hide the rest for as long as it went on.
 must not panic
 
-import ./doubt { needed_ms, weight }
+import ./evidence { needed_ms, weight }
 import ./units { Fine, fine_scale }
 
 // `lowest` is the lowest of the readings that were above the line.

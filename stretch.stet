@@ -2,7 +2,7 @@
 // Unlike the floor and the stall, it keeps its evidence through the rests of a power limit.
 must not panic
 
-import ./doubt { Doubt }
+import ./evidence { Doubt, Evidence, needed_ms }
 import ./floor { time_constant }
 import ./limits { CheckedLimits }
 import ./polynomial { Tenths }
@@ -19,9 +19,9 @@ pub type Stretch {
   pub readonly from: Tenths,
   pub readonly ms: Span = 0,
   pub readonly on_ms: Span = 0,
-  // The evidence that the reading has moved on. It's weighed like a fault's, so a glitch doesn't
-  // end a stretch, and a stretch that began with a large one soon ends.
-  pub readonly moved: Doubt = Doubt.new(),
+  // The evidence that the reading has moved on. A glitch doesn't end a stretch, and a stretch that
+  // began with a large one soon ends.
+  pub readonly moved: Evidence<needed_ms> = Evidence.new(),
   // The evidence that it hasn't, when it should have.
   pub readonly doubt: Doubt = Doubt.new(),
 } where on_ms <= ms
@@ -42,9 +42,8 @@ pub fn Stretch.after(self, limits: CheckedLimits, elapsed_ms: u32, elements_on: 
 
 pub fn Stretch.add(edit self, limits: CheckedLimits, reading: Tenths, elapsed_ms: u32) {
   is_steady = (reading - @from).abs() < limits.margin
-  is_overdue = is_steady and @is_due(limits)
-  if is_overdue { @doubt.add_bad(elapsed_ms) } else { @doubt.add_good(elapsed_ms) }
-  if is_steady { @moved.add_good(elapsed_ms) } else { @moved.add_bad(elapsed_ms) }
+  @doubt.weigh(is_steady and @is_due(limits), elapsed_ms)
+  @moved.weigh(not is_steady, elapsed_ms)
   if @moved.is_enough() { self = Stretch.new(reading) }
 }
 

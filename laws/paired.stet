@@ -127,8 +127,8 @@ pub fn pair_keeps_to_its_rules(
   var last: Reading? = none
   for at, turn in turns {
     invariant pair.most_apart == most_apart
-    invariant first.fits(pair.first, pair.first_shortfall.amount, at)
-    invariant second.fits(pair.second, pair.second_shortfall.amount, at)
+    invariant first.fits(pair.first, pair.first_shortfall.evidence.amount, at)
+    invariant second.fits(pair.second, pair.second_shortfall.evidence.amount, at)
     invariant pair.fault == if last is some(:fault(reason)) { some(reason) } else { none }
     invariant is_up_to(pair.first, turns, at)
 
@@ -162,7 +162,8 @@ pub fn close_probes_are_trusted(
   for turn in turns {
     invariant identical(pair.first, first) and identical(pair.second, second)
     invariant pair.most_apart == most_apart
-    invariant pair.first_shortfall.amount == 0 and pair.second_shortfall.amount == 0
+    invariant pair.first_shortfall.evidence.amount == 0
+      and pair.second_shortfall.evidence.amount == 0
 
     (one, other) = feed_apart(edit first, edit second, turn)
     if one is :temperature(a) and other is :temperature(b) and (a - b).abs() > most_apart {

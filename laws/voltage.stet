@@ -82,7 +82,9 @@ spec fn is_exact(probe: Probe, nanovolts: Int) -> Bool {
   still = probe.standstill else return true
   reading_at(probe.curve, nanovolts, still.terminals) is some(tenths)
     and still.smoother.level == some(tenths * fine_per_tenth)
-    and if still.watch is some(watch) { watch.from == tenths * fine_per_tenth and watch.moved == 0 }
+    and if still.watch is some(watch) {
+      watch.from == tenths * fine_per_tenth and watch.moved.amount == 0
+    }
 }
 
 // Whether the voltage will have used up its waits within `ms`. A standstill that has seen another
@@ -100,7 +102,7 @@ spec fn is_overdue_by(probe: Probe, nanovolts: Int, wait_ms: Int, ms: Int) -> Bo
   if watch.waited_ms < wait_ms {
     2 * ms >= whole - 2 * watch.waited_ms + after
   } else {
-    spare >= after - 3 * watch.moved / 2
+    spare >= after - 3 * watch.moved.amount / 2
   }
 }
 
