@@ -18,10 +18,10 @@ import ./limits { CheckedLimits, Limit, Limits, default_limits }
 import ./pair { Measurement, Pair, PairAnswer, PairSample }
 import ./polynomial { Tenths }
 import ./smoother { follows }
-import ./stall { Wait }
 import ./standstill { Standstill }
 import ./stretch { Stretch }
 import ./units { Fine, fine_per_tenth }
+import ./wait { Wait }
 
 pub type Gap = u32 where it <= 4_000
 

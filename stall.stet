@@ -4,29 +4,13 @@
 must not panic
 
 import ./limits { CheckedLimits }
+import ./patience { Patience }
 import ./units { Fine, degree, fine_per_tenth, fine_scale, minute_ms }
-
-// A kiln that has been slow with all its heat can't overfire quickly, so it's given about as long
-// as its last dozen degrees took, up to a limit. Noise can make any few of them slow or quick.
-const degrees_of_patience = 12
-const longest_patience_ms = 120 * minute_ms
-
-// A kiln that has cooled this far may be much faster than it was.
-const pace_holds_within = 15 * degree
+import ./wait { Wait, waited_after }
 
 // A reading that's this much and a margin above the smoothed one is a glitch. Noise mustn't pass
 // for one, since a hold at nearly full power only rests on the peaks of its noise.
 const spike = 5 * degree
-
-// No limit allows a longer wait than this.
-const longest_wait_ms = 20_000 * minute_ms
-
-pub type Wait = Int where 0 <= it <= longest_wait_ms
-
-// It takes several samples to show a climb, so one long pause mustn't use up a wait.
-pub fn waited_after(waited_ms: Wait, elapsed_ms: u32) -> Wait {
-  min(waited_ms + min(Int(elapsed_ms), minute_ms), longest_wait_ms)
-}
 
 pub type Stage =
   // The first degree after the elements come on isn't timed, since it includes their lag.
@@ -63,6 +47,21 @@ fn Climb.next(self, smoothed: Fine) -> Climb {
   Climb { from: smoothed, lowest: smoothed, stage: :timed, gained_lately }
 }
 
+// The kiln may still be falling when the elements come on, so the first degree is counted from the
+// lowest point. Later ones aren't, or noise could pass for a climb again and again.
+fn Climb.lowered_to(self, smoothed: Fine) -> Climb {
+  from = if @stage == :first { min(@from, smoothed) } else { @from }
+  Climb { ..self, from, lowest: min(@lowest, smoothed) }
+}
+
+// A wait that runs out is followed by another, if the reading is on its way back from a dip.
+fn Climb.with_any_comeback(self, limits: CheckedLimits, smoothed: Fine, allowed_ms: Wait) -> Climb {
+  if @waited_ms < allowed_ms or not @is_coming_back(limits, smoothed) { return self }
+
+  // The new wait needs a degree of its own, or a stuck reading could get a third.
+  Climb { from: max(@from, smoothed), lowest: smoothed, stage: :comeback(@lowest + degree) }
+}
+
 // Whether the reading has regained a degree, in a dip that a good kiln and probe could give.
 fn Climb.is_coming_back(self, limits: CheckedLimits, smoothed: Fine) -> Bool {
   smoothed >= @lowest + degree
@@ -70,37 +69,9 @@ fn Climb.is_coming_back(self, limits: CheckedLimits, smoothed: Fine) -> Bool {
     and @gained_lately <= fast_gain
 }
 
-pub type Patience = Int where 0 <= it <= longest_patience_ms
-
-// How long the last degree took, where it ended, and what those before it have earned. It only
-// counts once another follows it, since a probe that sticks often ends on a slow one.
-pub data Pace { last_ms: Wait, at: Fine, earned_ms: Patience }
-
-// Each degree adds its time, and fades those before it.
-fn Pace.earned_by_next_degree(self) -> Patience {
-  min(@earned_ms - @earned_ms / degrees_of_patience + @last_ms, longest_patience_ms)
-}
-
-// A degree that wasn't timed doesn't show that the kiln is slow, so it counts as a quick one.
-// That's so while the elements cycle, and when the average jumps several at once.
-fn Pace.faded_up_to(self, level: Int) -> Pace {
-  require level <= fine_scale
-  claim result.earned_ms + result.last_ms <= @earned_ms + @last_ms
-  claim if level < @at + degree { result == self }
-
-  var pace = self
-  while pace.at + degree <= level {
-    decreases level - pace.at
-
-    pace = Pace { last_ms: 0, at: pace.at + degree, earned_ms: pace.earned_by_next_degree() }
-  }
-
-  pace
-}
-
 pub type Stall {
   pub readonly climb: Climb? = none,
-  pub readonly pace: Pace? = none,
+  pub readonly patience: Patience = Patience.new(),
   pub readonly was_glitch: Bool = false,
   // Whether the last sample was a rest that directly followed a glitch.
   pub readonly was_reaction: Bool = false,
@@ -131,36 +102,14 @@ pub fn Stall.follows_a_glitch(self) -> Bool { @was_glitch or @was_reaction }
 
 pub fn Stall.add(edit self, limits: CheckedLimits, reading: Fine, smoothed: Fine) {
   @was_glitch = reading > smoothed + limits.margin * fine_per_tenth + spike
-  if @pace is some(pace) and smoothed < pace.at - pace_holds_within { @pace = none }
 
-  var climb = @climb else Climb { from: smoothed, lowest: smoothed, stage: :first }
+  climb = @climb else Climb { from: smoothed, lowest: smoothed, stage: :first }
   has_gained = smoothed >= climb.from + degree
-  is_timed = has_gained and climb.stage == :timed
-  if @pace is some(pace) {
-    @pace = pace.faded_up_to(if is_timed { smoothed - degree } else { smoothed })
-  }
-
-  if is_timed {
-    earned_ms = @pace.map(pace => pace.earned_by_next_degree()) else 0
-    @pace = Pace { last_ms: climb.waited_ms, at: smoothed, earned_ms }
-  }
-
-  // The kiln may still be falling when the elements come on, so the first degree is counted from
-  // the lowest point. Later ones aren't, or noise could pass for a climb again and again.
-  climb.lowest = min(climb.lowest, smoothed)
-  if climb.stage == :first { climb.from = min(climb.from, smoothed) }
-
+  @patience.add(smoothed, if has_gained and climb.stage == :timed { climb.waited_ms } else { none })
   @climb = if has_gained {
     climb.next(smoothed)
-  } else if climb.waited_ms >= @allowed_ms(limits) and climb.is_coming_back(limits, smoothed) {
-    // The new wait needs a degree of its own, or a stuck reading could get a third.
-    Climb {
-      from: max(climb.from, smoothed),
-      lowest: smoothed,
-      stage: :comeback(climb.lowest + degree),
-    }
   } else {
-    climb
+    climb.lowered_to(smoothed).with_any_comeback(limits, smoothed, @allowed_ms(limits))
   }
 }
 
@@ -183,7 +132,7 @@ pub spec fn Stall.is_in_a_comeback(self) -> Bool {
 
 // How long a wait may last.
 pub fn Stall.allowed_ms(self, limits: CheckedLimits) -> Wait {
-  max(limits.stall_minutes * minute_ms, @pace?.earned_ms else 0)
+  max(limits.stall_minutes * minute_ms, @patience.earned_ms())
 }
 
 // How long the heating has gone on without the reading gaining a degree.

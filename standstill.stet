@@ -5,8 +5,8 @@ must not panic
 import ./evidence { Evidence }
 import ./polynomial { Tenths }
 import ./smoother { Smoother }
-import ./stall { Wait, waited_after }
 import ./units { Fine, fine_per_tenth, minute_ms }
+import ./wait { Wait, waited_after }
 
 // A fall counts as much as a rise, since a good probe's voltage falls while its terminals outrun
 // the kiln. It's only half a degree, so that one which turns around needn't move over a degree.

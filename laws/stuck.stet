@@ -79,13 +79,13 @@ spec fn waits_alike(one: Probe, other: Probe) -> Bool {
     and one.doubt == other.doubt
     and one.smoother == other.smoother
     and one.stall.climb == other.stall.climb
-    and one.stall.pace == other.stall.pace
+    and one.stall.patience.pace == other.stall.patience.pace
     and one.standstill == other.standstill
 }
 
 // The most patience that the probe can have, now or after one more degree.
 spec fn most_earned_ms(probe: Probe) -> Int {
-  pace = probe.stall.pace else return 0
+  pace = probe.stall.patience.pace else return 0
   min(pace.earned_ms + pace.last_ms, 120 * 60_000)
 }
 
@@ -121,10 +121,10 @@ spec fn is_stalled_by(probe: Probe, stuck: Tenths, wait_ms: Int, ms: Int) -> Boo
   highest = max(probe.smoother.level else 0, stuck * fine_per_tenth)
   if highest >= min(climb.from, climb.lowest) + degree {
     most_earned_ms(probe) <= wait_ms and ms >= left_ms + 4_000 + whole_ms
-  } else if probe.stall.pace is some(pace) and highest >= pace.at + degree {
+  } else if probe.stall.patience.pace is some(pace) and highest >= pace.at + degree {
     most_earned_ms(probe) <= wait_ms and ms >= left_ms
   } else {
-    (probe.stall.pace?.earned_ms else 0) <= wait_ms and ms >= left_ms
+    (probe.stall.patience.pace?.earned_ms else 0) <= wait_ms and ms >= left_ms
   }
 }
 

@@ -70,7 +70,8 @@ fn waits_longer(probe: Probe, wait_ms: Int) -> Bool {
 
 // All the time that could yet earn patience.
 spec fn time_in_climbs(probe: Probe) -> Int {
-  probe.stall.waited_ms() + (probe.stall.pace.map(pace => pace.earned_ms + pace.last_ms) else 0)
+  probe.stall.waited_ms()
+    + (probe.stall.patience.pace.map(pace => pace.earned_ms + pace.last_ms) else 0)
 }
 
 fn reading_at(curve: Curve, nanovolts: Int, terminals: Int) -> Tenths? {
