@@ -9,6 +9,7 @@ import ./floor { Floor }
 import ./limits { BadLimit, CheckedLimits, Limits }
 import ./pair  // This puts its exports in the C library.
 import ./polynomial { Tenths }
+import ./rests { Rests }
 import ./smoother { Smoother }
 import ./stall { Stall }
 import ./standstill { Standstill }
@@ -76,6 +77,7 @@ pub type Probe {
   pub readonly were_elements_on: Bool = false,
   pub readonly floor: Floor = Floor.new(),
   pub readonly smoother: Smoother = Smoother.new(),
+  pub readonly rests: Rests = Rests.new(),
   pub readonly stall: Stall = Stall.new(),
   pub readonly standstill: Standstill? = none,
   pub readonly stretch: Stretch? = none,
@@ -145,12 +147,9 @@ fn Probe.judge(edit self, sample: Sample) -> Reading {
   is_heated = @were_elements_on and sample.elements_on
   (@last_ms, @were_elements_on) = (sample.time_ms, sample.elements_on)
   @floor.pass_time(@limits, elapsed_ms, is_heated)
-  is_heating = sample.elements_on or sample.wants_full_heat
-  if @standstill is some(before) {
-    @standstill = before.after(elapsed_ms, is_heating, @stall.follows_a_glitch())
-  }
-
-  @stall.pass_time(elapsed_ms, sample.elements_on, sample.wants_full_heat)
+  phase = @rests.next_phase(sample.elements_on, sample.wants_full_heat)
+  @stall.pass_time(elapsed_ms, phase)
+  if @standstill is some(before) { @standstill = before.after(elapsed_ms, phase) }
   if @stretch is some(before) {
     @stretch = before.after(@limits, elapsed_ms, sample.elements_on)
   }
@@ -168,10 +167,11 @@ fn Probe.judge(edit self, sample: Sample) -> Reading {
       @doubt.fade(elapsed_ms)
       @floor.add(@limits, tenths, elapsed_ms)
       if @smoother.add(tenths, elapsed_ms) is some(smoothed) {
-        @stall.add(@limits, tenths * fine_per_tenth, smoothed)
+        @rests.add(@limits, tenths * fine_per_tenth, smoothed)
+        @stall.add(@limits, smoothed)
       }
 
-      if is_heating { @standstill = @standstill_with(sample, tenths, elapsed_ms) }
+      if phase == :heating { @standstill = @standstill_with(sample, tenths, elapsed_ms) }
       if @stall.is_overdue(@limits) or (@standstill is some(still) and still.is_overdue()) {
         return :fault(:stalled)
       }

@@ -8,11 +8,11 @@ type Climber { stall: Stall = Stall.new(), degrees: Int = 1_200 }
 
 // Spends this many minutes on each of the next degrees.
 fn Climber.climb(edit self, minutes_each: [Int]) {
-  @stall.add(defaults(), @degrees * degree, @degrees * degree)
+  @stall.add(defaults(), @degrees * degree)
   for minutes in minutes_each {
-    for _ in 0..minutes { @stall.pass_time(60_000, true, wants_full_heat: false) }
+    for _ in 0..minutes { @stall.pass_time(60_000, :heating) }
     @degrees += 1
-    @stall.add(defaults(), @degrees * degree, @degrees * degree)
+    @stall.add(defaults(), @degrees * degree)
   }
 }
 
@@ -20,8 +20,8 @@ fn Climber.climb(edit self, minutes_each: [Int]) {
 fn Climber.patience(edit self) -> Int {
   var minutes = 0
   while not @stall.is_overdue(defaults()) {
-    @stall.add(defaults(), @degrees * degree, @degrees * degree)
-    @stall.pass_time(60_000, true, wants_full_heat: false)
+    @stall.add(defaults(), @degrees * degree)
+    @stall.pass_time(60_000, :heating)
     minutes += 1
   }
 
@@ -68,7 +68,7 @@ test "a slow pace is remembered through a hold, and forgotten as the kiln cools"
   (fall, minutes) = each((0, 60), (15, 60), (16, 20))
   var climber = Climber {}
   climber.climb(List.filled(99, 5))
-  climber.stall.pass_time(1_000, false, wants_full_heat: false)
+  climber.stall.pass_time(1_000, :rest)
   climber.degrees -= fall
   expect climber.patience() == minutes
 }

@@ -17,6 +17,7 @@ import ./kilnprobe { Probe, Reading, Reason, Sample }
 import ./limits { CheckedLimits, Limit, Limits, default_limits }
 import ./pair { Measurement, Pair, PairAnswer, PairSample }
 import ./polynomial { Tenths }
+import ./rests { Phase }
 import ./smoother { follows }
 import ./standstill { Standstill }
 import ./stretch { Stretch }

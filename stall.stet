@@ -5,12 +5,9 @@ must not panic
 
 import ./limits { CheckedLimits }
 import ./patience { Patience }
+import ./rests { Phase }
 import ./units { Fine, degree, fine_per_tenth, fine_scale, minute_ms }
 import ./wait { Wait, waited_after }
-
-// A reading that's this much and a margin above the smoothed one is a glitch. Noise mustn't pass
-// for one, since a hold at nearly full power only rests on the peaks of its noise.
-const spike = 5 * degree
 
 pub type Stage =
   // The first degree after the elements come on isn't timed, since it includes their lag.
@@ -72,37 +69,19 @@ fn Climb.is_coming_back(self, limits: CheckedLimits, smoothed: Fine) -> Bool {
 pub type Stall {
   pub readonly climb: Climb? = none,
   pub readonly patience: Patience = Patience.new(),
-  pub readonly was_glitch: Bool = false,
-  // Whether the last sample was a rest that directly followed a glitch.
-  pub readonly was_reaction: Bool = false,
 }
 
 pub fn Stall.new() -> Stall { Stall {} }
 
 // Call this for every sample, and then `add` if it's plausible.
-pub fn Stall.pass_time(edit self, elapsed_ms: u32, elements_on: Bool, wants_full_heat: Bool) {
-  // A rest isn't a hold's if the firmware wants all the heat that it can get.
-  is_heating = elements_on or wants_full_heat
-
-  // Firmware that's holding a temperature rests the elements now and then, however briefly. But a
-  // glitch can make it do that too, and occasional ones mustn't hide a stuck probe. Such a rest
-  // shows in two samples if the relay closes again just after the first.
-  is_excused = @follows_a_glitch() and @waited_ms() >= minute_ms
-  if not is_heating and not is_excused { @climb = none }
-  @was_reaction = @was_glitch and not elements_on
-  @was_glitch = true
-
-  if is_heating and edit @climb is some(climb) {
+pub fn Stall.pass_time(edit self, elapsed_ms: u32, phase: Phase) {
+  if phase.ends_a_wait(@waited_ms()) { @climb = none }
+  if phase == :heating and edit @climb is some(climb) {
     climb.waited_ms = waited_after(climb.waited_ms, elapsed_ms)
   }
 }
 
-// Whether a rest in the next sample may be the firmware's answer to a glitch.
-pub fn Stall.follows_a_glitch(self) -> Bool { @was_glitch or @was_reaction }
-
-pub fn Stall.add(edit self, limits: CheckedLimits, reading: Fine, smoothed: Fine) {
-  @was_glitch = reading > smoothed + limits.margin * fine_per_tenth + spike
-
+pub fn Stall.add(edit self, limits: CheckedLimits, smoothed: Fine) {
   climb = @climb else Climb { from: smoothed, lowest: smoothed, stage: :first }
   has_gained = smoothed >= climb.from + degree
   @patience.add(smoothed, if has_gained and climb.stage == :timed { climb.waited_ms } else { none })

@@ -4,6 +4,7 @@ must not panic
 
 import ./evidence { Evidence }
 import ./polynomial { Tenths }
+import ./rests { Phase }
 import ./smoother { Smoother }
 import ./units { Fine, fine_per_tenth, minute_ms }
 import ./wait { Wait, waited_after }
@@ -40,15 +41,10 @@ pub fn Standstill.new(terminals: Int) -> Standstill { Standstill { terminals } }
 
 // Call this for every sample, and then `with_reading` if it's plausible and heated. Returns none if
 // a rest ends the standstill, as it would the wait for a stall.
-pub fn Standstill.after(
-  self,
-  elapsed_ms: u32,
-  is_heating: Bool,
-  follows_a_glitch: Bool,
-) -> Standstill? {
-  if not is_heating {
-    return if follows_a_glitch and @smoother.seen_ms >= minute_ms { self } else { none }
-  }
+pub fn Standstill.after(self, elapsed_ms: u32, phase: Phase) -> Standstill? {
+  // The watch only begins after 90 seconds, so it's the average that knows the standstill's age.
+  if phase.ends_a_wait(@smoother.seen_ms) { return none }
+  if phase != :heating { return self }
 
   watch = @watch else return self
   waited_ms = waited_after(watch.waited_ms, elapsed_ms)

@@ -132,8 +132,8 @@ spec fn Heating.fits(self, probe: Probe, hold: Tenths) -> Bool {
     and (@on_ms >= stall_ms or not probe.stall.is_in_a_comeback())
     and (probe.standstill is not some(still) or is_no_older(still, @on_ms, stall_ms))
     and probe.smoother.ms_behind(hold) <= max(470_000 - @held_ms, 0)
-    and (@held_ms < 470_000 or not probe.stall.was_glitch)
-    and (@held_ms < 8 * 60_000 or not probe.stall.was_reaction)
+    and (@held_ms < 470_000 or not probe.rests.was_glitch)
+    and (@held_ms < 8 * 60_000 or not probe.rests.was_reaction)
 }
 
 // Whether a standstill has lasted for `ms` at most, and can't be overdue before `stall_ms`.

@@ -177,8 +177,12 @@ fn feed_watched(edit probe: Probe, step: Step) -> Reading {
 fn stands_still(probe: Probe) -> Bool { probe.standstill is some(still) and still.is_overdue() }
 
 fn aged_standstill(probe: Probe, step: Step) -> Standstill? {
-  is_heating = step.elements_on or step.wants_full_heat
-  (try probe.standstill).after(step.gap_ms, is_heating, probe.stall.follows_a_glitch())
+  (try probe.standstill).after(step.gap_ms, phase_of(probe, step))
+}
+
+fn phase_of(probe: Probe, step: Step) -> Phase {
+  if step.elements_on or step.wants_full_heat { return :heating }
+  if probe.rests.was_glitch or probe.rests.was_reaction { :rest_after_glitch } else { :rest }
 }
 
 fn standstill_after(probe: Probe, step: Step, allowed_ms: Wait) -> Standstill? {
