@@ -13,7 +13,7 @@ import ./rests { Rests }
 import ./smoother { Smoother }
 import ./stall { Stall }
 import ./standstill { Standstill }
-import ./stretch { Stretch }
+import ./stretch { Stretches }
 import ./units { fine_per_tenth }
 
 // One measurement.
@@ -80,8 +80,7 @@ pub type Probe {
   pub readonly rests: Rests = Rests.new(),
   pub readonly stall: Stall = Stall.new(),
   pub readonly standstill: Standstill? = none,
-  pub readonly stretch: Stretch? = none,
-  pub readonly backup: Stretch? = none,
+  pub readonly stretches: Stretches = Stretches.new(),
   pub readonly doubt: Doubt = Doubt.new(),
   pub readonly fault: Reason? = none,
 }
@@ -150,13 +149,7 @@ fn Probe.judge(edit self, sample: Sample) -> Reading {
   phase = @rests.next_phase(sample.elements_on, sample.wants_full_heat)
   @stall.pass_time(elapsed_ms, phase)
   if @standstill is some(before) { @standstill = before.after(elapsed_ms, phase) }
-  if @stretch is some(before) {
-    @stretch = before.after(@limits, elapsed_ms, sample.elements_on)
-  }
-
-  if @backup is some(before) {
-    @backup = before.after(@limits, elapsed_ms, sample.elements_on)
-  }
+  @stretches.pass_time(@limits, elapsed_ms, sample.elements_on)
 
   tenths = @curve.temperature(sample.nanovolts, sample.terminals) catch problem {
     return @distrust(reason_for(problem), elapsed_ms)
@@ -188,13 +181,8 @@ fn Probe.judge(edit self, sample: Sample) -> Reading {
   }
 
   // This weighs its own evidence and withholds nothing, so it can't put off any fault above.
-  var stretch = @stretch else Stretch.new(tenths)
-  stretch.add(@limits, tenths, elapsed_ms)
-  @stretch = stretch
-  @backup = stretch.next_backup(@backup, @limits, tenths, elapsed_ms)
-  if stretch.doubt.is_enough() or (@backup is some(backup) and backup.doubt.is_enough()) {
-    return :fault(:too_cool)
-  }
+  @stretches.add(@limits, tenths, elapsed_ms)
+  if @stretches.is_overdue() { return :fault(:too_cool) }
 
   // The evidence above leaves the offset out. Otherwise a new one could pass for a fall or a climb,
   // and a positive one could make a shorted probe look like a warm hold.

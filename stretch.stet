@@ -28,8 +28,7 @@ pub type Stretch {
 
 pub fn Stretch.new(from: Tenths) -> Stretch { Stretch { from } }
 
-// Call this for every sample, and then `add` if it gives a temperature. Returns none if the
-// stretch is over.
+// The stretch once a sample's time has passed, or none if it's over.
 pub fn Stretch.after(self, limits: CheckedLimits, elapsed_ms: u32, elements_on: Bool) -> Stretch? {
   // At ample power the slowest kiln has gained three margins by then, so it has long been judged.
   ms = @ms + elapsed_ms
@@ -40,30 +39,13 @@ pub fn Stretch.after(self, limits: CheckedLimits, elapsed_ms: u32, elements_on: 
   if longer.has_ample_power(limits) { longer } else { none }
 }
 
-pub fn Stretch.add(edit self, limits: CheckedLimits, reading: Tenths, elapsed_ms: u32) {
+// Returns none once the reading has moved on.
+fn Stretch.with_reading(self, limits: CheckedLimits, reading: Tenths, elapsed_ms: u32) -> Stretch? {
   is_steady = (reading - @from).abs() < limits.margin
-  @doubt.weigh(is_steady and @is_due(limits), elapsed_ms)
-  @moved.weigh(not is_steady, elapsed_ms)
-  if @moved.is_enough() { self = Stretch.new(reading) }
-}
-
-// A stretch that began on a slightly cool spike has used up some of its margin, so a dead probe's
-// drift could start it again just before it's due. So a backup begins at any reading that's half a
-// margin warmer. Call this after `add`, and it returns the backup with the same reading added.
-pub fn Stretch.next_backup(
-  self,
-  backup: Stretch?,
-  limits: CheckedLimits,
-  reading: Tenths,
-  elapsed_ms: u32,
-) -> Stretch? {
-  if backup is some(before) {
-    var weighed = before
-    weighed.add(limits, reading, elapsed_ms)
-    if weighed.from == before.from { return weighed }
-  }
-
-  if 2 * (reading - @from) >= limits.margin { Stretch.new(reading) } else { none }
+  var weighed = self
+  weighed.doubt.weigh(is_steady and @is_due(limits), elapsed_ms)
+  weighed.moved.weigh(not is_steady, elapsed_ms)
+  if weighed.moved.is_enough() { none } else { weighed }
 }
 
 // Whether the slowest kiln would climb at a third of `slowest_climb` or more. With less to spare, a
@@ -84,3 +66,29 @@ pub fn Stretch.is_due(self, limits: CheckedLimits) -> Bool {
 pub fn Stretch.spare_heat(self, limits: CheckedLimits) -> Int {
   @on_ms * limits.slow_from - @ms * (@from + limits.margin)
 }
+
+// A stretch that began on a slightly cool spike has used up some of its margin, so a dead probe's
+// drift could start it again just before it's due. So a backup begins at any reading that's half a
+// margin warmer. The two only differ in when they begin.
+pub type Stretches { pub readonly main: Stretch? = none, pub readonly backup: Stretch? = none }
+
+pub fn Stretches.new() -> Stretches { Stretches {} }
+
+// Call this for every sample, and then `add` if it gives a temperature.
+pub fn Stretches.pass_time(edit self, limits: CheckedLimits, elapsed_ms: u32, elements_on: Bool) {
+  @main = @main?.after(limits, elapsed_ms, elements_on)
+  @backup = @backup?.after(limits, elapsed_ms, elements_on)
+}
+
+pub fn Stretches.add(edit self, limits: CheckedLimits, reading: Tenths, elapsed_ms: u32) {
+  main = @main?.with_reading(limits, reading, elapsed_ms) else Stretch.new(reading)
+  @main = main
+  @backup = @backup?.with_reading(limits, reading, elapsed_ms)
+  if @backup is none and 2 * (reading - main.from) >= limits.margin {
+    @backup = Stretch.new(reading)
+  }
+}
+
+pub fn Stretches.is_overdue(self) -> Bool { has_enough_doubt(@main) or has_enough_doubt(@backup) }
+
+fn has_enough_doubt(stretch: Stretch?) -> Bool { stretch?.doubt.is_enough() else false }

@@ -18,10 +18,11 @@ pub fn dead_probe_is_reported(curve: Curve, first: Step, steps: [Step], room: Te
   var probe = Probe.new(curve, default_limits()) catch _ { return false }
   _ = feed(edit probe, first)
   for at, step in steps {
-    invariant probe.fault is not none or (probe.last_ms is not none and probe.stretch is not none)
+    invariant probe.fault is not none
+      or (probe.last_ms is not none and probe.stretches.main is not none)
 
     // After 100 minutes a sample adds to the stretch's doubt, or if it's withheld, to the probe's.
-    invariant if probe.fault is none and probe.stretch is some(stretch) {
+    invariant if probe.fault is none and probe.stretches.main is some(stretch) {
       stretch.from == room
         and stretch.moved.amount == 0
         and stretch.ms == duration_ms(steps[..at])
@@ -30,7 +31,7 @@ pub fn dead_probe_is_reported(curve: Curve, first: Step, steps: [Step], room: Te
         and 4 * (stretch.ms - 100 * 60_000) <= 3 * stretch.doubt.amount + 2 * probe.doubt.amount
     }
 
-    if probe.fault is none and probe.stretch is some(stretch) {
+    if probe.fault is none and probe.stretches.main is some(stretch) {
       proof half_power_is_ample(stretch, probe.limits, step)
     }
 
@@ -71,7 +72,7 @@ pub fn table_is_kept(
   power: Power,
 ) -> Bool {
   proved require probe.limits.are(default_limits()), band.high - band.low < 250
-  proved require probe.stretch is none
+  proved require probe.stretches.main is none
     or (probe.last_ms is not none and duration_ms(earlier) >= 116 * 60_000)
   proved require every step in earlier { band.holds(probe.curve, step) }
   proved require band.holds(probe.curve, first), band.high <= power.hottest

@@ -224,8 +224,8 @@ fn feed_healthy(
 
   proved require probe.fault is none, probe.doubt.amount == 0, heating.fits(probe, hold)
   proved require if probe.last_ms is none {
-    probe.stretch is none
-      and probe.backup is none
+    probe.stretches.main is none
+      and probe.stretches.backup is none
       and probe.samples_at_last_ms == 0
       and heating.held_ms == 0
   }
@@ -233,8 +233,8 @@ fn feed_healthy(
   proved require step.gap_ms > 0 or probe.samples_at_last_ms < 100
   proved require temperature_of(probe.curve, step) == some(tenths)
   proved require floor <= (tenths + probe.limits.margin) * fine_per_tenth
-  proved require is_outrun(probe.stretch, probe.limits, step, tenths)
-  proved require is_outrun(probe.backup, probe.limits, step, tenths)
+  proved require is_outrun(probe.stretches.main, probe.limits, step, tenths)
+  proved require is_outrun(probe.stretches.backup, probe.limits, step, tenths)
   claim identical(probe.curve, before.curve) and probe.limits == before.limits
   claim probe.offset == before.offset
   claim probe.last_ms is not none and probe.were_elements_on == step.elements_on
@@ -247,8 +247,13 @@ fn feed_healthy(
     result == :temperature(tenths + probe.offset) and probe.fault is none
   }
 
-  claim if result != :fault(:stalled) { goes_on(before.stretch, probe.stretch, step, tenths) }
-  claim if result != :fault(:stalled) { goes_on(before.backup, probe.backup, step, tenths) }
+  claim if result != :fault(:stalled) {
+    goes_on(before.stretches.main, probe.stretches.main, step, tenths)
+  }
+
+  claim if result != :fault(:stalled) {
+    goes_on(before.stretches.backup, probe.stretches.backup, step, tenths)
+  }
 
   heating = heating.after(step, tenths, hold, probe.limits.margin)
   feed(edit probe, step)
@@ -312,10 +317,10 @@ pub fn healthy_kiln_is_trusted(
     }
 
     // Each count is of the time since a real sample, so what's assumed of the kiln applies to it.
-    invariant dates_from(probe.stretch, firing, start, at, noise)
+    invariant dates_from(probe.stretches.main, firing, start, at, noise)
 
     // So is the backup.
-    invariant dates_from(probe.backup, firing, backup_start, at, noise)
+    invariant dates_from(probe.stretches.backup, firing, backup_start, at, noise)
 
     if at > 0 {
       before = firing[at - 1].kiln
@@ -327,11 +332,13 @@ pub fn healthy_kiln_is_trusted(
     }
 
     tenths = temperature_of(curve, seen.step) else return false
-    proof outruns_a_stretch(limits, probe.limits, probe.stretch, firing, start, at, tenths)
-    proof outruns_a_stretch(limits, probe.limits, probe.backup, firing, backup_start, at, tenths)
+    proof outruns_a_stretch(limits, probe.limits, probe.stretches.main, firing, start, at, tenths)
+    proof outruns_a_stretch(
+      limits, probe.limits, probe.stretches.backup, firing, backup_start, at, tenths,
+    )
     reading = feed_healthy(edit probe, edit heating, seen.step, tenths, hold)
-    spec start = if begins_at(probe.stretch, tenths) { at } else { start }
-    spec backup_start = if begins_at(probe.backup, tenths) { at } else { backup_start }
+    spec start = if begins_at(probe.stretches.main, tenths) { at } else { start }
+    spec backup_start = if begins_at(probe.stretches.backup, tenths) { at } else { backup_start }
     if reading == :fault(:stalled) { return heating.on_ms >= limits.stall_minutes * 60_000 }
     if reading != :temperature(tenths) or probe.doubt.amount > 0 { return false }
   }

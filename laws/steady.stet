@@ -34,7 +34,7 @@ spec fn is_longest_count(limits: CheckedLimits, ms: Int) -> Bool {
 
 // Whether the count at part power, if there is one, began in the band and has lost no evidence.
 spec fn counts_from(probe: Probe, band: Band, longest_ms: Int) -> Bool {
-  if probe.fault is none and probe.stretch is some(stretch) {
+  if probe.fault is none and probe.stretches.main is some(stretch) {
     band.low <= stretch.from <= band.high
       and stretch.has_ample_power(probe.limits)
       and stretch.moved.amount == 0
@@ -45,7 +45,7 @@ spec fn counts_from(probe: Probe, band: Band, longest_ms: Int) -> Bool {
 
 // Once a count is due, a steady sample adds 4 a millisecond to this, whether it's withheld or not.
 spec fn evidence(probe: Probe) -> Int {
-  3 * (probe.stretch?.doubt.amount else 0) + 2 * probe.doubt.amount
+  3 * (probe.stretches.main?.doubt.amount else 0) + 2 * probe.doubt.amount
 }
 
 // Whatever the elements do, the count is of a steady reading for as long as that lasts. That's so
@@ -58,10 +58,10 @@ pub fn count_follows_a_steady_reading(
 ) {
   proved require band.high - band.low < probe.limits.margin
   proved require is_longest_count(probe.limits, longest_ms)
-  proved require if probe.stretch is not none { probe.last_ms is not none }
+  proved require if probe.stretches.main is not none { probe.last_ms is not none }
   proved require every step in steps { band.holds(probe.curve, step) }
   claim identical(probe.curve, old probe.curve) and probe.limits == old probe.limits
-  claim if probe.stretch is not none { probe.last_ms is not none }
+  claim if probe.stretches.main is not none { probe.last_ms is not none }
   claim if counts_from(old probe, band, longest_ms) or duration_ms(steps) > longest_ms + 200_000 {
     counts_from(probe, band, longest_ms)
   }
@@ -80,7 +80,7 @@ pub fn count_follows_a_steady_reading(
 // How far a count has got toward its end. Once it has to be due, each sample adds to the evidence
 // that the reading has moved on, or that it hasn't.
 spec fn progress_ms(probe: Probe, longest_ms: Int) -> Int {
-  stretch = probe.stretch else return 0
+  stretch = probe.stretches.main else return 0
   weighed_ms = 2 * (stretch.doubt.amount + stretch.moved.amount) + probe.doubt.amount
   min(stretch.ms, longest_ms + weighed_ms)
 }
@@ -97,7 +97,7 @@ pub fn steady_reading_is_reported(
   proved require band.high - band.low < probe.limits.margin
   proved require is_longest_count(probe.limits, longest_ms), counts_from(probe, band, longest_ms)
   proved require probe.fault is not none
-    or (probe.stretch is not none and probe.last_ms is not none)
+    or (probe.stretches.main is not none and probe.last_ms is not none)
   proved require every step in steps { band.holds(probe.curve, step) }
   proved require every end in 0..steps.size + 1 {
     is_enough_power(probe.limits, band, due_ms, duration_ms(steps[..end]), heated_ms(steps[..end]))
@@ -108,12 +108,12 @@ pub fn steady_reading_is_reported(
   for at, step in steps {
     invariant probe.fault is not none
       or (probe.last_ms is not none
-        and probe.stretch is some(stretch)
+        and probe.stretches.main is some(stretch)
         and includes(stretch, probe.limits, duration_ms(steps[..at]), heated_ms(steps[..at]))
         and 4 * (duration_ms(steps[..at]) - due_ms) <= evidence(probe))
 
     if probe.fault is not none { return }
-    if probe.stretch is some(stretch) {
+    if probe.stretches.main is some(stretch) {
       spec ms = duration_ms(steps[..at])
       spec on_ms = heated_ms(steps[..at])
       prove duration_ms(steps[..at + 1]) == ms + step.gap_ms
@@ -200,10 +200,13 @@ fn feed_steady(
   proved require band.high - band.low < probe.limits.margin, band.low <= tenths <= band.high
   proved require temperature_of(probe.curve, step) == some(tenths)
   proved require is_longest_count(probe.limits, longest_ms)
-  proved require if probe.stretch is not none { probe.last_ms is not none }
+  proved require if probe.stretches.main is not none { probe.last_ms is not none }
   claim identical(probe.curve, before.curve) and probe.limits == before.limits
-  claim if probe.stretch is not none { probe.last_ms is not none }
-  claim if result is not :doubtful(_) { probe.fault is not none or probe.stretch is not none }
+  claim if probe.stretches.main is not none { probe.last_ms is not none }
+  claim if result is not :doubtful(_) {
+    probe.fault is not none or probe.stretches.main is not none
+  }
+
   claim if counts_from(before, band, longest_ms) { counts_from(probe, band, longest_ms) }
   claim counts_from(probe, band, longest_ms)
     or progress_ms(probe, longest_ms) >= progress_ms(before, longest_ms) + step.gap_ms
@@ -211,7 +214,7 @@ fn feed_steady(
   claim if probe.fault is none
       and counts_from(before, band, longest_ms)
       and carried(before, step) is some(longer) {
-    probe.stretch is some(stretch)
+    probe.stretches.main is some(stretch)
       and has_same_count(stretch, longer)
       and if longer.is_due(before.limits) { evidence(probe) >= evidence(before) + 4 * step.gap_ms }
   }
@@ -225,13 +228,13 @@ spec fn carried(probe: Probe, step: Step) -> Stretch? {
   opaque
 
   claim if result is some(longer) {
-    probe.stretch is some(shorter)
+    probe.stretches.main is some(shorter)
       and (longer.from, longer.moved, longer.doubt) == (shorter.from, shorter.moved, shorter.doubt)
       and longer.ms == shorter.ms + step.gap_ms
       and longer.has_ample_power(probe.limits)
   }
 
-  shorter = probe.stretch else return none
+  shorter = probe.stretches.main else return none
   shorter.after(probe.limits, step.gap_ms, step.elements_on)
 }
 
@@ -245,18 +248,20 @@ fn feed_counted(edit probe: Probe, step: Step, tenths: Tenths) -> Reading {
   spec gap_ms = Int(step.gap_ms)
 
   proved require temperature_of(probe.curve, step) == some(tenths)
-  proved require if probe.stretch is not none { probe.last_ms is not none }
+  proved require if probe.stretches.main is not none { probe.last_ms is not none }
   claim identical(probe.curve, before.curve) and probe.limits == before.limits
-  claim if probe.stretch is not none { probe.last_ms is not none }
+  claim if probe.stretches.main is not none { probe.last_ms is not none }
   claim if probe.fault is none { before.fault is none }
   claim if probe.fault is none and result is :doubtful(_) {
-    probe.stretch == carried(before, step)
-      and if probe.stretch is not none { probe.doubt.amount == before.doubt.amount + 2 * gap_ms }
+    probe.stretches.main == carried(before, step)
+      and if probe.stretches.main is not none {
+        probe.doubt.amount == before.doubt.amount + 2 * gap_ms
+      }
   }
 
   claim if probe.fault is none and result is not :doubtful(_) {
     probe.doubt.amount >= before.doubt.amount - gap_ms
-      and probe.stretch is some(stretch)
+      and probe.stretches.main is some(stretch)
       and stretch.doubt.amount < 40_000
       and if carried(before, step) is some(longer) {
         is_weighed(longer, stretch, before.limits, tenths, gap_ms)
