@@ -9,7 +9,7 @@ import ./floor { Floor }
 import ./limits { BadLimit, CheckedLimits, Limits }
 import ./pair  // This puts its exports in the C library.
 import ./polynomial { Tenths }
-import ./rests { Rests }
+import ./rests { Phase, Rests }
 import ./smoother { Smoother }
 import ./stall { Stall }
 import ./standstill { Standstill }
@@ -79,7 +79,7 @@ pub type Probe {
   pub readonly smoother: Smoother = Smoother.new(),
   pub readonly rests: Rests = Rests.new(),
   pub readonly stall: Stall = Stall.new(),
-  pub readonly standstill: Standstill? = none,
+  pub readonly standstill: Standstill = Standstill.new(),
   pub readonly stretches: Stretches = Stretches.new(),
   pub readonly doubt: Doubt = Doubt.new(),
   pub readonly fault: Reason? = none,
@@ -139,17 +139,9 @@ export fn Probe.read(edit self, sample: Sample) -> Reading {
 }
 
 fn Probe.judge(edit self, sample: Sample) -> Reading {
-  elapsed_ms = time_since(@last_ms, sample.time_ms) else return :fault(:clock_went_back)
-  in_a_row = if elapsed_ms == 0 { @samples_at_last_ms + 1 } else { 1 }
-  @samples_at_last_ms = SamplesAtATime.of(in_a_row) else return :fault(:clock_stopped)
-
-  is_heated = @were_elements_on and sample.elements_on
-  (@last_ms, @were_elements_on) = (sample.time_ms, sample.elements_on)
-  @floor.pass_time(@limits, elapsed_ms, is_heated)
+  elapsed_ms = @advance_clock(sample.time_ms) catch reason { return :fault(reason) }
   phase = @rests.next_phase(sample.elements_on, sample.wants_full_heat)
-  @stall.pass_time(elapsed_ms, phase)
-  if @standstill is some(before) { @standstill = before.after(elapsed_ms, phase) }
-  @stretches.pass_time(@limits, elapsed_ms, sample.elements_on)
+  @pass_time(elapsed_ms, sample.elements_on, phase)
 
   tenths = @curve.temperature(sample.nanovolts, sample.terminals) catch problem {
     return @distrust(reason_for(problem), elapsed_ms)
@@ -157,17 +149,8 @@ fn Probe.judge(edit self, sample: Sample) -> Reading {
 
   match @floor.verdict(@limits, tenths) {
     :plausible => {
-      @doubt.fade(elapsed_ms)
-      @floor.add(@limits, tenths, elapsed_ms)
-      if @smoother.add(tenths, elapsed_ms) is some(smoothed) {
-        @rests.add(@limits, tenths * fine_per_tenth, smoothed)
-        @stall.add(@limits, smoothed)
-      }
-
-      if phase == :heating { @standstill = @standstill_with(sample, tenths, elapsed_ms) }
-      if @stall.is_overdue(@limits) or (@standstill is some(still) and still.is_overdue()) {
-        return :fault(:stalled)
-      }
+      @trust(sample, tenths, elapsed_ms, phase)
+      if @stall.is_overdue(@limits) or @standstill.is_overdue() { return :fault(:stalled) }
     }
 
     // This counts against the probe, but is still passed on. Firmware that cut the power for it
@@ -180,7 +163,7 @@ fn Probe.judge(edit self, sample: Sample) -> Reading {
     :impossible => return @distrust(:too_cool, elapsed_ms)
   }
 
-  // This weighs its own evidence and withholds nothing, so it can't put off any fault above.
+  // These weigh their own evidence and withhold nothing, so they can't put off any fault above.
   @stretches.add(@limits, tenths, elapsed_ms)
   if @stretches.is_overdue() { return :fault(:too_cool) }
 
@@ -189,18 +172,38 @@ fn Probe.judge(edit self, sample: Sample) -> Reading {
   :temperature(tenths + @offset)
 }
 
-// The standstill with this sample's voltage in it, or none if that has moved. `tenths` is the
-// sample's own reading.
-fn Probe.standstill_with(self, sample: Sample, tenths: Tenths, elapsed_ms: u32) -> Standstill? {
-  still = @standstill else Standstill.new(sample.terminals)
-  without_drift = if sample.terminals == still.terminals {
-    tenths
-  } else {
-    // The first voltage was on the curve with those terminals, so one that isn't has moved.
-    @curve.temperature(sample.nanovolts, still.terminals) catch _ { return none }
+// Returns the time since the sample before.
+fn Probe.advance_clock(edit self, time_ms: u32) -> u32 fails Reason {
+  elapsed_ms = time_since(@last_ms, time_ms) else fail :clock_went_back
+  in_a_row = if elapsed_ms == 0 { @samples_at_last_ms + 1 } else { 1 }
+  @samples_at_last_ms = SamplesAtATime.of(in_a_row) else fail :clock_stopped
+  @last_ms = time_ms
+  elapsed_ms
+}
+
+// Ages each detector, whatever the sample's voltage turns out to be. Their order doesn't matter.
+fn Probe.pass_time(edit self, elapsed_ms: u32, elements_on: Bool, phase: Phase) {
+  @floor.pass_time(@limits, elapsed_ms, is_heated: @were_elements_on and elements_on)
+  @stall.pass_time(elapsed_ms, phase)
+  @standstill.pass_time(elapsed_ms, phase)
+  @stretches.pass_time(@limits, elapsed_ms, elements_on)
+  @were_elements_on = elements_on
+}
+
+// Learns from a plausible sample, which read `tenths`.
+fn Probe.trust(edit self, sample: Sample, tenths: Tenths, elapsed_ms: u32, phase: Phase) {
+  @doubt.fade(elapsed_ms)
+  @floor.add(@limits, tenths, elapsed_ms)
+  if @smoother.add(tenths, elapsed_ms) is some(smoothed) {
+    @rests.add(@limits, tenths * fine_per_tenth, smoothed)
+    @stall.add(@limits, smoothed)
   }
 
-  still.with_reading(without_drift, elapsed_ms, @stall.allowed_ms(@limits))
+  // This has to follow the stall, whose patience this sample may have changed.
+  if phase == :heating {
+    allowed_ms = @stall.allowed_ms(@limits)
+    @standstill.add(@curve, sample.nanovolts, sample.terminals, tenths, elapsed_ms, allowed_ms)
+  }
 }
 
 fn Probe.distrust(edit self, reason: Reason, elapsed_ms: u32) -> Reading {

@@ -19,7 +19,7 @@ import ./pair { Measurement, Pair, PairAnswer, PairSample }
 import ./polynomial { Tenths }
 import ./rests { Phase }
 import ./smoother { follows }
-import ./standstill { Standstill }
+import ./standstill { Spell }
 import ./stretch { Stretch }
 import ./units { Fine, fine_per_tenth }
 import ./wait { Wait }

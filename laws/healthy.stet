@@ -130,16 +130,16 @@ spec fn Heating.fits(self, probe: Probe, hold: Tenths) -> Bool {
   stall_ms = probe.limits.stall_minutes * 60_000
   probe.stall.waited_ms() <= @on_ms
     and (@on_ms >= stall_ms or not probe.stall.is_in_a_comeback())
-    and (probe.standstill is not some(still) or is_no_older(still, @on_ms, stall_ms))
+    and (probe.standstill.spell is not some(spell) or is_no_older(spell, @on_ms, stall_ms))
     and probe.smoother.ms_behind(hold) <= max(470_000 - @held_ms, 0)
     and (@held_ms < 470_000 or not probe.rests.was_glitch)
     and (@held_ms < 8 * 60_000 or not probe.rests.was_reaction)
 }
 
 // Whether a standstill has lasted for `ms` at most, and can't be overdue before `stall_ms`.
-spec fn is_no_older(still: Standstill, ms: Int, stall_ms: Int) -> Bool {
-  still.smoother.seen_ms <= ms
-    and if still.watch is some(watch) { watch.waited_ms <= ms and watch.allowed_ms >= stall_ms }
+spec fn is_no_older(spell: Spell, ms: Int, stall_ms: Int) -> Bool {
+  spell.smoother.seen_ms <= ms
+    and if spell.watch is some(watch) { watch.waited_ms <= ms and watch.allowed_ms >= stall_ms }
 }
 
 // Whether a stretch has no doubt, and the next reading is too warm to give it any.

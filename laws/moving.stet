@@ -15,7 +15,7 @@ pub fn moving_voltage_is_trusted(edit probe: Probe, run: [Lead], movement: Movem
   require probe.last_ms is not none, probe.fault is none, probe.doubt.amount == 0
 
   // As it is when it's new, and after each rest that counts.
-  proved require probe.standstill is none
+  proved require probe.standstill.spell is none
   proved require movement.outruns_a_standstill(probe.limits)
   proved require every at in 0..run.size {
     movement.allows(probe.curve, lead_before(run, at, movement), run[at])
@@ -26,7 +26,7 @@ pub fn moving_voltage_is_trusted(edit probe: Probe, run: [Lead], movement: Movem
   for at, seen in run {
     // This is why the average has left before the wait runs out.
     invariant movement.is_followed_by(
-      probe.standstill,
+      probe.standstill.spell,
       probe.limits,
       lead_before(run, at, movement),
     )
@@ -71,20 +71,15 @@ spec fn Movement.allows(self, curve: Curve, before: Int, seen: Lead) -> Bool {
 }
 
 // Since the watch began the lead has climbed, and the average has been at most 90 seconds behind.
-spec fn Movement.is_followed_by(
-  self,
-  standstill: Standstill?,
-  limits: CheckedLimits,
-  lead: Int,
-) -> Bool {
-  still = standstill else return true
-  level = still.smoother.level else return false
-  (rate, noise, average) = (@ascent.rate, @ascent.noise, @lead_of(level, still.terminals))
-  @coolest <= still.terminals <= @warmest
+spec fn Movement.is_followed_by(self, current: Spell?, limits: CheckedLimits, lead: Int) -> Bool {
+  spell = current else return true
+  level = spell.smoother.level else return false
+  (rate, noise, average) = (@ascent.rate, @ascent.noise, @lead_of(level, spell.terminals))
+  @coolest <= spell.terminals <= @warmest
     and average <= lead + noise
-    and not still.is_overdue()
-    and if still.watch is some(watch) {
-      from = @lead_of(watch.from, still.terminals)
+    and not spell.is_overdue()
+    and if spell.watch is some(watch) {
+      from = @lead_of(watch.from, spell.terminals)
       watch.allowed_ms >= limits.stall_minutes * 60_000
         and ms_per_fine * (lead + noise - from) >= rate * watch.waited_ms
         and ms_per_fine * (average + 2 * noise + 900 - from)
@@ -96,10 +91,10 @@ fn feed_moving(edit probe: Probe, before: Int, seen: Lead, movement: Movement) -
   proved require probe.last_ms is not none, probe.fault is none, probe.doubt.amount == 0
   proved require movement.outruns_a_standstill(probe.limits)
   proved require movement.allows(probe.curve, before, seen)
-  proved require movement.is_followed_by(probe.standstill, probe.limits, before)
+  proved require movement.is_followed_by(probe.standstill.spell, probe.limits, before)
   claim has_read(probe, old probe, [seen.step])
   claim if was_timed(probe, result) {
-    movement.is_followed_by(probe.standstill, probe.limits, seen.lead)
+    movement.is_followed_by(probe.standstill.spell, probe.limits, seen.lead)
   }
 
   spec earlier = probe
@@ -113,20 +108,16 @@ proof fn keeps_moving(probe: Probe, before: Int, seen: Lead, movement: Movement,
 
   require movement.outruns_a_standstill(probe.limits), allowed_ms >= stall_ms
   require movement.allows(probe.curve, before, seen)
-  require movement.is_followed_by(probe.standstill, probe.limits, before)
+  require movement.is_followed_by(probe.standstill.spell, probe.limits, before)
 
-  claim movement.is_followed_by(
-    standstill_after(probe, seen.step, allowed_ms),
-    probe.limits,
-    seen.lead,
-  )
+  claim movement.is_followed_by(spell_after(probe, seen.step, allowed_ms), probe.limits, seen.lead)
 
-  if probe.standstill is some(still)
-      and still.watch is some(watch)
-      and still.smoother.level is some(was)
+  if probe.standstill.spell is some(spell)
+      and spell.watch is some(watch)
+      and spell.smoother.level is some(was)
       and (seen.step.elements_on or seen.step.wants_full_heat)
-      and reading_at(probe.curve, seen.step.nanovolts, still.terminals) is some(tenths)
-      and standstill_after(probe, seen.step, allowed_ms) is some(after)
+      and reading_at(probe.curve, seen.step.nanovolts, spell.terminals) is some(tenths)
+      and spell_after(probe, seen.step, allowed_ms) is some(after)
       and after.smoother.level is some(level)
       and after.watch is some(longer) {
     (rate, gap_ms) = (movement.ascent.rate, seen.step.gap_ms)

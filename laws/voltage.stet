@@ -65,7 +65,9 @@ spec fn is_stuck_on(step: Step, nanovolts: Int) -> Bool {
 }
 
 fn waits_longer(probe: Probe, wait_ms: Int) -> Bool {
-  probe.standstill is some(still) and still.watch is some(watch) and watch.allowed_ms > wait_ms
+  probe.standstill.spell is some(spell)
+    and spell.watch is some(watch)
+    and watch.allowed_ms > wait_ms
 }
 
 // All the time that could yet earn patience.
@@ -80,10 +82,10 @@ fn reading_at(curve: Curve, nanovolts: Int, terminals: Int) -> Tenths? {
 
 // Whether the standstill has seen no other voltage.
 spec fn is_exact(probe: Probe, nanovolts: Int) -> Bool {
-  still = probe.standstill else return true
-  reading_at(probe.curve, nanovolts, still.terminals) is some(tenths)
-    and still.smoother.level == some(tenths * fine_per_tenth)
-    and if still.watch is some(watch) {
+  spell = probe.standstill.spell else return true
+  reading_at(probe.curve, nanovolts, spell.terminals) is some(tenths)
+    and spell.smoother.level == some(tenths * fine_per_tenth)
+    and if spell.watch is some(watch) {
       watch.from == tenths * fine_per_tenth and watch.moved.amount == 0
     }
 }
@@ -96,10 +98,10 @@ spec fn is_overdue_by(probe: Probe, nanovolts: Int, wait_ms: Int, ms: Int) -> Bo
   // Only a sample that the floor allows is averaged. Two in three are, or a fault comes.
   spare = 2 * ms - (40_001 - probe.doubt.amount)
   whole = 2 * wait_ms + 48_002
-  still = probe.standstill else return spare >= 3 * 94_000 + whole
+  spell = probe.standstill.spell else return spare >= 3 * 94_000 + whole
 
   after = if is_exact(probe, nanovolts) { 0 } else { 3 * 124_000 + 3 * 94_000 + whole }
-  watch = still.watch else return spare >= 3 * (94_000 - still.smoother.seen_ms) + whole + after
+  watch = spell.watch else return spare >= 3 * (94_000 - spell.smoother.seen_ms) + whole + after
   if watch.waited_ms < wait_ms {
     2 * ms >= whole - 2 * watch.waited_ms + after
   } else {
@@ -122,8 +124,10 @@ fn feed_still(edit probe: Probe, step: Step) {
     time_in_climbs(probe) <= time_in_climbs(before) + step.gap_ms
   }
 
-  claim if probe.fault is none and probe.standstill is some(still) and still.watch is some(watch) {
-    if before.standstill is some(earlier) and earlier.watch is some(was) {
+  claim if probe.fault is none
+      and probe.standstill.spell is some(spell)
+      and spell.watch is some(watch) {
+    if before.standstill.spell is some(earlier) and earlier.watch is some(was) {
       watch.allowed_ms == was.allowed_ms
     } else {
       watch.allowed_ms <= max(probe.limits.stall_minutes * 60_000, time_in_climbs(probe))
@@ -156,7 +160,7 @@ fn feed_watched(edit probe: Probe, step: Step) -> Reading {
   }
 
   claim if is_plausible and (probe.fault is none or result == :fault(:stalled)) {
-    probe.standstill == standstill_after(before, step, probe.stall.allowed_ms(probe.limits))
+    probe.standstill.spell == spell_after(before, step, probe.stall.allowed_ms(probe.limits))
       and probe.doubt.amount == max(before.doubt.amount - step.gap_ms, 0)
   }
 
@@ -165,7 +169,7 @@ fn feed_watched(edit probe: Probe, step: Step) -> Reading {
       and if is_plausible {
         not probe.stall.is_overdue(probe.limits) and not stands_still(probe)
       } else {
-        probe.standstill == aged_standstill(before, step)
+        probe.standstill.spell == aged_spell(before, step)
           and probe.doubt.amount == before.doubt.amount + 2 * step.gap_ms
           and probe.doubt.amount < 40_000
       }
@@ -174,10 +178,12 @@ fn feed_watched(edit probe: Probe, step: Step) -> Reading {
   feed(edit probe, step)
 }
 
-fn stands_still(probe: Probe) -> Bool { probe.standstill is some(still) and still.is_overdue() }
+fn stands_still(probe: Probe) -> Bool {
+  probe.standstill.spell is some(spell) and spell.is_overdue()
+}
 
-fn aged_standstill(probe: Probe, step: Step) -> Standstill? {
-  (try probe.standstill).after(step.gap_ms, phase_of(probe, step))
+fn aged_spell(probe: Probe, step: Step) -> Spell? {
+  (try probe.standstill.spell).after(step.gap_ms, phase_of(probe, step))
 }
 
 fn phase_of(probe: Probe, step: Step) -> Phase {
@@ -185,9 +191,9 @@ fn phase_of(probe: Probe, step: Step) -> Phase {
   if probe.rests.was_glitch or probe.rests.was_reaction { :rest_after_glitch } else { :rest }
 }
 
-fn standstill_after(probe: Probe, step: Step, allowed_ms: Wait) -> Standstill? {
-  if not step.elements_on and not step.wants_full_heat { return aged_standstill(probe, step) }
-  still = aged_standstill(probe, step) else Standstill.new(step.terminals)
-  tenths = try reading_at(probe.curve, step.nanovolts, still.terminals)
-  still.with_reading(tenths, step.gap_ms, allowed_ms)
+fn spell_after(probe: Probe, step: Step, allowed_ms: Wait) -> Spell? {
+  if not step.elements_on and not step.wants_full_heat { return aged_spell(probe, step) }
+  spell = aged_spell(probe, step) else Spell.new(step.terminals)
+  tenths = try reading_at(probe.curve, step.nanovolts, spell.terminals)
+  spell.with_reading(tenths, step.gap_ms, allowed_ms)
 }
