@@ -1,15 +1,21 @@
 // Laws about whole runs of samples. This module is only here for its proofs, and isn't built.
-part laws/climb
-part laws/clock
-part laws/cool
-part laws/dead
-part laws/healthy
-part laws/moving
+
+// A bad probe is reported.
+part laws/falsely_cool
+part laws/part_power
+part laws/part_power_defaults
+part laws/stopped_clock
+part laws/stuck_reading
+part laws/stuck_voltage
+
+// A good firing goes on.
+part laws/healthy_kiln
+part laws/moving_voltage
+part laws/slow_climb
+
+// Offsets and pairs do as README.md says.
 part laws/offset
 part laws/paired
-part laws/steady
-part laws/stuck
-part laws/voltage
 
 import ./curve { Curve }
 import ./floor { Floor, coolest_after, keeps_its_distance, time_constant }

@@ -1,4 +1,4 @@
-// The rule at part power, for any limits and at any point of a firing.
+// A steady reading at part power is reported, for any limits and at any point of a firing.
 part of proved
 
 // The readings' range, in tenths of a degree. It has to be narrower than the margin.
