@@ -39,10 +39,6 @@ spec fn fall_in(limits: CheckedLimits, heat: Int, were_on: Bool, step: Step) -> 
   limits.fastest_cooling * max(heat + 500 * 10_000, 0) * step.gap_ms / (360_000 * 10_499) + 1
 }
 
-spec fn ends_on(were_on: Bool, steps: [Step]) -> Bool {
-  if steps.size == 0 { were_on } else { steps[steps.size - 1].elements_on }
-}
-
 // The coolest that a kiln which was at `heat` can be after these samples.
 spec fn coolest(probe: Probe, heat: Int, steps: [Step]) -> Int {
   heat - fall(probe.limits, heat, probe.were_elements_on, steps)
@@ -118,20 +114,6 @@ pub fn falsely_cool_is_reported(edit probe: Probe, steps: [Step], heat: Fine) {
     proof falls_no_further(old probe, probe, probe.floor.level, heat, steps, at)
     _ = feed_floor(edit probe, step)
   }
-}
-
-// What stays true of a probe that began as `first`, once it has read these samples.
-spec fn has_read(probe: Probe, first: Probe, steps: [Step]) -> Bool {
-  identical(probe.curve, first.curve)
-    and probe.limits == first.limits
-    and probe.last_ms is not none
-    and (probe.fault is not none
-      or probe.were_elements_on == ends_on(first.were_elements_on, steps))
-}
-
-// Where the floor's formula takes a level in the next sample's time.
-spec fn aged(probe: Probe, level: Fine, step: Step) -> Fine {
-  coolest_after(level, probe.limits, step.gap_ms, probe.were_elements_on and step.elements_on)
 }
 
 // One sample of the laws above, and what it does to the floor.

@@ -1,9 +1,6 @@
 // A healthy kiln is trusted.
 part of proved
 
-// A sample, and the kiln's true temperature when it was taken.
-pub data Observation { step: Step, kiln: Fine }
-
 // What the limits say of a kiln, as it goes from `before` to `after` in `ms`. With the elements on,
 // it climbs at `slowest_climb` from 0 degrees, tapering to nothing at `slow_from`. Otherwise it
 // may fall at `fastest_cooling` from 1,000 degrees, tapering to nothing at -50. This is written
@@ -136,7 +133,7 @@ spec fn Heating.fits(self, probe: Probe, hold: Tenths) -> Bool {
     and (@held_ms < 8 * 60_000 or not probe.rests.was_reaction)
 }
 
-// Whether a standstill has lasted for `ms` at most, and can't be overdue before `stall_ms`.
+// Whether a spell has lasted for `ms` at most, and can't be overdue before `stall_ms`.
 spec fn is_no_older(spell: Spell, ms: Int, stall_ms: Int) -> Bool {
   spell.smoother.seen_ms <= ms
     and if spell.watch is some(watch) { watch.waited_ms <= ms and watch.allowed_ms >= stall_ms }

@@ -64,7 +64,7 @@ spec fn Movement.allows(self, curve: Curve, before: Int, seen: Lead) -> Bool {
     and ms_per_fine * (seen.lead - before) >= @ascent.rate * seen.step.gap_ms
     and @coolest <= seen.step.terminals <= @warmest
     and every terminals in @coolest..@warmest + 1 {
-      if reading_at(curve, seen.step.nanovolts, terminals) is some(tenths) {
+      if temperature_at(curve, seen.step.nanovolts, terminals) is some(tenths) {
         (@lead_of(tenths * fine_per_tenth, terminals) - seen.lead).abs() <= @ascent.noise
       }
     }
@@ -116,7 +116,7 @@ proof fn keeps_moving(probe: Probe, before: Int, seen: Lead, movement: Movement,
       and spell.watch is some(watch)
       and spell.smoother.level is some(was)
       and (seen.step.elements_on or seen.step.wants_full_heat)
-      and reading_at(probe.curve, seen.step.nanovolts, spell.terminals) is some(tenths)
+      and temperature_at(probe.curve, seen.step.nanovolts, spell.terminals) is some(tenths)
       and spell_after(probe, seen.step, allowed_ms) is some(after)
       and after.smoother.level is some(level)
       and after.watch is some(longer) {

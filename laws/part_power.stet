@@ -140,10 +140,6 @@ spec fn is_enough_power(
     }
 }
 
-spec fn heated_part(step: Step) -> Int {
-  if step.elements_on { step.gap_ms } else { 0 }
-}
-
 // Whether the count has all of this heating, on top of an earlier part that was ample.
 spec fn includes(stretch: Stretch, limits: CheckedLimits, ms: Int, on_ms: Int) -> Bool {
   0 <= ms <= stretch.ms and is_ample(limits, stretch.from, stretch.ms - ms, stretch.on_ms - on_ms)

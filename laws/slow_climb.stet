@@ -1,12 +1,6 @@
 // A slow climb isn't a stall.
 part of proved
 
-// In degrees an hour. A faster kiln gains at least this much too.
-pub type Rate = Int where 1 <= it <= 190
-
-// A climb that starts at `from`, and is read to within `noise`.
-pub data Ascent { from: Fine, rate: Rate, noise: Fine }
-
 // A kiln that keeps climbing is never `stalled`, if in 90 seconds less than `stall_minutes` it
 // gains 1.01 degrees and twice the noise, unless its voltage stands still. This says nothing once a
 // sample has counted against the probe, which `healthy_kiln_is_trusted` rules out.
@@ -50,9 +44,6 @@ spec fn has_just_begun_to_wait(probe: Probe) -> Bool {
 spec fn kiln_before(firing: [Observation], at: Int, ascent: Ascent) -> Int {
   if 0 < at <= firing.size { firing[at - 1].kiln } else { ascent.from }
 }
-
-// At a degree an hour, a fine unit takes this long.
-const ms_per_fine = 36
 
 spec fn Ascent.outruns_a_stall(self, limits: CheckedLimits) -> Bool {
   @noise >= 0
@@ -115,11 +106,6 @@ fn feed_climbing(
   reading
 }
 
-// Whether the last sample wasn't counted against the probe, so that it reached the stall.
-fn was_timed(probe: Probe, reading: Reading) -> Bool {
-  reading == :fault(:stalled) or (probe.fault is none and probe.doubt.amount == 0)
-}
-
 // What such a sample does to the smoother and the wait.
 fn feed_timed(edit probe: Probe, step: Step, tenths: Tenths) -> Reading {
   spec before = old probe
@@ -162,19 +148,4 @@ fn feed_timed(edit probe: Probe, step: Step, tenths: Tenths) -> Reading {
   }
 
   feed(edit probe, step)
-}
-
-// If the readings stay above a line that climbs at this rate, the smoother stays within 90 seconds
-// and a rounding error of it. The line is in fine units times `ms_per_fine`.
-proof fn smoother_keeps_up(was: Int, level: Int, reading: Int, line: Int, rate: Rate, gap_ms: Gap) {
-  require gap_ms >= 100, follows(was, level, reading, gap_ms)
-  require ms_per_fine * (was + 900) >= line - rate * 90_000
-  require ms_per_fine * reading >= line + rate * gap_ms
-  claim ms_per_fine * (level + 900) >= line + rate * gap_ms - rate * 90_000
-
-  // If it's behind, the pull of the reading makes up the line's gain and the rounding.
-  if ms_per_fine * (was + 900) < line + rate * gap_ms - rate * 90_000 {
-    pull = min(reading - was, 50 * fine_per_tenth)
-    prove ms_per_fine * pull * gap_ms >= (rate * 90_000 + ms_per_fine * 900) * gap_ms
-  }
 }

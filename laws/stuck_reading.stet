@@ -104,8 +104,6 @@ spec fn is_reported_by(probe: Probe, stuck: Tenths, ms: Int) -> Bool {
     and probe.doubt.amount + 2 * ms >= 40_000
 }
 
-const degree = 10 * fine_per_tenth
-
 // Whether a reading that has settled will have used up its waits within `ms`.
 spec fn is_stalled_by(probe: Probe, stuck: Tenths, wait_ms: Int, ms: Int) -> Bool {
   opaque

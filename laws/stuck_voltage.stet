@@ -70,27 +70,17 @@ fn waits_longer(probe: Probe, wait_ms: Int) -> Bool {
     and watch.allowed_ms > wait_ms
 }
 
-// All the time that could yet earn patience.
-spec fn time_in_climbs(probe: Probe) -> Int {
-  probe.stall.waited_ms()
-    + (probe.stall.patience.pace.map(pace => pace.earned_ms + pace.last_ms) else 0)
-}
-
-fn reading_at(curve: Curve, nanovolts: Int, terminals: Int) -> Tenths? {
-  curve.temperature(nanovolts, terminals) catch _ { return none }
-}
-
-// Whether the standstill has seen no other voltage.
+// Whether the spell has seen no other voltage.
 spec fn is_exact(probe: Probe, nanovolts: Int) -> Bool {
   spell = probe.standstill.spell else return true
-  reading_at(probe.curve, nanovolts, spell.terminals) is some(tenths)
+  temperature_at(probe.curve, nanovolts, spell.terminals) is some(tenths)
     and spell.smoother.level == some(tenths * fine_per_tenth)
     and if spell.watch is some(watch) {
       watch.from == tenths * fine_per_tenth and watch.moved.amount == 0
     }
 }
 
-// Whether the voltage will have used up its waits within `ms`. A standstill that has seen another
+// Whether the voltage will have used up its waits within `ms`. A spell that has seen another
 // voltage may end, and be followed by one that's exact.
 spec fn is_overdue_by(probe: Probe, nanovolts: Int, wait_ms: Int, ms: Int) -> Bool {
   opaque
@@ -145,55 +135,4 @@ fn feed_still(edit probe: Probe, step: Step) {
   }
 
   _ = feed_watched(edit probe, step)
-}
-
-// What one sample does to the standstill, and when it's a stall.
-fn feed_watched(edit probe: Probe, step: Step) -> Reading {
-  spec before = old probe
-  spec is_plausible = temperature_of(before.curve, step) is some(tenths)
-    and aged(before, before.floor.level, step) <= (tenths + before.limits.margin) * fine_per_tenth
-
-  proved require probe.last_ms is not none, probe.fault is none
-  claim has_read(probe, before, [step])
-  claim if result == :fault(:stalled) {
-    is_plausible and (probe.stall.is_overdue(probe.limits) or stands_still(probe))
-  }
-
-  claim if is_plausible and (probe.fault is none or result == :fault(:stalled)) {
-    probe.standstill.spell == spell_after(before, step, probe.stall.allowed_ms(probe.limits))
-      and probe.doubt.amount == max(before.doubt.amount - step.gap_ms, 0)
-  }
-
-  claim if probe.fault is none {
-    time_in_climbs(probe) <= time_in_climbs(before) + step.gap_ms
-      and if is_plausible {
-        not probe.stall.is_overdue(probe.limits) and not stands_still(probe)
-      } else {
-        probe.standstill.spell == aged_spell(before, step)
-          and probe.doubt.amount == before.doubt.amount + 2 * step.gap_ms
-          and probe.doubt.amount < 40_000
-      }
-  }
-
-  feed(edit probe, step)
-}
-
-fn stands_still(probe: Probe) -> Bool {
-  probe.standstill.spell is some(spell) and spell.is_overdue()
-}
-
-fn aged_spell(probe: Probe, step: Step) -> Spell? {
-  (try probe.standstill.spell).after(step.gap_ms, phase_of(probe, step))
-}
-
-fn phase_of(probe: Probe, step: Step) -> Phase {
-  if step.elements_on or step.wants_full_heat { return :heating }
-  if probe.rests.was_glitch or probe.rests.was_reaction { :rest_after_glitch } else { :rest }
-}
-
-fn spell_after(probe: Probe, step: Step, allowed_ms: Wait) -> Spell? {
-  if not step.elements_on and not step.wants_full_heat { return aged_spell(probe, step) }
-  spell = aged_spell(probe, step) else Spell.new(step.terminals)
-  tenths = try reading_at(probe.curve, step.nanovolts, spell.terminals)
-  spell.with_reading(tenths, step.gap_ms, allowed_ms)
 }
