@@ -140,15 +140,15 @@ spec fn is_no_older(spell: Spell, ms: Int, stall_ms: Int) -> Bool {
 }
 
 // Whether a stretch has no doubt, and the next reading is too warm to give it any.
-spec fn is_outrun(count: Stretch?, limits: CheckedLimits, step: Step, tenths: Tenths) -> Bool {
-  stretch = count else return true
+spec fn is_outrun(current: Stretch?, limits: CheckedLimits, step: Step, tenths: Tenths) -> Bool {
+  stretch = current else return true
   stretch.doubt.amount == 0
     and if stretch.after(limits, step.gap_ms, step.elements_on) is some(longer) {
       not longer.is_due(limits) or tenths >= stretch.from + limits.margin
     }
 }
 
-// Whether a stretch still has no doubt, and either began at this sample or has counted it.
+// Whether a stretch still has no doubt, and either began at this sample or has taken it in.
 spec fn goes_on(before: Stretch?, after: Stretch?, step: Step, tenths: Tenths) -> Bool {
   stretch = after else return true
   stretch.doubt.amount == 0
@@ -159,19 +159,19 @@ spec fn goes_on(before: Stretch?, after: Stretch?, step: Step, tenths: Tenths) -
         and stretch.on_ms == shorter.on_ms + heated_part(step)))
 }
 
-spec fn begins_at(count: Stretch?, tenths: Tenths) -> Bool {
-  count is some(stretch) and stretch.ms == 0 and stretch.from == tenths
+spec fn begins_at(current: Stretch?, tenths: Tenths) -> Bool {
+  current is some(stretch) and stretch.ms == 0 and stretch.from == tenths
 }
 
-// Whether a stretch began at the sample `start`, and has counted the others that came before `at`.
+// Whether a stretch began at the sample `start`, and has taken in the others that came before `at`.
 spec fn dates_from(
-  count: Stretch?,
+  current: Stretch?,
   firing: [Observation],
   start: Int,
   at: Int,
   noise: Int,
 ) -> Bool {
-  stretch = count else return true
+  stretch = current else return true
   0 <= start < at <= firing.size
     and stretch.doubt.amount == 0
     and (stretch.from * fine_per_tenth - firing[start].kiln).abs() <= noise
@@ -183,20 +183,20 @@ spec fn dates_from(
 proof fn outruns_a_stretch(
   limits: Limits,
   checked: CheckedLimits,
-  count: Stretch?,
+  current: Stretch?,
   firing: [Observation],
   start: Int,
   at: Int,
   tenths: Tenths,
 ) {
   require checked.are(limits), 0 <= at < firing.size
-  require dates_from(count, firing, start, at, limits.margin * fine_per_tenth / 2)
+  require dates_from(current, firing, start, at, limits.margin * fine_per_tenth / 2)
   require 2 * (tenths * fine_per_tenth - firing[at].kiln).abs() <= limits.margin * fine_per_tenth
   require if 0 <= start < at { answers_between(limits, firing, start, at) }
-  claim is_outrun(count, checked, firing[at].step, tenths)
+  claim is_outrun(current, checked, firing[at].step, tenths)
 
   step = firing[at].step
-  if count is some(stretch)
+  if current is some(stretch)
       and stretch.after(checked, step.gap_ms, step.elements_on) is some(longer)
       and longer.is_due(checked) {
     has_gained_when_due(limits, checked, longer, firing[start].kiln, firing[at].kiln)
@@ -313,7 +313,7 @@ pub fn healthy_kiln_is_trusted(
       firing[since].step.gap_ms == 0
     }
 
-    // Each count is of the time since a real sample, so what's assumed of the kiln applies to it.
+    // The main stretch is timed from a real sample, so what's assumed of the kiln applies to it.
     invariant dates_from(probe.stretches.main, firing, start, at, noise)
 
     // So is the backup.

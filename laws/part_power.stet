@@ -26,14 +26,15 @@ spec fn gains_two_margins(limits: CheckedLimits, spare_heat: Int) -> Bool {
 }
 
 // Whether any ample power gains two margins within `ms`, which is about the time that
-// `slowest_climb` takes to make six. A count lasts for nine, which has to leave time for evidence.
-spec fn is_longest_count(limits: CheckedLimits, ms: Int) -> Bool {
+// `slowest_climb` takes to make six. A stretch lasts for nine, which has to leave time for
+// evidence.
+spec fn is_longest_stretch(limits: CheckedLimits, ms: Int) -> Bool {
   gains_two_margins(limits, ms * limits.slow_from / 3)
     and limits.slowest_climb * (ms + 54_000) <= 9 * limits.margin * 360_000
 }
 
-// Whether the count at part power, if there is one, began in the band and has lost no evidence.
-spec fn counts_from(probe: Probe, band: Band, longest_ms: Int) -> Bool {
+// Whether the main stretch, if there is one, began in the band and has lost no evidence.
+spec fn began_in(probe: Probe, band: Band, longest_ms: Int) -> Bool {
   if probe.fault is none and probe.stretches.main is some(stretch) {
     band.low <= stretch.from <= band.high
       and stretch.has_ample_power(probe.limits)
@@ -43,32 +44,33 @@ spec fn counts_from(probe: Probe, band: Band, longest_ms: Int) -> Bool {
   }
 }
 
-// Once a count is due, a steady sample adds 4 a millisecond to this, whether it's withheld or not.
+// Once a stretch is due, a steady sample adds 4 a millisecond to this, whether it's withheld or
+// not.
 spec fn evidence(probe: Probe) -> Int {
   3 * (probe.stretches.main?.doubt.amount else 0) + 2 * probe.doubt.amount
 }
 
-// Whatever the elements do, the count is of a steady reading for as long as that lasts. That's so
-// from the start for a new probe, and at the latest once any earlier count has run out.
-pub fn count_follows_a_steady_reading(
+// Whatever the elements do, the stretch is of a steady reading for as long as that lasts. That's so
+// from the start for a new probe, and at the latest once any earlier stretch has run out.
+pub fn stretch_follows_a_steady_reading(
   edit probe: Probe,
   steps: [Step],
   band: Band,
   longest_ms: Int,
 ) {
   proved require band.high - band.low < probe.limits.margin
-  proved require is_longest_count(probe.limits, longest_ms)
+  proved require is_longest_stretch(probe.limits, longest_ms)
   proved require if probe.stretches.main is not none { probe.last_ms is not none }
   proved require every step in steps { band.holds(probe.curve, step) }
   claim identical(probe.curve, old probe.curve) and probe.limits == old probe.limits
   claim if probe.stretches.main is not none { probe.last_ms is not none }
-  claim if counts_from(old probe, band, longest_ms) or duration_ms(steps) > longest_ms + 200_000 {
-    counts_from(probe, band, longest_ms)
+  claim if began_in(old probe, band, longest_ms) or duration_ms(steps) > longest_ms + 200_000 {
+    began_in(probe, band, longest_ms)
   }
 
   for at, step in steps {
-    invariant counts_from(probe, band, longest_ms)
-      or (not counts_from(old probe, band, longest_ms)
+    invariant began_in(probe, band, longest_ms)
+      or (not began_in(old probe, band, longest_ms)
         and progress_ms(probe, longest_ms) >= duration_ms(steps[..at]))
 
     if temperature_of(probe.curve, step) is some(tenths) {
@@ -77,7 +79,7 @@ pub fn count_follows_a_steady_reading(
   }
 }
 
-// How far a count has got toward its end. Once it has to be due, each sample adds to the evidence
+// How far a stretch has got toward its end. Once it has to be due, each sample adds to the evidence
 // that the reading has moved on, or that it hasn't.
 spec fn progress_ms(probe: Probe, longest_ms: Int) -> Int {
   stretch = probe.stretches.main else return 0
@@ -95,7 +97,7 @@ pub fn steady_reading_is_reported(
   due_ms: Size,
 ) {
   proved require band.high - band.low < probe.limits.margin
-  proved require is_longest_count(probe.limits, longest_ms), counts_from(probe, band, longest_ms)
+  proved require is_longest_stretch(probe.limits, longest_ms), began_in(probe, band, longest_ms)
   proved require probe.fault is not none
     or (probe.stretches.main is not none and probe.last_ms is not none)
   proved require every step in steps { band.holds(probe.curve, step) }
@@ -118,7 +120,7 @@ pub fn steady_reading_is_reported(
       spec on_ms = heated_ms(steps[..at])
       prove duration_ms(steps[..at + 1]) == ms + step.gap_ms
       prove heated_ms(steps[..at + 1]) == on_ms + heated_part(step)
-      proof count_goes_on(stretch, probe.limits, band, step, longest_ms, due_ms, ms, on_ms)
+      proof stretch_goes_on(stretch, probe.limits, band, step, longest_ms, due_ms, ms, on_ms)
     }
 
     if temperature_of(probe.curve, step) is some(tenths) {
@@ -140,12 +142,12 @@ spec fn is_enough_power(
     }
 }
 
-// Whether the count has all of this heating, on top of an earlier part that was ample.
+// Whether the stretch has all of this heating, on top of an earlier part that was ample.
 spec fn includes(stretch: Stretch, limits: CheckedLimits, ms: Int, on_ms: Int) -> Bool {
   0 <= ms <= stretch.ms and is_ample(limits, stretch.from, stretch.ms - ms, stretch.on_ms - on_ms)
 }
 
-proof fn count_goes_on(
+proof fn stretch_goes_on(
   stretch: Stretch,
   limits: CheckedLimits,
   band: Band,
@@ -156,7 +158,7 @@ proof fn count_goes_on(
   on_ms: Int,
 ) {
   require includes(stretch, limits, ms, on_ms), stretch.from <= band.high
-  require is_longest_count(limits, longest_ms), stretch.ms <= longest_ms + 50_000
+  require is_longest_stretch(limits, longest_ms), stretch.ms <= longest_ms + 50_000
   require is_enough_power(limits, band, due_ms, ms + step.gap_ms, on_ms + heated_part(step))
   claim stretch.after(limits, step.gap_ms, step.elements_on) is some(longer)
     and includes(longer, limits, ms + step.gap_ms, on_ms + heated_part(step))
@@ -176,8 +178,8 @@ proof fn two_margins_are_due(limits: CheckedLimits, spare_heat: Int) {
   prove limits.slowest_climb * whole_ms <= 360_000 * limits.slow_from + limits.slowest_climb
 }
 
-proof fn long_count_is_due(stretch: Stretch, limits: CheckedLimits, longest_ms: Int) {
-  require is_longest_count(limits, longest_ms), stretch.has_ample_power(limits)
+proof fn long_stretch_is_due(stretch: Stretch, limits: CheckedLimits, longest_ms: Int) {
+  require is_longest_stretch(limits, longest_ms), stretch.has_ample_power(limits)
   claim longest_ms > 0 and (stretch.ms < longest_ms or stretch.is_due(limits))
 
   two_margins_are_due(limits, longest_ms * limits.slow_from / 3)
@@ -195,7 +197,7 @@ fn feed_steady(
 
   proved require band.high - band.low < probe.limits.margin, band.low <= tenths <= band.high
   proved require temperature_of(probe.curve, step) == some(tenths)
-  proved require is_longest_count(probe.limits, longest_ms)
+  proved require is_longest_stretch(probe.limits, longest_ms)
   proved require if probe.stretches.main is not none { probe.last_ms is not none }
   claim identical(probe.curve, before.curve) and probe.limits == before.limits
   claim if probe.stretches.main is not none { probe.last_ms is not none }
@@ -203,23 +205,23 @@ fn feed_steady(
     probe.fault is not none or probe.stretches.main is not none
   }
 
-  claim if counts_from(before, band, longest_ms) { counts_from(probe, band, longest_ms) }
-  claim counts_from(probe, band, longest_ms)
+  claim if began_in(before, band, longest_ms) { began_in(probe, band, longest_ms) }
+  claim began_in(probe, band, longest_ms)
     or progress_ms(probe, longest_ms) >= progress_ms(before, longest_ms) + step.gap_ms
 
   claim if probe.fault is none
-      and counts_from(before, band, longest_ms)
+      and began_in(before, band, longest_ms)
       and carried(before, step) is some(longer) {
     probe.stretches.main is some(stretch)
-      and has_same_count(stretch, longer)
+      and has_same_span(stretch, longer)
       and if longer.is_due(before.limits) { evidence(probe) >= evidence(before) + 4 * step.gap_ms }
   }
 
-  proof long_count_is_due(carried(probe, step) else Stretch.new(0), probe.limits, longest_ms)
-  feed_counted(edit probe, step, tenths)
+  proof long_stretch_is_due(carried(probe, step) else Stretch.new(0), probe.limits, longest_ms)
+  feed_stretch(edit probe, step, tenths)
 }
 
-// The count once a sample's time has passed, and before its reading is weighed.
+// The stretch once a sample's time has passed, and before its reading is weighed.
 spec fn carried(probe: Probe, step: Step) -> Stretch? {
   opaque
 
@@ -234,12 +236,12 @@ spec fn carried(probe: Probe, step: Step) -> Stretch? {
   shorter.after(probe.limits, step.gap_ms, step.elements_on)
 }
 
-spec fn has_same_count(one: Stretch, other: Stretch) -> Bool {
+spec fn has_same_span(one: Stretch, other: Stretch) -> Bool {
   one.from == other.from and one.ms == other.ms and one.on_ms == other.on_ms
 }
 
-// What a sample that's on the curve does to the count.
-fn feed_counted(edit probe: Probe, step: Step, tenths: Tenths) -> Reading {
+// What a sample that's on the curve does to the stretch.
+fn feed_stretch(edit probe: Probe, step: Step, tenths: Tenths) -> Reading {
   spec before = old probe
   spec gap_ms = Int(step.gap_ms)
 
@@ -269,7 +271,7 @@ fn feed_counted(edit probe: Probe, step: Step, tenths: Tenths) -> Reading {
   feed(edit probe, step)
 }
 
-// A reading is evidence either that the count is overdue, or that it's of the wrong temperature.
+// A reading is evidence either that the stretch is overdue, or that it's of the wrong temperature.
 spec fn is_weighed(
   before: Stretch,
   after: Stretch,
@@ -279,12 +281,12 @@ spec fn is_weighed(
 ) -> Bool {
   if (tenths - before.from).abs() < limits.margin {
     (after == Stretch.new(tenths) and before.moved.amount == 40_000)
-      or (has_same_count(after, before)
+      or (has_same_span(after, before)
         and after.moved.amount == max(before.moved.amount - gap_ms, 0)
         and if before.is_due(limits) { after.doubt.amount == before.doubt.amount + 2 * gap_ms })
   } else {
     after == Stretch.new(tenths)
-      or (has_same_count(after, before)
+      or (has_same_span(after, before)
         and after.moved.amount == before.moved.amount + 2 * gap_ms
         and after.doubt.amount >= before.doubt.amount - gap_ms)
   }

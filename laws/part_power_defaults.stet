@@ -85,7 +85,7 @@ pub fn table_is_kept(
   claim if duration_ms(steps) >= power.minutes * 60_000 and band.high <= 250 { result }
 
   longest_ms = 6_750_001
-  count_follows_a_steady_reading(edit probe, earlier, band, longest_ms)
+  stretch_follows_a_steady_reading(edit probe, earlier, band, longest_ms)
   tenths = temperature_of(probe.curve, first) else return false
   if feed_steady(edit probe, first, tenths, band, longest_ms) is :doubtful(_) { return true }
 
