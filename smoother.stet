@@ -60,19 +60,28 @@ pub spec fn follows(before: Int, after: Int, reading: Int, elapsed_ms: Int) -> B
   before <= after <= reading and (after - before + 1) * 90_000 > pull * min(elapsed_ms, 4_000)
 }
 
+// A streak takes 20 seconds, and its last sample can run 4 seconds over.
+const longest_streak_ms = 24_000
+
+// From within its reach, the average gains at least one fine unit in each millisecond. So this is
+// how long it can take to go from 5 degrees behind to 0.9, which is 410,000 of them.
+const longest_closing_ms = 410_000
+
+// It may need two streaks to get within reach, if the one that's under way holds a cooler reading.
+// This comes to 458 seconds.
+const longest_behind_ms = 2 * longest_streak_ms + longest_closing_ms
+
 // The longest that readings of `heat` or more can take to bring it to within 0.9 degrees of that.
 pub spec fn Smoother.ms_behind(self, heat: Tenths) -> Int {
-  claim 0 <= result <= 458_000
+  claim 0 <= result <= longest_behind_ms
 
-  level = @level else return 458_000
+  level = @level else return longest_behind_ms
   goal = heat * fine_per_tenth
-
-  // It may need two streaks, if the one that's under way holds a cooler reading.
   if level < goal - reach {
-    return (if @above.lowest >= goal { 24_000 } else { 48_000 }) - @above.ms + 410_000
+    streaks = if @above.lowest >= goal { 1 } else { 2 }
+    return streaks * longest_streak_ms - @above.ms + longest_closing_ms
   }
 
-  // From within its reach, it gains at least one fine unit in each millisecond.
   max(goal - 9 * fine_per_tenth - level, memory_ms - @seen_ms)
 }
 

@@ -120,7 +120,8 @@ fn Heating.after(self, step: Step, tenths: Tenths, hold: Tenths, margin: Limit) 
   Heating { held_ms, on_ms: if has_to_count { 0 } else { @on_ms } }
 }
 
-// Whether the probe has kept up with what the firing has shown.
+// Whether the probe has kept up with what the firing has shown. The average catches up with a hold
+// in 458 seconds, so by 470 no sample is a glitch, and by 480 no rest is an answer to one.
 spec fn Heating.fits(self, probe: Probe, hold: Tenths) -> Bool {
   opaque
 

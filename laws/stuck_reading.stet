@@ -13,7 +13,8 @@ pub fn stuck_reading_settles(edit probe: Probe, steps: [Step], stuck: Tenths) {
 
   for at, step in steps {
     // A reading that's too cool for the floor isn't smoothed. Rests can let the floor sink to it
-    // again, but it's reported if that leaves out more than a third of the samples.
+    // again, but it's reported if that leaves out more than a third of the samples. 460,000 is just
+    // over the most that `ms_behind` can be.
     invariant has_settled(probe, stuck)
       or 3 * probe.smoother.ms_behind(stuck) - probe.doubt.amount
         <= 3 * 460_000 - 2 * duration_ms(steps[..at])

@@ -80,22 +80,42 @@ spec fn is_exact(probe: Probe, nanovolts: Int) -> Bool {
     }
 }
 
+// `is_overdue_by` counts in half milliseconds, as a doubt does, unless a name says `ms`.
+
+// Until a probe is reported, at least two samples in three are plausible, and only those are
+// averaged. So each millisecond that has to be averaged can take three halves.
+const per_averaged_ms = 3
+
+// A watch begins after 90 seconds of averaging, and ends after 120 seconds away. In each case the
+// last sample can run 4 seconds over.
+const ms_to_begin = 90_000 + 4_000
+const ms_to_move = 120_000 + 4_000
+
+// Only a plausible sample can report a stall. One comes within this, which is just over 20 seconds,
+// or else the doubt is a fault.
+const longest_doubt = 40_001
+
+// So a wait can overrun by that, by the 4 seconds of its last sample, and by a half for rounding.
+const longest_overrun = longest_doubt + 2 * 4_000 + 1
+
 // Whether the voltage will have used up its waits within `ms`. A spell that has seen another
 // voltage may end, and be followed by one that's exact.
 spec fn is_overdue_by(probe: Probe, nanovolts: Int, wait_ms: Int, ms: Int) -> Bool {
   opaque
 
-  // Only a sample that the floor allows is averaged. Two in three are, or a fault comes.
-  spare = 2 * ms - (40_001 - probe.doubt.amount)
-  whole = 2 * wait_ms + 48_002
-  spell = probe.standstill.spell else return spare >= 3 * 94_000 + whole
+  spare = 2 * ms - (longest_doubt - probe.doubt.amount)
+  whole_wait = 2 * wait_ms + longest_overrun
+  whole_spell = per_averaged_ms * ms_to_begin + whole_wait
+  spell = probe.standstill.spell else return spare >= whole_spell
 
-  after = if is_exact(probe, nanovolts) { 0 } else { 3 * 124_000 + 3 * 94_000 + whole }
-  watch = spell.watch else return spare >= 3 * (94_000 - spell.smoother.seen_ms) + whole + after
+  after = if is_exact(probe, nanovolts) { 0 } else { per_averaged_ms * ms_to_move + whole_spell }
+  watch =
+    spell.watch else return spare >= whole_spell - per_averaged_ms * spell.smoother.seen_ms + after
+
   if watch.waited_ms < wait_ms {
-    2 * ms >= whole - 2 * watch.waited_ms + after
+    2 * ms >= whole_wait - 2 * watch.waited_ms + after
   } else {
-    spare >= after - 3 * watch.moved.amount / 2
+    spare >= after - per_averaged_ms * watch.moved.amount / 2
   }
 }
 
