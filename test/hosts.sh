@@ -4,9 +4,9 @@ set -eu
 
 stet build --lib c kilnprobe.stet --freestanding -o dist/c
 cc -O2 -ffreestanding -c dist/c/kilnprobe_rt.c -o dist/kilnprobe_rt.o
-for program in tests firing pair; do
-  cc -O2 -Wall -Wextra -Werror -Idist/c "hosts/c/$program.c" dist/kilnprobe_rt.o \
-    dist/c/libkilnprobe.a -lm -o "dist/$program"
+for source in test/c/tests.c hosts/c/firing.c hosts/c/pair.c; do
+  cc -O2 -Wall -Wextra -Werror -Idist/c "$source" dist/kilnprobe_rt.o \
+    dist/c/libkilnprobe.a -lm -o "dist/$(basename "$source" .c)"
 done
 
 dist/tests

@@ -5,7 +5,8 @@ set -eu
 out=dist/spikes
 stet build --lib c kilnprobe.stet --freestanding -o $out
 build() {
-  cc -O2 -Wall -Wextra -Werror -I$out "$@" hosts/c/spiked.c $out/kilnprobe_rt.c $out/libkilnprobe.a
+  cc -O2 -Wall -Wextra -Werror -I$out -Ihosts/c "$@" test/c/spiked.c \
+    $out/kilnprobe_rt.c $out/libkilnprobe.a
 }
 
 build -DEXAMPLE='"firing.c"' -o $out/firing
