@@ -1,49 +1,16 @@
-// A small controller that fires a simulated kiln to 1,240 degrees, and holds it there for an hour.
-// Run it with no argument for a good firing, or with "break" or "slip" to lose the probe at 1,100.
-// With "spikes", the firing is good, but one sample in 200 could be anything.
-// With "stick", the power is limited to 95%, and the reading sticks at 900, apart from hot spikes.
+// A small controller that fires a kiln to 1,240 degrees, and holds it there for an hour. To make it
+// your own, give it your probe's curve, and put your board's functions in place of the simulated
+// ones. simulated/one_probe.h lists those, and the arguments that make things go wrong.
 #include "kilnprobe.h"
+#include "simulated/one_probe.h"
 #include <stdio.h>
 #include <stdlib.h>
-#include <string.h>
 
 // An invented probe. Its voltage in nanovolts is the sum of coefficients[k] * (degrees / 2000)^k.
 static const kilnprobe_Piece pieces[] = {
   {.from = -500, .to = 6000, .coefficients = {{0, 78000000, 40000000, -60000000}}},
   {.from = 6000, .to = 14000, .coefficients = {{-1031400, 91800000, -12000000, 0, -6000000}}},
 };
-
-// ---- The simulated hardware ----
-
-enum mishap { NO_MISHAP, BREAKS, SLIPS, SPIKES, STICKS };
-
-static const double room = 20, terminals = 25;
-static double kiln = 20, tip = 20;
-static int seconds = 0, seconds_at_heat = 0;
-static enum mishap mishap = NO_MISHAP;
-
-static double voltage_at(double degrees) {
-  const int64_t *coefficients = pieces[degrees >= 600].coefficients.data;
-  double sum = 0;
-  for (int k = kilnprobe_term_count - 1; k >= 0; k--) sum = sum * degrees / 2000 + coefficients[k];
-  return sum;
-}
-
-static void run_for_a_second(bool elements_on) {
-  kiln += 350.0 / 3600 * (elements_on - (kiln - room) / 1300);
-  if (mishap != STICKS) tip += mishap == SLIPS ? (room - tip) / 300 : (kiln - tip) / 15;
-  seconds++;
-  if (kiln >= 1235) seconds_at_heat++;
-}
-
-static int64_t measure_nanovolts(void) {
-  if (mishap == BREAKS) return 200000000;  // The input is pulled up.
-  if (mishap == SPIKES && rand() % 200 == 0) return rand() % 60000 * 1000;
-  if (mishap == STICKS && seconds % 30 == 0) return (int64_t)voltage_at(1300);
-  return (int64_t)(voltage_at(tip) - voltage_at(terminals)) + rand() % 40001 - 20000;
-}
-
-// ---- The firmware ----
 
 static const char *describe(kilnprobe_Reason reason) {
   switch (reason) {
@@ -60,27 +27,27 @@ static const char *describe(kilnprobe_Reason reason) {
 }
 
 // Returns 0 if the firing finished, and 1 if it had to be stopped.
-static int fire(kilnprobe_Probe *probe, enum mishap planned) {
+static int fire(kilnprobe_Probe *probe) {
   const int64_t peak = 12400;
-  const uint32_t seconds_on_in_20 = planned == STICKS ? 19 : 20;  // The power limit
+  const uint32_t seconds_on_in_20 = power_limit();
   int64_t tenths = 200, tenths_before = 200;
   bool elements_on = false, wants_full_heat = false;
 
   for (uint32_t second = 0, near_peak = 0, held = 0; held < 3600; second++) {
-    run_for_a_second(elements_on);
-    if (kiln >= (planned == STICKS ? 900 : 1100) || planned == SPIKES) mishap = planned;
+    set_elements(elements_on);
+    wait_a_second();
 
     kilnprobe_Sample sample = {
       .time_ms = second * 1000,
       .nanovolts = measure_nanovolts(),
-      .terminals = (int64_t)(terminals * 10),
+      .terminals = measure_terminals(),
       .elements_on = elements_on,
       .wants_full_heat = wants_full_heat,
     };
     kilnprobe_Reading reading = kilnprobe_Probe_read(probe, &sample);
     if (reading.kind == kilnprobe_Reading_fault) {
-      // Real firmware opens its relays here.
-      printf("Stopped with the kiln at %.0f C: %s.\n", kiln, describe(reading.fault));
+      set_elements(false);
+      show_stopped(describe(reading.fault));
       return 1;
     }
 
@@ -104,21 +71,13 @@ static int fire(kilnprobe_Probe *probe, enum mishap planned) {
     if (second % 3600 == 0) printf("%2u h  %6.1f C\n", (unsigned)(second / 3600), tenths / 10.0);
   }
 
-  printf("Finished with the kiln at %.0f C, after %d minutes at heat.\n", kiln,
-         seconds_at_heat / 60);
+  set_elements(false);
+  show_finished();
   return 0;
 }
 
 int main(int argc, char **argv) {
-  enum mishap planned = NO_MISHAP;
-  if (argc == 2 && strcmp(argv[1], "break") == 0) planned = BREAKS;
-  if (argc == 2 && strcmp(argv[1], "slip") == 0) planned = SLIPS;
-  if (argc == 2 && strcmp(argv[1], "spikes") == 0) planned = SPIKES;
-  if (argc == 2 && strcmp(argv[1], "stick") == 0) planned = STICKS;
-  if (argc > 1 && planned == NO_MISHAP) {
-    fputs("usage: firing [break | slip | spikes | stick]\n", stderr);
-    return 2;
-  }
+  if (!start_board(argc, argv)) return 2;
 
   kilnprobe_PieceSlice all_pieces = {pieces, sizeof pieces / sizeof *pieces};
   kilnprobe_CurveOrBadCurve curve = kilnprobe_Curve_new(all_pieces);
@@ -134,5 +93,5 @@ int main(int argc, char **argv) {
     return 2;
   }
 
-  return fire(&probe.ok, planned);
+  return fire(&probe.ok);
 }

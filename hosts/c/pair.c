@@ -1,46 +1,17 @@
-// A small controller with two probes, which fires a simulated kiln to 1,222 degrees, holds it there
-// for 15 minutes, and says which probe needs attention. Run it with no argument for a good firing.
-// With "break", the first probe breaks at 900. With "partial", the second is only partly in the
-// kiln from the start. Either firing finishes, but with "both" it has to be stopped.
+// A small controller with two probes, which fires a kiln to 1,222 degrees, holds it there for 15
+// minutes, and says which probe needs attention. To make it your own, give it your probes' curves,
+// and put your board's functions in place of the simulated ones. simulated/two_probes.h lists
+// those, and the arguments that make things go wrong.
 #include "kilnprobe.h"
+#include "simulated/two_probes.h"
 #include <stdio.h>
 #include <stdlib.h>
-#include <string.h>
 
 // Two invented probes of different kinds. See firing.c for what the coefficients mean.
 static const kilnprobe_Piece pieces[2] = {
   {.from = -500, .to = 14000, .coefficients = {{0, 80000000, 8000000, -12000000}}},
   {.from = -500, .to = 17000, .coefficients = {{0, 52000000, 30000000, -16000000}}},
 };
-
-// ---- The simulated hardware ----
-
-static const double room = 20, terminals = 25;
-static double kiln = 20, hottest = 20, tips[2] = {20, 20};
-static bool first_breaks = false, second_is_partly_out = false;
-
-static double voltage_at(int probe, double degrees) {
-  const int64_t *coefficients = pieces[probe].coefficients.data;
-  double sum = 0;
-  for (int k = kilnprobe_term_count - 1; k >= 0; k--) sum = sum * degrees / 2000 + coefficients[k];
-  return sum;
-}
-
-static void run_for_a_second(bool elements_on) {
-  kiln += 350.0 / 3600 * (elements_on - (kiln - room) / 1300);
-  if (kiln > hottest) hottest = kiln;
-  tips[0] += (kiln - tips[0]) / 15;
-  tips[1] += (room + (second_is_partly_out ? 0.9 : 1) * (kiln - room) - tips[1]) / 15;
-}
-
-static kilnprobe_Measurement measure(int probe) {
-  double signal = voltage_at(probe, tips[probe]) - voltage_at(probe, terminals);
-  int64_t nanovolts = (int64_t)signal + rand() % 40001 - 20000;
-  if (probe == 0 && first_breaks && hottest >= 900) nanovolts = 200000000;  // It's pulled up.
-  return (kilnprobe_Measurement){.nanovolts = nanovolts, .terminals = (int64_t)(terminals * 10)};
-}
-
-// ---- The firmware ----
 
 static const char *describe(kilnprobe_Reason reason) {
   switch (reason) {
@@ -75,7 +46,8 @@ static int fire(kilnprobe_Pair *pair) {
   kilnprobe_PairAnswer last = {0};
 
   for (uint32_t second = 0, near_peak = 0, held = 0; held < 15 * 60; second++) {
-    run_for_a_second(elements_on);
+    set_elements(elements_on);
+    wait_a_second();
 
     kilnprobe_PairSample sample = {
       .time_ms = second * 1000,
@@ -91,8 +63,8 @@ static int fire(kilnprobe_Pair *pair) {
     warn("second", last.second, answer.second);
     last = answer;
     if (answer.reading.kind == kilnprobe_Reading_fault) {
-      // Real firmware opens its relays here.
-      printf("Stopped with the kiln at %.0f C: %s.\n", kiln, describe(answer.reading.fault));
+      set_elements(false);
+      show_stopped(describe(answer.reading.fault));
       return 1;
     }
 
@@ -115,18 +87,13 @@ static int fire(kilnprobe_Pair *pair) {
     if (second % 3600 == 0) printf("%2u h  %6.1f C\n", (unsigned)(second / 3600), tenths / 10.0);
   }
 
-  printf("Finished, after the kiln peaked at %.0f C.\n", hottest);
+  set_elements(false);
+  show_finished();
   return 0;
 }
 
 int main(int argc, char **argv) {
-  const char *planned = argc == 2 ? argv[1] : "";
-  first_breaks = strcmp(planned, "break") == 0 || strcmp(planned, "both") == 0;
-  second_is_partly_out = strcmp(planned, "partial") == 0 || strcmp(planned, "both") == 0;
-  if (argc > 1 && !first_breaks && !second_is_partly_out) {
-    fputs("usage: pair [break | partial | both]\n", stderr);
-    return 2;
-  }
+  if (!start_board(argc, argv)) return 2;
 
   kilnprobe_CurveOrBadCurve curves[2];
   for (int probe = 0; probe < 2; probe++) {
