@@ -103,24 +103,42 @@ A dead probe's reading climbs as its terminals warm, so the voltage is watched t
 - **Only the samples' word counts as heat.** Elements that switch between samples lose a sample in each cycle, so half power shows as 9 in 20, or 4 in 10. That's why the rule reaches a little below half. At half power, use a cycle of 20 samples or more, or 10 if the terminals are under 40 C.
 - **Elements that switch faster than the samples come** are never seen to be on. A probe that's left out, shorted from the start or stuck is then only reported while full heat is wanted.
 
-### What it can miss
-One probe can't show that a reading is false while it still behaves like a healthy kiln, so keep an independent cutoff as well. Even with `wants_full_heat`, it may miss, or report too late:
-- a probe that's only partly out from early in the firing, or creeps out so slowly that the controller keeps up. Limits that fit the kiln catch more of these.
-- a slip under a power limit, while its reading keeps climbing. If the reading stops, `wants_full_heat` has it reported after a wait.
-- a small slip, even at full power, whose reading dips and climbs back as it would after a sag.
-- a reading that sticks at the setpoint during a hold, while the elements go on cycling. The same goes for one that sticks below it, if noise or runs of spikes keep clearing `wants_full_heat`.
-- a stuck reading in a small, fast kiln, which can gain over 100 degrees in the default wait. Any kiln that has been slow is given a longer wait, which takes up to 22 quick degrees to fade, even if its power limit is raised.
-- a stuck reading whose noise wanders, since each degree that the noise gains starts the wait again. With a degree of such noise, the report can take an hour or more. A voltage that wanders like that isn't standing still, so it can be missed for as long as the terminals warm by 3 degrees an hour or more. Over 2 degrees of ordinary noise can then put the report off for an hour or more too.
-- at part power, a probe that's shorted or left out, and warms by 25 degrees within the wait, which starts it again. A shorted one warms with its terminals, which only matters if full heat isn't wanted. If the probe gets a tenth of the kiln's heat, a small, fast kiln can reach 1,000 C, unless `slowest_climb` fits it.
-- any bad probe, if the firmware's clock runs far too slowly, since every wait goes by it.
-- a slip or a stuck reading, if spikes that are on the curve have spoiled a third of the samples or more ever since the start. They can also make a good climb look stalled.
+## What it can miss
+One probe can't show that a reading is false while it still behaves like a healthy kiln, so **keep an independent cutoff as well.** Even with `wants_full_heat`, these can be missed or reported too late.
 
-**Without `wants_full_heat`,** it may also miss:
-- **a slow or partial slip while the elements cycle, as they always do under a power limit.** Each rest lets the kiln cool at `fastest_cooling`, so with the defaults and the elements on for 15 seconds in 20, a reading of 900 C may fall by over 500 degrees an hour. A probe that slips there to 80% of the heat, with a time constant of 10 minutes, is never reported, and a firing to 1,060 C can overshoot by 100 degrees or more. Nor is one that slips to half of the heat with a time constant of an hour. **If you limit the power, set `fastest_cooling` from your own kiln.** That catches the first of these in every simulated kiln, though smaller and slower slips can still pass.
-- a reading that sticks up to 30 degrees below the setpoint (the margin and 5), if noise or spikes of that size keep reaching it.
-- a stuck reading, if the firmware rests for glitches or hot spikes, and those come more than once a minute or the rests show in three samples or more.
-- a stuck reading that's hotter than the table's [at part power](#at-part-power), if the firmware never gives full power. A cooler one can take one or two hours, which is too long for a small, fast kiln unless `slowest_climb` fits it.
-- any dead or stuck probe, if the elements switch faster than the samples come.
+**Wrong readings**
+- A terminals' sensor that's wrong but on the curve is believed. So is a probe that breaks to a hot voltage on the curve.
+- A probe can be missed if it's only partly out from early in the firing, or creeps out so slowly that the controller keeps up. Limits that fit the kiln catch more of these.
+- A gradual, partial slip can be missed even at full power. Fading to 90% of the heat, with a time constant of 30 minutes, took a firing for 1,060 C to 1,175.
+- A slip under a power limit can be missed while its reading keeps climbing. If the reading stops, `wants_full_heat` has it reported after a wait.
+- A small slip can be missed at any power, if its reading dips and climbs back as it would after a sag.
+- At part power, a probe that's shorted or left out puts off its report each time that it warms by 25 degrees. A shorted one warms with its terminals, which only matters if full heat isn't wanted. If the probe gets a tenth of the kiln's heat, a small, fast kiln can reach 1,000 C, unless `slowest_climb` fits it.
+
+**Stuck readings**
+- A reading that sticks at the setpoint in a hold is missed while the elements go on cycling. One that sticks just under the setpoint can overfire the pots (1,207 C for 1,060). One that sticks lower is missed too, if noise or runs of spikes keep clearing `wants_full_heat`.
+- A small, fast kiln can gain over 100 degrees in the default wait for a stall. Any kiln that has been slow is given a longer wait, which takes up to 22 quick degrees to fade, even if its power limit is raised.
+- Noise that wanders starts the wait again with each degree that it gains, so a degree of it can put off the report for an hour or more. A voltage that wanders like that isn't standing still, so it can be missed for as long as the terminals warm by 3 degrees an hour or more. Over 2 degrees of ordinary noise can then put the report off for an hour or more too.
+
+**Bad samples**
+- Any bad probe can be missed if the firmware's clock runs far too slowly, since every wait goes by it.
+- A slip or a stuck reading can be missed if spikes that are on the curve have spoiled a third of the samples or more, ever since the start.
+
+**Without `wants_full_heat`, it can also miss these**
+- It can miss a slow or partial slip while the elements cycle, as they always do under a power limit. Each rest lets the kiln cool at `fastest_cooling`, so with the defaults and the elements on for 15 seconds in 20, a reading of 900 C may fall by over 500 degrees an hour. A probe that slips there to 80% of the heat, with a time constant of 10 minutes, is never reported, and a firing to 1,060 C can overshoot by 100 degrees or more. Nor is one that slips to half of the heat with a time constant of an hour. **If you limit the power, set `fastest_cooling` from your own kiln.** That catches the first of these in every simulated kiln, though smaller and slower slips can still pass.
+- It can miss a reading that sticks up to 30 degrees below the setpoint (the margin and 5), if noise or spikes of that size keep reaching it.
+- It can miss a stuck reading if the firmware rests for glitches or hot spikes, and those come more than once a minute or the rests show in three samples or more.
+- If the firmware never gives full power, a stuck reading is taken for a hold unless it's [too cool for that power](#at-part-power). That means over 590 C at 95%, over 140 C at half power, and any reading at 35% or less. A cooler one can take one or two hours, or two more if it sticks partway through. That's too long for a small, fast kiln unless `slowest_climb` fits it.
+- It misses any dead or stuck probe if the elements switch faster than the samples come.
+- A clock that ticks more slowly than the samples come spoils the rule for part power. At ten samples a tick, with a one-second power cycle, a short was missed.
+
+## What can end a good firing
+These go for one probe and for a pair, with the default limits.
+- A climb is `stalled` if it's slower than about 5 degrees an hour with a degree of noise. [A long power cycle](#when-full-heat-is-wanted) needs a faster one, and a cycle that's longer than `stall_minutes` can stall any climb.
+- A climb is `stalled` if it's within 2 degrees an hour of [its terminals' rate](#a-voltage-that-stands-still).
+- [A dip](#dips-and-brief-disturbances) can end a firing if it's deeper than `margin`, falls for over 15 minutes, or comes before the last one is made up.
+- Opening a hot kiln's lid can be `too_cool`. Raise `fastest_cooling` for a firing that does so.
+- A good climb can be ended by a clock that jumps forward 30 minutes, by a thousand samples a second, or by two degrees of noise that wanders. It can also look stalled if spikes on the curve have always spoiled a third of the samples or more.
+- A clock that ticks more slowly than the samples come can end a hold, since it spoils the rule for part power. At ten samples a tick, with a one-second power cycle, a good hold was `too_cool`.
 
 ## Two probes
 Two probes side by side can show that one is only partly in the kiln, and can finish a firing after one breaks.
@@ -148,12 +166,12 @@ It's in tenths of a degree, from 1 to 20,000. **Log both probes' own readings th
 - **Too large,** and a bad one is marked late or never. If the good one is then lost, the pots can overfire by `most_apart` or more. At 300, a probe that gets 90% of the heat is low five minutes after the kiln passes 320 C, and one that gets 98% isn't low in a firing to 1,300.
 
 ### What a pair can miss
-**Two probes can't show which is right, so one that reads too hot is believed.** Unless it's [corrected](#correcting-a-probe), it can underfire the pots or hold up a cooling, and have the good one marked low. A reading that sticks in a hold or a cooling does that once the kiln is cooler than it. The schedule then waits while the kiln cools with its elements off. If the hot probe is reported after the good one is low, the firing ends with `probes_disagree`. So check both probes when one is low.
+**Two probes can't show which is right, so one that reads too hot is believed.** That includes one that breaks to a hot voltage on the curve, or whose terminals' sensor reads too warm. Unless it's [corrected](#correcting-a-probe), it can underfire the pots or hold up a cooling, and have the good one marked low. A reading that sticks in a hold or a cooling does that once the kiln is cooler than it. The schedule then waits while the kiln cools with its elements off. If the hot probe is reported after the good one is low, the firing ends with `probes_disagree`. So check both probes when one is low.
 
 While one probe is good and hasn't been reported, none of [a single probe's misses](#what-it-can-miss) in the other can overfire the pots, since the pair goes by the hotter. These remain, so keep the independent cutoff:
 - **Once one probe has been reported, all of them,** for the one that's left. It's no longer compared with anything, so if it's partly out and wasn't yet low, it's trusted.
 - **All of them, if both probes go wrong,** as when their holder is partly out, or they share a converter that sticks. Neither is low if they stay within `most_apart`. The pair's fault waits for the later of the two to be reported, unless that one is low.
-- **Whatever the two share:** a clock that runs far too slowly, or a terminals' temperature that's wrong for both but still on the curve.
+- **Whatever the two share:** a clock that runs far too slowly or ticks more slowly than the samples come, or a terminals' temperature that's wrong for both but still on the curve.
 
 One miss is new. If both readings stick, and the firmware rests for lone spikes, each probe's spikes start the other's wait for a stall again. Keeping `wants_full_heat` set through a lone spike, as the example does, prevents that.
 
