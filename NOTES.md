@@ -1,7 +1,7 @@
 # Notes
 
 ## Rules that must always hold
-Rules 2 to 4 hold within the limits that README.md names. The library assumes no more of a healthy kiln than it says there.
+Rules 2 to 4 hold within the limits that README.md names, and that its DETAILS.md gives in full. The library assumes no more of a healthy kiln than they say.
 
 1. A temperature is within a degree of the exact curve plus that probe's offset, even where two pieces meet.
 2. If my probe breaks or slips out, I'm told before the kiln overfires my pots. If it's left out or shorted from the start, that goes for any power limit from half to full.

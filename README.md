@@ -1,46 +1,75 @@
 # Kiln probe reader
-A library for kiln firmware in C. It turns thermocouple voltages into temperatures, and reports a probe that can no longer be trusted. It can also watch [two probes as a pair](#two-probes), and [correct one that reads a little off](#correcting-a-probe). It uses no heap and no floating point, and needs only `memmove` and `memset`. Stet builds for 64-bit processors only.
+This library is for kiln firmware in C. It turns a thermocouple's voltages into temperatures, and tells you when the probe can no longer be trusted, so that you can stop a firing before the pots overfire. Your firmware keeps the relays and the schedule.
+
+It uses no heap and no floating point, and needs only `memmove` and `memset`. Nothing has to be freed. A probe takes under 2.5 KB, and a pair under 5 KB. Stet, the language that it's written in, builds for 64-bit processors only.
+
+The next two sections are all that a first firing needs. Before you leave a kiln to it, read [what it can miss](#what-it-can-miss). [What's proved](#whats-proved) and [what's only tested](#whats-only-tested) come last, and the finer points are in [DETAILS.md](DETAILS.md).
 
 ## Try it
+There are three calls. Make a curve at startup, make a probe for each firing, and pass it a sample about once a second. Save this as example.c, in this folder:
+```c
+#include "kilnprobe.h"
+#include <stdio.h>
+
+int main(void) {
+  // An invented probe, which gives 40 microvolts a degree from -50 to 1,400 C.
+  kilnprobe_Piece piece = {.from = -500, .to = 14000, .coefficients = {{0, 80000000}}};
+  kilnprobe_CurveOrBadCurve curve = kilnprobe_Curve_new((kilnprobe_PieceSlice){&piece, 1});
+  if (curve.kind != kilnprobe_CurveOrBadCurve_ok) return 1;
+
+  kilnprobe_Limits limits = kilnprobe_default_limits();
+  kilnprobe_ProbeOrBadLimit probe = kilnprobe_Probe_new(&curve.ok, &limits);
+  if (probe.kind != kilnprobe_ProbeOrBadLimit_ok) return 1;
+
+  for (unsigned second = 0;; second++) {
+    kilnprobe_Sample sample = {
+      .time_ms = second * 1000,
+      .nanovolts = second < 2 ? 40000000 : 200000000,  // The probe breaks after two samples.
+      .terminals = 200,                                // 20 C
+      .elements_on = true,
+      .wants_full_heat = true,
+    };
+    kilnprobe_Reading reading = kilnprobe_Probe_read(&probe.ok, &sample);
+    if (reading.kind == kilnprobe_Reading_temperature) {
+      printf("Second %u: %.1f C\n", second, reading.temperature / 10.0);
+    } else if (reading.kind == kilnprobe_Reading_fault) {
+      printf("Second %u: the probe has failed, so turn the elements off.\n", second);
+      return 0;
+    }
+  }
+}
+```
+Then build the library, and run the example:
 ```sh
 stet release --lib c kilnprobe.stet --freestanding -o dist/c
+cc -O2 -Idist/c example.c dist/c/kilnprobe_rt.c dist/c/libkilnprobe.a -o dist/example
+dist/example
+```
+It prints this. The samples in between are `doubtful`, since a fault takes 20 seconds of evidence.
+```text
+Second 0: 1020.0 C
+Second 1: 1020.0 C
+Second 21: the probe has failed, so turn the elements off.
+```
+Start your own firmware from [hosts/c/firing.c](hosts/c/firing.c), or for two probes from [hosts/c/pair.c](hosts/c/pair.c). Each is a whole controller, which fires a simulated kiln. The header, dist/c/kilnprobe.h, describes every type and call.
+```sh
 cc -O2 -Idist/c hosts/c/firing.c dist/c/kilnprobe_rt.c dist/c/libkilnprobe.a -o dist/firing
-dist/firing        # A good firing of a simulated kiln
+dist/firing        # A good firing
 dist/firing slip   # The probe slips out at 1,100 C, and the firing is stopped. Try "break" and "spikes".
 dist/firing stick  # The reading sticks at 900 C under a power limit, and the firing is stopped
 
 cc -O2 -Idist/c hosts/c/pair.c dist/c/kilnprobe_rt.c dist/c/libkilnprobe.a -o dist/pair
 dist/pair break    # One of two probes breaks, and the firing finishes. Try "partial" and "both".
 ```
-Start your own firmware from [hosts/c/firing.c](hosts/c/firing.c), or for two probes from [hosts/c/pair.c](hosts/c/pair.c). The header, dist/c/kilnprobe.h, describes every type and call.
 
-## Use it
-1. At startup, pass the probe's pieces to `kilnprobe_Curve_new`.
-2. For each firing, pass that curve and the kiln's limits to `kilnprobe_Probe_new`.
-3. About once a second, pass a sample to `kilnprobe_Probe_read`, which returns one of these:
+## Your first firing
+Temperatures are in tenths of a degree Celsius, voltages in nanovolts, and times in milliseconds.
 
-| Result | What to do |
-|-|-|
-| `temperature` | Use it. It may still be a spike, so don't move the schedule on for just one. |
-| `doubtful`, with a reason | It may only be a glitch. Go by the last temperature. |
-| `fault`, with a reason | Turn the elements off. That probe gives the same fault from now on. |
+### Give it your curve
+The curve gives the voltage at each temperature, as published tables do, in up to 16 pieces of degree 10 or less. If a table gives `c[k]` in millivolts per degree to the k, pass `c[k] * 1e6 * 2000^k`, rounded. Type K's exponential term has to be fitted into the pieces. The curve should cover the coldest workshop as well as the hottest firing. One that's flat or falls is refused, and so is a seam that steps down by 0.8 degrees of either piece, or up by about a degree.
 
-Temperatures are in tenths of a degree Celsius, voltages in nanovolts, and times in milliseconds on a 32-bit clock that may wrap. Up to 100 samples in a row may have the same time, and any step forward starts that count again. A sample's `elements_on` has to be false if the elements have been off at all since the sample before, or a hold can look like a stall. Set its [`wants_full_heat`](#when-full-heat-is-wanted) too, or a stuck reading can look like a hold. Nothing has to be freed, and a probe takes under 2.5 KB.
-
-**The curve** gives the voltage at each temperature, as published tables do, in up to 16 pieces of degree 10 or less. If a table gives `c[k]` in millivolts per degree to the k, pass `c[k] * 1e6 * 2000^k`, rounded. Type K's exponential term has to be fitted into the pieces. The curve should cover the coldest workshop as well as the hottest firing. One that's flat or falls is refused, and so is a seam that steps down by 0.8 degrees of either piece, or up by about a degree.
-
-## Faults
-| Reason | Evidence | Likely cause |
-|-|-|-|
-| `above_curve`, `below_curve` | 20 seconds of voltages that are off the curve | A broken or reversed probe |
-| `bad_terminals` | The same for the terminals' temperature | The board's own sensor |
-| `too_cool` | 20 seconds of readings more than `margin` below the coolest that the kiln can be, or of a steady reading that [should have climbed](#at-part-power) | A probe that has slipped out, shorted, broken or stuck, or dead elements |
-| `stalled` | `stall_minutes` at full power or with full heat wanted, without the reading gaining a degree, or without [the voltage moving](#a-voltage-that-stands-still). That wait is up to two hours if the kiln was already slow, and a reading that's [climbing back from a dip](#dips-and-brief-disturbances) gets more. | A stuck reading or voltage, or a kiln that can get no hotter at the power that it's allowed |
-| `clock_went_back` | One sample that's older than the last | The firmware |
-| `clock_stopped` | 101 samples in a row with the same time, whatever their voltages | A stopped clock, or `time_ms` isn't set |
-| `probes_disagree` | Only for [a pair](#two-probes): one probe has been reported, and the other is low | Two bad probes, one that read too hot and then failed, or too small a `most_apart` |
-
-The coolest that the kiln can be comes from its earlier readings, what the elements have done since, and these limits. `kilnprobe_default_limits` suits most electric kilns, but is loose. **Set them from your own kiln,** with some room for a full load and worn elements.
+### Set your kiln's limits
+The library works out the coolest that the kiln can be from its earlier readings, what the elements have done since, and these limits. `kilnprobe_default_limits` suits most electric kilns, but is loose. **Set them from your own kiln,** with some room for a full load and worn elements.
 
 | Limit | Default | Meaning |
 |-|-|-|
@@ -50,58 +79,34 @@ The coolest that the kiln can be comes from its earlier readings, what the eleme
 | `margin` | 250 (25 C) | The allowance for noise and lag |
 | `stall_minutes` | 20 | Shorten it for a small, fast kiln, which can gain 50 degrees or more in that time |
 
-### When full heat is wanted
-While a sample's `wants_full_heat` is true, the wait for a stall runs by the clock, and no rest starts it again. So a stuck reading is `stalled` as soon as it would be at full power, and so is a kiln that can get no hotter at its power limit. What's `too_cool` still goes by `elements_on`. Firmware that leaves the field false loses only this.
+### Fill in each sample
+`time_ms` comes from a 32-bit clock that may wrap. Up to 100 samples in a row may have the same time, and any step forward starts that count again. `terminals` is the temperature at the board's terminals. `elements_on` has to be false if the elements have been off at all since the sample before, or a hold can look like a stall.
 
+The field `wants_full_heat` keeps a stuck reading from looking like a hold.
 - **Set it** if, ever since the sample before, the firmware has been short of its setpoint and asking for all the heat that it's allowed. Keep it set through the rests of a power limit, and through any rest for a doubtful sample or a lone spike.
 - **Clear it** if the firmware reached its setpoint or asked for less at any time since then, as it does in a hold, on a ramp that the kiln keeps up with, and while cooling. Clear it too while heating is paused, as for a delayed start or an open lid. It takes a sample with both this and `elements_on` false to start the wait again.
-- **Have it and the elements go by the same temperature,** such as the cooler of the last two, as the example does. Then a lone spike doesn't clear it. If the elements rest on peaks of noise that leave it set, a hold can be `stalled`.
+- **Have it and the elements go by the same temperature,** such as the cooler of the last two, as hosts/c/firing.c does. Then a lone spike doesn't clear it. If the elements rest on peaks of noise that leave it set, a hold can be `stalled`.
 
-The kiln has to gain a degree in each wait, from the top of one power cycle to the top of a later one. With the default limits and a degree of noise:
+### Act on the answer
+`kilnprobe_Probe_read` gives one of three results:
 
-| Power cycle | The kiln swings in each by | The climb should be at least |
+| Result | What to do |
+|-|-|
+| `temperature` | Use it. It may still be a spike, so don't move the schedule on for just one. |
+| `doubtful`, with a reason | It may only be a glitch. Go by the last temperature. |
+| `fault`, with a reason | Turn the elements off. That probe gives the same fault from now on. |
+
+A reason is one of these:
+
+| Reason | Evidence | Likely cause |
 |-|-|-|
-| Up to a minute | Up to 3 degrees | 5 degrees an hour, as at full power |
-| Up to 10 minutes | Up to 8 degrees | 6 degrees an hour |
-| Up to 10 minutes | Up to 35 degrees | 30 degrees an hour |
-
-For a slower climb or a longer cycle, raise `stall_minutes`, and keep it at twice the cycle or more. A cycle that's longer than `stall_minutes` can stall even a fast climb.
-
-### Dips and brief disturbances
-Sagging mains or an opened vent can cool a kiln near peak heat, and a burst of hot readings leaves a false peak for it to pass. **The rule:** if the wait for a stall runs out with the reading a degree above its lowest point in that wait, it gets another. It's `stalled` as soon as it falls back to within a degree of that point. That goes on until it has passed its old peak by a degree. So a reading that stays down or keeps falling is reported after one wait, and one that swings up and down usually when it next falls. All of this goes by an average over about 90 seconds.
-
-**The dips that it allows,** with the default limits, if the reading then keeps climbing as fast as any climb has to:
-- The reading falls by less than `margin`, for up to 15 minutes, and has regained two degrees within 18 minutes of the last degree that it gained.
-- The mains sag by 10%, or a vent adds a quarter to the losses, for up to 15 minutes. That's for the tests' studio kiln, which climbs at only 40 degrees an hour near its peak.
-- Readings are up to 24 degrees too hot or too cool for up to a minute, on a climb of 6 degrees an hour or more.
-
-A longer or deeper dip ends the firing, and so can a second one before the first is made up. Raise `stall_minutes` for a longer one. A kiln that has gained over 40 degrees in about the last 10 minutes gets no second wait, since a sag can't cool one that's so fast, and its probe is more likely slipping.
-
-### A voltage that stands still
-A dead probe's reading climbs as its terminals warm, so the voltage is watched too. **The rule:** it's `stalled` if the voltage's average stays within half a degree's worth of where it was, through a whole wait. A fall counts as much as a rise, and a burst of interference that's over in half a minute doesn't count. So a frozen or shorted probe is usually reported in 20 to 30 minutes, however the terminals drift.
-
-**Its limit:** a good kiln that climbs at its terminals' rate gives the same samples. With the default wait, **the two rates have to differ by 2 degrees an hour,** either way. A longer wait needs less in proportion, so raise `stall_minutes` if your board warms about as fast as your slowest climb. On a curve that's twice as steep in the kiln as at the terminals, as platinum's is, halve the terminals' rate.
-
-### At part power
-**The rule:** a reading is `too_cool` if it stays within 25 degrees (`margin`) of where it was, through heating that would warm the slowest kiln by twice that. Heating only counts while it's ample, which means that on average that kiln would climb at a third of `slowest_climb` or more. Rests in the cycle don't start the count again.
-
-**It assumes** that, given ample heat, a healthy kiln gains those 50 degrees when the slowest kiln would. At a share of the power, the slowest kiln climbs at that share of `slowest_climb` from cold, tapering to nothing at that share of `slow_from`. At half power, that's 40 degrees an hour, tapering to nothing at 500 C. A kiln that needs half power to hold 95 C with its lid open does worse, so lower `slow_from` for such a firing.
-
-**Where it stops,** with the default limits, if full heat is never wanted:
-
-| Samples with `elements_on` | A steady 20 C is reported within | A steady reading is reported, within two hours, up to |
-|-|-|-|
-| 95% | 30 minutes | 590 C |
-| 75% | 56 minutes | 390 C |
-| 50% | 85 minutes | 140 C |
-| 45% | 95 minutes | 90 C |
-| 40% | 110 minutes | 40 C |
-| 35% or fewer | Never | |
-
-- **A reading that sticks partway through can take up to two hours more,** if a count that began at a nearby temperature has to run out first.
-- **A hotter reading is taken for a hold,** however long it lasts. The line is at `(share - 1/3) * slow_from - margin`, so a lower `slow_from` or a wider `margin` lowers it. Keep it above your terminals' temperature, which is what a shorted probe reads.
-- **Only the samples' word counts as heat.** Elements that switch between samples lose a sample in each cycle, so half power shows as 9 in 20, or 4 in 10. That's why the rule reaches a little below half. At half power, use a cycle of 20 samples or more, or 10 if the terminals are under 40 C.
-- **Elements that switch faster than the samples come** are never seen to be on. A probe that's left out, shorted from the start or stuck is then only reported while full heat is wanted.
+| `above_curve`, `below_curve` | 20 seconds of voltages that are off the curve | A broken or reversed probe |
+| `bad_terminals` | The same for the terminals' temperature | The board's own sensor |
+| `too_cool` | 20 seconds of readings more than `margin` below the coolest that the kiln can be, or of a steady reading that [should have climbed](DETAILS.md#at-part-power) | A probe that has slipped out, shorted, broken or stuck, or dead elements |
+| `stalled` | `stall_minutes` at full power or with full heat wanted, without the reading gaining a degree, or without [the voltage moving](DETAILS.md#a-voltage-that-stands-still). That wait is up to two hours if the kiln was already slow, and a reading that's [climbing back from a dip](DETAILS.md#dips-and-brief-disturbances) gets more. | A stuck reading or voltage, or a kiln that can get no hotter at the power that it's allowed |
+| `clock_went_back` | One sample that's older than the last | The firmware |
+| `clock_stopped` | 101 samples in a row with the same time, whatever their voltages | A stopped clock, or `time_ms` isn't set |
+| `probes_disagree` | Only for [a pair](#two-probes): one probe has been reported, and the other is low | Two bad probes, one that read too hot and then failed, or too small a `most_apart` |
 
 ## What it can miss
 One probe can't show that a reading is false while it still behaves like a healthy kiln, so **keep an independent cutoff as well.** Even with `wants_full_heat`, these can be missed or reported too late.
@@ -127,15 +132,15 @@ One probe can't show that a reading is false while it still behaves like a healt
 - It can miss a slow or partial slip while the elements cycle, as they always do under a power limit. Each rest lets the kiln cool at `fastest_cooling`, so with the defaults and the elements on for 15 seconds in 20, a reading of 900 C may fall by over 500 degrees an hour. A probe that slips there to 80% of the heat, with a time constant of 10 minutes, is never reported, and a firing to 1,060 C can overshoot by 100 degrees or more. Nor is one that slips to half of the heat with a time constant of an hour. **If you limit the power, set `fastest_cooling` from your own kiln.** That catches the first of these in every simulated kiln, though smaller and slower slips can still pass.
 - It can miss a reading that sticks up to 30 degrees below the setpoint (the margin and 5), if noise or spikes of that size keep reaching it.
 - It can miss a stuck reading if the firmware rests for glitches or hot spikes, and those come more than once a minute or the rests show in three samples or more.
-- If the firmware never gives full power, a stuck reading is taken for a hold unless it's [too cool for that power](#at-part-power). That means over 590 C at 95%, over 140 C at half power, and any reading at 35% or less. A cooler one can take one or two hours, or two more if it sticks partway through. That's too long for a small, fast kiln unless `slowest_climb` fits it.
+- If the firmware never gives full power, a stuck reading is taken for a hold unless it's [too cool for that power](DETAILS.md#at-part-power). That means over 590 C at 95%, over 140 C at half power, and any reading at 35% or less. A cooler one can take one or two hours, or two more if it sticks partway through. That's too long for a small, fast kiln unless `slowest_climb` fits it.
 - It misses any dead or stuck probe if the elements switch faster than the samples come.
 - A clock that ticks more slowly than the samples come spoils the rule for part power. At ten samples a tick, with a one-second power cycle, a short was missed.
 
 ## What can end a good firing
 These go for one probe and for a pair, with the default limits.
-- A climb is `stalled` if it's slower than about 5 degrees an hour with a degree of noise. [A long power cycle](#when-full-heat-is-wanted) needs a faster one, and a cycle that's longer than `stall_minutes` can stall any climb.
-- A climb is `stalled` if it's within 2 degrees an hour of [its terminals' rate](#a-voltage-that-stands-still).
-- [A dip](#dips-and-brief-disturbances) can end a firing if it's deeper than `margin`, falls for over 15 minutes, or comes before the last one is made up.
+- A climb can be `stalled` if it's slower than about 5 degrees an hour with a degree of noise. [A long power cycle](DETAILS.md#when-full-heat-is-wanted) needs a faster one, and a cycle that's longer than `stall_minutes` can stall any climb.
+- A climb can be `stalled` if it's within 2 degrees an hour of [its terminals' rate](DETAILS.md#a-voltage-that-stands-still).
+- [A dip](DETAILS.md#dips-and-brief-disturbances) can end a firing if it's deeper than `margin`, falls for over 15 minutes, is slow to climb back, or comes before the last one is made up.
 - Opening a hot kiln's lid can be `too_cool`. Raise `fastest_cooling` for a firing that does so.
 - A good climb can be ended by a clock that jumps forward 30 minutes, by a thousand samples a second, or by two degrees of noise that wanders. It can also look stalled if spikes on the curve have always spoiled a third of the samples or more.
 - A clock that ticks more slowly than the samples come can end a hold, since it spoils the rule for part power. At ten samples a tick, with a one-second power cycle, a good hold was `too_cool`.
@@ -147,33 +152,16 @@ Two probes side by side can show that one is only partly in the kiln, and can fi
 3. Treat the answer's `reading` as you would a single probe's. **Go by the pair's temperature for the elements and for `wants_full_heat`,** and never by one probe's.
 4. Show `first` and `second` on the display. Each has the `reading` that the probe would get alone, and whether it's `low`. One that's a fault or low needs attention, even if the firing finishes.
 
-A pair takes under 5 KB. Its reading is the first of these that applies:
-
-| If | The pair's reading is |
-|-|-|
-| It has been a fault | That same fault |
-| Both probes are faults | The fault of the one that was reported later, or the first's on a tie |
-| One is a fault, and the other is low | The fault `probes_disagree` |
-| Both give a temperature | The hotter, low or not |
-| One gives a temperature, and isn't low | That temperature |
-| Anything else | `doubtful`, with the reason of the first probe that's doubtful |
-
-**A low probe.** Each probe has a count, which only moves in samples where both give a temperature. If the probe is more than `most_apart` cooler than the other, the time since the sample before is added, up to 4 seconds. Otherwise half of that is taken off, down to zero. Once the count reaches five minutes, the probe is `low` until you start again. Both can be low. By itself that's only a warning.
-
-### Choosing `most_apart`
-It's in tenths of a degree, from 1 to 20,000. **Log both probes' own readings through a good firing, and take their widest steady gap with half as much again.** The gap is usually widest at peak heat, or in a fast climb or cooling if one sheath is thicker. Lone spikes don't matter, since a probe has to be too cool in over a third of the samples. Until you have a log, 300 (30 C) suits probes that are within 1.5% of each other, which is 18 degrees at 1,222 C.
-- **Too small,** and a good probe is marked low. You then lose the firing if the other breaks.
-- **Too large,** and a bad one is marked late or never. If the good one is then lost, the pots can overfire by `most_apart` or more. At 300, a probe that gets 90% of the heat is low five minutes after the kiln passes 320 C, and one that gets 98% isn't low in a firing to 1,300.
+A probe is `low` once it has been more than `most_apart` cooler than the other for five minutes. The pair goes by the hotter probe, and never by a low one alone. Until you've [measured your own](DETAILS.md#choosing-most_apart), use 300 (30 C) for `most_apart`. DETAILS.md has [the exact rules](DETAILS.md#a-pairs-reading).
 
 ### What a pair can miss
 **Two probes can't show which is right, so one that reads too hot is believed.** That includes one that breaks to a hot voltage on the curve, or whose terminals' sensor reads too warm. Unless it's [corrected](#correcting-a-probe), it can underfire the pots or hold up a cooling, and have the good one marked low. A reading that sticks in a hold or a cooling does that once the kiln is cooler than it. The schedule then waits while the kiln cools with its elements off. If the hot probe is reported after the good one is low, the firing ends with `probes_disagree`. So check both probes when one is low.
 
-While one probe is good and hasn't been reported, none of [a single probe's misses](#what-it-can-miss) in the other can overfire the pots, since the pair goes by the hotter. These remain, so keep the independent cutoff:
-- **Once one probe has been reported, all of them,** for the one that's left. It's no longer compared with anything, so if it's partly out and wasn't yet low, it's trusted.
-- **All of them, if both probes go wrong,** as when their holder is partly out, or they share a converter that sticks. Neither is low if they stay within `most_apart`. The pair's fault waits for the later of the two to be reported, unless that one is low.
-- **Whatever the two share:** a clock that runs far too slowly or ticks more slowly than the samples come, or a terminals' temperature that's wrong for both but still on the curve.
-
-One miss is new. If both readings stick, and the firmware rests for lone spikes, each probe's spikes start the other's wait for a stall again. Keeping `wants_full_heat` set through a lone spike, as the example does, prevents that.
+While one probe is good and hasn't been reported, none of [a single probe's misses](#what-it-can-miss) in the other can overfire the pots, since the pair goes by the hotter. Keep the independent cutoff for these cases:
+- Once one probe has been reported, all of those misses apply to the one that's left. It's no longer compared with anything, so if it's partly out and wasn't yet low, it's trusted.
+- They all apply if both probes go wrong, as when their holder is partly out, or they share a converter that sticks. Neither is low if they stay within `most_apart`. The pair's fault waits for the later of the two to be reported, unless that one is low.
+- A pair is no help with what the two share. That may be a clock that runs far too slowly or ticks more slowly than the samples come, or a terminals' temperature that's wrong for both but still on the curve.
+- If both readings stick, and the firmware rests for lone spikes, each probe's spikes start the other's wait for a stall again. Keeping `wants_full_heat` set through a lone spike, as hosts/c/pair.c does, prevents that.
 
 ## Correcting a probe
 Probes drift with age, so each has an **offset** that's added to every temperature it gives, even past an end of the curve. It's in tenths of a degree, from -500 to 500. Set it with `kilnprobe_Probe_set_offset`, or in a pair with `kilnprobe_Pair_set_first_offset` and `kilnprobe_Pair_set_second_offset`:
@@ -183,20 +171,7 @@ if (!kilnprobe_Pair_set_second_offset(pair, -200)) puts("That offset is out of r
 ```
 You can set it at any time. It applies from the next sample, and replaces the one before. If it's out of range, the call returns false and changes nothing. A new probe or pair starts at 0, so set it again for each firing. It doesn't correct the terminals' temperature, or change `kilnprobe_Curve_temperature`.
 
-### Choosing an offset from a witness cone
-**A probe that reads too hot needs a negative offset,** and leaves the cones underfired. One that reads too cool overfires them, and needs a positive offset.
-1. Fire witness cones near the probe, with a steady last climb and no hold, since a hold bends them further. Note the probe's temperature at the peak. In a pair, note each probe's own, and not the pair's.
-2. Find the cone that has just bent, and look up its temperature in the maker's chart, for your rate of climb.
-3. Take the probe's temperature from the cone's, in tenths. If the cone says 1,204 C and the probe said 1,222, that's 12040 - 12220 = **-180**.
-4. Add any offset that the probe had in that firing, since the new one replaces it. If it had -50, set -230.
-
-A probe that needs more than 50 degrees should be replaced, or checked to see that it's all the way in.
-
-### What an offset does and doesn't change
-- **A probe's own faults go by what it reads before its offset.** So a new offset isn't taken for a fall or a climb, and can't hide a dead probe. The same voltages are off the curve. The limits, and the temperatures under [Faults](#faults), are for those uncorrected readings.
-- **A pair goes by the corrected temperatures,** both for which is hotter and for which is `low`. An offset is the same at any heat, but probes that differ at the peak may agree when cold. So keep `most_apart` well above the difference between the two offsets, or one can be low five minutes into the firing.
-- **It clears nothing.** A probe that's low or reported stays so until you start again.
-- **A wrong offset is believed.** One that's too low overfires the pots by that much, unless a pair's other probe is right.
+A wrong offset is believed. DETAILS.md says [how to choose one](DETAILS.md#choosing-an-offset-from-a-witness-cone), and [what it changes](DETAILS.md#what-an-offset-does-and-doesnt-change).
 
 ## What's proved
 The proofs are about the numbers that the firmware passes in. None says how hot the kiln has got by the time of a fault, so that pots are safe is [only tested](#whats-only-tested).
@@ -220,10 +195,10 @@ The rest are laws about runs of samples ([proved.stet](proved.stet) and [laws/](
 - **A stuck reading.** One that stays exactly the same at full power is reported within 10 minutes and two waits. If full heat is wanted, it's 14 minutes and two waits, however the elements cycle. A wait is `stall_minutes`, or up to two hours if the library has found the kiln to be slow. So the bound can be over four hours, which is too late for most kilns.
 - **A stuck voltage.** One that stays exactly the same, at full power or while full heat is wanted, is reported within 10 minutes and two such waits, whatever the terminals do. One that's dead from the first sample, with that heat on throughout, takes 4 minutes more than `stall_minutes` (or 8 minutes, if that's longer).
 - **Wanted heat is as good as full power.** Whatever the readings, if full heat is wanted they're reported no later than they'd be `stalled` at full power. The samples mustn't share a time. The law stops at a sample that counts against the probe in just one of the two cases, as one that's only too cool for full power does.
-- **A steady reading [at part power](#at-part-power).** Readings that are all less than a margin apart are reported within 50 seconds of when the slowest kiln would have gained two margins for good. That kiln is taken at a margin above the hottest of them, and the margin has to take `slowest_climb` at least 20 seconds.
+- **A steady reading [at part power](DETAILS.md#at-part-power).** Readings that are all less than a margin apart are reported within 50 seconds of when the slowest kiln would have gained two margins for good. That kiln is taken at a margin above the hottest of them, and the margin has to take `slowest_climb` at least 20 seconds.
   - The time runs from any sample that gives a temperature, and the heating since then has to have been ample at every moment.
   - The readings have to have been that steady since the probe was new, or else for 116 minutes already. With other limits, that's as long as `slowest_climb` takes to make six margins, and 200 seconds more.
-  - On those terms the default limits give that section's table from 40% up, except that at 95% the proof is of 43 minutes and not 30.
+  - On those terms the default limits give the table in DETAILS.md from 40% up, except that at 95% the proof is of 43 minutes and not 30.
 - **A probe that's dead from the start.** With the default limits, one that first reads 100 C or less, and stays less than 25 degrees from there, is reported within 101 minutes. The elements have to have been on for at least half of the time so far, at every moment.
 
 **A good firing goes on.**
@@ -231,7 +206,7 @@ The rest are laws about runs of samples ([proved.stet](proved.stet) and [laws/](
   - is always read on the curve, to within half the margin.
   - never cools while the elements are on, and climbs as `slowest_climb` and `slow_from` say. So an open lid, or a vent or sagging mains that cool it, isn't covered, and can end a firing.
   - otherwise cools no faster than `fastest_cooling`, taken as a straight line through that rate at 1,000 C and nothing at -50.
-  - keeps to the assumption [at part power](#at-part-power).
+  - keeps to the assumption [at part power](DETAILS.md#at-part-power).
 - **Such a kiln only stalls** after `stall_minutes` of heating, and time in which full heat is wanted is heating. A rest is sure to start that time again in two cases. One is within a minute's heating of the start, or of the last such rest. The other is once the readings have stayed for 8 minutes within a range of the margin plus 4 degrees (29 by default).
 - **So a hold isn't a stall,** from the first such rest, at any heat and for any time. Its readings have to stay in that range, and its heating mustn't last `stall_minutes` at a stretch.
 - **Nor is a steady climb,** if it's fast enough for its noise, unless its voltage stands still. With the defaults that's 4 degrees an hour if it's read to the nearest tenth, 10 if it's never more than a degree off, and 82 if it can be 12 degrees off. A power cycle's swing counts as noise.
@@ -245,7 +220,7 @@ The rest are laws about runs of samples ([proved.stet](proved.stet) and [laws/](
 **A pair** ([laws/paired.stet](laws/paired.stet)). These are for any samples, however far apart, and any offsets, whenever they're set.
 - It's accepted just when the limits and `most_apart` are each from 1 to 20,000.
 - Each probe's own reading is exactly what it would get alone with the same samples and offsets, even after the pair's fault. So the laws above go for each of them. A probe alone never gives `probes_disagree`.
-- A probe is low just when its count says so, and the pair's reading is that of [the table](#two-probes). A low probe stays low, and a fault is the answer to every later sample.
+- A probe is low just when its count says so, and the pair's reading is that of [the table](DETAILS.md#a-pairs-reading). A low probe stays low, and a fault is the answer to every later sample.
 - The pair's temperature is within a degree of one probe's exact curve plus that probe's offset. It's never cooler than either probe's own, and never from a low probe unless the other gives a temperature too.
 - If a probe gives a temperature and isn't low, the pair gives a temperature.
 - Until the probes' temperatures are first more than `most_apart` apart, even for one sample, neither is low, and the pair is only a fault if each would be one alone.
@@ -253,18 +228,32 @@ The rest are laws about runs of samples ([proved.stet](proved.stet) and [laws/](
 - 101 samples in a row with the same time end in the pair's fault, whatever came before.
 
 ## What's only tested
-- Accuracy between the tenths, on invented curves of up to degree 10. That a seam which steps up is refused, and which reason a refusal gives.
-- That pots are safe, since no law says how hot the kiln has got by the time of a fault. Four simulated kilns under two kinds of control have their probes shorted or pulled out every 50 minutes until the final cooling. Each is reported before the kiln is 15 degrees too hot, or while it's still under 650 C. So are three slow or partial slips, and stuck readings, on the climb above 900 C with no power limit, though the smallest kiln needs `stall_minutes` at 5 for the stuck ones. A slip whose reading keeps climbing can be missed, even at full power.
-- That they're safe under a power limit, from half to full, in cycles of 10 seconds to 10 minutes. A probe that's left out or shorted from the start is reported under 650 C. In a firing to 700 C, one that slips to half of the heat or less, with a time constant of up to 5 minutes, is reported within 3 minutes. A few slower and smaller slips are tried at 900 C, at 75% and 95%.
-- With firmware that sets `wants_full_heat`, that a reading which sticks on the climb is reported within 50 minutes under any of those power limits, and that slow slips at 900 C are reported. In the studio kiln at 75% and 95%, one that sticks at 900 C is reported under 1,000. The table of climbs and power cycles.
-- That a frozen voltage is usually reported after a single wait, and within 50 minutes with a degree of noise, as the terminals warm, cool or swing. In the studio kiln, one that freezes at 900 C is reported under 1,000, and a short from the start under 200. That a good climb goes on through steps in the terminals' temperature, which turn its voltage around.
-- All that's said of [dips and disturbances](#dips-and-brief-disturbances), and that a reading which swings by up to 10 degrees either way, in up to 20 minutes, is reported within an hour.
-- A stuck reading that's noisy, and that one is usually reported after a single wait. That the patience is about as long as the last 12 degrees took, and fades on quick degrees, with or without rests. That the coolest that the kiln can be rises by as much as `slowest_climb` at full power.
-- In the table for part power, the 30 minutes at 95%, and that a hotter reading or less power is never reported. Dead probes with glitches, and those that warm by up to 12 degrees an hour.
-- That good firings finish, through noise, glitches, four-hour holds and controlled cooling, with or without a power limit or `wants_full_heat`, and through a last climb of 4 degrees an hour with a degree of noise, which may take up to five minutes to change.
-- That a spike in the first sample, and in every 20 seconds after it, neither ends a good firing nor hides a short. Nor does it hide a stuck reading, if the firmware heats through it. Firmware that rests for glitches is tested with one in 70 seconds or more.
-- Loose contacts, the reasons for faults, and samples more than 4 seconds apart.
-- That pots are safe with a pair, and its firings finish. In the studio kiln, a firing to 1,222 C peaks within 10 degrees of that if either probe gets 90% of the heat from the start, or breaks, shorts, slips or sticks at 900 C. In every kiln, from half to full power, one that's lost on the climb leaves the peak within 15. If both break, short, fall out or stick, at 900 or 1,000 C in the studio kiln, firmware that sets `wants_full_heat` is stopped within 100 degrees of the second loss. Two that are dead from the start are reported under 650 C.
-- That two good probes, with noise, glitches and 1.5% between them, are never low or reported in those kilns. Which value a pair's refusal names.
-- That offsets put a firing right. In the studio kiln, a pair's firing to 1,222 C peaks within 10 degrees of that if one probe reads 20 degrees too hot and is corrected from the start, or both are 50 degrees off and are corrected at 1,150 C.
-- The C callers, and the built library with its size and what it links to, by test/hosts.sh. That a lone spike doesn't begin either caller's hold, by test/spikes.sh.
+**Conversion and faults**
+- Readings are accurate between the tenths, on invented curves of up to degree 10. A seam that steps up is refused.
+- Faults have the right reasons, and a refusal names the right value, for a pair too. Loose contacts and samples more than 4 seconds apart are tried.
+
+**The pots are safe**
+- Four simulated kilns under two kinds of control have their probes shorted or pulled out every 50 minutes until the final cooling. Each is reported before the kiln is 15 degrees too hot, or while it's still under 650 C. So are three slow or partial slips, and stuck readings, on the climb above 900 C with no power limit, though the smallest kiln needs `stall_minutes` at 5 for the stuck ones.
+- Power limits are tried from half to full, in cycles of 10 seconds to 10 minutes. A probe that's left out or shorted from the start is reported under 650 C. In a firing to 700 C, one that slips to half of the heat or less, with a time constant of up to 5 minutes, is reported within 3 minutes. A few slower and smaller slips are tried at 900 C, at 75% and 95%.
+- With firmware that sets `wants_full_heat`, a reading that sticks on the climb is reported within 50 minutes under any of those power limits, and slow slips at 900 C are reported. In the studio kiln at 75% and 95%, one that sticks at 900 C is reported under 1,000.
+- A frozen voltage is usually reported after a single wait, and within 50 minutes with a degree of noise, as the terminals warm, cool or swing. In the studio kiln, one that freezes at 900 C is reported under 1,000, and a short from the start under 200.
+- A stuck reading is reported though it's noisy, and usually after a single wait. One that swings by up to 10 degrees either way, in up to 20 minutes, is reported within an hour.
+- A slow kiln's longer wait is about as long as its last 12 degrees took, and fades on quick degrees, with or without rests. The coolest that the kiln can be rises by as much as `slowest_climb` at full power.
+- At part power, a steady 20 C is reported in 30 minutes at 95%, and a hotter reading or less power than [the table's](DETAILS.md#at-part-power) is never reported. Dead probes are tried with glitches, and as they warm by up to 12 degrees an hour.
+- A spike in the first sample, and in every 20 seconds after it, neither ends a good firing nor hides a short. Nor does it hide a stuck reading, if the firmware heats through it. Firmware that rests for glitches is tested with one in 70 seconds or more.
+
+**Good firings finish**
+- They finish through noise, glitches, four-hour holds and controlled cooling, with or without a power limit or `wants_full_heat`. They finish a last climb of 4 degrees an hour with a degree of noise, which may take up to five minutes to change.
+- A good climb goes on through steps in the terminals' temperature, which turn its voltage around.
+- The table of [climbs and power cycles](DETAILS.md#when-full-heat-is-wanted) is only tested, and so is all that's said of [dips and disturbances](DETAILS.md#dips-and-brief-disturbances).
+
+**A pair**
+- In the studio kiln, a firing to 1,222 C peaks within 10 degrees of that if either probe gets 90% of the heat from the start, or breaks, shorts, slips or sticks at 900 C. In every kiln, from half to full power, one that's lost on the climb leaves the peak within 15.
+- If both break, short, fall out or stick, at 900 or 1,000 C in the studio kiln, firmware that sets `wants_full_heat` is stopped within 100 degrees of the second loss. Two that are dead from the start are reported under 650 C.
+- Two good probes, with noise, glitches and 1.5% between them, are never low or reported in those kilns.
+- Offsets put a firing right. In the studio kiln, a firing to 1,222 C peaks within 10 degrees of that if one probe reads 20 degrees too hot and is corrected from the start, or both are 50 degrees off and are corrected at 1,150 C.
+
+**The C library**
+- test/hosts.sh runs the two controllers, and checks the built library's size and what it links to. test/spikes.sh checks that a lone spike begins neither one's hold, and test/readme.sh runs the example above.
+
+To run it all, use `stet prove --thorough`, and then `stet test --thorough --scripts`.

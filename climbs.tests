@@ -82,7 +82,7 @@ test "a noisy climb of 6 degrees an hour at a power limit isn't a stall" {
 data PowerCycle { seconds: Int, percent: Int, power: Int }
   where 2 <= seconds <= 600 and 50 <= percent <= 100 and 0 <= power <= 900
 
-// README.md has this table.
+// DETAILS.md has this table.
 test "a climb at a power limit isn't a stall if it's fast enough for its cycle" (
   cycle: PowerCycle,
   seed: u64,
@@ -182,7 +182,7 @@ type Minutes = Int where 1 <= it <= 15
 // A climb at `before` degrees an hour loses `degrees` in `minutes`, and then goes on at `after`.
 data Dip { before: DipRate, degrees: Depth, minutes: Minutes, after: DipRate }
 
-// README.md says which dips are allowed.
+// DETAILS.md says which dips are allowed.
 test "no dip is a stall if the reading is well on its way back when the wait runs out" (dip: Dip) {
   set_time_limit(120s)
   var bench = Bench.flat_out()
@@ -196,7 +196,7 @@ test "no dip is a stall if the reading is well on its way back when the wait run
   bench.climb(bottom, 1_160.0, after, on: 20)
 }
 
-// README.md gives these limits.
+// DETAILS.md gives these limits.
 test "a dip gets no second wait if it's deeper than the margin, or the kiln was very fast" {
   (rate, bottom, is_stalled) =
     each((220.0, 1_126.0, false), (220.0, 1_120.0, true), (320.0, 1_140.0, true))

@@ -309,7 +309,7 @@ test "a kiln's own rate of cooling catches a slow, partial slip under a power li
   firing.finish()
 }
 
-// README.md and NOTES.md give this miss. It can't be mended while every kiln that keeps to the
+// README.md gives this miss. It can't be mended while every kiln that keeps to the
 // limits is trusted, since one of those could give just the same readings.
 test "the default limits can't tell a slow, partial slip from a healthy kiln at 75% power" {
   set_time_limit(120s)

@@ -13,7 +13,7 @@ part laws/healthy_kiln
 part laws/moving_voltage
 part laws/slow_climb
 
-// Offsets and pairs do as README.md says.
+// Offsets and pairs keep to their rules.
 part laws/offset
 part laws/paired
 

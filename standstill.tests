@@ -110,7 +110,7 @@ test "a climb of 10 degrees an hour isn't stalled by terminals that warm, cool o
   }
 }
 
-// README.md has this limit.
+// DETAILS.md has this limit.
 test "a warm board only stalls a climb that's within 2 degrees an hour of its own" {
   rate = each(4.0, 10.0, 30.0)
   (gap, is_stalled) = each((-20.0, false), (-2.0, false), (-1.0, true), (1.0, true), (2.0, false))

@@ -30,7 +30,7 @@ test "a steady 300 degrees at 95% power is reported" {
     and minutes_taken < 90
 }
 
-// README.md has this table.
+// DETAILS.md has this table.
 test "the power decides how soon a steady reading is reported, and up to what heat" {
   set_time_limit(120s)
   (on, minutes, degrees) =

@@ -1,4 +1,4 @@
-// A pair answers as README.md says. These laws are for any samples, however far apart, and any
+// A pair answers as DETAILS.md says. These laws are for any samples, however far apart, and any
 // offsets.
 part of proved
 
@@ -21,7 +21,7 @@ fn feed_apart(edit first: Probe, edit second: Probe, turn: Turn) -> (Reading, Re
 }
 
 // The sample that one of the probes would get alone. Like the rest of this file, it's written from
-// README.md, and mustn't be shared with the pair that it checks.
+// DETAILS.md, and mustn't be shared with the pair that it checks.
 fn alone(sample: PairSample, own: Measurement) -> Sample {
   Sample {
     time_ms: sample.time_ms,

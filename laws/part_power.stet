@@ -9,7 +9,7 @@ spec fn Band.holds(self, curve: Curve, step: Step) -> Bool {
 }
 
 // How long the elements were on beyond what the slowest kiln needs to stay a margin above `heat`,
-// times `slow_from`. These three are written from README.md, and share nothing with the stretch.
+// times `slow_from`. These three are written from DETAILS.md, and share nothing with the stretch.
 spec fn spare(limits: CheckedLimits, heat: Int, ms: Int, on_ms: Int) -> Int {
   on_ms * limits.slow_from - ms * (heat + limits.margin)
 }

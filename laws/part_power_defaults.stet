@@ -50,7 +50,7 @@ proof fn half_power_is_ample(stretch: Stretch, limits: CheckedLimits, step: Step
     and (longer.ms < 100 * 60_000 or longer.is_due(limits))
 }
 
-// README.md's table. A reading of up to 25 degrees is reported within `minutes`, and one of up to
+// DETAILS.md's table. A reading of up to 25 degrees is reported within `minutes`, and one of up to
 // `hottest` tenths within two hours.
 pub table Power | percent: Int | minutes: Int | hottest: Int {
   at_95         | 95           | 43           | 5_900

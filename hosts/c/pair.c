@@ -104,7 +104,7 @@ int main(int argc, char **argv) {
     }
   }
 
-  const int64_t most_apart = 300;  // 30 degrees. README.md says how to choose it.
+  const int64_t most_apart = 300;  // 30 degrees. DETAILS.md says how to choose it.
   kilnprobe_Limits limits = kilnprobe_default_limits();
   kilnprobe_PairOrBadLimit pair =
     kilnprobe_Pair_new(&curves[0].ok, &curves[1].ok, &limits, most_apart);
